@@ -1,0 +1,36 @@
+# Notes
+
+## Open questions
+The brief leaves these open. Each says what the app does today.
+
+- **What is "nearest completion"?** The unfinished group with the fewest questions left to master. A tie goes to the group that needs the fewest right answers, and then to the one that was entered first.
+- **What passes?** 74% of the exam, rounded up to a whole question, as on the US license exams (26 of 35). An instructor can change the percentage.
+- **Do answers on a mock exam count toward mastery?** Yes, once it's handed in. A blank loses the point, but isn't an answer, so it leaves mastery alone.
+- **Does mending a typo count as a change?** Yes. So does any edit to a question's choices, right answer or explanation. Saving it as it was doesn't, and nor does renaming its group.
+- **Should the two right answers be some time apart?** They needn't be. The last question left in a group is asked twice running.
+
+## Rules that always hold
+
+### Who may see and do what
+- A visitor sees nothing but the forms for signing in and joining. Anyone may join, as a student.
+- A student practices, takes mock exams, and sees their own scores. They see nothing of another student's.
+- A student isn't told a question's right answer until they've answered it, or handed in an exam that has it.
+- Only an instructor changes the groups, the questions or the pass mark. Instructors see every student's progress, and whose lowest score already passes.
+- Nobody can answer for someone else, not even an instructor.
+- An admin is an instructor who also gives out roles.
+
+### Mastery
+- A question is mastered when the student's last two answers to it were right, and at no other time.
+- When an instructor changes a question, its mastery resets for everyone. Changing it back doesn't bring that back.
+- An answer to the old wording is refused, in practice and on a mock exam.
+- One answer counts once, however many times it's sent.
+
+### Scores
+- A mock exam takes one question from each group.
+- The lowest score counts only fully mastered groups, and the highest counts groups with any mastered question.
+- No draw has fewer mastered questions than the lowest score, or more than the highest.
+- Nobody is shown as passing if some draw could fail them.
+- Practice serves an unmastered question from the group nearest completion.
+
+## Other rules
+- A group with no questions isn't on the exam, and counts toward no score. With no questions at all, nobody passes.
