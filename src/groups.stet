@@ -1,5 +1,5 @@
 // The groups of the question pool, as instructors see and change them.
-import calls
+import calls { Edit, Seen }
 import server/backend { Staff, Tx }
 import ./pool { Group, GroupCode, GroupTitle }
 import ./state { State }
@@ -7,18 +7,46 @@ import ./state { State }
 // What an instructor types for a group.
 pub data Heading { code: GroupCode, title: GroupTitle }
 
-pub data ListedGroup { key id: Text, heading: Heading }
+pub data ListedGroup { key id: Text, heading: Heading, question_count: Int }
 
-fn Heading.new(group: Group) -> Heading { Heading { code: group.code, title: group.title } }
+pub fn Heading.new(group: Group) -> Heading { Heading { code: group.code, title: group.title } }
+
+fn listed(db: State, id: Str, group: Group) -> ListedGroup {
+  question_count = db.questions.count_by(it => it.group, id)
+  ListedGroup { id, heading: Heading(group), question_count }
+}
+
+pub fn find(db: State, id: Str) -> Group {
+  db.groups.get(id) else fail calls.not_found("That group is no longer in the pool.")
+}
 
 export query list(_: Staff, db: State) -> List<ListedGroup> {
-  db.groups.all().map(row => ListedGroup { id: row.key(), heading: Heading(row.value()) })
+  db.groups.all().map(row => listed(db, row.key(), row.value()))
 }
 
 export mutation add(_: Staff, edit db: State, edit tx: Tx, heading: Heading) -> Text {
   id = tx.new_id()
   save(edit db, id, heading)
   id
+}
+
+export mutation rename(_: Staff, edit db: State, id: Text, typed: Edit<Heading>) -> Heading {
+  heading = typed.over(Heading(find(db, id)))
+  save(edit db, id, heading)
+  heading
+}
+
+// The group's questions go with it, so this is refused if someone has added one meanwhile.
+export mutation delete(_: Staff, edit db: State, seen: Seen<ListedGroup>) {
+  id = seen.value.id
+  group = db.groups.get(id) else return
+  seen.check_unchanged(listed(db, id, group))
+  for question_id in db.questions.all_with_key(it => it.group, id).keys() {
+    db.questions.remove(question_id)
+  }
+
+  if db.questions.count_by(it => it.group, id) > 0 { panic("they've all been removed") }
+  db.groups.remove(id)
 }
 
 fn save(edit db: State, id: Str, heading: Heading) {

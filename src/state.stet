@@ -3,7 +3,7 @@
 import server/members
 import server/saved_state
 import server/store
-import ./pool { Group, GroupIndexes }
+import ./pool { Group, GroupIndexes, Question, QuestionIndexes }
 import ./roles { Role }
 
 // A form shows the message that follows each `where`.
@@ -15,6 +15,7 @@ pub type State {
 
   // By id, which is the order in which they were entered.
   pub groups: store.Table<Text, Group, store.InMemory, GroupIndexes> = store.Table(),
+  pub questions: store.Table<Text, Question, store.InMemory, QuestionIndexes> = store.Table(),
 }
 
 pub State is store.Tables
@@ -38,14 +39,43 @@ pub State is saved_state.Stored {
   // This runs after every change, and nothing is saved if a rule is broken. `stet prove` shows that
   // no mutation can break one that has a `proved require`.
   fn rules(before: State, after: State, edit tx: saved_state.Tx) {
-    State { names, groups } = after
+    State { names, groups, questions } = after
     is_instructor = tx.role >= Role.instructor.rank()
 
     only_own_name = names.all_changes(before.names, (member_id, _, _) => member_id == tx.user_id)
     tx.guard_rule("only an instructor can set someone else's name", only_own_name or is_instructor)
 
     is_same_pool = groups.all_changes(before.groups, (_, _, _) => false)
+      and questions.all_changes(before.questions, (_, _, _) => false)
     kept_pool = tx.keeps_rule("only an instructor changes the pool", is_instructor or is_same_pool)
     proved require kept_pool
+
+    is_revised = questions.all_changes(before.questions, (_, old_question, new_question) => {
+      previous = old_question else return true
+      changed = new_question else return true
+      changed.revision > previous.revision
+    })
+
+    kept_revised = tx.keeps_rule("every change to a question makes a new revision", is_revised)
+    proved require kept_revised
   }
+
+  // A release also tests these on the rows that it starts with.
+  fn invariants(before: State, after: State, edit checks: saved_state.Checks) {
+    State { groups, questions, .. } = after
+
+    has_group = questions.all_new_values(before.questions, it => it.group_id, id => groups.has(id))
+      and groups.all_changes(before.groups, (id, _, _) => {
+        groups.has(id) or questions.count_by(it => it.group, id) == 0
+      })
+
+    kept_has_group = checks.keeps_rule("every question is in a group", has_group)
+    proved require kept_has_group
+  }
+}
+
+// A group's questions, each with its id, in the order of their numbers.
+pub fn State.questions_in(self, group_id: Str) -> List<(Text, Question)> {
+  rows = @questions.all_with_key(it => it.group, group_id).map(row => (row.key(), row.value()))
+  rows.sorted_by(((_, question)) => question.number)
 }

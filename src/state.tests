@@ -1,11 +1,21 @@
 // These tests break each rule in `State.rules` on purpose. The mutations never do, so nothing else
 // would notice if a rule were weakened or removed.
 
-// The pool has one group.
+import server/private_rows { Private }
+import ./pool { AnswerKey, Choices, key_owner }
+
+// The pool has one group, with one question, which is at its second revision.
 fn sample_state() -> State {
   var sample = State {}
   sample.groups.insert("orbits", Group { code: "ORB", title: "Orbits" })
+  sample.questions.insert("leo", question("What is a LEO?", revision: 2))
   sample
+}
+
+fn question(prompt: Str, revision: Int = 1, group_id: Str = "orbits") -> Question {
+  choices = Choices { a: "Low", b: "Long", c: "Lunar", d: "Lost" }
+  answer_key = Private(key_owner, AnswerKey { right: :a, explanation: "" })
+  Question { group_id, number: 1, revision, prompt, choices, answer_key }
 }
 
 // Returns the name of the rule that stops this edit, if one does. Ida is the only instructor.
@@ -28,4 +38,18 @@ test "only an instructor changes the pool" {
   (rule, renamed) = ("only an instructor changes the pool", Group { code: "SKY", title: "Sky" })
   expect broken_rule("ida", db => db.groups.put("orbits", renamed)) is none
   expect broken_rule("ann", db => db.groups.put(each("orbits", "new"), renamed)) == rule
+  expect broken_rule("ann", db => db.questions.put("new", question("Why?"))) == rule
+  expect broken_rule("ann", db => db.questions.remove("leo")) == rule
+}
+
+test "every change to a question makes a new revision" {
+  expect broken_rule("ida", db => db.questions.put("leo", question("Why?", revision: 3))) is none
+  expect broken_rule("ida", db => db.questions.put("leo", question("Why?", revision: each(1, 2))))
+    == "every change to a question makes a new revision"
+}
+
+test "every question is in a group" {
+  rule = "every question is in a group"
+  expect broken_rule("ida", db => db.questions.put("new", question("Why?", group_id: "x"))) == rule
+  expect broken_rule("ida", db => db.groups.remove("orbits")) == rule
 }

@@ -1,0 +1,77 @@
+// The questions of the pool, as instructors see and change them.
+import calls { Edit, Seen }
+import unicode
+import server/backend { Staff, Tx }
+import server/private_rows { Private }
+import ./access
+import ./groups { Heading }
+import ./pool { AnswerKey, Choices, Explanation, key_owner, Letter, Prompt, Question }
+import ./state { State }
+
+// All that an instructor types for a question.
+pub data Wording { prompt: Prompt, choices: Choices, right: Letter, explanation: Explanation }
+
+pub data ShownQuestion { key id: Text, wording: Wording }
+pub data ListedQuestion { question: ShownQuestion, label: Text }
+pub data GroupPage { heading: Heading, questions: List<ListedQuestion> }
+
+fn wording_of(staff: Staff, question: Question) -> Wording {
+  AnswerKey { right, explanation } = access.key_for_instructor(staff, question)
+  Wording { prompt: question.prompt, choices: question.choices, right, explanation }
+}
+
+fn Wording.answer_key(self) -> Private<AnswerKey> {
+  Private(key_owner, AnswerKey { right: @right, explanation: @explanation })
+}
+
+// If two choices read the same, a student could pick the right words and be marked wrong. Case
+// counts, since mW isn't MW.
+fn Wording.check_choices_differ(self) {
+  texts = Set.of(Letter.all.map(letter => Text(unicode.trim(@choices.text(letter)))))
+  if texts.size < Letter.all.size { fail calls.invalid("Two of the choices are the same.") }
+}
+
+export query in_group(staff: Staff, db: State, group_id: Text) -> GroupPage {
+  group = groups.find(db, group_id)
+  questions = db.questions_in(group_id).map(((id, question)) => ListedQuestion {
+    question: ShownQuestion { id, wording: wording_of(staff, question) },
+    label: pool.label(group.code, question.number),
+  })
+
+  GroupPage { heading: Heading(group), questions }
+}
+
+export mutation add(_: Staff, edit db: State, edit tx: Tx, group_id: Text, wording: Wording) {
+  _ = groups.find(db, group_id)
+  wording.check_choices_differ()
+  number = (db.questions_in(group_id).last()?.1.number else 0) + 1
+  Wording { prompt, choices, .. } = wording
+  question = Question { group_id, number, prompt, choices, answer_key: wording.answer_key() }
+  db.questions.insert(tx.new_id(), question)
+}
+
+// Saving a question as it was makes no new revision.
+export mutation change(staff: Staff, edit db: State, id: Text, typed: Edit<Wording>) -> Wording {
+  saved = db.questions.get(id) else fail calls.not_found("That question has been deleted.")
+  previous = wording_of(staff, saved)
+  wording = typed.over(previous)
+  wording.check_choices_differ()
+  if wording != previous {
+    db.questions.put(id, Question {
+      ..saved,
+      revision: saved.revision + 1,
+      prompt: wording.prompt,
+      choices: wording.choices,
+      answer_key: wording.answer_key(),
+    })
+  }
+
+  wording
+}
+
+export mutation delete(staff: Staff, edit db: State, seen: Seen<ShownQuestion>) {
+  id = seen.value.id
+  saved = db.questions.get(id) else return
+  seen.check_unchanged(ShownQuestion { id, wording: wording_of(staff, saved) })
+  db.questions.remove(id)
+}

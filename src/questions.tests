@@ -1,0 +1,107 @@
+// The helpers here fill the pool for every other file's scenes.
+import server/scenarios { TestClient }
+import ./account { joined, signed_in }
+import ./groups { ListedGroup }
+import ./main { play }
+
+// The right choice isn't the first, so that a test notices if it's lost.
+pub fn wording(prompt: Str) -> Wording {
+  choices = Choices { a: "Wrong", b: "Also wrong", c: "Right", d: "Way off" }
+  Wording { prompt, choices, right: :c, explanation: "Because of physics." }
+}
+
+// Adds a group whose questions read "ORB 1?", "ORB 2?" and so on, and returns its id.
+pub fn add_group(instructor: TestClient, code: Str, size: Int) -> Text {
+  id = instructor.send(Server.groups.add(Heading { code, title: "About {code}" }))
+  for number in 1..=size {
+    instructor.send(Server.questions.add(id, wording("{code} {number}?")))
+  }
+
+  id
+}
+
+// Finds a question by its label, such as ORB01.
+pub fn labeled(instructor: TestClient, label: Str) -> ShownQuestion {
+  for group in instructor.send(Server.groups.list()) {
+    for listed in instructor.send(Server.questions.in_group(group.id)).questions {
+      if listed.label == label { return listed.question }
+    }
+  }
+
+  panic("no question has that label")
+}
+
+pub fn reword(instructor: TestClient, label: Str, new_wording: Wording) {
+  seen = labeled(instructor, label)
+  _ = instructor.send(Server.questions.change(seen.id, Edit.of(seen.wording, new_wording)))
+}
+
+pub fn delete_question(instructor: TestClient, label: Str) {
+  instructor.send(Server.questions.delete(Seen.of(labeled(instructor, label))))
+}
+
+fn labels(instructor: TestClient, group_id: Str) -> List<Text> {
+  instructor.send(Server.questions.in_group(group_id)).questions.map(it => it.label)
+}
+
+test "a question keeps its label when an earlier one is deleted" with scenarios {
+  play(() => {
+    ida = signed_in("admin")
+    orbits = add_group(ida, "orb", 3)
+    delete_question(ida, "ORB02")
+    ida.send(Server.questions.add(orbits, wording("Another?")))
+    expect labels(ida, orbits) == ["ORB01", "ORB03", "ORB04"]
+  })
+}
+
+test "a question can't have the same choice twice" with scenarios {
+  play(() => {
+    ida = signed_in("admin")
+    orbits = add_group(ida, "ORB", 1)
+    var repeated = wording("Which?")
+    repeated.choices.d = " Right "
+    message = "Two of the choices are the same."
+    expect ida.send(Server.questions.add(orbits, repeated)) fails e and e.message == message
+    expect reword(ida, "ORB01", repeated) fails e and e.message == message
+  })
+}
+
+test "an instructor whose screen is behind can't undo another's work" with scenarios {
+  play(() => {
+    ida = signed_in("admin")
+    orbits = add_group(ida, "ORB", 1)
+    (question, group) = (labeled(ida, "ORB01"), copy ida.send(Server.groups.list())[0])
+    reword(ida, "ORB01", wording("Better?"))
+    ida.send(Server.questions.add(orbits, wording("Another?")))
+
+    late_edit = Server.questions.change(question.id, Edit.of(question.wording, wording("Worse?")))
+    expect ida.send(late_edit) fails e and e.code == "changed_elsewhere"
+    expect ida.send(Server.questions.delete(Seen.of(question))) fails e
+      and e.code == "changed_elsewhere"
+    expect ida.send(Server.groups.delete(Seen.of(group))) fails e and e.code == "changed_elsewhere"
+    expect labeled(ida, "ORB01").wording.prompt == "Better?"
+  })
+}
+
+test "a deleted group takes its own questions with it, and takes no more" with scenarios {
+  play(() => {
+    ida = signed_in("admin")
+    (orbits, antennas) = (add_group(ida, "ORB", 2), add_group(ida, "ANT", 1))
+    ida.send(Server.groups.delete(Seen.of(ida.send(Server.groups.list())[0])))
+    expect labels(ida, antennas) == ["ANT01"]
+    expect ida.send(Server.questions.add(orbits, wording("Late?"))) fails e
+      and e.message == "That group is no longer in the pool."
+  })
+}
+
+test "a student can't read, add, change or delete a question" with scenarios {
+  play(() => {
+    (ida, ann) = (signed_in("admin"), joined("ann"))
+    (orbits, seen) = (add_group(ida, "ORB", 1), labeled(ida, "ORB01"))
+    changing = Server.questions.change(seen.id, Edit.of(seen.wording, wording("Easy?")))
+    expect ann.send(Server.questions.in_group(orbits)) fails e and e.kind is :forbidden
+    expect ann.send(Server.questions.add(orbits, wording("Easy?"))) fails e and e.kind is :forbidden
+    expect ann.send(changing) fails e and e.kind is :forbidden
+    expect ann.send(Server.questions.delete(Seen.of(seen))) fails e and e.kind is :forbidden
+  })
+}
