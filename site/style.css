@@ -19,6 +19,7 @@
     radial-gradient(1px 1px at 61px 127px, #ffffff59, transparent) 0 0 / 113px 229px,
     linear-gradient(170deg, #0a0f2c 20%, #1d2667);
 }
+.sky :is(h1, h2, p, dl, dd), .card.stack > * { margin: 0 }
 
 .eyebrow { display: flex; align-items: center; gap: 0.5rem; font-size: 0.8rem; font-weight: 600; letter-spacing: 0.06em; text-transform: uppercase; color: var(--primary-text) }
 
@@ -27,6 +28,10 @@
 
 .account { display: flex; align-items: center; gap: 0.5rem; color: inherit; text-decoration: none }
 .account > .wide-only { max-width: 11rem; overflow: hidden; text-overflow: ellipsis; white-space: nowrap }
+.back { display: flex; align-items: center; gap: 0.35rem; width: fit-content; margin-block-end: 0.75rem; color: var(--muted-foreground); text-decoration: none }
+.group-title { font-weight: 600; color: inherit; text-decoration: none }
+a.group-title:hover, .back:hover { color: var(--primary-text); text-decoration: underline }
+dialog.roomy { width: 42rem }
 .narrow-card { max-width: 28rem }
 
 .sign-in { width: calc(100% - 2rem); max-width: 24rem; margin-inline: auto }

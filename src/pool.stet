@@ -1,6 +1,7 @@
 // What the question pool is made of. A form shows the message that follows each `where`.
 import server/private_rows { Private }
 import server/store
+import ../share/choices { Choices, Letter }
 
 // A short name for a group, such as T8B.
 pub type GroupCode = Text
@@ -21,25 +22,8 @@ pub GroupIndexes is store.Indexes<Text, Group> {
 pub type Prompt = Text
   where not it.is_blank() and it.char_count() <= 600, "Enter a question of up to 600 characters."
 
-pub type ChoiceText = Text
-  where not it.is_blank() and it.char_count() <= 300, "Enter a choice of up to 300 characters."
-
 pub type Explanation = Text
   where it.char_count() <= 1_000, "Keep the explanation to 1,000 characters."
-
-// One of a question's four choices, in the order that the instructor entered them.
-pub type Letter = a | b | c | d
-
-pub data Choices { a: ChoiceText, b: ChoiceText, c: ChoiceText, d: ChoiceText }
-
-pub fn Choices.text(self, letter: Letter) -> Str {
-  match letter {
-    :a => @a
-    :b => @b
-    :c => @c
-    :d => @d
-  }
-}
 
 pub data AnswerKey { right: Letter, explanation: Explanation }
 

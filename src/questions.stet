@@ -3,9 +3,10 @@ import calls { Edit, Seen }
 import unicode
 import server/backend { Staff, Tx }
 import server/private_rows { Private }
+import ../share/choices { Choices, Letter }
 import ./access
 import ./groups { Heading }
-import ./pool { AnswerKey, Choices, Explanation, key_owner, Letter, Prompt, Question }
+import ./pool { AnswerKey, Explanation, key_owner, Prompt, Question }
 import ./state { State }
 
 // All that an instructor types for a question.

@@ -1,4 +1,5 @@
 // The helpers here fill the pool for every other file's scenes.
+import test_tabs { css }
 import server/scenarios { TestClient }
 import ./account { joined, signed_in }
 import ./groups { ListedGroup }
@@ -103,5 +104,40 @@ test "a student can't read, add, change or delete a question" with scenarios {
     expect ann.send(Server.questions.add(orbits, wording("Easy?"))) fails e and e.kind is :forbidden
     expect ann.send(changing) fails e and e.kind is :forbidden
     expect ann.send(Server.questions.delete(Seen.of(seen))) fails e and e.kind is :forbidden
+  })
+}
+
+// ## Through the page
+
+test "an instructor writes a question, changes its answer, and deletes it"
+    with scenarios, test_tabs {
+  play(() => {
+    ida = signed_in("admin")
+    tab = ida.open_tab("/pool/{add_group(ida, "ORB", 0)}")
+    expect tab.is_visible("No questions yet")
+    tab.click("Add a question")
+    tab.type("Question", "What is a LEO?")
+    for (letter, text) in [("A", "Lunar"), ("B", "Low"), ("C", "Long"), ("D", "Lost")] {
+      tab.type("Choice {letter}", text)
+    }
+
+    // No choice is taken to be the right one until it's chosen.
+    tab.click("Add the question")
+    expect tab.count(css("article")) == 0
+    tab.type("Right answer", "Choice C")
+    tab.click("Add the question")
+    expect tab.value("Question") == ""
+    tab.click("Close")
+    expect tab.texts(css(".options li")) == ["Lunar", "Low", "Long", "Lost"]
+    expect tab.texts(css(".options .right")) == ["Long"]
+
+    tab.click("Edit ORB01")
+    tab.type("Right answer", "Choice B")
+    tab.click("Save")
+    expect tab.texts(css(".options .right")) == ["Low"]
+
+    tab.click("Delete ORB01")
+    tab.click("Delete")
+    expect tab.is_visible("No questions yet")
   })
 }

@@ -2,7 +2,8 @@
 // would notice if a rule were weakened or removed.
 
 import server/private_rows { Private }
-import ./pool { AnswerKey, Choices, key_owner }
+import ../share/choices { Choices }
+import ./pool { AnswerKey, key_owner }
 
 // The pool has one group, with one question, which is at its second revision.
 fn sample_state() -> State {

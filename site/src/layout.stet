@@ -67,3 +67,7 @@ pub view Field(label: Str, ...input) {<div><label>{label} <input .../></label></
 pub view Empty(icon: icons.Drawing, title: Str, children: view()) {
   <div class="empty"><Icon name={icon}/><h2>{title}</h2>children()</div>
 }
+
+pub view BackLink(to: Href, label: Str) {
+  <a class="back" href={to}><Icon name={icons.arrow_left}/>{label}</a>
+}

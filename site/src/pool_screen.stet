@@ -1,8 +1,10 @@
 // The instructors' view of the question pool.
+import calls
 import icons { Icon }
 import widgets/dialog
 import ../../src/groups { ListedGroup }
-import ./layout { Empty, Field, Shell }
+import ./group_forms { NewGroupDialog, RenameGroupDialog }
+import ./layout { Empty, Shell }
 
 view PoolScreen() at "/pool" in Shell {
   live listed_groups = await Server.groups.list()
@@ -32,27 +34,37 @@ view PoolScreen() at "/pool" in Shell {
 }
 
 view GroupRow(listed: ListedGroup) {
-  <li>
-    <span class="code">{listed.heading.code}</span>
-    <div class="group-title">{listed.heading.title}</div>
-  </li>
-}
+  live heading = listed.heading
+  live decision = calls.deciding_on(listed)
+  var is_renaming = false
 
-view NewGroupDialog(on.close) {
-  <dialog.Dialog aria-label="New group" on.close={on.close()}>
-    <form
-      on.submit={
-        _ = await Server.groups.add(form)
-        await on.close()
+  fn delete() {
+    count = listed.question_count.with_noun("question", "questions")
+    detail = "Its {count} will be deleted too, along with everyone's mastery of them."
+    title = "Delete {@heading.code}?"
+    if await dialog.confirm(title, detail: detail, accept: "Delete", is_destructive: true) {
+      await Server.groups.delete(@decision.seen)
+    }
+  }
+
+  <li>
+    <span class="code">{@heading.code}</span>
+    <div>
+      <a class="group-title" href="/pool/{listed.id}">{@heading.title}</a>
+      if listed.question_count == 0 {
+        <small class="warning">"No questions yet, so it isn't on the exam"</small>
+      } else {
+        <small>{listed.question_count.with_noun("question", "questions")}</small>
       }
-    >
-      <h2>"New group"</h2>
-      <Field label="Code" name="code" placeholder="T8B" required autocomplete="off"/>
-      <Field label="Topic" name="title" placeholder="Satellite operation" required/>
-      <footer>
-        <button type="button" on.click={on.close()}>"Cancel"</button>
-        <button class="primary">"Add the group"</button>
-      </footer>
-    </form>
-  </dialog.Dialog>
+    </div>
+    <button class="ghost icon" aria-label="Rename {@heading.code}" on.click={@is_renaming = true}>
+      <Icon name={icons.pencil}/>
+    </button>
+    <button class="ghost icon" aria-label="Delete {@heading.code}" on.click={await delete()}>
+      <Icon name={icons.trash_2}/>
+    </button>
+    if @is_renaming {
+      <RenameGroupDialog listed={listed} on.close={@is_renaming = false}/>
+    }
+  </li>
 }

@@ -1,0 +1,88 @@
+// The dialogs in which an instructor writes a question, or changes one.
+import editing { Draft }
+import widgets/dialog
+import widgets/toasts
+import ../../share/choices { Letter }
+import ../../src/questions { ListedQuestion, Wording }
+import ./layout { Field }
+
+// This stays open after each save, since questions tend to be entered several at a time.
+pub view NewQuestionDialog(group_id: Text, on.close) {
+  var draft = Draft<Wording>.blank()
+
+  <dialog.AlertDialog class="roomy" aria-label="New question" on.close={on.close()}>
+    <form
+      edits={edit @draft}
+      key={group_id}
+      on.submit={
+        await Server.questions.add(group_id, form)
+        form.reset()
+        toasts.show("The question was added.", kind: :success)
+        Window.focus("prompt")
+      }
+    >
+      <h2>"New question"</h2>
+      <WordingFields wording={edit @draft}/>
+      <footer>
+        <button type="button" on.click={on.close()}>"Close"</button>
+        <button class="primary">"Add the question"</button>
+      </footer>
+    </form>
+  </dialog.AlertDialog>
+}
+
+pub view EditQuestionDialog(listed: ListedQuestion, on.close) {
+  var draft = Draft.of(listed.question.wording)
+
+  <dialog.AlertDialog class="roomy" aria-label="Edit the question" on.close={on.close()}>
+    <form
+      edits={edit @draft}
+      key={listed.question.id}
+      on.submit={
+        await Server.questions.change(listed.question.id, form)
+        await on.close()
+      }
+    >
+      <h2>"Edit {listed.label}"</h2>
+      <WordingFields wording={edit @draft}/>
+      <footer>
+        <button type="button" on.click={on.close()}>"Cancel"</button>
+        <button class="primary">"Save"</button>
+      </footer>
+    </form>
+  </dialog.AlertDialog>
+}
+
+view WordingFields(edit wording: Draft<Wording>) {
+  <div>
+    <label>
+      "Question" <textarea id="prompt" value={edit @wording.prompt} required></textarea>
+    </label>
+  </div>
+  <div class="choice-fields">
+    <Field label="Choice A" value={edit @wording.choices.a} required autocomplete="off"/>
+    <Field label="Choice B" value={edit @wording.choices.b} required autocomplete="off"/>
+    <Field label="Choice C" value={edit @wording.choices.c} required autocomplete="off"/>
+    <Field label="Choice D" value={edit @wording.choices.d} required autocomplete="off"/>
+  </div>
+  <div>
+    <label>
+      "Right answer"
+      <select value={edit @wording.right} required>
+        <option value="">"Choose one"</option>
+        for letter in Letter.all key letter {
+          <option value={letter}>"Choice {letter.name.upper_ascii()}"</option>
+        }
+      </select>
+    </label>
+  </div>
+  <div>
+    <label>
+      "Explanation"
+      <textarea
+        value={edit @wording.explanation}
+        placeholder="Optional. Students read it once they've answered."
+      ></textarea>
+    </label>
+  </div>
+}
