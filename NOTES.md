@@ -34,3 +34,7 @@ The brief leaves these open. Each says what the app does today.
 
 ## Other rules
 - A group with no questions isn't on the exam, and counts toward no score. With no questions at all, nobody passes.
+- A student may choose a group to practice, in place of the nearest. Where everything is mastered, practice is a review, and a wrong answer takes mastery away.
+- Within a group, practice asks the unmastered question that has waited longest.
+- A question has four different choices. They're shuffled for each try, unless one begins with "All", "None", "Both" or "Neither".
+- Adding a question to a mastered group reopens it. Deleting a question or a group deletes everyone's answers to it.

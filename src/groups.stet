@@ -42,7 +42,7 @@ export mutation delete(_: Staff, edit db: State, seen: Seen<ListedGroup>) {
   group = db.groups.get(id) else return
   seen.check_unchanged(listed(db, id, group))
   for question_id in db.questions.all_with_key(it => it.group, id).keys() {
-    db.questions.remove(question_id)
+    db.remove_question(question_id)
   }
 
   if db.questions.count_by(it => it.group, id) > 0 { panic("they've all been removed") }

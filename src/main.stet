@@ -18,7 +18,12 @@ import ./routes
 import ./state { database }
 
 // Only these functions can look inside a private row. This doesn't cover a copy of what's in one.
-claim never uses private_rows.read_as except [access.key_for_instructor]
+claim never uses private_rows.read_as except [
+  access.own_rows,
+  access.key_for_instructor,
+  access.key_for_marking,
+  state.State.rules,
+]
 
 fn main() {
   system.private_file_modes()  // so that this machine's other users can't read what it saves

@@ -51,7 +51,7 @@ export mutation add(_: Staff, edit db: State, edit tx: Tx, group_id: Text, wordi
   db.questions.insert(tx.new_id(), question)
 }
 
-// Saving a question as it was makes no new revision.
+// Saving a question as it was makes no new revision, so it resets nobody's mastery.
 export mutation change(staff: Staff, edit db: State, id: Text, typed: Edit<Wording>) -> Wording {
   saved = db.questions.get(id) else fail calls.not_found("That question has been deleted.")
   previous = wording_of(staff, saved)
@@ -74,5 +74,5 @@ export mutation delete(staff: Staff, edit db: State, seen: Seen<ShownQuestion>) 
   id = seen.value.id
   saved = db.questions.get(id) else return
   seen.check_unchanged(ShownQuestion { id, wording: wording_of(staff, saved) })
-  db.questions.remove(id)
+  db.remove_question(id)
 }

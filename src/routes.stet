@@ -5,6 +5,8 @@ import ./account
 import ./account_mail
 import ./groups
 import ./people
+import ./practice
+import ./progress
 import ./questions
 import ./reset
 import ./state { database }
@@ -21,6 +23,8 @@ pub fn add(edit router: backend.Router) {
   account.add_routes(edit router)
   groups.add_routes(edit router)
   people.add_routes(edit router)
+  practice.add_routes(edit router)
+  progress.add_routes(edit router)
   questions.add_routes(edit router)
   reset.add_routes(edit router)
   backend.add_sign_out(edit router, database)

@@ -1,10 +1,13 @@
 // What the server saves, and the rules that it follows. Rows are held in memory, and each change is
 // synced to a log on disk before the reply is sent.
 import server/members
+import server/private_rows { Private }
 import server/saved_state
 import server/store
+import ./mastery { Record }
 import ./pool { Group, GroupIndexes, Question, QuestionIndexes }
 import ./roles { Role }
+import ./scoring { Percent }
 
 // A form shows the message that follows each `where`.
 pub type UserName = Text
@@ -16,6 +19,10 @@ pub type State {
   // By id, which is the order in which they were entered.
   pub groups: store.Table<Text, Group, store.InMemory, GroupIndexes> = store.Table(),
   pub questions: store.Table<Text, Question, store.InMemory, QuestionIndexes> = store.Table(),
+  pub pass_mark: Percent = 74,
+
+  // By question id and student id. Each belongs to its student.
+  pub records: store.Table<(Text, Text), Private<Record>> = store.Table(),
 }
 
 pub State is store.Tables
@@ -39,7 +46,7 @@ pub State is saved_state.Stored {
   // This runs after every change, and nothing is saved if a rule is broken. `stet prove` shows that
   // no mutation can break one that has a `proved require`.
   fn rules(before: State, after: State, edit tx: saved_state.Tx) {
-    State { names, groups, questions } = after
+    State { names, groups, questions, pass_mark, records } = after
     is_instructor = tx.role >= Role.instructor.rank()
 
     only_own_name = names.all_changes(before.names, (member_id, _, _) => member_id == tx.user_id)
@@ -47,6 +54,7 @@ pub State is saved_state.Stored {
 
     is_same_pool = groups.all_changes(before.groups, (_, _, _) => false)
       and questions.all_changes(before.questions, (_, _, _) => false)
+      and pass_mark == before.pass_mark
     kept_pool = tx.keeps_rule("only an instructor changes the pool", is_instructor or is_same_pool)
     proved require kept_pool
 
@@ -58,11 +66,36 @@ pub State is saved_state.Stored {
 
     kept_revised = tx.keeps_rule("every change to a question makes a new revision", is_revised)
     proved require kept_revised
+
+    only_own_records = records.all_changes(before.records, (key, _, new_row) => {
+      row = new_row else return not questions.has(key.0)
+      key.1 == tx.user_id and row.owner == tx.user_id
+    })
+
+    kept_records =
+      tx.keeps_rule("nobody answers for someone else, or erases an answer", only_own_records)
+    proved require kept_records
+
+    is_to_current_wording = records.all_changes(before.records, (key, _, new_row) => {
+      record = opened(new_row) else return true
+      questions.get(key.0)?.revision == record.revision
+    })
+
+    kept_wording = tx.keeps_rule("an answer is to the current wording", is_to_current_wording)
+    proved require kept_wording
+
+    is_one_answer = records.all_changes(before.records, (_, old_row, new_row) => {
+      record = opened(new_row) else return true
+      record == mastery.after_answer(opened(old_row), record.revision, record.is_last_right, tx.now)
+    })
+
+    kept_one_answer = tx.keeps_rule("mastery is earned one answer at a time", is_one_answer)
+    proved require kept_one_answer
   }
 
   // A release also tests these on the rows that it starts with.
   fn invariants(before: State, after: State, edit checks: saved_state.Checks) {
-    State { groups, questions, .. } = after
+    State { groups, questions, records, .. } = after
 
     has_group = questions.all_new_values(before.questions, it => it.group_id, id => groups.has(id))
       and groups.all_changes(before.groups, (id, _, _) => {
@@ -71,11 +104,34 @@ pub State is saved_state.Stored {
 
     kept_has_group = checks.keeps_rule("every question is in a group", has_group)
     proved require kept_has_group
+
+    has_question = records.all_changes(
+      before.records,
+      (key, _, row) => row is none or questions.has(key.0),
+    )
+      and questions.all_changes(before.questions, (id, _, _) => {
+        questions.has(id) or records.count_under(id) == 0
+      })
+
+    kept_has_question =
+      checks.keeps_rule("a deleted question leaves no answers behind", has_question)
+    proved require kept_has_question
   }
+}
+
+// The rules may look inside anyone's row.
+fn opened(stored: Private<Record>?) -> Record? {
+  row = try stored
+  row.read(private_rows.read_as(row.owner))
 }
 
 // A group's questions, each with its id, in the order of their numbers.
 pub fn State.questions_in(self, group_id: Str) -> List<(Text, Question)> {
   rows = @questions.all_with_key(it => it.group, group_id).map(row => (row.key(), row.value()))
   rows.sorted_by(((_, question)) => question.number)
+}
+
+pub fn State.remove_question(edit self, id: Str) {
+  _ = @records.remove_range(:under(id))
+  @questions.remove(id)
 }

@@ -1,16 +1,25 @@
 // These tests break each rule in `State.rules` on purpose. The mutations never do, so nothing else
 // would notice if a rule were weakened or removed.
 
-import server/private_rows { Private }
 import ../share/choices { Choices }
 import ./pool { AnswerKey, key_owner }
 
-// The pool has one group, with one question, which is at its second revision.
+// The pool has one group, with one question, which is at its second revision. Ann has got that
+// right once.
 fn sample_state() -> State {
   var sample = State {}
   sample.groups.insert("orbits", Group { code: "ORB", title: "Orbits" })
   sample.questions.insert("leo", question("What is a LEO?", revision: 2))
+  put_record(edit sample, "ann", answered(none))
   sample
+}
+
+fn answered(earlier: Record?, revision: Int = 2) -> Record {
+  mastery.after_answer(earlier, revision, true, Moment.epoch())
+}
+
+fn put_record(edit db: State, student: Str, record: Record, owner: Str? = none) {
+  db.records.put(("leo", student), Private(owner else student, record))
 }
 
 fn question(prompt: Str, revision: Int = 1, group_id: Str = "orbits") -> Question {
@@ -40,7 +49,8 @@ test "only an instructor changes the pool" {
   expect broken_rule("ida", db => db.groups.put("orbits", renamed)) is none
   expect broken_rule("ann", db => db.groups.put(each("orbits", "new"), renamed)) == rule
   expect broken_rule("ann", db => db.questions.put("new", question("Why?"))) == rule
-  expect broken_rule("ann", db => db.questions.remove("leo")) == rule
+  expect broken_rule("ann", db => db.remove_question("leo")) == rule
+  expect broken_rule("ann", db => { db.pass_mark = 1 }) == rule
 }
 
 test "every change to a question makes a new revision" {
@@ -53,4 +63,30 @@ test "every question is in a group" {
   rule = "every question is in a group"
   expect broken_rule("ida", db => db.questions.put("new", question("Why?", group_id: "x"))) == rule
   expect broken_rule("ida", db => db.groups.remove("orbits")) == rule
+}
+
+test "nobody answers for someone else, or erases an answer" {
+  rule = "nobody answers for someone else, or erases an answer"
+  expect broken_rule("bo", db => put_record(edit db, "bo", answered(none))) is none
+  expect broken_rule(each("ann", "ida"), db => put_record(edit db, "bo", answered(none))) == rule
+  expect broken_rule("bo", db => put_record(edit db, "bo", answered(none), owner: "ann")) == rule
+  expect broken_rule(each("ann", "ida"), db => db.records.remove(("leo", "ann"))) == rule
+}
+
+test "an answer is to the current wording" {
+  expect broken_rule("bo", db => put_record(edit db, "bo", answered(none, revision: each(1, 3))))
+    == "an answer is to the current wording"
+}
+
+test "mastery is earned one answer at a time" {
+  twice = answered(answered(none))
+  expect broken_rule("ann", db => put_record(edit db, "ann", twice)) is none
+  expect broken_rule("bo", db => put_record(edit db, "bo", twice))
+    == "mastery is earned one answer at a time"
+}
+
+test "a deleted question leaves no answers behind" {
+  expect broken_rule("ida", db => db.remove_question("leo")) is none
+  expect broken_rule("ida", db => db.questions.remove("leo"))
+    == "a deleted question leaves no answers behind"
 }

@@ -1,0 +1,77 @@
+// A question as a student is shown it, and the marking of their answer.
+import calls
+import random
+import server/backend { Tx }
+import server/private_rows { Private, Reader }
+import ../share/choices { Choices, Letter }
+import ./access
+import ./mastery
+import ./pool { AnswerKey, Question }
+import ./state { State }
+
+pub data Choice { key letter: Letter, text: Text }
+
+// A card has no answer key.
+pub data Card { question_id: Text, revision: Int, label: Text, prompt: Text, choices: List<Choice> }
+
+// The choices are in an order that `occasion` decides, so that students learn the answer and not
+// its place.
+pub fn Card.new(db: State, question_id: Str, question: Question, occasion: Str) -> Card {
+  group = db.groups.get(question.group_id) else panic("every question is in a group")
+  var choices = Letter.all.map(letter => Choice { letter, text: question.choices.text(letter) })
+  if not depends_on_order(question.choices) {
+    var rng = random.new(seed("{question_id} {occasion}"))
+    rng.shuffle(edit choices)
+  }
+
+  label = pool.label(group.code, question.number)
+  Card { question_id, revision: question.revision, label, prompt: question.prompt, choices }
+}
+
+// A choice such as "None of the above" or "Both A and B" only makes sense where it was put.
+fn depends_on_order(choices: Choices) -> Bool {
+  Letter.all.any(letter => {
+    text = choices.text(letter).trim().lower_ascii()
+    ["all ", "none ", "both ", "neither "].any(opening => text.starts_with(opening))
+  })
+}
+
+fn seed(text: Str) -> u64 {
+  var mixed: u64 = 0
+  for byte in text.bytes { mixed = mixed *% 31 +% u64(byte) }
+  mixed
+}
+
+// Returns the question, if it still reads as it did at the revision that the student was shown.
+pub fn as_shown(db: State, question_id: Str, revision: Int) -> Question {
+  claim succeeds == (db.questions.row(question_id)?.revision == revision)
+
+  question = db.questions.get(question_id) else fail calls.not_found(
+    "That question has been taken out of the pool, so your answer wasn't counted."
+  )
+  if question.revision != revision {
+    fail calls.invalid(
+      "An instructor has changed that question, so your answer wasn't counted. Read it again."
+    )
+  }
+
+  question
+}
+
+// Marks an answer, adds it to the student's record, and returns the key to show them.
+pub fn mark(
+  edit db: State,
+  tx: Tx,
+  reader: Reader,
+  question_id: Str,
+  revision: Int,
+  letter: Letter,
+) -> AnswerKey {
+  claim if succeeds { (old db).questions.row(question_id)?.revision == revision }
+
+  answer_key = access.key_for_marking(tx, as_shown(db, question_id, revision))
+  earlier = access.record(db, reader, question_id)
+  record = mastery.after_answer(earlier, revision, letter == answer_key.right, tx.now)
+  db.records.put((question_id, reader.owner), Private(reader.owner, record))
+  answer_key
+}

@@ -1,0 +1,87 @@
+// Practice serves one question at a time, and marks each answer at once.
+import calls
+import server/backend { Tx, User }
+import server/private_rows { Reader }
+import ../share/choices { Letter }
+import ../share/standing { Standing }
+import ./access
+import ./cards { Card }
+import ./groups
+import ./mastery { Record }
+import ./progress { GroupProgress, QuestionProgress }
+import ./state { State }
+
+// Says what an answer is to. With `answer_count`, a question that's open in two tabs can only be
+// answered in one of them.
+pub data Ticket { question_id: Text, revision: Int, answer_count: Int }
+
+pub data Turn { ticket: Ticket, card: Card, standing: Standing, group_id: Text }
+
+// `standing` is where the answer has left the student.
+pub data Marking { right: Letter, explanation: Text, standing: Standing }
+
+// Serves the group that the student has chosen, or else the one that's nearest completion. Where
+// all is mastered it serves a review, so this is none only if there are no questions.
+export query next(user: User, db: State, chosen_group: Text?) -> Turn? {
+  reader = access.own_rows(user)
+  candidates = if chosen_group is some(id) {
+    to_practice(progress.of_group(db, reader, id, groups.find(db, id)))
+  } else {
+    overall = progress.of(db, reader)
+    if overall.nearest is some(group) {
+      to_practice(group)
+    } else {
+      overall.groups.flat_map(it => copy it.questions)
+    }
+  }
+
+  // Asking the one that has waited longest puts as much as possible between its two answers.
+  oldest =
+    try candidates.min_by(it => current_record(db, reader, it.id)?.answered_at else Moment.epoch())
+  turn(db, reader, oldest)
+}
+
+fn to_practice(group: GroupProgress) -> List<QuestionProgress> {
+  group.questions.filter(it => it.standing is not :mastered or group.questions_left == 0)
+}
+
+fn turn(db: State, reader: Reader, served: QuestionProgress) -> Turn {
+  question = db.questions.get(served.id) else panic("it has just been listed")
+  count = answer_count(db, reader, served.id)
+  Turn {
+    ticket: Ticket { question_id: served.id, revision: question.revision, answer_count: count },
+    card: Card(db, served.id, question, "{count}"),
+    standing: served.standing,
+    group_id: question.group_id,
+  }
+}
+
+export mutation answer(
+  user: User,
+  edit db: State,
+  edit tx: Tx,
+  ticket: Ticket,
+  letter: Letter,
+) -> Marking {
+  reader = access.own_rows(user)
+  Ticket { question_id, revision, .. } = ticket
+  _ = cards.as_shown(db, question_id, revision)
+  if ticket.answer_count != answer_count(db, reader, question_id) {
+    fail calls.invalid(
+      "You've already answered that question in another window, so this answer wasn't counted."
+    )
+  }
+
+  answer_key = cards.mark(edit db, tx, reader, question_id, revision, letter)
+  standing = mastery.standing(access.record(db, reader, question_id), revision)
+  Marking { right: answer_key.right, explanation: answer_key.explanation, standing }
+}
+
+fn current_record(db: State, reader: Reader, question_id: Str) -> Record? {
+  revision = try db.questions.get(question_id)?.revision
+  mastery.current(access.record(db, reader, question_id), revision)
+}
+
+fn answer_count(db: State, reader: Reader, question_id: Str) -> Int {
+  current_record(db, reader, question_id)?.answer_count else 0
+}

@@ -1,0 +1,171 @@
+import calls { Edit }
+import tasks
+import server/scenarios { TestClient, anonymous, kill, start, wait }
+import ./account { joined, signed_in }
+import ./groups { Heading }
+import ./main { play }
+import ./questions { add_group, delete_question, labeled, reword, wording }
+
+pub fn next_turn(student: TestClient, group_id: Text? = none) -> Turn {
+  student.send(Server.practice.next(group_id)) else panic("there are no questions")
+}
+
+// Answers whatever is served, and returns its label.
+pub fn answer_next(student: TestClient, is_right: Bool, group_id: Text? = none) -> Text {
+  wait(1s)
+  served = next_turn(student, group_id)
+  _ = student.send(Server.practice.answer(served.ticket, if is_right { :c } else { :a }))
+  served.card.label
+}
+
+// Gives two right answers to each of these questions, which the student hasn't yet tried.
+pub fn master(student: TestClient, labels: [Str]) {
+  questions = student.send(Server.progress.mine()).groups.flat_map(it => copy it.questions)
+  for question in questions.filter(it => labels.has(it.label)) {
+    for answer_count in 0..2 {
+      ticket = Ticket { question_id: question.id, revision: 1, answer_count }
+      _ = student.send(Server.practice.answer(ticket, :c))
+    }
+  }
+}
+
+pub fn standings(student: TestClient) -> List<Standing> {
+  student.send(Server.progress.mine()).groups.flat_map(it => it.standings())
+}
+
+pub fn scores(student: TestClient) -> (Int, Int) {
+  score = student.send(Server.progress.mine()).score
+  (score.lowest, score.highest)
+}
+
+test "practice finishes the nearest group, taking its questions in turn, and then reviews"
+    with scenarios {
+  play(() => {
+    (ida, ann) = (signed_in("admin"), joined("ann"))
+    expect ann.send(Server.practice.next(none)) is none
+    _ = [add_group(ida, "ORB", 3), add_group(ida, "ANT", 2), add_group(ida, "NEW", 0)]
+    expect [true, false, true, true].map(it => answer_next(ann, it))
+      == ["ANT01", "ANT02", "ANT01", "ANT02"]
+    expect scores(ann) == (0, 1)
+    expect answer_next(ann, true) == "ANT02" and scores(ann) == (1, 1)
+
+    for _ in 0..6 { expect answer_next(ann, true).starts_with("ORB") }
+    expect scores(ann) == (2, 2)
+    expect answer_next(ann, false) == "ANT01" and scores(ann) == (1, 2)
+  })
+}
+
+test "a student can choose another group, even one that they've mastered" with scenarios {
+  play(() => {
+    (ida, ann) = (signed_in("admin"), joined("ann"))
+    (orbits, antennas) = (add_group(ida, "ORB", 3), add_group(ida, "ANT", 1))
+    expect next_turn(ann, orbits).card.label == "ORB01"
+    master(ann, ["ANT01"])
+    expect next_turn(ann, antennas).card.label == "ANT01"
+  })
+}
+
+test "changing any part of a question resets it for everyone, even if it's changed back"
+    with scenarios {
+  play(() => {
+    (ida, ann, bo) = (signed_in("admin"), joined("ann"), joined("bo"))
+    _ = add_group(ida, "ORB", 2)
+    for student in [copy ann, copy bo] { master(student, ["ORB01", "ORB02"]) }
+    var changed = wording("ORB 1?")
+    match each(0..4) {
+      0 => changed.prompt = "Reworded?"
+      1 => changed.choices.b = "Still wrong"
+      2 => changed.right = :d
+      else => changed.explanation = ""
+    }
+
+    for new_wording in [changed, wording("ORB 1?")] {
+      reword(ida, "ORB01", new_wording)
+      expect standings(ann) == [:changed, :mastered] and scores(ann) == (0, 1)
+      expect standings(bo) == [:changed, :mastered]
+    }
+
+    expect answer_next(ann, true) == "ORB01" and standings(ann) == [:halfway, :mastered]
+  })
+}
+
+test "saving a question as it was, or renaming its group, resets nothing" with scenarios {
+  play(() => {
+    (ida, ann) = (signed_in("admin"), joined("ann"))
+    orbits = add_group(ida, "ORB", 1)
+    master(ann, ["ORB01"])
+    reword(ida, "ORB01", labeled(ida, "ORB01").wording)
+    (was, now) =
+      (Heading { code: "ORB", title: "About ORB" }, Heading { code: "SKY", title: "Sky" })
+    _ = ida.send(Server.groups.rename(orbits, Edit.of(was, now)))
+    expect scores(ann) == (1, 1)
+  })
+}
+
+test "adding a question reopens its group, and deleting it closes the group again" with scenarios {
+  play(() => {
+    (ida, ann) = (signed_in("admin"), joined("ann"))
+    orbits = add_group(ida, "ORB", 1)
+    master(ann, ["ORB01"])
+    ida.send(Server.questions.add(orbits, wording("Another?")))
+    expect answer_next(ann, false) == "ORB02" and scores(ann) == (0, 1)
+
+    served = next_turn(ann)
+    delete_question(ida, "ORB02")
+    expect ann.send(Server.practice.answer(served.ticket, :c)) fails e
+      and e.message.contains("taken out of the pool")
+    expect scores(ann) == (1, 1)
+  })
+}
+
+test "an answer that races a change never counts toward the new wording" with scenarios {
+  play(() => {
+    simulate(only: [], () => {
+      (ida, ann) = (signed_in("admin"), joined("ann"))
+      _ = add_group(ida, "ORB", 1)
+      answering = Server.practice.answer(next_turn(ann).ticket, :c)
+      _ = tasks.map_index(2, i => {
+        if i == 0 { reword(ida, "ORB01", wording("New?")) } else { _ = ann.post_call(answering) }
+      })
+
+      expect ann.send(answering) fails e and e.message.starts_with("An instructor has changed")
+      expect standings(ann)[0] is :changed | :unseen
+    })
+  })
+}
+
+test "one answer counts once, from several tabs at once or again after a restart" with scenarios {
+  play(() => {
+    ann = joined("ann")
+    _ = add_group(signed_in("admin"), "ORB", 1)
+    answering = Server.practice.answer(next_turn(ann).ticket, :c)
+    expect tasks.map_index(4, _ => ann.post_call(answering)).count(it => it.status() == 200) == 1
+    kill()
+    start([])
+    expect ann.send(answering) fails e and e.message.starts_with("You've already answered")
+    expect standings(ann) == [:halfway]
+    expect anonymous().send(answering) fails e and e.kind is :signed_out
+  })
+}
+
+test "choices change places between tries, unless one refers to the others" with scenarios {
+  play(() => {
+    (ida, ann) = (signed_in("admin"), joined("ann"))
+    _ = add_group(ida, "ORB", 1)
+    expect orders_served(ann).size > 1
+    var fixed = wording("Which?")
+    fixed.choices.d = "None of the above"
+    reword(ida, "ORB01", fixed)
+    expect orders_served(ann) == Set.of(["abcd"].map(it => Text(it)))
+  })
+}
+
+fn orders_served(student: TestClient) -> Set<Text> {
+  var orders = Set<Text>()
+  for _ in 0..6 {
+    _ = orders.add(next_turn(student).card.choices.map(it => it.letter.name).join(""))
+    _ = answer_next(student, false)
+  }
+
+  orders
+}
