@@ -4,6 +4,7 @@ import icons { Icon }
 import router
 import widgets/dialog
 import widgets/toasts
+import widgets/tooltips
 import ./sign_in { SignInAgain }
 import ../../src/account
 
@@ -16,6 +17,7 @@ pub view Layout(children: view()) {
   <div class.signed-out={Server.session_ended}>children()</div>
   <dialog.ConfirmDialog/>
   <toasts.ToastList/>
+  <tooltips.Tooltips/>
 
   // The last title wins, and the screen's may be private.
   if Server.session_ended { <title>"Sign in again"</title> }
@@ -38,6 +40,8 @@ pub view Shell(children: view()) in Layout {
         if @me.is_instructor {
           <NavLink section="pool" icon={icons.library_big} label="Pool"/>
           <NavLink section="people" icon={icons.contact} label="People"/>
+        } else {
+          <NavLink section="progress" icon={icons.orbit} label="Progress"/>
         }
       </nav>
       <div class="row">
@@ -70,4 +74,10 @@ pub view Empty(icon: icons.Drawing, title: Str, children: view()) {
 
 pub view BackLink(to: Href, label: Str) {
   <a class="back" href={to}><Icon name={icons.arrow_left}/>{label}</a>
+}
+
+pub view NoQuestions() {
+  <Empty icon={icons.satellite_dish} title="No signal yet">
+    <p>"The pool has no questions. They'll show up here as soon as an instructor adds some."</p>
+  </Empty>
 }

@@ -1,0 +1,63 @@
+import test_tabs { BrowserTab, css }
+import server/scenarios { TestClient, becomes_true }
+import ./account { joined, signed_in }
+import ./main { play }
+import ./practice { answer_next, master }
+import ./questions { add_group, reword, wording }
+
+// Five groups are on the exam, so four make a pass. Returns their ids.
+pub fn add_pool(instructor: TestClient) -> List<Text> {
+  sizes = [("ORB", 2), ("ANT", 3), ("NEW", 0), ("DOP", 2), ("LAW", 1), ("PWR", 2)]
+  sizes.map(((code, size)) => add_group(instructor, code, size))
+}
+
+// The unluckiest draw, the luckiest, and the pass mark.
+pub fn figures(tab: BrowserTab) -> List<Text> { tab.texts(css(".figures dd")) }
+
+fn segments(tab: BrowserTab) -> List<Int> {
+  ["sure", "lucky", "open"].map(kind => tab.count(css(".segment.{kind}")))
+}
+
+test "a student reads their scores, and what each group is worth" with scenarios, test_tabs {
+  play(() => {
+    ann = joined("ann")
+    tab = ann.open_tab("/")
+    expect tab.is_visible("No signal yet")
+    ids = add_pool(signed_in("admin"))
+    master(ann, ["ORB01", "ORB02", "ANT01", "DOP02"])
+    _ = [answer_next(ann, true, ids[1]), answer_next(ann, false, ids[1])]
+    tab.reload()
+
+    expect figures(tab) == ["1 of 5", "3 of 5", "4 of 5"] and segments(tab) == [1, 2, 2]
+    expect tab.has_text(css(".arc .figure"), "1 / 5")
+    expect tab.is_visible("No draw passes yet")
+    expect tab.is_visible("Mastering 3 more groups makes every draw a pass.")
+    expect tab.texts(css(".worth")) == [
+      "Sure point",
+      "Depends on the draw",
+      "Depends on the draw",
+      "No point yet",
+      "No point yet",
+    ]
+    expect tab.texts(css(".left")) == ["All mastered", "2 to go", "1 to go", "1 to go", "2 to go"]
+    expect tab.count(css(`.pip.halfway[aria-label="ANT02: Right once"]`)) == 1
+    expect tab.count(css(`.pip.missed[aria-label="ANT03: Missed last time"]`)) == 1
+    expect tab.texts(css(".nearest .code")) == ["DOP"] and tab.is_visible("Practice DOP, 1 to go")
+  })
+}
+
+test "a sure pass is taken back on an open screen when a question changes"
+    with scenarios, test_tabs {
+  play(() => {
+    (ida, ann) = (signed_in("admin"), joined("ann"))
+    _ = add_pool(ida)
+    master(ann, ["ORB01", "ORB02", "DOP01", "DOP02", "LAW01", "PWR01", "PWR02"])
+    tab = ann.open_tab("/progress")
+    expect tab.is_visible("Every draw is a pass") and segments(tab) == [4, 0, 1]
+
+    reword(ida, "PWR02", wording("Reworded?"))
+    expect becomes_true(5s, () => tab.is_visible("Passing depends on the draw"))
+    expect figures(tab) == ["3 of 5", "4 of 5", "4 of 5"]
+    expect tab.count(css(`.pip.changed[aria-label="PWR02: Changed, so reset"]`)) == 1
+  })
+}
