@@ -1,6 +1,7 @@
 import calls { Edit }
 import tasks
-import server/scenarios { TestClient, anonymous, kill, start, wait }
+import test_tabs { BrowserTab, css }
+import server/scenarios { TestClient, anonymous, becomes_true, kill, start, wait }
 import ./account { joined, signed_in }
 import ./groups { Heading }
 import ./main { play }
@@ -168,4 +169,102 @@ fn orders_served(student: TestClient) -> Set<Text> {
   }
 
   orders
+}
+
+// ## Through the page
+
+fn check_answer(tab: BrowserTab, choice: Str) {
+  wait(1s)
+  tab.click(choice)
+  tab.click("Check answer")
+}
+
+test "a student misses a question, masters it, and loses it in review" with scenarios, test_tabs {
+  play(() => {
+    ann = joined("ann")
+    _ = add_group(signed_in("admin"), "ORB", 1)
+    tab = ann.open_tab("/")
+    tab.click("Practice ORB, 1 to go")
+    expect tab.is_visible("ORB 1?") and tab.is_disabled("Check answer")
+    for (choice, verdict, lowest) in [
+      ("Way off", "Not this time. It takes two right in a row.", 0),
+      ("Right", "Right. Once more, and it's mastered.", 0),
+      ("Right", "Right twice running. That's mastered.", 1),
+      ("Right", "Right, and still mastered.", 1),
+      ("Wrong", "Not this time, so it's no longer mastered.", 0),
+    ] {
+      expect not tab.is_visible("Because of physics.") and tab.count(css(".choice.chosen")) == 0
+      check_answer(tab, choice)
+      expect tab.is_visible(verdict) and tab.is_visible("Because of physics.")
+      expect tab.texts(css(".choice.right .words")) == ["Right"]
+      expect tab.texts(css(".choice.chosen .words")) == [choice]
+      expect tab.has_text(css(".arc .figure"), "{lowest} / 1")
+      wait(1s)
+      tab.click("Next question")
+    }
+  })
+}
+
+test "a letter's key chooses what's shown at that letter" with scenarios, test_tabs {
+  play(() => {
+    ann = joined("ann")
+    _ = add_group(signed_in("admin"), "ORB", 2)
+    tab = ann.open_tab("/practice")
+    for _ in 0..4 {
+      position = tab.texts(css(".words")).find("Right") else panic("it isn't offered")
+      for key in [Letter.all[position].name, "enter", "enter"] {
+        wait(1s)
+        tab.press(key)
+      }
+    }
+
+    expect tab.is_visible("Whole pool mastered") and scores(ann) == (1, 1)
+  })
+}
+
+test "a student practices the group that they chose, and can switch back"
+    with scenarios, test_tabs {
+  play(() => {
+    (ida, ann) = (signed_in("admin"), joined("ann"))
+    _ = [add_group(ida, "ORB", 1), add_group(ida, "ANT", 2)]
+    master(ann, ["ORB01"])
+    tab = ann.open_tab("/")
+    tab.click("About ORB")
+    expect tab.is_visible("ORB 1?") and tab.is_visible("Group mastered")
+    tab.click("Right")
+    tab.click("Switch to ANT, which is nearest completion")
+    expect tab.is_visible("ANT 1?") and tab.is_visible("Nearest completion")
+    master(ann, ["ANT01"])
+    expect becomes_true(5s, () => tab.is_visible("2 on the luckiest draw, and 2 to pass"))
+    expect tab.has_text(css(".arc .figure"), "1 / 2")
+  })
+}
+
+test "an answer to the old wording is refused, and the new is shown" with scenarios, test_tabs {
+  play(() => {
+    (ida, ann) = (signed_in("admin"), joined("ann"))
+    _ = add_group(ida, "ORB", 1)
+    tab = ann.open_tab("/practice")
+    tab.click("Right")
+    reword(ida, "ORB01", wording("Reworded?"))
+    wait(2s)
+    tab.click("Check answer")
+    expect tab.has_text(css("body"), "An instructor has changed that question")
+    expect tab.is_visible("Reworded?") and tab.count(css("input:checked")) == 0
+    expect standings(ann) == [:unseen]
+    check_answer(tab, "Right")
+    expect standings(ann) == [:halfway]
+  })
+}
+
+test "an answer counts once, whatever the network does" with scenarios, test_tabs {
+  play(() => {
+    ann = joined("ann")
+    _ = add_group(signed_in("admin"), "ORB", 1)
+    tab = ann.open_tab("/practice")
+    tab.set_network(each(:lost_request(1), :lost_reply(1), :repeat(5s)))
+    check_answer(tab, "Right")
+    wait(45s)
+    expect tab.is_visible("Right. Once more, and it's mastered.") and standings(ann) == [:halfway]
+  })
 }

@@ -8,6 +8,7 @@ import ./pool_screen
 import ./group_screen
 import ./home_screen
 import ./people_screen
+import ./practice_screen
 import ./progress_screen
 import ./reset_screens
 import ./welcome { Welcome }

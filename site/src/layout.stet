@@ -43,6 +43,7 @@ pub view Shell(children: view()) in Layout {
         } else {
           <NavLink section="progress" icon={icons.orbit} label="Progress"/>
         }
+        <NavLink section="practice" icon={icons.radio_tower} label="Practice"/>
       </nav>
       <div class="row">
         <a class="account" href="/account" aria-label="Your account">

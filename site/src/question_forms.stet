@@ -44,6 +44,7 @@ pub view EditQuestionDialog(listed: ListedQuestion, on.close) {
       }
     >
       <h2>"Edit {listed.label}"</h2>
+      <p class="alert warning">"Any change resets this question's mastery for everyone."</p>
       <WordingFields wording={edit @draft}/>
       <footer>
         <button type="button" on.click={on.close()}>"Cancel"</button>

@@ -1,0 +1,139 @@
+// One question at a time, with the scores beside it.
+import widgets/shortcuts
+import ../../share/choices { Letter }
+import ../../src/practice { Marking, Turn }
+import ../../src/progress { GroupProgress, Progress }
+import ./choice_list { ChoiceList, key_at }
+import ./layout { NoQuestions, Shell }
+import ./progress_parts { Pips }
+import ./score_arc { ScoreArc }
+
+// Once the student has chosen, their question stays on the screen until they move on, even though
+// the server is by then offering the next.
+data Attempt { turn: Turn, letter: Letter, marking: Marking? = none }
+
+view PracticeScreen(group: Text? = none) at "/practice" in Shell {
+  live offered = await Server.practice.next(group)
+  live progress = await Server.progress.mine()
+  var attempt: Attempt? = none
+  var listener = shortcuts.Listener()
+  live turn = if @attempt is some(attempt) { some(attempt.turn) } else { @offered }
+  live commands = [0, 1, 2, 3].map(position => {
+    shortcuts.Command { id: position, label: "Choose {key_at(position)}", keys: key_at(position) }
+  })
+
+  task start_over {
+    restart on group
+
+    @attempt = none
+  }
+
+  fn choose(letter: Letter) {
+    shown = @turn else return
+    if @attempt?.marking is none and not check.running {
+      @attempt = Attempt { turn: shown, letter }
+    }
+  }
+
+  fn choose_by_key(position: Int) {
+    card = @turn?.card else return
+    choose(card.choices[position].letter)
+    Window.focus("choice-{card.question_id}-{position}")
+  }
+
+  action check() {
+    skip if running
+
+    sent = @attempt else return
+    marking = await Server.practice.answer(sent.turn.ticket, sent.letter) catch error {
+      // After a refusal the question is out of date. After an outage it can be sent again.
+      if error.kind is :invalid | :not_found { @attempt = none }
+      fail error
+    }
+
+    @attempt = Attempt { ..sent, marking }
+  }
+
+  <div
+    on.keydown={if @listener.press(event, @commands) is some(position) { choose_by_key(position) }}
+  >
+    <title>"Practice"</title>
+    if @turn is some(turn) {
+      <div class="practice">
+        <form class="card" on.submit={check()}>
+          <div class="row">
+            <h1 class="code">{turn.card.label}</h1>
+            <small class="standing muted end">
+              {(@attempt?.marking?.standing else turn.standing).label}
+            </small>
+          </div>
+          <ChoiceList
+            card={turn.card}
+            chosen={@attempt?.letter}
+            right={@attempt?.marking?.right}
+            on.choose={choose(value)}
+          />
+          if @attempt is some(attempt) and attempt.marking is some(marking) {
+            <Verdict marking={marking} was_mastered={turn.standing is :mastered}/>
+            <button type="button" class="primary" autofocus on.click={@attempt = none}>
+              "Next question"
+            </button>
+          } else {
+            <div class="row">
+              <button class="primary" disabled={@attempt is none}>"Check answer"</button>
+              <small class="muted end wide-only">"Or press A to D, and then Enter"</small>
+            </div>
+          }
+        </form>
+        <Sidebar progress={@progress} turn={turn} is_chosen={group is not none}/>
+      </div>
+    } else {
+      <NoQuestions/>
+    }
+  </div>
+}
+
+view Verdict(marking: Marking, was_mastered: Bool) {
+  <div class="verdict" class.missed={marking.standing is :missed} role="status">
+    <strong>
+      match (marking.standing, was_mastered) {
+        (:mastered, true) => "Right, and still mastered."
+        (:mastered, false) => "Right twice running. That's mastered."
+        (:halfway, _) => "Right. Once more, and it's mastered."
+        (_, true) => "Not this time, so it's no longer mastered."
+        (_, false) => "Not this time. It takes two right in a row."
+      }
+    </strong>
+    if not marking.explanation.is_blank() { <p>{marking.explanation}</p> }
+  </div>
+}
+
+view Sidebar(progress: Progress, turn: Turn, is_chosen: Bool) {
+  live score = progress.score
+
+  <aside>
+    if progress.groups.first_where(it => it.id == turn.group_id) is some(group) {
+      <div class="card stack">
+        <p class="eyebrow">{why_served(progress, group, is_chosen)}</p>
+        <h2 class="group-title">{group.title}</h2>
+        <Pips group={group} current_id={turn.card.question_id}/>
+        if is_chosen and progress.nearest is some(nearest) and nearest.id != group.id {
+          <a href="/practice">
+            "Switch to {nearest.code.upper_ascii()}, which is nearest completion"
+          </a>
+        }
+      </div>
+    }
+    <div class="sky dark scores">
+      <ScoreArc score={@score}/>
+      <p>"{@score.highest} on the luckiest draw, and {@score.needed} to pass"</p>
+    </div>
+  </aside>
+}
+
+fn why_served(progress: Progress, group: GroupProgress, is_chosen: Bool) -> Str {
+  if progress.nearest is none { return "Whole pool mastered" }
+  if group.questions_left == 0 { return "Group mastered" }
+  if progress.nearest?.id == group.id { return "Nearest completion" }
+  if is_chosen { "Your choice of group" } else { "This group" }
+}
