@@ -25,11 +25,19 @@ fn Wording.answer_key(self) -> Private<AnswerKey> {
   Private(key_owner, AnswerKey { right: @right, explanation: @explanation })
 }
 
+pub fn Wording.as_question(self, group_id: Str, number: Int) -> Question {
+  Question { group_id, number, prompt: @prompt, choices: @choices, answer_key: @answer_key() }
+}
+
 // If two choices read the same, a student could pick the right words and be marked wrong. Case
 // counts, since mW isn't MW.
-fn Wording.check_choices_differ(self) {
+pub fn Wording.repeats_a_choice(self) -> Bool {
   texts = Set.of(Letter.all.map(letter => Text(unicode.trim(@choices.text(letter)))))
-  if texts.size < Letter.all.size { fail calls.invalid("Two of the choices are the same.") }
+  texts.size < Letter.all.size
+}
+
+fn Wording.check_choices_differ(self) {
+  if @repeats_a_choice() { fail calls.invalid("Two of the choices are the same.") }
 }
 
 export query in_group(staff: Staff, db: State, group_id: Text) -> GroupPage {
@@ -46,9 +54,7 @@ export mutation add(_: Staff, edit db: State, edit tx: Tx, group_id: Text, wordi
   _ = groups.find(db, group_id)
   wording.check_choices_differ()
   number = (db.questions_in(group_id).last()?.1.number else 0) + 1
-  Wording { prompt, choices, .. } = wording
-  question = Question { group_id, number, prompt, choices, answer_key: wording.answer_key() }
-  db.questions.insert(tx.new_id(), question)
+  db.questions.insert(tx.new_id(), wording.as_question(group_id, number))
 }
 
 // Saving a question as it was makes no new revision, so it resets nobody's mastery.

@@ -1,0 +1,132 @@
+// Reads questions in the layout that US license pools are published in, with an optional
+// explanation of our own. Headings and notes between the questions are skipped.
+//
+//     T8B - Satellite operation
+//     T8B01 (C) [97.3]
+//     What is a LEO satellite?
+//     A. …
+//     D. …
+//     Why: …
+//     ~~
+import calls { CallError }
+import unicode
+import ../share/choices { Choices, ChoiceText, Letter }
+import ./groups { Heading }
+import ./pool { Explanation, GroupCode, GroupTitle, Prompt }
+import ./questions { Wording }
+
+pub data ReadQuestion { heading: Heading, number: Int, wording: Wording }
+
+// A question's first line, such as "T8B01 (C)".
+data Opening { code: GroupCode, number: Int, right: Letter }
+
+// The lines of one question. `parts` has its prompt, and then as many as have been read of its four
+// choices and its explanation.
+data Block { line_number: Int, opening: Opening, parts: List<Text> = [""], is_open: Bool = true }
+
+// What begins each part after the prompt.
+const markers: [Str] = ["A.", "B.", "C.", "D.", "Why:"]
+const parts_needed = 5
+
+pub fn read(text: Str) -> List<ReadQuestion> {
+  var blocks = List<Block>(), titles = Map<Text, Text>()
+  for index, raw_line in text.lines() {
+    line = unicode.trim(raw_line)
+    if read_opening(line) is some(opening) {
+      blocks.push(Block { line_number: index + 1, opening })
+    } else if blocks.last()?.is_open == true {
+      blocks[blocks.size - 1].add_line(line, index + 1)
+    } else if is_marked(line) {
+      fail problem(index + 1, "this isn't in a question. Begin each with a line such as T8B01 (C).")
+    } else if read_heading(line) is some(heading) {
+      titles[heading.code] = heading.title
+    }
+  }
+
+  check_labels_differ(blocks)
+  blocks.map(block => block.finish(titles))
+}
+
+fn is_marked(line: Str) -> Bool {
+  line.starts_with("E. ") or markers.any(marker => line.starts_with("{marker} "))
+}
+
+fn problem(line_number: Int, what: Str) -> CallError { calls.invalid("Line {line_number}: {what}") }
+
+// The label's last two digits are the question's number, and the rest is its group's code.
+fn read_opening(line: Str) -> Opening? {
+  (label, some(rest)) = line.cut('(') else return none
+  (letter, some(_)) = rest.cut(')') else return none
+  code = label.trim().first_bytes(max(0, label.trim().size - 2))
+  digits = try label.trim().strip_prefix(code)
+  Opening {
+    code: try GroupCode.of(code.upper_ascii()),
+    number: try digits.parse_digits(10),
+    right: try Letter.from_name(letter.lower_ascii()),
+  }
+}
+
+// A published heading can list topics for several lines, so a long one is cut short.
+fn read_heading(line: Str) -> Heading? {
+  (code, some(rest)) = line.cut(' ') else return none
+  title = (rest.strip_prefix("-") else rest.strip_prefix("–") else rest).trim()
+  Heading {
+    code: try GroupCode.of(code.upper_ascii()),
+    title: try (GroupTitle.of(title) else GroupTitle.of(title.cut(';').0.first_bytes(120))),
+  }
+}
+
+fn Block.add_line(edit self, line: Str, line_number: Int) {
+  if line == "~~" or line.is_empty() {
+    @is_open = line.is_empty() and @parts.size < parts_needed
+  } else if markers.get(@parts.size - 1) is some(marker)
+      and line.strip_prefix(marker) is some(rest) {
+    @parts.push(unicode.trim(rest))
+  } else if is_marked(line) {
+    fail problem(line_number, "this is out of place. A question has choices A to D, in that order.")
+  } else {
+    @parts[@parts.size - 1].add(" {line}")
+  }
+}
+
+fn Block.label(self) -> Text { pool.label(@opening.code, @opening.number) }
+
+fn Block.finish(self, titles: Map<Text, Text>) -> ReadQuestion {
+  if @parts.size < parts_needed {
+    fail problem(@line_number, "{@label()} needs four choices, on lines that begin A. to D.")
+  }
+
+  wording = @wording() else fail problem(@line_number, "part of {@label()} is blank or too long.")
+  if wording.repeats_a_choice() {
+    fail problem(@line_number, "two of the choices in {@label()} are the same.")
+  }
+
+  Opening { code, number, .. } = @opening
+  title = titles.get(code) else "Group {code}"
+  ReadQuestion { heading: Heading { code, title }, number, wording }
+}
+
+fn Block.wording(self) -> Wording? {
+  choices = Choices {
+    a: try ChoiceText.of(@parts[1]),
+    b: try ChoiceText.of(@parts[2]),
+    c: try ChoiceText.of(@parts[3]),
+    d: try ChoiceText.of(@parts[4]),
+  }
+
+  Wording {
+    prompt: try Prompt.of(@parts[0].trim()),
+    choices,
+    right: @opening.right,
+    explanation: try Explanation.of(@parts.get(5) else ""),
+  }
+}
+
+fn check_labels_differ(blocks: [Block]) {
+  var labels = Set<Text>()
+  for block in blocks {
+    if not labels.add(block.label()) {
+      fail problem(block.line_number, "there's already a question {block.label()} above.")
+    }
+  }
+}

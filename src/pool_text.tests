@@ -1,0 +1,64 @@
+const a_to_d = "A. One\nB. Two\nC. Three\nD. Four\n"
+
+fn refusal(text: Str) -> Text {
+  _ = read(text) catch error { return error.message }
+  ""
+}
+
+test "a published pool is read, with its wrapped lines and without its notes" {
+  text = """
+    SUBELEMENT T8 – SIGNALS - [4 Exam Questions - 4 Groups]
+    T8B – Satellite operation
+    T8B01 (C) [97.3]
+    What is a LEO
+    satellite?
+
+    A. One
+    B. Two and
+    a half
+    C. Three
+    D. Four
+    Why: It's low.
+    ~~
+    T8B02 Question Deleted (section not renumbered)
+    t8c12 (a)
+    Which?
+    {a_to_d}
+    """
+  [first, second] = read(text.replace("\n", each("\n", "\r\n"))) else panic("there are two")
+  expect first.heading == Heading { code: "T8B", title: "Satellite operation" }
+    and first.number == 1
+  expect first.wording == Wording {
+    prompt: "What is a LEO satellite?",
+    choices: Choices { a: "One", b: "Two and a half", c: "Three", d: "Four" },
+    right: :c,
+    explanation: "It's low.",
+  }
+
+  expect second.heading == Heading { code: "T8C", title: "Group T8C" } and second.number == 12
+  expect second.wording.right == :a and second.wording.explanation == ""
+}
+
+test "a long heading is cut at its first topic" {
+  text = "T1A Licensing; {"and more; ".repeat(20)}\nT1A01 (A)\nWhich?\n{a_to_d}"
+  expect read(text)[0].heading.title == "Licensing"
+}
+
+test "a mistake is reported with its line" {
+  good = "T1A01 (A)\nWhich?\n{a_to_d}~~\n"
+  expect refusal("{good}T1A02 (B)\nWhich?\nA. One\nB. Two")
+    == "Line 8: T1A02 needs four choices, on lines that begin A. to D."
+  expect refusal("{good}T1A02\nWhich?\n{a_to_d}").starts_with("Line 10: this isn't in a question.")
+  expect refusal("{good}T1A02 (B)\n{a_to_d}") == "Line 8: part of T1A02 is blank or too long."
+  expect refusal("{good}{good}") == "Line 8: there's already a question T1A01 above."
+  expect refusal(good.replace("Four", "One")) == "Line 1: two of the choices in T1A01 are the same."
+}
+
+test "a fifth choice, or a question with no label, isn't taken for the end of choice D" {
+  expect refusal("T1A01 (A)\nWhich?\n{a_to_d}E. Five").starts_with("Line 7: ")
+  expect refusal("T1A01 (A)\nWhich?\n{a_to_d}And this?\n{a_to_d}").starts_with("Line 8: ")
+}
+
+test "no text makes the reader panic" (noise: List<Text>) {
+  _ = refusal(noise.map(it => "{it} (A)\n{it}\n{a_to_d}{it} {it}").join("\n"))
+}
