@@ -4,6 +4,7 @@ import server/http
 import ./account
 import ./account_mail
 import ./groups
+import ./importing
 import ./people
 import ./practice
 import ./progress
@@ -22,6 +23,7 @@ pub fn config() -> http.Config {
 pub fn add(edit router: backend.Router) {
   account.add_routes(edit router)
   groups.add_routes(edit router)
+  importing.add_routes(edit router)
   people.add_routes(edit router)
   practice.add_routes(edit router)
   progress.add_routes(edit router)

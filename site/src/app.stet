@@ -7,6 +7,7 @@ import ./account_screen
 import ./pool_screen
 import ./group_screen
 import ./home_screen
+import ./import_screen
 import ./people_screen
 import ./practice_screen
 import ./progress_screen

@@ -16,6 +16,7 @@ view PoolScreen() at "/pool" in Shell {
       <h1>"Question pool"</h1>
       <p>"An exam takes one question from each group."</p>
     </hgroup>
+    <a class="button" href="/pool/import"><Icon name={icons.clipboard_paste}/>"Import"</a>
     <button class="primary" on.click={@is_adding = true}>
       <Icon name={icons.plus}/>
       "Add a group"
@@ -24,6 +25,7 @@ view PoolScreen() at "/pool" in Shell {
   if @listed_groups.is_empty() {
     <Empty icon={icons.library_big} title="The pool is empty">
       <p>"Add a group for each topic on the exam, and then its questions."</p>
+      <a href="/pool/import">"Or paste a whole pool, or start from the satellite sample"</a>
     </Empty>
   } else {
     <ul class="list">

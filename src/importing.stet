@@ -1,0 +1,55 @@
+// Adding many questions at once, from pasted text. An import never changes a question that's
+// already in the pool, so it can't reset one, and it's harmless to repeat.
+import calls
+import server/backend { Staff, Tx }
+import ./groups { Heading }
+import ./pool { Group }
+import ./pool_text { ReadQuestion }
+import ./state { State }
+
+// What an import would do to one group.
+pub data PlannedGroup { key code: Text, title: Text, new_count: Int = 0, skipped_count: Int = 0 }
+
+const sample_text: Str = embed "sample_pool.txt"
+
+export query sample(_: Staff) -> Text { sample_text }
+
+export query preview(_: Staff, db: State, text: Text) -> List<PlannedGroup> {
+  var planned = Map<Text, PlannedGroup>()
+  for question in pool_text.read(text) {
+    Heading { code, title } = question.heading
+    saved_title = db.groups.find(it => it.code, code)?.1.title
+    edit group = planned.get_or_insert(code, PlannedGroup { code, title: saved_title else title })
+    if is_in_pool(db, question) { group.skipped_count += 1 } else { group.new_count += 1 }
+  }
+
+  planned.values()
+}
+
+// Returns how many questions were added.
+export mutation add(_: Staff, edit db: State, edit tx: Tx, text: Text) -> Int {
+  questions = pool_text.read(text)
+  if questions.is_empty() { fail calls.invalid("There are no questions in that text.") }
+  new_questions = questions.filter(question => not is_in_pool(db, question))
+  for question in new_questions {
+    group_id = find_or_add_group(edit db, edit tx, question.heading)
+    db.questions.insert(tx.new_id(), question.wording.as_question(group_id, question.number))
+  }
+
+  new_questions.size
+}
+
+fn is_in_pool(db: State, question: ReadQuestion) -> Bool {
+  (group_id, _) = db.groups.find(it => it.code, question.heading.code) else return false
+  db.questions
+    .all_with_key(it => it.group, group_id)
+    .values()
+    .any(it => it.number == question.number)
+}
+
+fn find_or_add_group(edit db: State, edit tx: Tx, heading: Heading) -> Text {
+  if db.groups.find(it => it.code, heading.code) is some((id, _)) { return id }
+  id = tx.new_id()
+  db.groups.insert(id, Group { code: heading.code, title: heading.title })
+  id
+}

@@ -1,0 +1,54 @@
+import test_tabs { css }
+import server/scenarios { becomes_true }
+import ./account { joined, signed_in }
+import ./main { play }
+import ./practice { master, scores }
+import ./questions { add_group, labeled }
+import ./progress
+
+fn pasted(labels: [Str]) -> Text {
+  labels.map(label => "{label} (B)\nPasted?\nA. 1\nB. 2\nC. 3\nD. 4\n~~\n").join("")
+}
+
+test "an instructor starts from the sample pool" with scenarios, test_tabs {
+  play(() => {
+    tab = signed_in("admin").open_tab("/pool")
+    tab.click("Import")
+    tab.click("Use the satellite sample")
+    tab.click("Add 28 questions")
+    expect tab.address() == "/pool" and tab.is_visible("Added 28 questions.")
+    expect tab.texts(css("li .code")) == ["ORB", "DOP", "MOD", "ANT", "OPS", "LAW", "ELE", "SAF"]
+  })
+}
+
+test "an import says what it will add, and leaves what's there alone" with scenarios, test_tabs {
+  play(() => {
+    (ida, ann) = (signed_in("admin"), joined("ann"))
+    _ = add_group(ida, "orb", 1)
+    master(ann, ["ORB01"])
+    tab = ida.open_tab("/pool/import")
+    tab.type("Questions to import", "ORB01 (A)")
+    expect becomes_true(5s, () => tab.has_text(css(".alert"), "Line 1: ORB01 needs four choices"))
+
+    tab.type("Questions to import", pasted(["ORB01", "ORB07", "ORB03", "ANT01"]))
+    expect becomes_true(5s, () => {
+      tab.texts(css("li small")) == ["2 new, 1 skipped as already in the pool", "1 new"]
+    })
+
+    tab.click("Add 3 questions")
+    expect labeled(ida, "ORB01").wording.prompt == "orb 1?" and scores(ann) == (0, 1)
+    expect labeled(ida, "ORB07").wording.right == :b
+    expect ann.send(Server.progress.mine()).groups[0].questions.map(it => it.label)
+      == ["ORB01", "ORB03", "ORB07"]
+  })
+}
+
+test "a text with a mistake in it adds nothing, and nor does a student" with scenarios {
+  play(() => {
+    (ida, good) = (signed_in("admin"), pasted(["ORB01"]))
+    expect ida.send(Server.importing.add("{good}ORB02 (A)")) fails e and e.kind is :invalid
+    expect ida.send(Server.importing.add("Hello")) fails e and e.kind is :invalid
+    expect joined("ann").send(Server.importing.add(good)) fails e and e.kind is :forbidden
+    expect ida.send(Server.groups.list()).is_empty()
+  })
+}
