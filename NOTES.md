@@ -39,3 +39,4 @@ The brief leaves these open. Each says what the app does today.
 - A question has four different choices. They're shuffled for each try, unless one begins with "All", "None", "Both" or "Neither".
 - Adding a question to a mastered group reopens it. Deleting a question or a group deletes everyone's answers to it.
 - An import adds all of its new questions or none. It skips any whose label, such as T8B01, is already in the pool.
+- The class is every student who has joined or accepted an invitation, and isn't disabled. Instructors can practice too, but aren't in it.

@@ -12,6 +12,9 @@ pub fn own_rows(user: User) -> Reader {
   private_rows.read_as(user.id)
 }
 
+// An instructor may read any student's rows. `State.rules` stops them from changing one.
+pub fn student_rows(_: Staff, student_id: Str) -> Reader { private_rows.read_as(student_id) }
+
 // The record that the reader's student has for a question.
 pub fn record(db: State, reader: Reader, question_id: Str) -> Record? {
   stored = try db.records.get((question_id, reader.owner))

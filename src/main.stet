@@ -20,6 +20,7 @@ import ./state { database }
 // Only these functions can look inside a private row. This doesn't cover a copy of what's in one.
 claim never uses private_rows.read_as except [
   access.own_rows,
+  access.student_rows,
   access.key_for_instructor,
   access.key_for_marking,
   state.State.rules,

@@ -7,7 +7,7 @@ import ../share/standing { Standing }
 import ./access
 import ./cards { Card }
 import ./groups
-import ./mastery { Record }
+import ./mastery
 import ./progress { GroupProgress, QuestionProgress }
 import ./state { State }
 
@@ -36,8 +36,7 @@ export query next(user: User, db: State, chosen_group: Text?) -> Turn? {
   }
 
   // Asking the one that has waited longest puts as much as possible between its two answers.
-  oldest =
-    try candidates.min_by(it => current_record(db, reader, it.id)?.answered_at else Moment.epoch())
+  oldest = try candidates.min_by(it => it.answered_at else Moment.epoch())
   turn(db, reader, oldest)
 }
 
@@ -47,7 +46,7 @@ fn to_practice(group: GroupProgress) -> List<QuestionProgress> {
 
 fn turn(db: State, reader: Reader, served: QuestionProgress) -> Turn {
   question = db.questions.get(served.id) else panic("it has just been listed")
-  count = answer_count(db, reader, served.id)
+  count = answer_count(db, reader, served.id, question.revision)
   Turn {
     ticket: Ticket { question_id: served.id, revision: question.revision, answer_count: count },
     card: Card(db, served.id, question, "{count}"),
@@ -66,7 +65,7 @@ export mutation answer(
   reader = access.own_rows(user)
   Ticket { question_id, revision, .. } = ticket
   _ = cards.as_shown(db, question_id, revision)
-  if ticket.answer_count != answer_count(db, reader, question_id) {
+  if ticket.answer_count != answer_count(db, reader, question_id, revision) {
     fail calls.invalid(
       "You've already answered that question in another window, so this answer wasn't counted."
     )
@@ -77,11 +76,6 @@ export mutation answer(
   Marking { right: answer_key.right, explanation: answer_key.explanation, standing }
 }
 
-fn current_record(db: State, reader: Reader, question_id: Str) -> Record? {
-  revision = try db.questions.get(question_id)?.revision
-  mastery.current(access.record(db, reader, question_id), revision)
-}
-
-fn answer_count(db: State, reader: Reader, question_id: Str) -> Int {
-  current_record(db, reader, question_id)?.answer_count else 0
+fn answer_count(db: State, reader: Reader, question_id: Str, revision: Int) -> Int {
+  mastery.current(access.record(db, reader, question_id), revision)?.answer_count else 0
 }

@@ -9,7 +9,7 @@ import ./pool
 import ./scoring { Score }
 import ./state { State }
 
-pub data QuestionProgress { key id: Text, label: Text, standing: Standing }
+pub data QuestionProgress { key id: Text, label: Text, standing: Standing, answered_at: Moment? }
 
 pub data GroupProgress {
   key id: Text,
@@ -33,10 +33,14 @@ pub fn of(db: State, reader: Reader) -> Progress {
 }
 
 pub fn of_group(db: State, reader: Reader, id: Str, group: pool.Group) -> GroupProgress {
-  questions = db.questions_in(id).map(((question_id, question)) => QuestionProgress {
-    id: question_id,
-    label: pool.label(group.code, question.number),
-    standing: mastery.standing(access.record(db, reader, question_id), question.revision),
+  questions = db.questions_in(id).map(((question_id, question)) => {
+    record = access.record(db, reader, question_id)
+    QuestionProgress {
+      id: question_id,
+      label: pool.label(group.code, question.number),
+      standing: mastery.standing(record, question.revision),
+      answered_at: record?.answered_at,
+    }
   })
 
   questions_left = scoring.questions_left(questions.map(it => it.standing))

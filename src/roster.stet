@@ -1,0 +1,123 @@
+// What instructors see of the class.
+import calls { Edit }
+import server/backend { Staff }
+import server/members { Member }
+import ./access
+import ./account
+import ./progress { Progress }
+import ./roles
+import ./scoring { Percent, Score }
+import ./state { database, State }
+
+pub data Student {
+  key id: Text,
+  name: Text,
+  score: Score,
+  mastered_count: Int,
+  last_answer: Moment?,
+}
+
+// How many students have mastered all of a group.
+pub data GroupTally { key id: Text, code: Text, title: Text, student_count: Int }
+
+// How many students got a question wrong when they last answered it.
+pub data MissedQuestion {
+  key id: Text,
+  group_id: Text,
+  label: Text,
+  prompt: Text,
+  student_count: Int,
+}
+
+pub data Roster {
+  students: List<Student>,
+  groups: List<GroupTally>,
+  most_missed: List<MissedQuestion>,
+  question_count: Int,
+  pass_mark: Percent,
+  needed: Int,
+}
+
+pub data StudentPage { name: Text, progress: Progress }
+
+const most_missed_limit = 5
+
+// This needs the list of accounts too, so it reads the store itself in place of taking `db`.
+export query everyone(staff: Staff) -> Roster {
+  db = database.state()
+  var students = List<Student>(), reports = List<Progress>()
+  for member in database.members().list().items {
+    if not is_in_class(member) { continue }
+    report = progress.of(db, access.student_rows(staff, member.id))
+    students.push(summary(db, member.id, report))
+    reports.push(report)
+  }
+
+  // Everyone's progress lists the same groups and questions, so the instructor's gives the outline.
+  outline = progress.of(db, access.student_rows(staff, staff.id))
+  Roster {
+    students,
+    groups: group_tallies(outline, reports),
+    most_missed: most_missed(db, outline, reports),
+    question_count: db.questions.size(),
+    pass_mark: db.pass_mark,
+    needed: outline.score.needed,
+  }
+}
+
+fn is_in_class(member: Member) -> Bool {
+  roles.with_rank(member.role) is :student and not member.disabled and not member.invited
+}
+
+fn summary(db: State, id: Str, report: Progress) -> Student {
+  questions = report.groups.flat_map(group => copy group.questions)
+  Student {
+    id,
+    name: account.name_of(db, id),
+    score: report.score,
+    mastered_count: questions.count(it => it.standing is :mastered),
+    last_answer: questions.filter_map(it => it.answered_at).max(),
+  }
+}
+
+fn group_tallies(outline: Progress, reports: [Progress]) -> List<GroupTally> {
+  var tallies = List<GroupTally>()
+  for position, group in outline.groups {
+    student_count = reports.count(report => report.groups[position].questions_left == 0)
+    tallies.push(GroupTally { id: group.id, code: group.code, title: group.title, student_count })
+  }
+
+  tallies
+}
+
+fn most_missed(db: State, outline: Progress, reports: [Progress]) -> List<MissedQuestion> {
+  var missed = List<MissedQuestion>()
+  for g, group in outline.groups {
+    for q, question in group.questions {
+      student_count = reports.count(report => report.groups[g].questions[q].standing is :missed)
+      if student_count == 0 { continue }
+      prompt = db.questions.get(question.id)?.prompt else panic("it has just been listed")
+      missed.push(MissedQuestion {
+        id: question.id,
+        group_id: group.id,
+        label: question.label,
+        prompt,
+        student_count,
+      })
+    }
+  }
+
+  missed.sort_by(it => -it.student_count)
+  missed.truncate(most_missed_limit)
+  missed
+}
+
+export query student(staff: Staff, db: State, id: Text) -> StudentPage {
+  name = db.names.get(id) else fail calls.not_found("There's no such student.")
+  StudentPage { name, progress: progress.of(db, access.student_rows(staff, id)) }
+}
+
+export mutation set_pass_mark(_: Staff, edit db: State, typed: Edit<Percent>) -> Percent {
+  db.pass_mark = typed.over(db.pass_mark)
+  db.pass_mark
+}
