@@ -1,9 +1,10 @@
-import server/scenarios { TestClient }
+import test_tabs { BrowserTab, css }
+import server/scenarios { TestClient, becomes_true }
 import ./account { joined, signed_in }
 import ./main { play }
 import ./people { invited }
 import ./practice { answer_next, master }
-import ./progress { add_pool }
+import ./progress { add_pool, figures }
 
 // Four of five make a pass. Ann is sure of four, Bo could be lucky, Cy hasn't started, and Di can't
 // pass yet. Bo and Di last got ANT02 wrong, and Di did ORB01.
@@ -50,5 +51,57 @@ test "a student can't see the class or a classmate, or lower the pass mark" with
     expect ann.send(Server.roster.everyone()) fails e and e.kind is :forbidden
     expect ann.send(Server.roster.student(bo_id)) fails e and e.kind is :forbidden
     expect ann.send(Server.roster.set_pass_mark(Edit.of(74, 1))) fails e and e.kind is :forbidden
+  })
+}
+
+// ## Through the page
+
+fn sure_to_pass(tab: BrowserTab) -> List<Text> { tab.texts(css("tr:has(.badge.success) .name")) }
+
+test "an instructor reads who passes, and opens one student" with scenarios, test_tabs {
+  play(() => {
+    ida = signed_in("admin")
+    tab = ida.open_tab("/")
+    expect tab.is_visible("Begin with the questions")
+    _ = add_class(ida)
+    tab.reload()
+
+    expect tab.has_text(css("hgroup"), "A pass is 4 of 5.")
+    expect tab.texts(css(".tallies dd")) == ["1", "1", "2"]
+    expect tab.texts(css(".name")) == ["Ann", "Di", "Bo", "Cy"]
+    expect tab.texts(css("td .badge"))
+      == ["Passes on any draw", "Not passing yet", "Depends on the draw", "Not passing yet"]
+    expect tab.texts(css(".lowest")) == ["4", "2", "1", "0"]
+    expect tab.texts(css(".highest")) == ["4", "3", "5", "0"]
+    expect tab.texts(css(".mastered")) == ["7 of 10", "4 of 10", "5 of 10", "0 of 10"]
+    expect tab.count(css(".range .sure")) == 7 and tab.count(css(".range .lucky")) == 5
+    expect tab.count(css(".range > .pass-mark:nth-child(4)")) == 4
+    expect tab.count(css("td time")) == 3 and tab.is_visible("Not started")
+    expect tab.texts(css(".group-tallies small"))
+      == ["1 of 4", "0 of 4", "2 of 4", "3 of 4", "1 of 4"]
+    expect tab.texts(css(".most-missed a")) == ["ANT 2?", "ORB 1?"]
+    expect tab.texts(css(".most-missed small"))
+      == ["Missed last time by 2 students", "Missed last time by 1 student"]
+
+    tab.click(css("a.student", showing: "Di"))
+    expect figures(tab) == ["2 of 5", "3 of 5", "4 of 5"]
+  })
+}
+
+test "who passes follows the pass mark, and the students' answers" with scenarios, test_tabs {
+  play(() => {
+    ida = signed_in("admin")
+    bo = copy add_class(ida)[1]
+    tab = ida.open_tab("/class")
+    tab.click("Pass mark: 74%")
+    tab.type("Percent", "0")
+    tab.click("Save")
+    expect tab.is_visible("Enter a whole number from 1 to 100.")
+    tab.type("Percent", "40")
+    tab.click("Save")
+    expect sure_to_pass(tab) == ["Ann", "Di"]
+
+    master(bo, ["PWR02"])
+    expect becomes_true(5s, () => sure_to_pass(tab) == ["Ann", "Bo", "Di"])
   })
 }

@@ -5,6 +5,7 @@ import site
 import ./layout { Layout }
 import ./account_screen
 import ./pool_screen
+import ./class_screen
 import ./group_screen
 import ./home_screen
 import ./import_screen
@@ -12,6 +13,7 @@ import ./people_screen
 import ./practice_screen
 import ./progress_screen
 import ./reset_screens
+import ./student_screen
 import ./welcome { Welcome }
 
 // The page's settings, which an ordinary app leaves as they are.

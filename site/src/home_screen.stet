@@ -7,6 +7,6 @@ view HomeScreen() at "/" in Shell {
   live me = await Server.account.me()
 
   task forward {
-    if @me.is_instructor { router.replace("/pool") } else { router.replace("/progress") }
+    if @me.is_instructor { router.replace("/class") } else { router.replace("/progress") }
   }
 }

@@ -38,6 +38,7 @@ pub view Shell(children: view()) in Layout {
       <a class="brand" href="/"><Icon name={icons.satellite}/>"Worst Possible Exam"</a>
       <nav>
         if @me.is_instructor {
+          <NavLink section="class" icon={icons.users} label="Class"/>
           <NavLink section="pool" icon={icons.library_big} label="Pool"/>
           <NavLink section="people" icon={icons.contact} label="People"/>
         } else {

@@ -1,0 +1,18 @@
+// One student's progress, as an instructor sees it.
+import ./layout { BackLink, NoQuestions, Shell }
+import ./progress_parts { GroupGrid, ScorePanel }
+import ../../src/roster
+
+view StudentScreen(id: Text) at "/class/{id}" in Shell {
+  live student = await Server.roster.student(id)
+
+  <title>{@student.name}</title>
+  <BackLink to="/class" label="The class"/>
+  <header><h1>{@student.name}</h1></header>
+  if @student.progress.groups.is_empty() {
+    <NoQuestions/>
+  } else {
+    <ScorePanel score={@student.progress.score}/>
+    <GroupGrid progress={@student.progress} links_to_practice={false}/>
+  }
+}
