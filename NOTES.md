@@ -40,3 +40,6 @@ The brief leaves these open. Each says what the app does today.
 - Adding a question to a mastered group reopens it. Deleting a question or a group deletes everyone's answers to it.
 - An import adds all of its new questions or none. It skips any whose label, such as T8B01, is already in the pool.
 - The class is every student who has joined or accepted an invitation, and isn't disabled. Instructors can practice too, but aren't in it.
+- A mock exam is a random draw, or the student's unluckiest, which takes an unmastered question from each group that has one. It isn't timed, and a student has one under way at a time.
+- If a question is changed after a student has picked an answer to it, they can't hand in until they've picked again. If it's deleted, it drops off their exam, which is then marked out of one fewer.
+- A result keeps the wording and the pass mark that it was marked with. Each student's latest 20 are kept.

@@ -1,8 +1,9 @@
 // Who may see what. Answer keys and each student's own rows are private, and main.stet claims that
 // no query or mutation can look inside one except through these functions.
 import server/backend { Staff, Tx, User }
-import server/private_rows { Reader }
+import server/private_rows { Private, Reader }
 import ./mastery { Record }
+import ./paper { MarkedPaper, Paper }
 import ./pool { AnswerKey, key_owner, Question }
 import ./state { State }
 
@@ -15,11 +16,33 @@ pub fn own_rows(user: User) -> Reader {
 // An instructor may read any student's rows. `State.rules` stops them from changing one.
 pub fn student_rows(_: Staff, student_id: Str) -> Reader { private_rows.read_as(student_id) }
 
-// The record that the reader's student has for a question.
+// ## One student's rows
+
 pub fn record(db: State, reader: Reader, question_id: Str) -> Record? {
-  stored = try db.records.get((question_id, reader.owner))
-  stored.read(reader) else panic("a record is saved under its owner's id")
+  opened(try db.records.get((question_id, reader.owner)), reader)
 }
+
+pub fn open_paper(db: State, reader: Reader) -> Paper? {
+  opened(try db.papers.get(reader.owner), reader)
+}
+
+pub fn marked_paper(db: State, reader: Reader, id: Str) -> MarkedPaper? {
+  opened(try db.results.get((reader.owner, id)), reader)
+}
+
+// Each comes with its id, and the newest is first.
+pub fn marked_papers(db: State, reader: Reader) -> List<(Text, MarkedPaper)> {
+  db.results.all()
+    .under(reader.owner)
+    .reversed()
+    .map(row => (row.key().1, opened(row.value(), reader)))
+}
+
+fn opened<T: Copy + Owned>(stored: Private<T>, reader: Reader) -> T {
+  stored.read(reader) else panic("a row is saved under its owner's id")
+}
+
+// ## Answer keys
 
 pub fn key_for_instructor(_: Staff, question: Question) -> AnswerKey { key_of(question) }
 

@@ -3,6 +3,7 @@ import server/access_test { Customer }
 import server/scenarios { anonymous }
 import server/two_worlds
 import ./account { joined, signed_in }
+import ./exams { choose, started }
 import ./main { play }
 import ./people { invited }
 import ./practice { next_turn }
@@ -15,6 +16,7 @@ test "each route keeps users apart" with scenarios {
   access_test.run(play_with_pool, set_up_users, [
     :shared("/_calls/account/join"),
     :shared("/_calls/reset/*"),
+    :shared_input("/_calls/exams/pick", "question_id"),
     :shared_input("/_calls/practice/answer", "question_id"),
     :shared_input("/_calls/practice/next", "chosen_group"),
   ])
@@ -88,6 +90,8 @@ fn set_up_users(name: Str) -> Customer {
   (user, signed_out, admin) = (joined(name), joined("old-{name}"), signed_in("admin"))
   expect signed_out.post("/_calls/sign_out", "").status() == 204
   _ = user.send(Server.practice.answer(next_turn(user).ticket, :c))
+  user.send(Server.exams.hand_in(started(user).id))
+  choose(user, started(user), 0, :c)
   ((clerk, _), (leaver, leaver_id)) =
     (invited("clerk-{name}", :instructor), invited("left-{name}", :instructor))
   Customer {

@@ -17,15 +17,19 @@ pub data Card { question_id: Text, revision: Int, label: Text, prompt: Text, cho
 // The choices are in an order that `occasion` decides, so that students learn the answer and not
 // its place.
 pub fn Card.new(db: State, question_id: Str, question: Question, occasion: Str) -> Card {
-  group = db.groups.get(question.group_id) else panic("every question is in a group")
   var choices = Letter.all.map(letter => Choice { letter, text: question.choices.text(letter) })
   if not depends_on_order(question.choices) {
-    var rng = random.new(seed("{question_id} {occasion}"))
+    var rng = rng_for("{question_id} {occasion}")
     rng.shuffle(edit choices)
   }
 
-  label = pool.label(group.code, question.number)
+  label = label_of(db, question)
   Card { question_id, revision: question.revision, label, prompt: question.prompt, choices }
+}
+
+pub fn label_of(db: State, question: Question) -> Text {
+  group = db.groups.get(question.group_id) else panic("every question is in a group")
+  pool.label(group.code, question.number)
 }
 
 // A choice such as "None of the above" or "Both A and B" only makes sense where it was put.
@@ -36,10 +40,11 @@ fn depends_on_order(choices: Choices) -> Bool {
   })
 }
 
-fn seed(text: Str) -> u64 {
+// The same text always gives the same numbers.
+pub fn rng_for(text: Str) -> random.Rng {
   var mixed: u64 = 0
   for byte in text.bytes { mixed = mixed *% 31 +% u64(byte) }
-  mixed
+  random.new(mixed)
 }
 
 // Returns the question, if it still reads as it did at the revision that the student was shown.

@@ -3,6 +3,7 @@ import server/backend
 import server/http
 import ./account
 import ./account_mail
+import ./exams
 import ./groups
 import ./importing
 import ./people
@@ -10,6 +11,7 @@ import ./practice
 import ./progress
 import ./questions
 import ./reset
+import ./results
 import ./roster
 import ./state { database }
 
@@ -23,6 +25,7 @@ pub fn config() -> http.Config {
 // A file's add_routes serves its queries and mutations.
 pub fn add(edit router: backend.Router) {
   account.add_routes(edit router)
+  exams.add_routes(edit router)
   groups.add_routes(edit router)
   importing.add_routes(edit router)
   people.add_routes(edit router)
@@ -30,6 +33,7 @@ pub fn add(edit router: backend.Router) {
   progress.add_routes(edit router)
   questions.add_routes(edit router)
   reset.add_routes(edit router)
+  results.add_routes(edit router)
   roster.add_routes(edit router)
   backend.add_sign_out(edit router, database)
   router.background(() => account_mail.send_codes(database))

@@ -5,6 +5,7 @@ import server/private_rows { Private }
 import server/saved_state
 import server/store
 import ./mastery { Record }
+import ./paper { MarkedPaper, Paper }
 import ./pool { Group, GroupIndexes, Question, QuestionIndexes }
 import ./roles { Role }
 import ./scoring { Percent }
@@ -23,6 +24,11 @@ pub type State {
 
   // By question id and student id. Each belongs to its student.
   pub records: store.Table<(Text, Text), Private<Record>> = store.Table(),
+
+  // Each student's mock exam that's under way, by their id, and their results, by theirs and the
+  // exam's.
+  pub papers: store.Table<Text, Private<Paper>> = store.Table(),
+  pub results: store.Table<(Text, Text), Private<MarkedPaper>> = store.Table(),
 }
 
 pub State is store.Tables
@@ -46,7 +52,7 @@ pub State is saved_state.Stored {
   // This runs after every change, and nothing is saved if a rule is broken. `stet prove` shows that
   // no mutation can break one that has a `proved require`.
   fn rules(before: State, after: State, edit tx: saved_state.Tx) {
-    State { names, groups, questions, pass_mark, records } = after
+    State { names, groups, questions, pass_mark, records, papers, results } = after
     is_instructor = tx.role >= Role.instructor.rank()
 
     only_own_name = names.all_changes(before.names, (member_id, _, _) => member_id == tx.user_id)
@@ -91,6 +97,16 @@ pub State is saved_state.Stored {
 
     kept_one_answer = tx.keeps_rule("mastery is earned one answer at a time", is_one_answer)
     proved require kept_one_answer
+
+    only_own_exams = papers.all_changes(before.papers, (student_id, _, row) => {
+      student_id == tx.user_id and (row is none or row?.owner == tx.user_id)
+    })
+      and results.all_changes(before.results, (key, _, row) => {
+        key.0 == tx.user_id and (row is none or row?.owner == tx.user_id)
+      })
+
+    kept_exams = tx.keeps_rule("nobody changes someone else's exam", only_own_exams)
+    proved require kept_exams
   }
 
   // A release also tests these on the rows that it starts with.

@@ -90,3 +90,19 @@ test "a deleted question leaves no answers behind" {
   expect broken_rule("ida", db => db.questions.remove("leo"))
     == "a deleted question leaves no answers behind"
 }
+
+test "nobody changes someone else's exam" {
+  rule = "nobody changes someone else's exam"
+  open = Private("ann", Paper { id: "1", draw: :random, lines: [] })
+  marked = Private("ann", MarkedPaper {
+    draw: :random,
+    handed_in_at: Moment.epoch(),
+    needed: 1,
+    lines: [],
+  })
+
+  expect broken_rule("ann", db => db.papers.put("ann", open)) is none
+  expect broken_rule("ann", db => db.results.put(("ann", "1"), marked)) is none
+  expect broken_rule("ida", db => db.papers.put(each("ann", "ida"), open)) == rule
+  expect broken_rule("ida", db => db.results.put((each("ann", "ida"), "1"), marked)) == rule
+}

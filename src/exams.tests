@@ -1,0 +1,134 @@
+import tasks
+import server/scenarios { TestClient, kill }
+import ./account { joined, signed_in }
+import ./main { play }
+import ./practice { master, standings }
+import ./progress { add_pool }
+import ./questions { add_group, delete_question, reword, wording }
+import ./results { Summary }
+
+pub fn started(student: TestClient, draw: Draw = :random) -> Exam {
+  student.send(Server.exams.start(draw))
+  current(student)
+}
+
+fn current(student: TestClient) -> Exam {
+  student.send(Server.exams.under_way()) else panic("no exam is under way")
+}
+
+pub fn choose(student: TestClient, exam: Exam, position: Int, letter: Letter) {
+  card = exam.questions[position].card
+  student.send(Server.exams.pick(card.question_id, card.revision, letter, exam.id))
+}
+
+fn handed_in(student: TestClient, exam: Exam) -> Summary {
+  student.send(Server.exams.hand_in(exam.id))
+  student.send(Server.results.review(exam.id)).summary
+}
+
+// The labels that turn up in 20 draws, each of which has to take one question from each group.
+fn labels_drawn(student: TestClient, draw: Draw) -> List<Text> {
+  var seen = List<Text>()
+  for _ in 0..20 {
+    exam = started(student, draw)
+    labels = exam.questions.map(it => it.card.label)
+    expect labels.map(it => Text(it.first_bytes(3))) == ["ORB", "ANT", "DOP", "LAW", "PWR"]
+    seen.extend(labels.filter(label => not seen.has(label)))
+    student.send(Server.exams.discard(exam.id))
+  }
+
+  seen.sorted()
+}
+
+test "a random draw can take any question, and the unluckiest avoids mastered ones" with scenarios {
+  play(() => {
+    ann = joined("ann")
+    expect started(ann) fails e and e.message == "The pool has no questions yet."
+    _ = add_pool(signed_in("admin"))
+    master(ann, ["ORB01", "ANT02", "DOP01", "DOP02", "PWR02"])
+    expect labels_drawn(ann, :random).size == 10
+    expect labels_drawn(ann, :unluckiest)
+      == ["ANT01", "ANT03", "DOP01", "DOP02", "LAW01", "ORB02", "PWR01"]
+  })
+}
+
+test "picks outlast a restart, and count toward mastery once, at the hand-in" with scenarios {
+  play(() => {
+    (ida, ann) = (signed_in("admin"), joined("ann"))
+    for code in ["ORB", "ANT", "DOP"] { _ = add_group(ida, code, 1) }
+    master(ann, ["ANT01", "DOP01"])
+    exam = started(ann)
+    for (position, letter) in [(0, Letter.a), (0, :c), (0, :c), (1, :b)] {
+      choose(ann, exam, position, letter)
+    }
+
+    kill()
+    scenarios.start([])
+    expect started(ann) fails e and e.message == "You already have an exam under way."
+    expect current(ann).questions.map(it => it.chosen) == [some(Letter.c), some(Letter.b), none]
+    expect standings(ann) == [:unseen, :mastered, :mastered]
+
+    replies = tasks.map_index(3, _ => ann.post_call(Server.exams.hand_in(exam.id)))
+    expect replies.count(it => it.status() == 200) == 1
+    expect standings(ann) == [:halfway, :missed, :mastered]
+    expect ann.send(Server.results.mine()).map(it => (it.points, it.size, it.is_pass))
+      == [(1, 3, false)]
+    expect choose(ann, exam, 2, :c) fails e and e.message.starts_with("That exam is over.")
+  })
+}
+
+test "a pick for the old wording is refused, whether it's made before the change or after"
+    with scenarios {
+  play(() => {
+    (ida, ann) = (signed_in("admin"), joined("ann"))
+    _ = [add_group(ida, "ORB", 1), add_group(ida, "ANT", 1)]
+    exam = started(ann)
+    for position in 0..2 { choose(ann, exam, position, :c) }
+    reword(ida, "ANT01", wording("Reworded?"))
+    expect choose(ann, exam, 1, :c) fails e and e.message.starts_with("An instructor has changed")
+    expect handed_in(ann, exam) fails e and e.message.contains("changed question 2 since")
+    expect standings(ann) == [:unseen, :unseen]
+
+    choose(ann, current(ann), 1, :c)
+    expect handed_in(ann, exam).is_pass and standings(ann) == [:halfway, :halfway]
+  })
+}
+
+test "a deleted question drops off an open exam, but stays in a result" with scenarios {
+  play(() => {
+    (ida, ann, bo) = (signed_in("admin"), joined("ann"), joined("bo"))
+    _ = [add_group(ida, "ORB", 1), add_group(ida, "ANT", 1)]
+    (exam, bos_exam) = (started(ann), started(bo))
+    for position in 0..2 { choose(ann, exam, position, :c) }
+    delete_question(ida, "ORB01")
+    summary = handed_in(ann, exam)
+    expect (summary.points, summary.size, summary.needed) == (1, 1, 1)
+
+    delete_question(ida, "ANT01")
+    expect ann.send(Server.results.review(exam.id)).lines.map(it => it.prompt) == ["ANT 1?"]
+    expect handed_in(bo, bos_exam) fails e and e.message.contains("have left the pool")
+  })
+}
+
+test "nobody can work on or read someone else's exam" with scenarios {
+  play(() => {
+    (ida, ann, bo) = (signed_in("admin"), joined("ann"), joined("bo"))
+    _ = add_group(ida, "ORB", 1)
+    (exam, other) = (started(ann), if each(true, false) { bo } else { ida })
+    _ = started(other)
+    expect choose(other, exam, 0, :a) fails e and e.kind is :not_found
+    expect other.send(Server.exams.discard(exam.id)) fails e and e.kind is :not_found
+    expect other.send(Server.exams.hand_in(exam.id)) fails e and e.kind is :not_found
+    _ = handed_in(ann, exam)
+    expect other.send(Server.results.review(exam.id)) fails e and e.kind is :not_found
+  })
+}
+
+test "a student's latest 20 results are kept, newest first" with scenarios {
+  play(() => {
+    ann = joined("ann")
+    _ = add_group(signed_in("admin"), "ORB", 1)
+    ids = List.filled_by(22, _ => handed_in(ann, started(ann)).id)
+    expect ann.send(Server.results.mine()).map(it => it.id) == ids[2..].reversed()
+  })
+}
