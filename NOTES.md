@@ -15,7 +15,7 @@ The brief leaves these open. Each says what the app does today.
 - A visitor sees nothing but the forms for signing in and joining. Anyone may join, as a student.
 - A student practices, takes mock exams, and sees their own scores. They see nothing of another student's.
 - A student isn't told a question's right answer until they've answered it, or handed in an exam that has it.
-- Only an instructor changes the groups, the questions or the pass mark. Instructors see every student's progress, and whose lowest score already passes.
+- Only an instructor changes the groups, the questions or the pass mark. Instructors see every student's progress and mock exam scores, and whose lowest score already passes.
 - Nobody can answer for someone else, not even an instructor.
 - An admin is an instructor who also gives out roles.
 

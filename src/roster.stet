@@ -5,6 +5,7 @@ import server/members { Member }
 import ./access
 import ./account
 import ./progress { Progress }
+import ./results { Summary }
 import ./roles
 import ./scoring { Percent, Score }
 import ./state { database, State }
@@ -38,7 +39,7 @@ pub data Roster {
   needed: Int,
 }
 
-pub data StudentPage { name: Text, progress: Progress }
+pub data StudentPage { name: Text, progress: Progress, exams: List<Summary> }
 
 const most_missed_limit = 5
 
@@ -114,7 +115,8 @@ fn most_missed(db: State, outline: Progress, reports: [Progress]) -> List<Missed
 
 export query student(staff: Staff, db: State, id: Text) -> StudentPage {
   name = db.names.get(id) else fail calls.not_found("There's no such student.")
-  StudentPage { name, progress: progress.of(db, access.student_rows(staff, id)) }
+  reader = access.student_rows(staff, id)
+  StudentPage { name, progress: progress.of(db, reader), exams: results.summaries(db, reader) }
 }
 
 export mutation set_pass_mark(_: Staff, edit db: State, typed: Edit<Percent>) -> Percent {

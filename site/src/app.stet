@@ -6,6 +6,7 @@ import ./layout { Layout }
 import ./account_screen
 import ./pool_screen
 import ./class_screen
+import ./exam_screen
 import ./group_screen
 import ./home_screen
 import ./import_screen
@@ -13,6 +14,7 @@ import ./people_screen
 import ./practice_screen
 import ./progress_screen
 import ./reset_screens
+import ./result_screen
 import ./student_screen
 import ./welcome { Welcome }
 

@@ -45,6 +45,7 @@ pub view Shell(children: view()) in Layout {
           <NavLink section="progress" icon={icons.orbit} label="Progress"/>
         }
         <NavLink section="practice" icon={icons.radio_tower} label="Practice"/>
+        <NavLink section="exam" icon={icons.clipboard_check} label="Mock exam"/>
       </nav>
       <div class="row">
         <a class="account" href="/account" aria-label="Your account">

@@ -29,6 +29,7 @@ view ProgressScreen() at "/progress" in Shell {
             "Review"
           }
         </a>
+        <a class="button" href="/exam">"Take a mock exam"</a>
       </div>
     </ScorePanel>
     <GroupGrid progress={@progress} links_to_practice={true}/>

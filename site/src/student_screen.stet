@@ -1,6 +1,7 @@
 // One student's progress, as an instructor sees it.
 import ./layout { BackLink, NoQuestions, Shell }
 import ./progress_parts { GroupGrid, ScorePanel }
+import ./result_table { ResultTable }
 import ../../src/roster
 
 view StudentScreen(id: Text) at "/class/{id}" in Shell {
@@ -14,5 +15,11 @@ view StudentScreen(id: Text) at "/class/{id}" in Shell {
   } else {
     <ScorePanel score={@student.progress.score}/>
     <GroupGrid progress={@student.progress} links_to_practice={false}/>
+  }
+  if not @student.exams.is_empty() {
+    <section>
+      <h2>"Mock exams"</h2>
+      <ResultTable summaries={@student.exams} links_to_review={false}/>
+    </section>
   }
 }

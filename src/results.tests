@@ -1,0 +1,97 @@
+// Mock exams through the page, from the draw to the result.
+import test_tabs { BrowserTab, css, in_row }
+import server/scenarios { becomes_true, wait }
+import ./account { joined, signed_in }
+import ./exams { choose, started }
+import ./main { play }
+import ./practice { master, standings }
+import ./progress { add_pool }
+import ./questions { add_group, reword, wording }
+
+fn pick(tab: BrowserTab, label: Str, choice: Str) { tab.click(in_row(label, choice)) }
+
+test "a student takes their worst exam, and reads what they missed" with scenarios, test_tabs {
+  play(() => {
+    ann = joined("ann")
+    _ = add_pool(signed_in("admin"))
+    master(ann, ["ORB01", "ANT01", "ANT02", "DOP02", "LAW01", "PWR01"])
+    tab = ann.open_tab("/exam")
+    expect tab.has_text(css(".draws"), "from 1 to 5 of its 5 questions, and need 4 to pass")
+    expect tab.has_text(css(".draws"), "That leaves 1 of 5")
+    tab.click("Face the worst")
+    expect tab.texts(css("article .code")) == ["ORB02", "ANT03", "DOP01", "LAW01", "PWR02"]
+
+    for label in ["ORB02", "ANT03", "LAW01"] { pick(tab, label, "Right") }
+    pick(tab, "ANT03", "Way off")
+    pick(tab, "PWR02", "Right")
+    tab.reload()
+    expect tab.texts(css(".chosen .words")) == ["Right", "Way off", "Right", "Right"]
+    expect tab.is_visible("4 of 5 answered")
+    tab.click("Hand in")
+    expect tab.is_visible("Hand in with 1 question unanswered?")
+    tab.click("Hand in anyway")
+
+    expect tab.texts(css("h1")) == ["3 of 5"] and tab.is_visible("That's 1 short of a pass.")
+    expect tab.texts(css(".missed h2")) == ["ANT 3?", "DOP 1?"]
+    expect tab.texts(css(".given")) == ["You answered: Way off", "You left this blank."]
+    expect tab.count(css(".right", text: "Right answer: Right")) == 5
+  })
+}
+
+test "a question that changes during an exam has to be answered again" with scenarios, test_tabs {
+  play(() => {
+    (ida, ann) = (signed_in("admin"), joined("ann"))
+    _ = add_group(ida, "ORB", 1)
+    tab = ann.open_tab("/exam")
+    tab.click("Draw an exam")
+    pick(tab, "ORB01", "Right")
+    reword(ida, "ORB01", wording("Reworded?"))
+    expect becomes_true(5s, () => tab.has_text(css("article"), "An instructor changed this"))
+    expect tab.is_visible("Reworded?") and tab.is_visible("0 of 1 answered")
+
+    wait(1s)
+    pick(tab, "ORB01", "Right")
+    tab.click("Hand in")
+    expect tab.is_visible("That's a pass. It took 1.") and standings(ann) == [:halfway]
+  })
+}
+
+test "a pick that can't be saved is taken back, and a discarded exam counts for nothing"
+    with scenarios, test_tabs {
+  play(() => {
+    ann = joined("ann")
+    _ = add_group(signed_in("admin"), "ORB", 1)
+    choose(ann, started(ann), 0, :a)
+    tab = ann.open_tab("/exam")
+    tab.set_network(:offline)
+    pick(tab, "ORB01", "Right")
+    expect tab.texts(css(".chosen .words")) == ["Right"]
+    wait(1m)
+    expect tab.texts(css(".chosen .words")) == ["Wrong"]
+
+    tab.set_network(:ok)
+    tab.click("Discard")
+    tab.click("Discard it")
+    expect becomes_true(15s, () => tab.is_visible("Draw an exam")) and standings(ann) == [:unseen]
+  })
+}
+
+test "a student and their instructor see the same results" with scenarios, test_tabs {
+  play(() => {
+    (ida, ann) = (signed_in("admin"), joined("ann"))
+    _ = [add_group(ida, "ORB", 1), add_group(ida, "ANT", 1)]
+    for (draw, right_count) in [(Draw.random, 1), (:unluckiest, 2)] {
+      exam = started(ann, draw)
+      for position in 0..right_count { choose(ann, exam, position, :c) }
+      ann.send(Server.exams.hand_in(exam.id))
+    }
+
+    (own, instructors) = (ann.open_tab("/exam"), ida.open_tab("/class"))
+    instructors.click(css("a.student"))
+    for tab in [own, instructors] {
+      expect tab.texts(css("td .points")) == ["2 of 2", "1 of 2"]
+      expect tab.texts(css("td .badge")) == ["Passed", "Not passed"]
+      expect tab.has_text(css("tr:has(.badge.success)"), "Unluckiest draw")
+    }
+  })
+}
