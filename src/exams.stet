@@ -5,7 +5,8 @@ import server/private_rows { Private, Reader }
 import ../share/choices { Letter }
 import ./access
 import ./cards { Card }
-import ./paper { Draw, Line, MarkedLine, MarkedPaper, Paper, Pick }
+import ./mastery
+import ./paper { Draw, MarkedLine, MarkedPaper, Paper, Pick }
 import ./pool { Question }
 import ./progress
 import ./scoring
@@ -22,22 +23,31 @@ const results_kept = 20
 
 export query under_way(user: User, db: State) -> Exam? {
   open = try access.open_paper(db, access.own_rows(user))
-  questions = still_in_pool(db, open).map(((line, question)) => {
-    was_changed = is_stale(line, question)
-    chosen = if was_changed { none } else { line.pick?.letter }
-    ExamQuestion { card: Card(db, line.question_id, question, open.id), chosen, was_changed }
+  questions = lines_of(db, open).map(line => ExamQuestion {
+    card: Card(db, line.question_id, line.question, open.id),
+    chosen: if line.is_stale() { none } else { line.pick?.letter },
+    was_changed: line.is_stale(),
   })
 
   Exam { id: open.id, draw: open.draw, questions }
 }
 
+// One of an exam's questions, as it reads now, and what the student has picked for it.
+data Line { question_id: Text, question: Question, pick: Pick? }
+
 // A question that has been deleted since the draw is no longer part of the exam.
-fn still_in_pool(db: State, open: Paper) -> List<(Line, Question)> {
-  open.lines.filter_map(line => (copy line, try db.questions.get(line.question_id)))
+fn lines_of(db: State, open: Paper) -> List<Line> {
+  var lines = List<Line>()
+  for question_id, picked in open.picks {
+    question = db.questions.get(question_id) else continue
+    lines.push(Line { question_id, question, pick: picked })
+  }
+
+  lines
 }
 
-fn is_stale(line: Line, question: Question) -> Bool {
-  line.pick is some(picked) and picked.revision != question.revision
+fn Line.is_stale(self) -> Bool {
+  @pick is some(picked) and picked.revision != @question.revision
 }
 
 export mutation start(user: User, edit db: State, edit tx: Tx, draw: Draw) {
@@ -47,12 +57,13 @@ export mutation start(user: User, edit db: State, edit tx: Tx, draw: Draw) {
 
   id = tx.new_id()
   var rng = cards.rng_for(id)  // Nobody can guess an id, so nobody can foresee the draw.
-  lines = groups.map(group => {
+  var picks = Map<Text, Pick?>()
+  for group in groups {
     position = rng.choice(paper.candidates(group.standings(), draw)) else panic("it has questions")
-    Line { question_id: group.questions[position].id }
-  })
+    picks[group.questions[position].id] = none
+  }
 
-  db.papers.put(user.id, Private(user.id, Paper { id, draw, lines }))
+  db.papers.put(user.id, Private(user.id, Paper { id, draw, picks }))
 }
 
 fn paper_named(db: State, reader: Reader, exam_id: Str) -> Paper {
@@ -69,10 +80,9 @@ export mutation pick(
   exam_id: Text,
 ) {
   var open = paper_named(db, access.own_rows(user), exam_id)
-  position = open.lines.find_where(line => line.question_id == question_id)
-    else fail calls.not_found("That question isn't on your exam.")
+  if not open.picks.has(question_id) { fail calls.not_found("That question isn't on your exam.") }
   _ = cards.as_shown(db, question_id, revision)
-  open.lines[position].pick = Pick { revision, letter }
+  open.picks[question_id] = Pick { revision, letter }
   db.papers.put(user.id, Private(user.id, open))
 }
 
@@ -84,26 +94,10 @@ export mutation discard(user: User, edit db: State, exam_id: Text) {
 export mutation hand_in(user: User, edit db: State, edit tx: Tx, exam_id: Text) {
   reader = access.own_rows(user)
   open = paper_named(db, reader, exam_id)
-  asked = still_in_pool(db, open)
-  if asked.is_empty() {
-    fail calls.invalid("All of this exam's questions have left the pool.")
-  }
-
-  if asked.find_where(((line, question)) => is_stale(line, question)) is some(position) {
-    fail calls.invalid(
-      "An instructor has changed question {position + 1} since you answered it. Answer it again, and then hand in."
-    )
-  }
-
-  var lines = List<MarkedLine>()
-  for (line, question) in asked {
-    if line.pick is some(picked) {
-      _ = cards.mark(edit db, tx, reader, line.question_id, picked.revision, picked.letter)
-    }
-
-    lines.push(marked_line(db, tx, line, question))
-  }
-
+  asked = lines_of(db, open)
+  check_can_hand_in(asked)
+  record_answers(edit db, tx, reader, open.picks)
+  lines = asked.map(line => marked_line(db, tx, line))
   needed = scoring.needed_to_pass(lines.size, db.pass_mark)
   marked = MarkedPaper { draw: open.draw, handed_in_at: tx.now, needed, lines }
   db.results.put((user.id, exam_id), Private(user.id, marked))
@@ -111,7 +105,50 @@ export mutation hand_in(user: User, edit db: State, edit tx: Tx, exam_id: Text) 
   forget_old_results(edit db, user.id)
 }
 
-fn marked_line(db: State, tx: Tx, line: Line, question: Question) -> MarkedLine {
+fn check_can_hand_in(lines: [Line]) {
+  if lines.is_empty() {
+    fail calls.invalid("All of this exam's questions have left the pool.")
+  }
+
+  position = lines.find_where(line => line.is_stale()) else return
+  fail calls.invalid(
+    "An instructor has changed question {position + 1} since you answered it. Answer it again, and then hand in."
+  )
+}
+
+fn record_answers(edit db: State, tx: Tx, reader: Reader, picks: Map<Text, Pick?>) {
+  for question_id, picked in picks {
+    // A record is as it was, unless its question has had its turn and gained one answer.
+    invariant every key: (Text, Text) {
+      identical(db.records.row(key), (old db).records.row(key))
+        or (not _rest.has(key.0) and has_one_more_answer(old db, db, reader, key, tx.now))
+    }
+
+    if picked is some(answer) and db.questions.has(question_id) {
+      _ = cards.mark(edit db, tx, reader, question_id, answer.revision, answer.letter)
+    }
+  }
+}
+
+spec fn has_one_more_answer(
+  before: State,
+  after: State,
+  reader: Reader,
+  key: (Text, Text),
+  now: Moment,
+) -> Bool {
+  row = after.records.row(key) else return false
+  record = row.read(reader) else return false
+  old_row = before.records.row(key)
+  earlier = if old_row is some(stored) { stored.read(reader) } else { none }
+  key.1 == reader.owner
+    and (old_row is none or old_row?.owner == reader.owner)
+    and before.questions.row(key.0)?.revision == record.revision
+    and record == mastery.after_answer(earlier, record.revision, record.is_last_right, now)
+}
+
+fn marked_line(db: State, tx: Tx, line: Line) -> MarkedLine {
+  question = line.question
   answer_key = access.key_for_marking(tx, question)
   MarkedLine {
     label: cards.label_of(db, question),

@@ -7,10 +7,8 @@ pub type Draw = random | unluckiest
 // A choice that isn't an answer until the exam is handed in.
 pub data Pick { revision: Int, letter: Letter }
 
-pub data Line { question_id: Text, pick: Pick? = none }
-
-// An exam that's under way.
-pub data Paper { id: Text, draw: Draw, lines: List<Line> }
+// An exam that's under way. `picks` is by question id, so no question can be on it twice.
+pub data Paper { id: Text, draw: Draw, picks: Map<Text, Pick?> }
 
 // This has its own copy of the words, so that it still makes sense after the pool has changed.
 pub data MarkedLine {

@@ -93,7 +93,7 @@ test "a deleted question leaves no answers behind" {
 
 test "nobody changes someone else's exam" {
   rule = "nobody changes someone else's exam"
-  open = Private("ann", Paper { id: "1", draw: :random, lines: [] })
+  open = Private("ann", Paper { id: "1", draw: :random, picks: Map() })
   marked = Private("ann", MarkedPaper {
     draw: :random,
     handed_in_at: Moment.epoch(),
