@@ -24,7 +24,7 @@
 .eyebrow { display: flex; align-items: center; gap: 0.5rem; font-size: 0.8rem; font-weight: 600; letter-spacing: 0.06em; text-transform: uppercase; color: var(--primary-text) }
 
 /* A group's code or a question's label, such as T8B01. */
-.code { flex: none; padding: 0.15rem 0.45rem; border-radius: 0.3rem; font: 600 0.8rem / 1.4 var(--font-code); text-transform: uppercase; color: var(--primary-text); background: color-mix(in srgb, var(--primary) 12%, transparent) }
+.code { flex: none; padding: 0.15rem 0.45rem; border-radius: 0.3rem; font: 600 0.8rem / 1.4 var(--font-code); color: var(--primary-text); background: color-mix(in srgb, var(--primary) 12%, transparent) }
 
 .account { display: flex; align-items: center; gap: 0.5rem; color: inherit; text-decoration: none }
 .account > .wide-only { max-width: 11rem; overflow: hidden; text-overflow: ellipsis; white-space: nowrap }

@@ -26,14 +26,12 @@ export query list(_: Staff, db: State) -> List<ListedGroup> {
 
 export mutation add(_: Staff, edit db: State, edit tx: Tx, heading: Heading) -> Text {
   id = tx.new_id()
-  save(edit db, id, heading)
+  _ = save(edit db, id, heading)
   id
 }
 
 export mutation rename(_: Staff, edit db: State, id: Text, typed: Edit<Heading>) -> Heading {
-  heading = typed.over(Heading(find(db, id)))
-  save(edit db, id, heading)
-  heading
+  save(edit db, id, typed.over(Heading(find(db, id))))
 }
 
 // The group's questions go with it, so this is refused if someone has added one meanwhile.
@@ -49,12 +47,13 @@ export mutation delete(_: Staff, edit db: State, seen: Seen<ListedGroup>) {
   db.groups.remove(id)
 }
 
-fn save(edit db: State, id: Str, heading: Heading) {
-  Heading { code, title } = heading
-  if db.groups.find(it => it.code, code.upper_ascii()) is some((other_id, other))
-      and other_id != id {
+// Returns the heading as it was saved, with its code in capitals.
+fn save(edit db: State, id: Str, heading: Heading) -> Heading {
+  group = Group { code: heading.code.upper_ascii(), title: heading.title }
+  if db.groups.find(it => it.code, group.code) is some((other_id, other)) and other_id != id {
     fail calls.invalid("{other.code} is already the code of “{other.title}”.", field: "code")
   }
 
-  db.groups.put(id, Group { code, title })
+  db.groups.put(id, group)
+  Heading(group)
 }

@@ -3,7 +3,7 @@ import server/private_rows { Private }
 import server/store
 import ../share/choices { Choices, Letter }
 
-// A short name for a group, such as T8B.
+// A short name for a group, such as T8B. It's saved in capitals.
 pub type GroupCode = Text
   where 1 <= it.size <= 6 and it.bytes.all(c => c is 'A'..='Z' | 'a'..='z' | '0'..='9'),
     "Use up to 6 letters and digits, such as T8B."
@@ -16,7 +16,7 @@ pub data Group { code: GroupCode, title: GroupTitle }
 pub data GroupIndexes { code: store.Index<Text> }
 
 pub GroupIndexes is store.Indexes<Text, Group> {
-  fn add_keys(edit self, _id: Text, group: Group) { @code.add_unique(group.code.upper_ascii()) }
+  fn add_keys(edit self, _id: Text, group: Group) { @code.add_unique(group.code) }
 }
 
 pub type Prompt = Text
@@ -46,6 +46,4 @@ pub QuestionIndexes is store.Indexes<Text, Question> {
 }
 
 // What people call a question, such as T8B03.
-pub fn label(group_code: Str, number: Int) -> Text {
-  "{group_code.upper_ascii()}{number.zero_pad(2)}"
-}
+pub fn label(group_code: Str, number: Int) -> Text { "{group_code}{number.zero_pad(2)}" }

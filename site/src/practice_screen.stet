@@ -118,9 +118,7 @@ view Sidebar(progress: Progress, turn: Turn, is_chosen: Bool) {
         <h2 class="group-title">{group.title}</h2>
         <Pips group={group} current_id={turn.card.question_id}/>
         if is_chosen and progress.nearest is some(nearest) and nearest.id != group.id {
-          <a href="/practice">
-            "Switch to {nearest.code.upper_ascii()}, which is nearest completion"
-          </a>
+          <a href="/practice">"Switch to {nearest.code}, which is nearest completion"</a>
         }
       </div>
     }

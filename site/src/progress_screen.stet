@@ -24,7 +24,7 @@ view ProgressScreen() at "/progress" in Shell {
         <a class="button primary" href="/practice">
           <Icon name={icons.radio_tower}/>
           if @progress.nearest is some(group) {
-            "Practice {group.code.upper_ascii()}, {group.questions_left} to go"
+            "Practice {group.code}, {group.questions_left} to go"
           } else {
             "Review"
           }
