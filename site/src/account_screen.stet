@@ -1,12 +1,33 @@
 // A user's own account.
+import editing { Draft }
+import widgets/toasts
 import ../../src/account
 import ./layout { Field, Shell }
 
 view AccountScreen() at "/account" in Shell {
-  var is_changed = false
+  live me = await Server.account.me()
+  var name = Draft.of(@me.name)
 
   <title>"Your account"</title>
   <h1>"Your account"</h1>
+  <form
+    class="card narrow-card"
+    edits={edit @name}
+    key={1}
+    on.submit={
+      await Server.account.rename(form)
+      toasts.show("Your name has been saved.", kind: :success)
+    }
+  >
+    <Field label="Name, with your call sign once you've earned it" value={edit @name} required/>
+    <button>"Save name"</button>
+  </form>
+  <PasswordForm/>
+}
+
+view PasswordForm() {
+  var is_changed = false
+
   <form
     class="card narrow-card"
     on.submit={
@@ -30,7 +51,7 @@ view AccountScreen() at "/account" in Shell {
       required
       autocomplete="new-password"
     />
-    <button class="primary">"Change password"</button>
+    <button>"Change password"</button>
     <p role="status">
       if @is_changed { "Your password has been changed." }
     </p>
