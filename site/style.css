@@ -19,7 +19,8 @@
     radial-gradient(1px 1px at 61px 127px, #ffffff59, transparent) 0 0 / 113px 229px,
     linear-gradient(170deg, #0a0f2c 20%, #1d2667);
 }
-.sky :is(h1, h2, p, dl, dd), .card.stack > * { margin: 0 }
+.sky :is(h1, h2, p, dl, dd), .card.stack > :not(dialog) { margin: 0 }
+.sky .button:not(.primary) { color: white; background: #ffffff26 }
 
 .eyebrow { display: flex; align-items: center; gap: 0.5rem; font-size: 0.8rem; font-weight: 600; letter-spacing: 0.06em; text-transform: uppercase; color: var(--primary-text) }
 

@@ -36,8 +36,8 @@ test "a student reads their scores, and what each group is worth" with scenarios
       "Sure point",
       "Depends on the draw",
       "Depends on the draw",
-      "No point yet",
-      "No point yet",
+      "Not scoring yet",
+      "Not scoring yet",
     ]
     expect tab.texts(css(".left")) == ["All mastered", "2 to go", "1 to go", "1 to go", "2 to go"]
     expect tab.count(css(`.pip.halfway[aria-label="ANT02: Right once"]`)) == 1

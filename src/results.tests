@@ -17,7 +17,7 @@ test "a student takes their worst exam, and reads what they missed" with scenari
     master(ann, ["ORB01", "ANT01", "ANT02", "DOP02", "LAW01", "PWR01"])
     tab = ann.open_tab("/exam")
     expect tab.has_text(css(".draws"), "from 1 to 5 of its 5 questions, and need 4 to pass")
-    expect tab.has_text(css(".draws"), "That leaves 1 of 5")
+    expect tab.has_text(css(".draws"), "mastered 1 of the 5")
     tab.click("Face the worst")
     expect tab.texts(css("article .code")) == ["ORB02", "ANT03", "DOP01", "LAW01", "PWR02"]
 

@@ -1,7 +1,7 @@
-.question { display: grid; gap: 0.5rem; min-width: 0; margin: 0; padding: 0; border: 0; overflow-wrap: anywhere }
+.question { display: grid; gap: 0.5rem; min-width: 0; max-width: none; margin: 0; padding: 0; border: 0; overflow-wrap: anywhere }
 .question > legend { margin-block-end: 1rem; padding: 0; font-size: 1.25rem; font-weight: 600; line-height: 1.35; white-space: pre-line; color: var(--foreground) }
 
-.choice { --tone: var(--primary); position: relative; display: flex; align-items: center; gap: 0.75rem; margin: 0; padding: 0.7rem 0.85rem; border: 1px solid var(--border); border-radius: var(--radius); font-size: 1rem; font-weight: 400; color: var(--foreground); opacity: 1 }
+.choice { --tone: var(--primary); position: relative; max-width: none; display: flex; align-items: center; gap: 0.75rem; margin: 0; padding: 0.7rem 0.85rem; border: 1px solid var(--border); border-radius: var(--radius); font-size: 1rem; font-weight: 400; color: var(--foreground); opacity: 1 }
 .choice > input { position: absolute; inset: 0; width: 100%; height: 100%; margin: 0; opacity: 0; cursor: inherit }
 .question:enabled > .choice { cursor: pointer }
 .question:enabled > .choice:hover { border-color: var(--tone) }

@@ -56,7 +56,7 @@ view Draws(score: Score) {
       <Icon name={icons.cloud_lightning}/>
       <h2>"Your worst possible exam"</h2>
       <p class="muted">
-        "Wherever a group has a question that you haven't mastered, you get it. That leaves {score.lowest} of {score.size} that you have."
+        "Wherever a group has a question that you haven't mastered, you get it. You'll have mastered {score.lowest} of the {score.size}."
       </p>
       <button on.click={await Server.exams.start(Draw.unluckiest)}>"Face the worst"</button>
     </div>

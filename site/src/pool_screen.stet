@@ -59,6 +59,13 @@ view GroupRow(listed: ListedGroup) {
         <small>{listed.question_count.with_noun("question", "questions")}</small>
       }
     </div>
+    <a
+      class="button small wide-only"
+      href="/pool/{listed.id}"
+      aria-label="Questions in {@heading.code}"
+    >
+      "Questions"
+    </a>
     <button class="ghost icon" aria-label="Rename {@heading.code}" on.click={@is_renaming = true}>
       <Icon name={icons.pencil}/>
     </button>

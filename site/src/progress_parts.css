@@ -8,19 +8,21 @@
 .figures dt.lucky { color: var(--warning) }
 .figures dd { font-size: 1.4rem; font-weight: 650; font-variant-numeric: tabular-nums; color: white }
 
-.legend-row { margin-block: 2rem 0.75rem }
+.legend-row { margin-block: 2rem 1.1rem }
 .legend-row h2 { margin: 0 }
 .legend { display: flex; flex-wrap: wrap; gap: 0.25rem 1rem; margin-block: 0; padding: 0; list-style: none; font-size: 0.85rem; color: var(--muted-foreground) }
 .legend li { display: flex; align-items: center; gap: 0.35rem; margin: 0 }
 
-.groups { display: grid; gap: 0.75rem; grid-template-columns: repeat(auto-fill, minmax(min(100%, 16.5rem), 1fr)); margin: 0; padding: 0; list-style: none }
+.groups { display: grid; gap: 0.9rem 0.75rem; grid-template-columns: repeat(auto-fill, minmax(min(100%, 16.5rem), 1fr)); margin: 0; padding: 0; list-style: none }
 .groups > li { position: relative; display: grid; grid-template-rows: auto 1fr auto; gap: 0.6rem; margin: 0; padding: 1rem; overflow-wrap: anywhere }
 .groups > li > .row { --gap: 0.4rem }
 .groups > li.nearest, .groups > li:has(a:hover) { border-color: var(--primary) }
 .groups a::after { content: ""; position: absolute; inset: 0 }
-.worth { font-weight: 600 }
+.worth.sure { font-weight: 600; color: var(--success) }
+.worth.lucky { font-weight: 600; color: var(--warning) }
+.up-next { position: absolute; top: -0.6rem; inset-inline-start: 1rem; padding-inline: 0.45rem; border-radius: 0.3rem; font-size: 0.75rem; font-weight: 600; color: var(--primary-foreground); background: var(--primary) }
 
-.pips { display: flex; flex-wrap: wrap; align-items: center; gap: 0.3rem }
+.pips { display: flex; flex-wrap: wrap; align-items: center; gap: 0.4rem }
 .left { margin-inline-start: auto }
 
 /* Each standing has a shape of its own, for those who can't tell the colors apart. */

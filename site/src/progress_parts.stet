@@ -49,7 +49,7 @@ pub view GroupGrid(progress: Progress, links_to_practice: Bool) {
       <li class="card" class.nearest={progress.nearest?.id == group.id}>
         <div class="row">
           <span class="code">{group.code}</span>
-          if progress.nearest?.id == group.id { <span class="badge primary">"Up next"</span> }
+          if progress.nearest?.id == group.id { <span class="up-next">"Up next"</span> }
           <Worth group={group}/>
         </div>
         if links_to_practice {
@@ -66,11 +66,11 @@ pub view GroupGrid(progress: Progress, links_to_practice: Bool) {
 // What a group is worth on the exam.
 view Worth(group: GroupProgress) {
   if group.questions_left == 0 {
-    <small class="worth success end">"Sure point"</small>
+    <small class="worth sure end">"Sure point"</small>
   } else if group.questions_left < group.questions.size {
-    <small class="worth warning end">"Depends on the draw"</small>
+    <small class="worth lucky end">"Depends on the draw"</small>
   } else {
-    <small class="worth muted end">"No point yet"</small>
+    <small class="worth muted end">"Not scoring yet"</small>
   }
 }
 

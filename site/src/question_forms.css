@@ -1,1 +1,5 @@
-.choice-fields { display: grid; gap: 0.75rem 1rem; grid-template-columns: repeat(auto-fit, minmax(min(100%, 16rem), 1fr)) }
+.choice-fields { display: grid; gap: 0.5rem }
+.choice-fields :global(label) { display: flex; flex-flow: row nowrap; justify-content: space-between; align-items: center; white-space: nowrap }
+.choice-fields :global(input) { flex: none; width: calc(100% - 5rem) }
+.choice-fields > small { color: var(--muted-foreground) }
+.alert { margin-block: 0 }

@@ -65,6 +65,7 @@ view WordingFields(edit wording: Draft<Wording>) {
     <Field label="Choice B" value={edit @wording.choices.b} required autocomplete="off"/>
     <Field label="Choice C" value={edit @wording.choices.c} required autocomplete="off"/>
     <Field label="Choice D" value={edit @wording.choices.d} required autocomplete="off"/>
+    <small>"Students see these shuffled, so don't refer to one by its letter."</small>
   </div>
   <div>
     <label>

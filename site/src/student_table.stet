@@ -34,19 +34,14 @@ pub view StudentTable(students: List<Student>, question_count: Int) {
     data_table.column("last_answer", "Last answer"),
   ]
 
-  live table = data_table.table(
-    @rows,
-    row => row.id,
-    @columns,
-    default_sort: "-score.lowest,-score.highest",
-    is_paged: false,
-  )
+  live table =
+    data_table.table(@rows, row => row.id, @columns, default_sort: "-score.lowest,-score.highest")
 
   <div class="row">
     <data_table.Search table={@table} label="Find a student"/>
     <data_table.Filter table={@table} field="score.outlook"/>
   </div>
-  <data_table.Table table={@table} label="Students" class="students">
+  <data_table.Table table={@table} label="Students">
     view cell(row, field) {
       match field {
         "name" => <a class="row-link student" href="/class/{row.id}">
@@ -61,6 +56,7 @@ pub view StudentTable(students: List<Student>, question_count: Int) {
       }
     }
   </data_table.Table>
+  <data_table.Footer table={@table}/>
 }
 
 view OutlookBadge(outlook: Outlook) {

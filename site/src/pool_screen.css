@@ -1,0 +1,1 @@
+li > .code { margin-inline-end: 0.5rem }
