@@ -77,6 +77,20 @@ test "picks outlast a restart, and count toward mastery once, at the hand-in" wi
   })
 }
 
+test "an exam is marked once, even if the server crashes or its disk fails" with scenarios {
+  set_time_limit(2m)
+  play(() => {
+    ann = joined("ann")
+    _ = add_group(signed_in("admin"), "ORB", 1)
+    exam = started(ann)
+    choose(ann, exam, 0, :c)
+    same_call = ann.with_header("idempotency-key", "hand-in")
+    _ = simulate(() => same_call.post_call(Server.exams.hand_in(exam.id)))
+    same_call.send(Server.exams.hand_in(exam.id))
+    expect standings(ann) == [:halfway] and ann.send(Server.results.mine()).size == 1
+  })
+}
+
 test "a pick for the old wording is refused, whether it's made before the change or after"
     with scenarios {
   play(() => {

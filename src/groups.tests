@@ -40,9 +40,14 @@ test "an instructor renames a group, and deletes another" with scenarios, test_t
   })
 }
 
-test "a student can't add a group" with scenarios {
+test "a student can't add, rename or delete a group" with scenarios {
   play(() => {
-    adding = Server.groups.add(Heading { code: "ORB", title: "Orbits" })
-    expect joined("ann").send(adding) fails e and e.kind is :forbidden
+    (ida, ann, sky) = (signed_in("admin"), joined("ann"), Heading { code: "SKY", title: "Sky" })
+    _ = add_group(ida, "ORB", 1)
+    seen = copy ida.send(Server.groups.list())[0]
+    renaming = Server.groups.rename(seen.id, Edit.of(seen.heading, sky))
+    expect ann.send(Server.groups.add(sky)) fails e and e.kind is :forbidden
+    expect ann.send(renaming) fails e and e.kind is :forbidden
+    expect ann.send(Server.groups.delete(Seen.of(seen))) fails e and e.kind is :forbidden
   })
 }

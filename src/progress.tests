@@ -30,6 +30,11 @@ test "a student reads their scores, and what each group is worth" with scenarios
 
     expect figures(tab) == ["1 of 5", "3 of 5", "4 of 5"] and segments(tab) == [1, 2, 2]
     expect tab.has_text(css(".arc .figure"), "1 / 5")
+
+    // A fifth of the way round is 36°, and 150 × cos 36° is 121.35. The pass mark is at four
+    // fifths.
+    expect tab.count(css(`.satellite[transform^="translate(-121.35"]`)) == 1
+    expect tab.count(css(`.pass-mark line[x1^="106.79"]`)) == 1
     expect tab.is_visible("No draw passes yet")
     expect tab.is_visible("Mastering 3 more groups makes every draw a pass.")
     expect tab.texts(css(".worth")) == [

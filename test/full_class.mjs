@@ -1,0 +1,100 @@
+#!/usr/bin/env node
+// Runs the built server at full size: a pool as large as the Amateur Extra one, and a class of 30
+// who all practice and take an exam at once. It prints the slowest reply to each call.
+import assert from "node:assert/strict";
+import { spawn } from "node:child_process";
+import { randomUUID } from "node:crypto";
+import { mkdtempSync, rmSync } from "node:fs";
+import { tmpdir } from "node:os";
+import { join } from "node:path";
+import { setTimeout as sleep } from "node:timers/promises";
+
+const [groupCount, groupSize, classSize] = [50, 12, 30];
+const password = "a-long-password";
+const folder = mkdtempSync(join(tmpdir(), "full-class-"));
+const settings = { SMTP: "log", ADMIN_EMAIL: "ida@example.com", ADMIN_PASSWORD: password };
+const server = spawn(process.env.PROGRAM, { cwd: folder, env: { ...process.env, ...settings } });
+const stopped = new Promise(resolve => server.on("exit", resolve));
+const slowest = {};
+let log = "";
+for (const stream of [server.stdout, server.stderr]) stream.on("data", text => (log += text));
+
+async function logged(pattern) {
+  for (let tries = 0; tries < 1200 && !pattern.test(log); tries++) await sleep(50);
+  assert.match(log, pattern);
+  return log.match(pattern);
+}
+
+// Returns a function that calls the server, and keeps one person's cookie.
+function client() {
+  let cookie = "";
+  return async (name, args = {}) => {
+    const began = performance.now();
+    const reply = await fetch(`${process.env.URL}/_calls/${name}`, {
+      method: "POST",
+      headers: { "content-type": "application/json", "idempotency-key": randomUUID(), cookie },
+      body: JSON.stringify(args),
+    });
+    const body = await reply.text();
+    assert.equal(reply.status, 200, `${name}: ${body}`);
+    slowest[name] = Math.max(slowest[name] ?? 0, Math.round(performance.now() - began));
+    cookie = reply.headers.getSetCookie()[0]?.split(";")[0] ?? cookie;
+    return JSON.parse(body);
+  };
+}
+
+function poolText() {
+  const words = "Words about radio. ".repeat(4);
+  const choices = ["A", "B", "C", "D"].map(letter => `${letter}. ${letter} ${words}\n`).join("");
+  return Array.from({ length: groupCount * groupSize }, (_, i) => {
+    const label = `G${Math.floor(i / groupSize)}X${String((i % groupSize) + 1).padStart(2, "0")}`;
+    return `${label} (B)\n${words}${words}\n${choices}~~\n`;
+  }).join("");
+}
+
+async function joined(number) {
+  const student = client();
+  const details = { name: `Student ${number}`, email: `s${number}@example.com`, password };
+  await student("account/join", { ...details, code: null });
+  const [, code] = await logged(new RegExp(`"s${number}@example.com"[^]*?mail: +(\\w{4}-\\S+)`));
+  await student("account/join", { ...details, code });
+  return student;
+}
+
+// Masters one group, and then gets full marks on an exam.
+async function study(student) {
+  for (let i = 0; i < 2 * groupSize; i++) {
+    const { ticket } = await student("practice/next", { chosen_group: null });
+    await student("practice/answer", { ticket, letter: "b" });
+  }
+
+  await student("exams/start", { draw: "unluckiest" });
+  const { id, questions } = await student("exams/under_way");
+  for (const { card: { question_id, revision } } of questions) {
+    await student("exams/pick", { question_id, revision, letter: "b", exam_id: id });
+  }
+
+  await student("exams/hand_in", { exam_id: id });
+  assert.equal((await student("results/mine"))[0].points, groupCount);
+}
+
+try {
+  await logged(/ready/);
+  const ida = client();
+  await ida("account/sign_in", { email: settings.ADMIN_EMAIL, password });
+  assert.equal((await ida("importing/preview", { text: poolText() })).length, groupCount);
+  assert.equal(await ida("importing/add", { text: poolText() }), groupCount * groupSize);
+
+  const students = [];
+  for (let number = 0; number < classSize; number++) students.push(await joined(number));
+  await Promise.all(students.map(study));
+
+  const roster = await ida("roster/everyone");
+  const scores = roster.students.map(({ score }) => [score.lowest, score.highest, score.needed]);
+  assert.deepEqual(scores, Array(classSize).fill([1, 1, 37]));
+  console.log("Slowest replies, in ms:", slowest);
+} finally {
+  server.kill();
+  await stopped;
+  rmSync(folder, { recursive: true });
+}
