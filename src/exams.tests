@@ -1,3 +1,4 @@
+import calls { Edit }
 import tasks
 import server/scenarios { TestClient, kill }
 import ./account { joined, signed_in }
@@ -6,6 +7,7 @@ import ./practice { master, standings }
 import ./progress { add_pool }
 import ./questions { add_group, delete_question, reword, wording }
 import ./results { Summary }
+import ./roster
 
 pub fn started(student: TestClient, draw: Draw = :random) -> Exam {
   student.send(Server.exams.start(draw))
@@ -121,6 +123,18 @@ test "a deleted question drops off an open exam, but stays in a result" with sce
     delete_question(ida, "ANT01")
     expect ann.send(Server.results.review(exam.id)).lines.map(it => it.prompt) == ["ANT 1?"]
     expect handed_in(bo, bos_exam) fails e and e.message.contains("have left the pool")
+  })
+}
+
+test "a result keeps the pass mark that was set when it was handed in" with scenarios {
+  play(() => {
+    (ida, ann) = (signed_in("admin"), joined("ann"))
+    _ = add_pool(ida)
+    exam = started(ann)
+    _ = ida.send(Server.roster.set_pass_mark(Edit.of(74, 40)))
+    expect handed_in(ann, exam).needed == 2
+    _ = ida.send(Server.roster.set_pass_mark(Edit.of(40, 100)))
+    expect ann.send(Server.results.review(exam.id)).summary.needed == 2
   })
 }
 

@@ -1,10 +1,11 @@
 import test_tabs { BrowserTab, css }
-import server/scenarios { TestClient, becomes_true }
+import server/scenarios { TestClient, becomes_true, wait }
 import ./account { joined, signed_in }
 import ./main { play }
 import ./people { invited }
 import ./practice { answer_next, master }
 import ./progress { add_pool, figures }
+import ./questions { add_group }
 
 // Four of five make a pass. Ann is sure of four, Bo could be lucky, Cy hasn't started, and Di can't
 // pass yet. Bo and Di last got ANT02 wrong, and Di did ORB01.
@@ -32,6 +33,21 @@ test "the roster has each student's scores, and what the class finds hard" with 
     ) == ["Bo 1 5 possible", "Cy 0 0 out_of_reach", "Ann 4 4 certain", "Di 2 3 out_of_reach"]
     expect roster.groups.map(it => it.student_count) == [1, 0, 2, 3, 1]
     expect roster.most_missed.map(it => "{it.label} {it.student_count}") == ["ANT02 2", "ORB01 1"]
+  })
+}
+
+test "the roster has each student's latest answer, and only five missed questions" with scenarios {
+  play(() => {
+    (ida, ann) = (signed_in("admin"), joined("ann"))
+    _ = add_group(ida, "ORB", 7)
+    for _ in 0..6 { _ = answer_next(ann, false) }
+    earlier =
+      ida.send(Server.roster.everyone()).students[0].last_answer else panic("she has answered")
+    wait(1h)
+    _ = answer_next(ann, false)
+    roster = ida.send(Server.roster.everyone())
+    expect roster.students[0].last_answer is some(latest) and latest - earlier > 1h
+    expect roster.most_missed.size == 5
   })
 }
 
