@@ -121,17 +121,22 @@ test "adding a question reopens its group, and deleting it closes the group agai
 
 test "an answer that races a change never counts toward the new wording" with scenarios {
   play(() => {
-    simulate(only: [], () => {
-      (ida, ann) = (signed_in("admin"), joined("ann"))
-      _ = add_group(ida, "ORB", 1)
-      answering = Server.practice.answer(next_turn(ann).ticket, :c)
-      _ = tasks.map_index(2, i => {
-        if i == 0 { reword(ida, "ORB01", wording("New?")) } else { _ = ann.post_call(answering) }
+    (ida, ann) = (signed_in("admin"), joined("ann"))
+    _ = add_group(ida, "ORB", 1)
+    seen = labeled(ida, "ORB01")
+    changing = Server.questions.change(seen.id, Edit.of(seen.wording, wording("New?")))
+    answering = Server.practice.answer(next_turn(ann).ticket, :c)
+    replies = simulate(only: [], () => {
+      tasks.map_index(2, i => if i == 0 {
+        ida.post_call(changing)
+      } else {
+        ann.post_call(answering)
       })
-
-      expect ann.send(answering) fails e and e.message.starts_with("An instructor has changed")
-      expect standings(ann)[0] is :changed | :unseen
     })
+
+    was_first = replies[1].status() == 200
+    expect standings(ann) == [if was_first { Standing.changed } else { Standing.unseen }]
+    expect ann.send(answering) fails e and e.message.starts_with("An instructor has changed")
   })
 }
 
