@@ -4,6 +4,7 @@ import server/backend { User }
 import server/private_rows { Reader }
 import ../share/standing { Standing }
 import ./access
+import ./facts
 import ./mastery
 import ./pool
 import ./scoring { Score }
@@ -22,17 +23,41 @@ pub data GroupProgress {
 // `groups` has those that are on the exam, and `nearest` is the one that's nearest completion.
 pub data Progress { score: Score, groups: List<GroupProgress>, nearest: GroupProgress? }
 
-export query mine(user: User, db: State) -> Progress { of(db, access.own_rows(user)) }
+export query mine(user: User, db: State) -> Progress {
+  claim succeeds and result.is_true(db, user.id)
+
+  of(db, access.own_rows(user))
+}
 
 pub fn of(db: State, reader: Reader) -> Progress {
-  var groups = db.groups.all().map(row => of_group(db, reader, row.key(), row.value()))
-  groups.retain(group => not group.questions.is_empty())
+  claim result.is_true(db, reader.owner)
+
+  groups = groups_on_exam(db, reader)
   standings = groups.map(group => group.standings())
+  proof score_is_true(db, reader.owner, groups)
   nearest = scoring.nearest_completion(standings).map(position => copy groups[position])
   Progress { score: scoring.score(standings, db.pass_mark), groups, nearest }
 }
 
+fn groups_on_exam(db: State, reader: Reader) -> List<GroupProgress> {
+  claim result.map(it => it.id) == facts.exam_groups(db)
+  claim every group in result { group.is_true(db, reader.owner) }
+
+  var groups = db.groups.all().to_list().map(((id, group)) => of_group(db, reader, id, group))
+  prove groups.map(it => it.id) == db.groups.entries().map(entry => entry.0)
+  prove every group in groups {
+    group.questions.is_empty() != facts.has_questions(db, group.id)
+  }
+
+  prove groups.filter(group => not group.questions.is_empty()).map(it => it.id)
+    == groups.map(it => it.id).filter(id => facts.has_questions(db, id))
+  groups.retain(group => not group.questions.is_empty())
+  groups
+}
+
 pub fn of_group(db: State, reader: Reader, id: Str, group: pool.Group) -> GroupProgress {
+  claim result.id == id and result.is_true(db, reader.owner)
+
   questions = db.questions_in(id).map(((question_id, question)) => {
     record = access.record(db, reader, question_id)
     QuestionProgress {
@@ -48,3 +73,52 @@ pub fn of_group(db: State, reader: Reader, id: Str, group: pool.Group) -> GroupP
 }
 
 pub fn GroupProgress.standings(self) -> List<Standing> { @questions.map(it => it.standing) }
+
+// ## What's proved of a report
+
+pub spec fn Progress.is_true(self, db: State, student_id: Text) -> Bool {
+  facts.is_true_score(db, student_id, @score)
+    and @groups.map(it => it.id) == facts.exam_groups(db)
+    and every group in @groups { group.is_true(db, student_id) }
+}
+
+// It lists each of the group's questions once, and shows as mastered just those that are.
+pub spec fn GroupProgress.is_true(self, db: State, student_id: Text) -> Bool {
+  @questions.all_distinct(it => it.id)
+    and (every id: Text {
+      if facts.is_in_group(db, id, @id) {
+        any it in @questions { it.id == id }
+      }
+    })
+    and (every it in @questions {
+      facts.is_in_group(db, it.id, @id)
+        and (it.standing is :mastered) == facts.has_mastered(db, student_id, it.id)
+    })
+    and @questions_left == @questions.count(it => it.standing is not :mastered)
+}
+
+// Counting groups by their lists of standings comes to the same as counting them by the saved rows.
+proof fn score_is_true(db: State, student_id: Text, groups: [GroupProgress]) {
+  spec ids = facts.exam_groups(db)
+
+  require groups.map(it => it.id) == ids
+  require every group in groups { group.is_true(db, student_id) }
+
+  spec standings = groups.map(group => group.standings())
+  claim facts.is_true_score(db, student_id, scoring.score(standings, db.pass_mark))
+
+  prove every i in 0..ids.size { groups[i].id == ids[i] and facts.has_questions(db, ids[i]) }
+  prove every i in 0..ids.size { not standings[i].is_empty() }
+  prove every i in 0..ids.size {
+    scoring.is_complete(standings[i]) == facts.has_mastered_all(db, student_id, ids[i])
+  }
+
+  prove every i in 0..ids.size {
+    standings[i].has(:mastered) == facts.has_mastered_any(db, student_id, ids[i])
+  }
+
+  prove standings.count(it => scoring.is_complete(it))
+    == ids.count(id => facts.has_mastered_all(db, student_id, id))
+  prove standings.count(it => it.has(:mastered))
+    == ids.count(id => facts.has_mastered_any(db, student_id, id))
+}

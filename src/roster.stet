@@ -2,8 +2,10 @@
 import calls { Edit }
 import server/backend { Staff }
 import server/members { Member }
+import server/saved_state
 import ./access
 import ./account
+import ./facts
 import ./progress { Progress }
 import ./results { Summary }
 import ./roles
@@ -45,9 +47,22 @@ const most_missed_limit = 5
 
 // This needs the list of accounts too, so it reads the store itself in place of taking `db`.
 export query everyone(staff: Staff) -> Roster {
-  db = database.state()
+  claim if succeeds {
+    any saved_state.Database<State>.state(_) returned db {
+      every it in result.students { facts.is_true_score(db, it.id, it.score) }
+    }
+  }
+
+  roster_of(staff, database.state(), database.members().list().items)
+}
+
+fn roster_of(staff: Staff, db: State, accounts: [Member]) -> Roster {
+  claim every it in result.students { facts.is_true_score(db, it.id, it.score) }
+  claim result.students.map(it => it.id) == accounts.filter(is_in_class).map(it => it.id)
+  claim facts.is_pass_mark(db, result.needed, facts.exam_groups(db).size)
+
   var students = List<Student>(), reports = List<Progress>()
-  for member in database.members().list().items {
+  for member in accounts {
     if not is_in_class(member) { continue }
     report = progress.of(db, access.student_rows(staff, member.id))
     students.push(summary(db, member.id, report))
@@ -114,6 +129,8 @@ fn most_missed(db: State, outline: Progress, reports: [Progress]) -> List<Missed
 }
 
 export query student(staff: Staff, db: State, id: Text) -> StudentPage {
+  claim if succeeds { result.progress.is_true(db, id) }
+
   name = db.names.get(id) else fail calls.not_found("There's no such student.")
   reader = access.student_rows(staff, id)
   StudentPage { name, progress: progress.of(db, reader), exams: results.summaries(db, reader) }

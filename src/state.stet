@@ -143,7 +143,19 @@ fn opened(stored: Private<Record>?) -> Record? {
 
 // A group's questions, each with its id, in the order of their numbers.
 pub fn State.questions_in(self, group_id: Str) -> List<(Text, Question)> {
-  rows = @questions.all_with_key(it => it.group, group_id).map(row => (row.key(), row.value()))
+  claim every (id, question) in result {
+    identical(@questions.row(id), some(question)) and question.group_id == group_id
+  }
+
+  claim every id: Text {
+    if @questions.row(id)?.group_id == group_id {
+      any row in result { row.0 == id }
+    }
+  }
+
+  claim result.all_distinct(row => row.0)
+
+  rows = @questions.all_with_key(it => it.group, group_id).to_list()
   rows.sorted_by(((_, question)) => question.number)
 }
 

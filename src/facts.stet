@@ -1,0 +1,93 @@
+// What the saved rows mean, in the brief's words. Claims judge the queries and mutations by these.
+// Nothing here is built, and none of it calls the code that it judges, so one slip can't change
+// both.
+import server/private_rows { Private }
+import ./mastery { Record }
+import ./scoring { Score }
+import ./state { State }
+
+pub spec fn inside<T: Copy + Owned>(stored: Private<T>?) -> T? {
+  row = try stored
+  row.read(private_rows.read_as(row.owner))
+}
+
+// ## The pool
+
+pub spec fn is_in_group(db: State, question_id: Text, group_id: Text) -> Bool {
+  db.questions.row(question_id)?.group_id == group_id
+}
+
+pub spec fn has_questions(db: State, group_id: Text) -> Bool {
+  any id: Text { is_in_group(db, id, group_id) }
+}
+
+// The ids of the groups that have questions, in the order that they were entered.
+pub spec fn exam_groups(db: State) -> List<Text> {
+  db.groups.entries().map(entry => entry.0).filter(id => has_questions(db, id))
+}
+
+// ## Mastery
+
+// The student's last two answers were right, and were to the question as it reads now.
+pub spec fn has_mastered(db: State, student_id: Text, question_id: Text) -> Bool {
+  record = inside(db.records.row((question_id, student_id))) else return false
+  db.questions.row(question_id)?.revision == record.revision
+    and record.is_last_right
+    and record.is_previous_right
+}
+
+pub spec fn has_mastered_all(db: State, student_id: Text, group_id: Text) -> Bool {
+  every id: Text {
+    not is_in_group(db, id, group_id) or has_mastered(db, student_id, id)
+  }
+}
+
+pub spec fn has_mastered_any(db: State, student_id: Text, group_id: Text) -> Bool {
+  any id: Text {
+    is_in_group(db, id, group_id) and has_mastered(db, student_id, id)
+  }
+}
+
+// ## Scores
+
+// The lowest score counts only fully mastered groups, and the highest counts groups with any
+// mastered question. A pass is certain if the lowest reaches the pass mark, and out of reach if the
+// highest doesn't.
+pub spec fn is_true_score(db: State, student_id: Text, score: Score) -> Bool {
+  groups = exam_groups(db)
+  score.size == groups.size
+    and score.lowest == groups.count(id => has_mastered_all(db, student_id, id))
+    and score.highest == groups.count(id => has_mastered_any(db, student_id, id))
+    and is_pass_mark(db, score.needed, score.size)
+    and (score.outlook is :certain) == passes(db, score.lowest, score.size)
+    and (score.outlook is :out_of_reach) == not passes(db, score.highest, score.size)
+}
+
+pub spec fn passes(db: State, points: Int, size: Int) -> Bool {
+  points > 0 and points * 100 >= size * db.pass_mark
+}
+
+pub spec fn is_pass_mark(db: State, needed: Int, size: Int) -> Bool {
+  passes(db, needed, size) and not passes(db, needed - 1, size)
+}
+
+// A draw has the id of one question from each group that has any.
+pub spec fn is_draw(db: State, draw: [Text]) -> Bool {
+  groups = exam_groups(db)
+  draw.size == groups.size and every i in 0..draw.size { is_in_group(db, draw[i], groups[i]) }
+}
+
+// What a student scores who gets just their mastered questions right.
+pub spec fn points(db: State, student_id: Text, draw: [Text]) -> Int {
+  draw.count(id => has_mastered(db, student_id, id))
+}
+
+// Nobody is shown as passing if some draw could fail them, and no draw is outside their range.
+pub proof fn true_score_covers_every_draw(db: State, student_id: Text, score: Score, draw: [Text]) {
+  require is_true_score(db, student_id, score) and is_draw(db, draw)
+
+  claim score.lowest <= points(db, student_id, draw) <= score.highest
+  claim if score.outlook is :certain {
+    points(db, student_id, draw) * 100 >= draw.size * db.pass_mark
+  }
+}
