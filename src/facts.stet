@@ -91,3 +91,23 @@ pub proof fn true_score_covers_every_draw(db: State, student_id: Text, score: Sc
     points(db, student_id, draw) * 100 >= draw.size * db.pass_mark
   }
 }
+
+// ## Practice
+
+// The ids of the group's questions that the student has yet to master.
+pub spec fn left_to_master(db: State, student_id: Text, group_id: Text) -> List<Text> {
+  ids = db.questions.entries().map(entry => entry.0)
+  ids.filter(id => is_in_group(db, id, group_id) and not has_mastered(db, student_id, id))
+}
+
+pub spec fn has_mastered_pool(db: State, student_id: Text) -> Bool {
+  every group_id in exam_groups(db) { has_mastered_all(db, student_id, group_id) }
+}
+
+// The group is unfinished, and no other unfinished group has fewer questions left.
+pub spec fn is_nearest(db: State, student_id: Text, group_id: Text) -> Bool {
+  not has_mastered_all(db, student_id, group_id) and every other in exam_groups(db) {
+    has_mastered_all(db, student_id, other)
+      or left_to_master(db, student_id, group_id).size <= left_to_master(db, student_id, other).size
+  }
+}

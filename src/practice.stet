@@ -6,6 +6,7 @@ import ../share/choices { Letter }
 import ../share/standing { Standing }
 import ./access
 import ./cards { Card }
+import ./facts
 import ./groups
 import ./mastery
 import ./progress { GroupProgress, QuestionProgress }
@@ -23,6 +24,17 @@ pub data Marking { right: Letter, explanation: Text, standing: Standing }
 // Serves the group that the student has chosen, or else the one that's nearest completion. Where
 // all is mastered it serves a review, so this is none only if there are no questions.
 export query next(user: User, db: State, chosen_group: Text?) -> Turn? {
+  claim succeeds == (chosen_group is not some(id) or db.groups.row(id) is not none)
+  claim if succeeds and result is none {
+    if chosen_group is some(id) {
+      not facts.has_questions(db, id)
+    } else {
+      facts.exam_groups(db).is_empty()
+    }
+  }
+
+  claim if succeeds and result is some(served) { is_due(db, user.id, chosen_group, served) }
+
   reader = access.own_rows(user)
   candidates = if chosen_group is some(id) {
     to_practice(progress.of_group(db, reader, id, groups.find(db, id)))
@@ -38,6 +50,21 @@ export query next(user: User, db: State, chosen_group: Text?) -> Turn? {
   // Asking the one that has waited longest puts as much as possible between its two answers.
   oldest = try candidates.min_by(it => it.answered_at else Moment.epoch())
   turn(db, reader, oldest)
+}
+
+// The question is from the right group, and is unmastered unless all of that group is mastered.
+spec fn is_due(db: State, student_id: Text, chosen_group: Text?, served: Turn) -> Bool {
+  (question_id, group_id) = (served.card.question_id, served.group_id)
+  is_right_group = if chosen_group is some(id) {
+    group_id == id
+  } else {
+    facts.is_nearest(db, student_id, group_id) or facts.has_mastered_pool(db, student_id)
+  }
+
+  is_right_group
+    and facts.is_in_group(db, question_id, group_id)
+    and facts.has_mastered(db, student_id, question_id)
+      == facts.has_mastered_all(db, student_id, group_id)
 }
 
 fn to_practice(group: GroupProgress) -> List<QuestionProgress> {

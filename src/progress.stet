@@ -35,6 +35,7 @@ pub fn of(db: State, reader: Reader) -> Progress {
   groups = groups_on_exam(db, reader)
   standings = groups.map(group => group.standings())
   proof score_is_true(db, reader.owner, groups)
+  proof nearest_is_true(db, reader.owner, groups)
   nearest = scoring.nearest_completion(standings).map(position => copy groups[position])
   Progress { score: scoring.score(standings, db.pass_mark), groups, nearest }
 }
@@ -79,7 +80,12 @@ pub fn GroupProgress.standings(self) -> List<Standing> { @questions.map(it => it
 pub spec fn Progress.is_true(self, db: State, student_id: Text) -> Bool {
   facts.is_true_score(db, student_id, @score)
     and @groups.map(it => it.id) == facts.exam_groups(db)
-    and every group in @groups { group.is_true(db, student_id) }
+    and (every group in @groups { group.is_true(db, student_id) })
+    and if @nearest is some(group) {
+      group.is_true(db, student_id) and facts.is_nearest(db, student_id, group.id)
+    } else {
+      facts.has_mastered_pool(db, student_id)
+    }
 }
 
 // It lists each of the group's questions once, and shows as mastered just those that are.
@@ -121,4 +127,41 @@ proof fn score_is_true(db: State, student_id: Text, groups: [GroupProgress]) {
     == ids.count(id => facts.has_mastered_all(db, student_id, id))
   prove standings.count(it => it.has(:mastered))
     == ids.count(id => facts.has_mastered_any(db, student_id, id))
+}
+
+proof fn nearest_is_true(db: State, student_id: Text, groups: [GroupProgress]) {
+  spec ids = facts.exam_groups(db)
+
+  require groups.map(it => it.id) == ids
+  require every group in groups { group.is_true(db, student_id) }
+
+  spec standings = groups.map(group => group.standings())
+  claim if scoring.nearest_completion(standings) is some(position) {
+    facts.is_nearest(db, student_id, groups[position].id)
+  } else {
+    facts.has_mastered_pool(db, student_id)
+  }
+
+  prove every i in 0..ids.size {
+    standings[i].count(it => it is not :mastered)
+        == facts.left_to_master(db, student_id, ids[i]).size
+      and (standings[i].count(it => it is not :mastered) == 0)
+        == facts.has_mastered_all(db, student_id, ids[i])
+  } by {
+    count_left_is_true(db, student_id, groups[i])
+  }
+}
+
+// Two lists that have the same ids, once each, are the same size.
+proof fn count_left_is_true(db: State, student_id: Text, group: GroupProgress) {
+  require group.is_true(db, student_id)
+
+  spec saved = facts.left_to_master(db, student_id, group.id)
+  claim group.questions_left == saved.size
+  claim group.standings().count(it => it is not :mastered) == saved.size
+  claim (saved.size == 0) == facts.has_mastered_all(db, student_id, group.id)
+
+  spec listed = group.questions.filter(it => it.standing is not :mastered)
+  pigeonhole(listed, it => it.id, saved)
+  pigeonhole(saved, id => id, listed.map(it => it.id))
 }
