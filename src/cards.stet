@@ -5,6 +5,7 @@ import server/backend { Tx }
 import server/private_rows { Private, Reader }
 import ../share/choices { Choices, Letter }
 import ./access
+import ./facts
 import ./mastery
 import ./pool { AnswerKey, Question }
 import ./state { State }
@@ -72,11 +73,16 @@ pub fn mark(
   revision: Int,
   letter: Letter,
 ) -> AnswerKey {
-  claim if succeeds { (old db).questions.row(question_id)?.revision == revision }
+  claim succeeds == facts.is_current(old db, question_id, revision)
+  claim if succeeds {
+    facts.has_gained_answer(old db, db, reader.owner, question_id, letter)
+      and db.records.differs_only_at((old db).records, (question_id, reader.owner))
+      and facts.answer_key(db, question_id) == result
+  }
 
   answer_key = access.key_for_marking(tx, as_shown(db, question_id, revision))
   earlier = access.record(db, reader, question_id)
   record = mastery.after_answer(earlier, revision, letter == answer_key.right, tx.now)
-  db.records.put((question_id, reader.owner), Private(reader.owner, record))
+  db.put_record(question_id, reader.owner, record)
   answer_key
 }

@@ -5,6 +5,7 @@ import server/private_rows { Private, Reader }
 import ../share/choices { Letter }
 import ./access
 import ./cards { Card }
+import ./facts
 import ./mastery
 import ./paper { Draw, MarkedLine, MarkedPaper, Paper, Pick }
 import ./pool { Question }
@@ -37,6 +38,15 @@ data Line { question_id: Text, question: Question, pick: Pick? }
 
 // A question that has been deleted since the draw is no longer part of the exam.
 fn lines_of(db: State, open: Paper) -> List<Line> {
+  claim every line in result {
+    identical(db.questions.row(line.question_id), some(line.question))
+      and open.picks.get(line.question_id) == some(line.pick)
+  }
+
+  claim every id, _ in open.picks {
+    db.questions.row(id) is none or any line in result { line.question_id == id }
+  }
+
   var lines = List<Line>()
   for question_id, picked in open.picks {
     question = db.questions.get(question_id) else continue
@@ -79,6 +89,25 @@ export mutation pick(
   letter: Letter,
   exam_id: Text,
 ) {
+  spec was = facts.open_paper(old db, user.id)
+
+  // It's accepted exactly when it's to the current wording of a question on this exam.
+  claim succeeds
+    == (was is some(exam)
+      and exam.id == exam_id
+      and exam.picks.has(question_id)
+      and facts.is_current(old db, question_id, revision))
+
+  // It saves that choice and that revision, and leaves the rest of the exam alone.
+  claim if succeeds {
+    facts.picked(db, user.id, question_id) == Pick { revision, letter }
+      and facts.open_paper(db, user.id)?.id == exam_id
+      and every other: Text {
+        other == question_id
+          or facts.open_paper(db, user.id)?.picks.get(other) == was?.picks.get(other)
+      }
+  }
+
   var open = paper_named(db, access.own_rows(user), exam_id)
   if not open.picks.has(question_id) { fail calls.not_found("That question isn't on your exam.") }
   _ = cards.as_shown(db, question_id, revision)
@@ -92,6 +121,28 @@ export mutation discard(user: User, edit db: State, exam_id: Text) {
 }
 
 export mutation hand_in(user: User, edit db: State, edit tx: Tx, exam_id: Text) {
+  // It's accepted exactly when some of the exam is left, and no pick is to an old wording.
+  claim succeeds
+    == (facts.open_paper(old db, user.id) is some(exam)
+      and exam.id == exam_id
+      and (any id, _ in exam.picks { (old db).questions.row(id) is not none })
+      and every id: Text {
+        if facts.picked(old db, user.id, id) is some(choice) {
+          facts.is_current(old db, id, choice.revision)
+        }
+      })
+
+  // Each pick becomes one answer, a blank becomes none, and the exam can't be handed in again.
+  claim if succeeds {
+    facts.open_paper(db, user.id) is none and every id: Text {
+      if facts.picked(old db, user.id, id) is some(choice) {
+        facts.has_gained_answer(old db, db, user.id, id, choice.letter)
+      } else {
+        identical(db.records.row((id, user.id)), (old db).records.row((id, user.id)))
+      }
+    }
+  }
+
   reader = access.own_rows(user)
   open = paper_named(db, reader, exam_id)
   asked = lines_of(db, open)
@@ -106,6 +157,8 @@ export mutation hand_in(user: User, edit db: State, edit tx: Tx, exam_id: Text) 
 }
 
 fn check_can_hand_in(lines: [Line]) {
+  claim succeeds == (not lines.is_empty() and every line in lines { not line.is_stale() })
+
   if lines.is_empty() {
     fail calls.invalid("All of this exam's questions have left the pool.")
   }
@@ -117,11 +170,27 @@ fn check_can_hand_in(lines: [Line]) {
 }
 
 fn record_answers(edit db: State, tx: Tx, reader: Reader, picks: Map<Text, Pick?>) {
+  claim succeeds == every id, picked in picks {
+    if picked is some(choice) and (old db).questions.row(id) is not none {
+      facts.is_current(old db, id, choice.revision)
+    }
+  }
+
   for question_id, picked in picks {
     // A record is as it was, unless its question has had its turn and gained one answer.
     invariant every key: (Text, Text) {
       identical(db.records.row(key), (old db).records.row(key))
         or (not _rest.has(key.0) and has_one_more_answer(old db, db, reader, key, tx.now))
+    }
+
+    invariant every id: Text {
+      if picks.get(id) is some(some(choice))
+          and not _rest.has(id)
+          and db.questions.row(id) is not none {
+        facts.has_gained_answer(old db, db, reader.owner, id, choice.letter)
+      } else {
+        identical(db.records.row((id, reader.owner)), (old db).records.row((id, reader.owner)))
+      }
     }
 
     if picked is some(answer) and db.questions.has(question_id) {

@@ -2,7 +2,10 @@
 // Nothing here is built, and none of it calls the code that it judges, so one slip can't change
 // both.
 import server/private_rows { Private }
+import ../share/choices { Letter }
 import ./mastery { Record }
+import ./paper { Paper, Pick }
+import ./pool { AnswerKey }
 import ./scoring { Score }
 import ./state { State }
 
@@ -26,14 +29,52 @@ pub spec fn exam_groups(db: State) -> List<Text> {
   db.groups.entries().map(entry => entry.0).filter(id => has_questions(db, id))
 }
 
+// The question is in the pool, and hasn't changed since that revision.
+pub spec fn is_current(db: State, question_id: Text, revision: Int) -> Bool {
+  db.questions.row(question_id)?.revision == revision
+}
+
+pub spec fn answer_key(db: State, question_id: Text) -> AnswerKey? {
+  inside(db.questions.row(question_id)?.answer_key)
+}
+
+pub spec fn is_right(db: State, question_id: Text, letter: Letter) -> Bool {
+  answer_key(db, question_id)?.right == letter
+}
+
+// ## Answers
+
+// The student's record for the question as it reads now.
+pub spec fn record(db: State, student_id: Text, question_id: Text) -> Record? {
+  saved = try inside(db.records.row((question_id, student_id)))
+  if is_current(db, question_id, saved.revision) { saved } else { none }
+}
+
+pub spec fn answer_count(db: State, student_id: Text, question_id: Text) -> Int {
+  record(db, student_id, question_id)?.answer_count else 0
+}
+
+// The student has one more answer to the question, and it's saved as right only if `letter` is.
+pub spec fn has_gained_answer(
+  before: State,
+  after: State,
+  student_id: Text,
+  question_id: Text,
+  letter: Letter,
+) -> Bool {
+  saved = record(after, student_id, question_id) else return false
+  saved.is_last_right == is_right(before, question_id, letter)
+    and saved.is_previous_right == (record(before, student_id, question_id)?.is_last_right == true)
+    and saved.answer_count == answer_count(before, student_id, question_id) + 1
+}
+
 // ## Mastery
 
 // The student's last two answers were right, and were to the question as it reads now.
 pub spec fn has_mastered(db: State, student_id: Text, question_id: Text) -> Bool {
-  record = inside(db.records.row((question_id, student_id))) else return false
-  db.questions.row(question_id)?.revision == record.revision
-    and record.is_last_right
-    and record.is_previous_right
+  record(db, student_id, question_id) is some(saved)
+    and saved.is_last_right
+    and saved.is_previous_right
 }
 
 pub spec fn has_mastered_all(db: State, student_id: Text, group_id: Text) -> Bool {
@@ -110,4 +151,15 @@ pub spec fn is_nearest(db: State, student_id: Text, group_id: Text) -> Bool {
     has_mastered_all(db, student_id, other)
       or left_to_master(db, student_id, group_id).size <= left_to_master(db, student_id, other).size
   }
+}
+
+// ## Mock exams
+
+// The exam that the student has under way.
+pub spec fn open_paper(db: State, student_id: Text) -> Paper? { inside(db.papers.row(student_id)) }
+
+// The choice that the student has picked for a question, if it's still in the pool.
+pub spec fn picked(db: State, student_id: Text, question_id: Text) -> Pick? {
+  _ = try db.questions.row(question_id)
+  try (try open_paper(db, student_id)).picks.get(question_id)
 }

@@ -13,7 +13,10 @@ import server/http
 import server/private_rows
 import server/saved_state
 import ./access
+import ./cards
+import ./exams
 import ./people
+import ./practice
 import ./routes
 import ./state { database }
 
@@ -25,6 +28,11 @@ claim never uses private_rows.read_as except [
   access.key_for_marking,
   state.State.rules,
 ]
+
+// These are the only ways to save an answer. Each claims that it saves the student's own choice,
+// marked by the key, so give any other that you list such a claim too.
+claim never uses state.State.put_record except [cards.mark]
+claim never uses cards.mark except [practice.answer, exams.hand_in]
 
 fn main() {
   system.private_file_modes()  // so that this machine's other users can't read what it saves

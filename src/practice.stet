@@ -89,6 +89,24 @@ export mutation answer(
   ticket: Ticket,
   letter: Letter,
 ) -> Marking {
+  spec id = ticket.question_id
+
+  // It's accepted exactly when it's to the current wording, and hasn't been counted already.
+  claim succeeds
+    == (facts.is_current(old db, id, ticket.revision)
+      and ticket.answer_count == facts.answer_count(old db, user.id, id))
+  claim if succeeds {
+    facts.has_gained_answer(old db, db, user.id, id, letter)
+      and db.records.differs_only_at((old db).records, (id, user.id))
+      and facts.is_right(db, id, result.right)
+      and (result.standing is :mastered) == facts.has_mastered(db, user.id, id)
+  }
+
+  // A wrong answer never leaves a question mastered, and a first answer never masters it.
+  claim if succeeds and facts.has_mastered(db, user.id, id) {
+    facts.is_right(old db, id, letter) and facts.record(old db, user.id, id) is not none
+  }
+
   reader = access.own_rows(user)
   Ticket { question_id, revision, .. } = ticket
   _ = cards.as_shown(db, question_id, revision)

@@ -22,8 +22,8 @@ pub type State {
   pub questions: store.Table<Text, Question, store.InMemory, QuestionIndexes> = store.Table(),
   pub pass_mark: Percent = 74,
 
-  // By question id and student id. Each belongs to its student.
-  pub records: store.Table<(Text, Text), Private<Record>> = store.Table(),
+  // By question id and student id. Each belongs to its student, and only `put_record` saves one.
+  pub readonly records: store.Table<(Text, Text), Private<Record>> = store.Table(),
 
   // Each student's mock exam that's under way, by their id, and their results, by theirs and the
   // exam's.
@@ -90,6 +90,8 @@ pub State is saved_state.Stored {
     kept_wording = tx.keeps_rule("an answer is to the current wording", is_to_current_wording)
     proved require kept_wording
 
+    // A rule can't see which choice was sent. That it's marked by the key is a claim of
+    // `cards.mark`, which is the only way to save a record.
     is_one_answer = records.all_changes(before.records, (_, old_row, new_row) => {
       record = opened(new_row) else return true
       record == mastery.after_answer(opened(old_row), record.revision, record.is_last_right, tx.now)
@@ -157,6 +159,11 @@ pub fn State.questions_in(self, group_id: Str) -> List<(Text, Question)> {
 
   rows = @questions.all_with_key(it => it.group, group_id).to_list()
   rows.sorted_by(((_, question)) => question.number)
+}
+
+// main.stet claims that only `cards.mark` calls this.
+pub fn State.put_record(edit self, question_id: Str, student_id: Str, record: Record) {
+  @records.put((question_id, student_id), Private(student_id, record))
 }
 
 pub fn State.remove_question(edit self, id: Str) {
