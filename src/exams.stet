@@ -61,19 +61,57 @@ fn Line.is_stale(self) -> Bool {
 }
 
 export mutation start(user: User, edit db: State, edit tx: Tx, draw: Draw) {
-  if db.papers.has(user.id) { fail calls.invalid("You already have an exam under way.") }
-  groups = progress.of(db, access.own_rows(user)).groups
-  if groups.is_empty() { fail calls.invalid("The pool has no questions yet.") }
+  claim succeeds
+    == (facts.open_paper(old db, user.id) is none and not facts.exam_groups(old db).is_empty())
+  claim if succeeds {
+    facts.open_paper(db, user.id) is some(exam)
+      and exam.draw == draw
+      and is_fresh_draw(old db, user.id, draw, exam.picks)
+  }
 
+  if db.papers.has(user.id) { fail calls.invalid("You already have an exam under way.") }
   id = tx.new_id()
-  var rng = cards.rng_for(id)  // Nobody can guess an id, so nobody can foresee the draw.
+  picks = draw_questions(db, access.own_rows(user), draw, id)
+  if picks.is_empty() { fail calls.invalid("The pool has no questions yet.") }
+  db.papers.put(user.id, Private(user.id, Paper { id, draw, picks }))
+}
+
+// There's one question from each group that has any, and none has been answered yet. The unluckiest
+// draw has a mastered question only where the whole group is mastered.
+spec fn is_fresh_draw(db: State, student_id: Text, draw: Draw, picks: Map<Text, Pick?>) -> Bool {
+  facts.is_draw(db, picks.keys())
+    and every id, picked in picks { picked is none and suits(db, student_id, draw, id) }
+}
+
+spec fn suits(db: State, student_id: Text, draw: Draw, question_id: Text) -> Bool {
+  question = db.questions.row(question_id) else return false
+  draw is :random
+    or facts.has_mastered(db, student_id, question_id)
+      == facts.has_mastered_all(db, student_id, question.group_id)
+}
+
+fn draw_questions(db: State, reader: Reader, draw: Draw, exam_id: Str) -> Map<Text, Pick?> {
+  claim is_fresh_draw(db, reader.owner, draw, result)
+
+  var rng = cards.rng_for(exam_id)  // Nobody can guess an id, so nobody can foresee the draw.
   var picks = Map<Text, Pick?>()
-  for group in groups {
+  groups = progress.of(db, reader).groups
+  prove facts.exam_groups(db).all_distinct(id => id)
+  prove groups.all_distinct(it => it.id)
+  for done, group in groups {
+    invariant picks.size == done
+    invariant every i in 0..done { facts.is_in_group(db, picks.keys()[i], groups[i].id) }
+    invariant every id, picked in picks { picked is none and suits(db, reader.owner, draw, id) }
+
     position = rng.choice(paper.candidates(group.standings(), draw)) else panic("it has questions")
+    prove paper.candidates(group.standings(), draw).has(position)
+    prove (every it in group.standings() { it is :mastered })
+      == facts.has_mastered_all(db, reader.owner, group.id)
+    prove suits(db, reader.owner, draw, group.questions[position].id)
     picks[group.questions[position].id] = none
   }
 
-  db.papers.put(user.id, Private(user.id, Paper { id, draw, picks }))
+  picks
 }
 
 fn paper_named(db: State, reader: Reader, exam_id: Str) -> Paper {
