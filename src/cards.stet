@@ -18,6 +18,9 @@ pub data Card { question_id: Text, revision: Int, label: Text, prompt: Text, cho
 // The choices are in an order that `occasion` decides, so that students learn the answer and not
 // its place.
 pub fn Card.new(db: State, question_id: Str, question: Question, occasion: Str) -> Card {
+  proved require identical(db.questions.row(question_id), some(question))
+  claim result.question_id == question_id and result.is_true(db)
+
   var choices = Letter.all.map(letter => Choice { letter, text: question.choices.text(letter) })
   if not depends_on_order(question.choices) {
     var rng = rng_for("{question_id} {occasion}")
@@ -26,6 +29,17 @@ pub fn Card.new(db: State, question_id: Str, question: Question, occasion: Str) 
 
   label = label_of(db, question)
   Card { question_id, revision: question.revision, label, prompt: question.prompt, choices }
+}
+
+// The card has the wording of the revision that it names, with each choice under its own letter.
+pub spec fn Card.is_true(self, db: State) -> Bool {
+  question = db.questions.row(@question_id) else return false
+  @revision == question.revision
+    and @prompt == question.prompt
+    and is_permutation(@choices, Letter.all.map(letter => Choice {
+      letter,
+      text: question.choices.text(letter),
+    }))
 }
 
 pub fn label_of(db: State, question: Question) -> Text {

@@ -23,6 +23,12 @@ pub data Exam { id: Text, draw: Draw, questions: List<ExamQuestion> }
 const results_kept = 20
 
 export query under_way(user: User, db: State) -> Exam? {
+  claim succeeds and (result is none) == (facts.open_paper(db, user.id) is none)
+  claim if succeeds and result is some(exam) {
+    exam.questions.map(it => it.card.question_id) == facts.questions_asked(db, user.id)
+      and every it in exam.questions { it.is_true(db, user.id) }
+  }
+
   open = try access.open_paper(db, access.own_rows(user))
   questions = lines_of(db, open).map(line => ExamQuestion {
     card: Card(db, line.question_id, line.question, open.id),
@@ -31,6 +37,17 @@ export query under_way(user: User, db: State) -> Exam? {
   })
 
   Exam { id: open.id, draw: open.draw, questions }
+}
+
+// A pick is only shown as chosen beside the wording that it was made for.
+spec fn ExamQuestion.is_true(self, db: State, student_id: Text) -> Bool {
+  choice = facts.picked(db, student_id, @card.question_id)
+  @card.is_true(db)
+    and if choice?.revision == @card.revision {
+      @chosen == choice?.letter and not @was_changed
+    } else {
+      @chosen is none and @was_changed == (choice is not none)
+    }
 }
 
 // One of an exam's questions, as it reads now, and what the student has picked for it.
@@ -43,6 +60,8 @@ fn lines_of(db: State, open: Paper) -> List<Line> {
       and open.picks.get(line.question_id) == some(line.pick)
   }
 
+  claim result.map(it => it.question_id)
+    == open.picks.keys().filter(id => db.questions.row(id) is not none)
   claim every id, _ in open.picks {
     db.questions.row(id) is none or any line in result { line.question_id == id }
   }

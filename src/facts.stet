@@ -158,6 +158,12 @@ pub spec fn is_nearest(db: State, student_id: Text, group_id: Text) -> Bool {
 // The exam that the student has under way.
 pub spec fn open_paper(db: State, student_id: Text) -> Paper? { inside(db.papers.row(student_id)) }
 
+// The ids of its questions that are still in the pool.
+pub spec fn questions_asked(db: State, student_id: Text) -> List<Text> {
+  exam = open_paper(db, student_id) else return []
+  exam.picks.keys().filter(id => db.questions.row(id) is not none)
+}
+
 // The choice that the student has picked for a question, if it's still in the pool.
 pub spec fn picked(db: State, student_id: Text, question_id: Text) -> Pick? {
   _ = try db.questions.row(question_id)

@@ -35,6 +35,16 @@ export query next(user: User, db: State, chosen_group: Text?) -> Turn? {
 
   claim if succeeds and result is some(served) { is_due(db, user.id, chosen_group, served) }
 
+  // The ticket names the wording that's shown, and `answer` accepts it until something changes.
+  claim if succeeds and result is some(served) {
+    Card { question_id, revision, .. } = served.card
+    answer_count = facts.answer_count(db, user.id, question_id)
+    served.card.is_true(db)
+      and served.ticket.question_id == question_id
+      and served.ticket.revision == revision
+      and served.ticket.answer_count == answer_count
+  }
+
   reader = access.own_rows(user)
   candidates = if chosen_group is some(id) {
     to_practice(progress.of_group(db, reader, id, groups.find(db, id)))
