@@ -200,6 +200,11 @@ export mutation hand_in(user: User, edit db: State, edit tx: Tx, exam_id: Text) 
     }
   }
 
+  claim if succeeds {
+    facts.marked_paper(db, user.id, exam_id) is some(saved)
+      and facts.is_truly_marked(old db, user.id, saved)
+  }
+
   reader = access.own_rows(user)
   open = paper_named(db, reader, exam_id)
   asked = lines_of(db, open)
@@ -208,9 +213,9 @@ export mutation hand_in(user: User, edit db: State, edit tx: Tx, exam_id: Text) 
   lines = asked.map(line => marked_line(db, tx, line))
   needed = scoring.needed_to_pass(lines.size, db.pass_mark)
   marked = MarkedPaper { draw: open.draw, handed_in_at: tx.now, needed, lines }
+  make_room_for_result(edit db, user.id)
   db.results.put((user.id, exam_id), Private(user.id, marked))
   db.papers.remove(user.id)
-  forget_old_results(edit db, user.id)
 }
 
 fn check_can_hand_in(lines: [Line]) {
@@ -286,7 +291,7 @@ fn marked_line(db: State, tx: Tx, line: Line) -> MarkedLine {
   }
 }
 
-fn forget_old_results(edit db: State, student_id: Str) {
+fn make_room_for_result(edit db: State, student_id: Str) {
   keys = db.results.all().under(student_id).keys()
-  if keys.size > results_kept { db.results.remove((student_id, keys[0].1)) }
+  if keys.size >= results_kept { db.results.remove((student_id, keys[0].1)) }
 }

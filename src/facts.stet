@@ -4,7 +4,7 @@
 import server/private_rows { Private }
 import ../share/choices { Letter }
 import ./mastery { Record }
-import ./paper { Paper, Pick }
+import ./paper { MarkedPaper, Paper, Pick }
 import ./pool { AnswerKey }
 import ./scoring { Score }
 import ./state { State }
@@ -168,4 +168,19 @@ pub spec fn questions_asked(db: State, student_id: Text) -> List<Text> {
 pub spec fn picked(db: State, student_id: Text, question_id: Text) -> Pick? {
   _ = try db.questions.row(question_id)
   try (try open_paper(db, student_id)).picks.get(question_id)
+}
+
+pub spec fn marked_paper(db: State, student_id: Text, exam_id: Text) -> MarkedPaper? {
+  inside(db.results.row((student_id, exam_id)))
+}
+
+// There's a line for each question of the exam under way, and it's right only if the pick is.
+pub spec fn is_truly_marked(db: State, student_id: Text, marked: MarkedPaper) -> Bool {
+  asked = questions_asked(db, student_id)
+  marked.lines.size == asked.size
+    and is_pass_mark(db, marked.needed, asked.size)
+    and every i, id in asked {
+      marked.lines[i].is_right
+        == (picked(db, student_id, id) is some(choice) and is_right(db, id, choice.letter))
+    }
 }
