@@ -89,6 +89,23 @@ pub spec fn has_mastered_any(db: State, student_id: Text, group_id: Text) -> Boo
   }
 }
 
+// No answer is to a revision that its question hasn't reached. `State.invariants` keeps this true.
+pub spec fn is_valid(db: State) -> Bool {
+  every key: (Text, Text) {
+    if inside(db.records.row(key)) is some(saved) {
+      db.questions.row(key.0) is some(question) and saved.revision <= question.revision
+    }
+  }
+}
+
+// Nobody has mastered a question that has just been added or changed.
+pub spec fn resets_what_changed(before: State, after: State) -> Bool {
+  every id: Text {
+    identical(after.questions.row(id), before.questions.row(id))
+      or every student_id: Text { not has_mastered(after, student_id, id) }
+  }
+}
+
 // ## Scores
 
 // The lowest score counts only fully mastered groups, and the highest counts groups with any

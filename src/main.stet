@@ -27,6 +27,7 @@ claim never uses private_rows.read_as except [
   access.key_for_instructor,
   access.key_for_marking,
   state.State.rules,
+  state.State.invariants,
 ]
 
 // These are the only ways to save an answer. Each claims that it saves the student's own choice,

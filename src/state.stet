@@ -4,6 +4,7 @@ import server/members
 import server/private_rows { Private }
 import server/saved_state
 import server/store
+import ./facts
 import ./mastery { Record }
 import ./paper { MarkedPaper, Paper }
 import ./pool { Group, GroupIndexes, Question, QuestionIndexes }
@@ -109,6 +110,11 @@ pub State is saved_state.Stored {
 
     kept_exams = tx.keeps_rule("nobody changes someone else's exam", only_own_exams)
     proved require kept_exams
+
+    // The rules above add up to this: changing a question resets its mastery for everyone.
+    if not tx.skips_proof {
+      proved require if facts.is_valid(before) { facts.resets_what_changed(before, after) }
+    }
   }
 
   // A release also tests these on the rows that it starts with.
@@ -134,8 +140,25 @@ pub State is saved_state.Stored {
     kept_has_question =
       checks.keeps_rule("a deleted question leaves no answers behind", has_question)
     proved require kept_has_question
+
+    // An answer that was ahead of its question would come to count once the question had changed.
+    is_never_ahead = records.all_changes(before.records, (key, _, row) => {
+      stored = row else return true
+      record = stored.read(private_rows.read_as(stored.owner)) else return false
+      questions.get(key.0) is some(question) and record.revision <= question.revision
+    })
+      and questions.all_changes(before.questions, (_, old_question, new_question) => {
+        previous = old_question else return true
+        changed = new_question else return true
+        changed.revision >= previous.revision
+      })
+
+    checks.guard_rule("no answer is to a later revision than its question's", is_never_ahead)
+    proved require if facts.is_valid(before) and checks.have_passed() { facts.is_valid(after) }
   }
 }
+
+pub proof fn new_state_is_valid() { claim facts.is_valid(State {}) }
 
 // The rules may look inside anyone's row.
 fn opened(stored: Private<Record>?) -> Record? {
