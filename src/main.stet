@@ -17,6 +17,7 @@ import ./cards
 import ./exams
 import ./people
 import ./practice
+import ./privacy
 import ./routes
 import ./state { database }
 
@@ -29,6 +30,9 @@ claim never uses private_rows.read_as except [
   state.State.rules,
   state.State.invariants,
 ]
+
+// A student's call only opens an answer key to mark an answer.
+claim never uses access.key_for_marking except [practice.answer, exams.hand_in]
 
 // These are the only ways to save an answer. Each claims that it saves the student's own choice,
 // marked by the key, so give any other that you list such a claim too.

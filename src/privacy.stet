@@ -1,0 +1,179 @@
+// Proves that some replies don't depend on what a student mustn't see, by making each call on two
+// states that differ only in that. Refusals are compared too. Nothing calls this code.
+import server/backend { Tx, User }
+import server/private_rows { Reader }
+import ../share/choices { Letter }
+import ./access
+import ./exams
+import ./facts
+import ./pool { Question }
+import ./practice { Ticket }
+import ./progress
+import ./state { State }
+
+type Outcome<T, E> = replied(T) | refused(E)
+
+fn outcome<T, E>(call: fn() -> T fails E) -> Outcome<T, E> {
+  :replied(call() catch failure { return :refused(failure) })
+}
+
+spec fn agree<T>(pair: (T, T)) -> Bool { identical(pair.0, pair.1) }
+
+// ## Other students
+
+// The pool and this student's own rows are the same. Anyone else's may differ in any way.
+spec fn differ_only_in_others(first: State, second: State, student_id: Text) -> Bool {
+  identical((first.groups, first.questions), (second.groups, second.questions))
+    and first.pass_mark == second.pass_mark
+    and identical(first.papers.row(student_id), second.papers.row(student_id))
+    and every id: Text {
+      identical(first.records.row((id, student_id)), second.records.row((id, student_id)))
+    }
+}
+
+pub fn progress_hides_others(user: User, first: State, second: State) -> ProofOnly<Bool>
+    fails nothing {
+  proved require differ_only_in_others(first, second, user.id)
+  claim result
+
+  compare_progress(first, second, access.own_rows(user))
+  reports = (outcome(() => progress.mine(user, first)), outcome(() => progress.mine(user, second)))
+  proof_only(agree(reports))
+}
+
+pub fn practice_hides_others(
+  user: User,
+  first: State,
+  second: State,
+  chosen_group: Text?,
+) -> ProofOnly<Bool> fails nothing {
+  proved require differ_only_in_others(first, second, user.id)
+  claim result
+
+  compare_progress(first, second, access.own_rows(user))
+  turns = (
+    outcome(() => practice.next(user, first, chosen_group)),
+    outcome(() => practice.next(user, second, chosen_group)),
+  )
+  proof_only(agree(turns))
+}
+
+pub fn exam_sheet_hides_others(user: User, first: State, second: State) -> ProofOnly<Bool>
+    fails nothing {
+  proved require differ_only_in_others(first, second, user.id)
+  claim result
+
+  sheets =
+    (outcome(() => exams.under_way(user, first)), outcome(() => exams.under_way(user, second)))
+  proof_only(agree(sheets))
+}
+
+// This is a step of those proofs. It makes the calls, since a proof only follows one that returns.
+fn compare_progress(first: State, second: State, reader: Reader) {
+  proved require differ_only_in_others(first, second, reader.owner)
+  claim every id: Text {
+    identical(access.record(first, reader, id), access.record(second, reader, id))
+  }
+
+  claim every (id, group) in first.groups.entries() {
+    identical(
+      progress.of_group(first, reader, id, group),
+      progress.of_group(second, reader, id, group),
+    )
+  }
+
+  claim identical(progress.of(first, reader), progress.of(second, reader))
+
+  _ = (progress.of(first, reader), progress.of(second, reader))
+  prove every id: Text {
+    identical(access.record(first, reader, id), access.record(second, reader, id))
+  }
+
+  prove every id: Text { identical(first.questions_in(id), second.questions_in(id)) }
+  prove every (id, group) in first.groups.entries() {
+    identical(
+      progress.of_group(first, reader, id, group),
+      progress.of_group(second, reader, id, group),
+    )
+  }
+}
+
+// ## Answer keys
+
+// All is the same but the right answers and their explanations.
+spec fn differ_only_in_keys(first: State, second: State) -> Bool {
+  identical(
+    (first.names, first.groups, first.pass_mark),
+    (second.names, second.groups, second.pass_mark),
+  )
+    and identical(
+      (first.records, first.papers, first.results),
+      (second.records, second.papers, second.results),
+    )
+    and every id: Text {
+      match (first.questions.row(id), second.questions.row(id)) {
+        (some(one), some(other)) => identical(one, Question { ..other, answer_key: one.answer_key })
+        (one, other) => one is none and other is none
+      }
+    }
+}
+
+pub fn exam_sheet_hides_keys(user: User, first: State, second: State) -> ProofOnly<Bool>
+    fails nothing {
+  proved require differ_only_in_keys(first, second)
+  claim result
+
+  sheets =
+    (outcome(() => exams.under_way(user, first)), outcome(() => exams.under_way(user, second)))
+  prove facts.questions_asked(first, user.id) == facts.questions_asked(second, user.id)
+  prove if sheets is (:replied(some(one)), :replied(some(other))) {
+    one.questions.size == other.questions.size and every i in 0..one.questions.size {
+      one.questions[i].card.question_id == other.questions[i].card.question_id
+    }
+  }
+
+  prove if sheets is (:replied(some(one)), :replied(some(other))) {
+    every i in 0..one.questions.size { identical(one.questions[i], other.questions[i]) }
+  }
+
+  proof_only(agree(sheets))
+}
+
+// Nor does a pick save anything that depends on a key, for a later reply to show.
+pub fn pick_hides_keys(
+  user: User,
+  edit first: State,
+  edit second: State,
+  question_id: Text,
+  revision: Int,
+  letter: Letter,
+  exam_id: Text,
+) -> ProofOnly<Bool> fails nothing {
+  proved require differ_only_in_keys(first, second)
+  claim result
+
+  replies = (
+    outcome(() => exams.pick(user, edit first, question_id, revision, letter, exam_id)),
+    outcome(() => exams.pick(user, edit second, question_id, revision, letter, exam_id)),
+  )
+  proof_only(agree(replies) and differ_only_in_keys(first, second))
+}
+
+// An answer that's counted is meant to tell. One that's refused would be a free guess.
+pub fn refused_answer_hides_keys(
+  user: User,
+  edit first: State,
+  edit second: State,
+  edit tx: Tx,
+  ticket: Ticket,
+  letter: Letter,
+) -> ProofOnly<Bool> fails nothing {
+  proved require differ_only_in_keys(first, second)
+  claim result
+
+  replies = (
+    outcome(() => practice.answer(user, edit first, edit tx, ticket, letter)),
+    outcome(() => practice.answer(user, edit second, edit tx, ticket, letter)),
+  )
+  proof_only(replies is (:replied(_), :replied(_)) or agree(replies))
+}
