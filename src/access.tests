@@ -1,13 +1,17 @@
 import calls { Edit }
 import server/access_test { Customer }
-import server/scenarios { anonymous }
+import server/scenarios { Call, TestClient, anonymous, checkpoint }
 import server/two_worlds
-import ./account { joined, signed_in }
-import ./exams { choose, started }
+import ../share/choices { Letter }
+import ./account { joined, mailed_code, signed_in }
+import ./exams { choose, current, started }
+import ./importing { pasted }
 import ./main { play }
+import ./paper { Draw }
 import ./people { invited }
-import ./practice { next_turn }
+import ./practice { next_turn, Ticket }
 import ./questions { add_group, labeled, wording }
+import ./reset
 
 // This fails if a user can see or change what's another's, or use what's only for staff. It finds
 // each export by itself. Whatever the app means to share is listed here.
@@ -22,11 +26,11 @@ test "each route keeps users apart" with scenarios {
   ])
 }
 
-// The test above lets a `:shared` route send anything. This one plays a scene twice, changing only
-// a secret, and fails if any route then sends an outsider something different.
+// The test above lets a `:shared` route send anything. These play a scene twice, changing only a
+// secret, and fail if any route then sends an outsider something different.
 test "only staff can tell what a member's email address is" with scenarios {
   set_time_limit(5m)
-  two_worlds.run(play, worlds => {
+  two_worlds.run(play_with_pool, worlds => {
     (admin, (bo, _)) = (signed_in("admin"), invited("bo"))
     _ = worlds.secretly_either(
       owner: admin,
@@ -34,27 +38,48 @@ test "only staff can tell what a member's email address is" with scenarios {
       () => admin.post_call(Server.people.invite("Ann", "ann@example.com", :student)),
       () => admin.post_call(Server.people.invite("Ann", "amy@example.com", :student)),
     )
+    send_hard_writes(bo, "bo")
   })
 }
 
-test "a student can't tell how another has answered" with scenarios {
+type Work = answer | start | pick | hand_in
+
+test "a student can't tell what another has done, in practice or on an exam" with scenarios {
   set_time_limit(5m)
-  two_worlds.run(play, worlds => {
+  work = each(Work.answer, :start, :pick, :hand_in)
+  two_worlds.run(play_with_pool, worlds => {
     (ann, bo) = (joined("ann"), joined("bo"))
-    _ = add_group(signed_in("admin"), "ORB", 2)
-    answering = Server.practice.answer(next_turn(ann).ticket, :c)
-    _ = worlds.secretly(owner: ann, outsiders: [bo, anonymous()], () => ann.post_call(answering))
+    secret = ready_to(ann, work)
+    _ = worlds.secretly(owner: ann, outsiders: [bo, anonymous()], () => secret.send())
+    send_hard_writes(bo, "bo")
   })
 }
 
-// Answering is meant to tell them, so that call is left out.
+// Takes the steps that lead up to this work, and returns the call that does it.
+fn ready_to(student: TestClient, work: Work) -> Call {
+  if work is :answer {
+    return student.new_call(Server.practice.answer(next_turn(student).ticket, :c))
+  }
+
+  if work is :start { return student.new_call(Server.exams.start(:unluckiest)) }
+  exam = started(student)
+  choose(student, exam, 0, :a)
+  if work is :hand_in { return student.new_call(Server.exams.hand_in(exam.id)) }
+  card = exam.questions[0].card
+  student.new_call(Server.exams.pick(card.question_id, card.revision, :c, exam.id))
+}
+
+// An answer or a hand-in that's accepted is meant to tell them, so the test doesn't make those up.
+// The scene sends the ones that are refused.
 test "a student can't tell a question's answer or its explanation before answering" with scenarios {
   set_time_limit(5m)
   two_worlds.run(
     play,
     worlds => {
-      (ida, ann) = (signed_in("admin"), joined("ann"))
+      (ida, ann, bo) = (signed_in("admin"), joined("ann"), joined("bo"))
       _ = add_group(ida, "ORB", 1)
+      (old_ticket, old_exam) = (next_turn(ann).ticket, started(ann))
+      choose(ann, old_exam, 0, :c)
       seen = labeled(ida, "ORB01")
       first = wording("Which?")
       var second = copy first
@@ -62,13 +87,44 @@ test "a student can't tell a question's answer or its explanation before answeri
       second.explanation = "Because of chemistry."
       _ = worlds.secretly_either(
         owner: ida,
-        outsiders: [ann, anonymous()],
+        outsiders: [ann, bo, anonymous()],
         () => ida.post_call(Server.questions.change(seen.id, Edit.of(seen.wording, first))),
         () => ida.post_call(Server.questions.change(seen.id, Edit.of(seen.wording, second))),
       )
+
+      expect ann.send(Server.exams.hand_in(old_exam.id)) fails e and e.kind is :invalid
+      repeated_ticket = Ticket { ..next_turn(ann).ticket, answer_count: 1 }
+      for letter in Letter.all {
+        expect choose(ann, old_exam, 0, letter) fails e and e.kind is :invalid
+        for ticket in [old_ticket, repeated_ticket] {
+          expect ann.send(Server.practice.answer(ticket, letter)) fails e and e.kind is :invalid
+        }
+
+        choose(ann, current(ann), 0, letter)
+      }
+
+      expect ann.send(Server.importing.add(pasted(["ORB01"]))) fails e and e.kind is :forbidden
+      send_hard_writes(bo, "bo")
     },
-    except: ["POST /_calls/practice/answer"],
+    except: ["POST /_calls/practice/answer", "POST /_calls/exams/hand_in"],
   )
+}
+
+// two_worlds can't make up arguments that work for these, so a student and a visitor send them.
+fn send_hard_writes(student: TestClient, name: Str) {
+  for draw in Draw.all {
+    exam = started(student, draw)
+    choose(student, exam, 0, :c)
+    student.send(Server.exams.discard(exam.id))
+  }
+
+  importing = Server.importing.add(pasted(["ORB01", "ANT01"]))
+  expect student.send(importing) fails e and e.kind is :forbidden
+  expect anonymous().send(importing) fails e and e.kind is :signed_out
+
+  since = checkpoint()
+  anonymous().send(Server.reset.send_link("{name}@example.com"))
+  anonymous().send(Server.reset.set_password(mailed_code(name, since), "a-password"))
 }
 
 fn play_with_pool(scene: fn()) {
@@ -89,7 +145,10 @@ const only_for_admins = """
 fn set_up_users(name: Str) -> Customer {
   (user, signed_out, admin) = (joined(name), joined("old-{name}"), signed_in("admin"))
   expect signed_out.post("/_calls/sign_out", "").status() == 204
-  _ = user.send(Server.practice.answer(next_turn(user).ticket, :c))
+  for letter in Letter.all {
+    _ = user.send(Server.practice.answer(next_turn(user).ticket, letter))
+  }
+
   user.send(Server.exams.hand_in(started(user).id))
   choose(user, started(user), 0, :c)
   ((clerk, _), (leaver, leaver_id)) =

@@ -14,7 +14,7 @@ pub fn started(student: TestClient, draw: Draw = :random) -> Exam {
   current(student)
 }
 
-fn current(student: TestClient) -> Exam {
+pub fn current(student: TestClient) -> Exam {
   student.send(Server.exams.under_way()) else panic("no exam is under way")
 }
 

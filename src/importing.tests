@@ -6,7 +6,7 @@ import ./practice { master, scores }
 import ./questions { add_group, labeled }
 import ./progress
 
-fn pasted(labels: [Str]) -> Text {
+pub fn pasted(labels: [Str]) -> Text {
   labels.map(label => "{label} (B)\nPasted?\nA. 1\nB. 2\nC. 3\nD. 4\n~~\n").join("")
 }
 
