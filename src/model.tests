@@ -1,0 +1,201 @@
+// Plays generated lessons on the real server and on a plain model of NOTES.md, which keeps every
+// answer and shares no code with the server. This covers what the proofs leave out, such as ties,
+// which question comes next, the instructor's edits, and restarts.
+import calls { Edit }
+import server/scenarios { TestClient, kill, wait }
+import ../share/choices { Letter }
+import ./account { joined, signed_in }
+import ./exams { choose, started }
+import ./main { play }
+import ./paper { Draw }
+import ./practice { Ticket }
+import ./questions { add_group, delete_question, reword, wording, Wording }
+import ./progress
+import ./results
+import ./roster
+
+// With so few of each, steps often meet at the same question.
+type Student = Int where 0 <= it <= 1
+type Group = Int where 0 <= it <= 2
+type Position = Int where 0 <= it <= 4
+
+type Step =
+  | practice(Student, right_count: Position, ends_wrong: Bool)
+  | sit_exam(Student, Draw, wrong_at: Position, blank_at: Position)
+  | add(Group, right: Letter)
+  | change(Position, right: Letter)
+  | delete(Position)
+  | set_pass_mark(is_low: Bool)
+  | restart
+
+type Lesson = List<Step> where it.size <= 12
+
+const codes: [Str] = ["ORB", "ANT", "DOP"]
+
+// `answers` are to the current wording, and `last_tried` is when any wording was last answered.
+data Tries { answers: List<Bool> = [], last_tried: Int = 0 }
+data Asked { group: Group, number: Int, right: Letter, tries: [Tries; 2] = [Tries {}, Tries {}] }
+data Model { pool: List<Asked>, pass_mark: Int = 74, clock: Int = 0 }
+
+fn Asked.label(self) -> Text { "{codes[@group]}{@number.zero_pad(2)}" }
+
+fn Asked.choice(self, is_right: Bool) -> Letter {
+  if is_right { @right } else if @right is :a { :b } else { :a }
+}
+
+fn Asked.answers_needed(self, student: Student) -> Int {
+  match @tries[student].answers.reversed() {
+    [true, true, ..] => 0
+    [true, ..] => 1
+    else => 2
+  }
+}
+
+fn Asked.is_mastered(self, student: Student) -> Bool { @answers_needed(student) == 0 }
+
+fn Model.groups(self) -> List<List<Asked>> {
+  [0, 1, 2].map(group => @pool.filter(it => it.group == group)).filter(it => not it.is_empty())
+}
+
+// What the student would score on each exam that could be drawn.
+fn Model.every_score(self, student: Student) -> List<Int> {
+  var totals: List<Int> = [0]
+  for group in @groups() {
+    totals = totals.flat_map(total => group.map(it => total + Int(it.is_mastered(student))))
+  }
+
+  totals
+}
+
+fn Model.passes(self, points: Int) -> Bool {
+  points > 0 and points * 100 >= @groups().size * @pass_mark
+}
+
+fn Model.next_label(self, student: Student) -> Text? {
+  unfinished = @groups()
+    .map(group => group.filter(it => not it.is_mastered(student)))
+    .filter(left => not left.is_empty())
+  nearest = unfinished.min_by(left => (left.size, left.sum(it => it.answers_needed(student))))
+  due = nearest else @groups().flat_map(group => copy group)
+  due.min_by(it => it.tries[student].last_tried)?.label()
+}
+
+// Notes an answer, and returns the choice to send for it.
+fn Model.answer(edit self, student: Student, label: Str, is_right: Bool) -> Letter {
+  edit asked = @pool[@pool.find_where(it => it.label() == label) else panic("it isn't in the pool")]
+  asked.tries[student].answers.push(is_right)
+  asked.tries[student].last_tried = @clock
+  asked.choice(is_right)
+}
+
+data Class { instructor: TestClient, students: List<TestClient>, group_ids: List<Text> }
+
+fn practice_once(class: Class, edit model: Model, student: Student, is_right: Bool) {
+  served = class.students[student].send(Server.practice.next(none))
+  expect served?.card.label == model.next_label(student)
+  turn = served else return
+  wait(1s)
+  model.clock += 1
+  letter = model.answer(student, turn.card.label, is_right)
+  marking = class.students[student].send(Server.practice.answer(turn.ticket, letter))
+  expect (marking.right == letter) == is_right
+}
+
+fn sit_exam(
+  class: Class,
+  edit model: Model,
+  student: Student,
+  draw: Draw,
+  wrong_at: Position,
+  blank_at: Position,
+) {
+  client = class.students[student]
+  if model.pool.is_empty() {
+    expect started(client, draw) fails e and e.kind is :invalid
+    return
+  }
+
+  exam = started(client, draw)
+  drawn = model.pool.filter(asked => exam.questions.any(it => it.card.label == asked.label()))
+  expect exam.questions.size == drawn.size
+  expect drawn.map(it => it.group).sorted() == model.groups().map(it => it[0].group)
+  if draw is :unluckiest {
+    expect model.every_score(student).min() == drawn.count(it => it.is_mastered(student))
+  }
+
+  wait(1s)
+  model.clock += 1
+  var points = 0
+  for position, question in exam.questions {
+    if position == blank_at { continue }
+    choose(client, exam, position, model.answer(student, question.card.label, position != wrong_at))
+    points += Int(position != wrong_at)
+  }
+
+  client.send(Server.exams.hand_in(exam.id))
+  summary = client.send(Server.results.review(exam.id)).summary
+  expect (summary.points, summary.is_pass) == (points, model.passes(points))
+}
+
+fn take_step(class: Class, edit model: Model, step: Step) {
+  ida = class.instructor
+  match step {
+    :practice(student, right_count, ends_wrong) => {
+      for _ in 0..right_count { practice_once(class, edit model, student, true) }
+      practice_once(class, edit model, student, not ends_wrong)
+    }
+    :sit_exam(student, draw, wrong_at, blank_at) =>
+      sit_exam(class, edit model, student, draw, wrong_at, blank_at)
+    :add(group, right) => {
+      ida.send(Server.questions.add(class.group_ids[group], Wording { ..wording("Which?"), right }))
+      last_number = model.pool.filter(it => it.group == group).map(it => it.number).max() else 0
+      model.pool.push(Asked { group, number: last_number + 1, right })
+    }
+    :change(position, right) => if edit model.pool.get(position) is some(asked) {
+      reword(ida, asked.label(), Wording { ..wording("Which?"), right })
+      if right != asked.right {
+        for edit tries in asked.tries { tries.answers.clear() }
+      }
+
+      asked.right = right
+    }
+    :delete(position) => if position < model.pool.size {
+      delete_question(ida, model.pool.remove(position).label())
+    }
+    :set_pass_mark(is_low) => {
+      percent = if is_low { 33 } else { 50 }
+      model.pass_mark = ida.send(Server.roster.set_pass_mark(Edit.of(model.pass_mark, percent)))
+    }
+    :restart => {
+      kill()
+      scenarios.start([])
+    }
+  }
+}
+
+fn compare_scores(class: Class, model: Model) {
+  listed = class.instructor.send(Server.roster.everyone()).students
+  for student in [0, 1] {
+    (score, totals) =
+      (class.students[student].send(Server.progress.mine()).score, model.every_score(student))
+    expect totals.min() == score.lowest and totals.max() == score.highest
+    expect (score.outlook is :certain) == totals.all(points => model.passes(points))
+    expect listed[student].score == score
+    expect listed[student].mastered_count == model.pool.count(it => it.is_mastered(student))
+  }
+}
+
+test "the server agrees with a plain model of the class" (lesson: Lesson) with scenarios {
+  set_time_limit(5m)
+  play(() => {
+    instructor = signed_in("admin")
+    group_ids = codes.map(code => add_group(instructor, code, 0))
+    class = Class { instructor, students: [joined("ann"), joined("bo")], group_ids }
+    var model = Model { pool: [] }
+    opening: List<Step> = [:add(0, :a), :add(0, :b), :add(1, :c), :add(2, :d)]
+    for step in opening + lesson {
+      take_step(class, edit model, step)
+      compare_scores(class, model)
+    }
+  })
+}
