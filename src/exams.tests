@@ -5,7 +5,7 @@ import ./account { joined, signed_in }
 import ./main { play }
 import ./practice { master, standings }
 import ./progress { add_pool }
-import ./questions { add_group, delete_question, reword, wording }
+import ./questions { add_group, delete_question, labeled, reword, wording, Wording }
 import ./results { Summary }
 import ./roster
 
@@ -107,6 +107,30 @@ test "a pick for the old wording is refused, whether it's made before the change
 
     choose(ann, current(ann), 1, :c)
     expect handed_in(ann, exam).is_pass and standings(ann) == [:halfway, :halfway]
+  })
+}
+
+test "a hand-in that races a change is marked by the old key, or refused whole" with scenarios {
+  play(() => {
+    (ida, ann) = (signed_in("admin"), joined("ann"))
+    _ = [add_group(ida, "ORB", 1), add_group(ida, "ANT", 1)]
+    (exam, seen) = (started(ann), labeled(ida, "ANT01"))
+    for position in 0..2 { choose(ann, exam, position, :c) }
+    rekeyed = Wording { ..seen.wording, right: :d }
+    racing = [
+      ida.new_call(Server.questions.change(seen.id, Edit.of(seen.wording, rekeyed))),
+      ann.new_call(Server.exams.hand_in(exam.id)),
+    ]
+
+    replies = simulate(only: [], () => tasks.map(racing, call => call.send()))
+    expect replies[0].status() == 200
+    points = ann.send(Server.results.mine()).map(it => it.points)
+    if replies[1].status() == 200 {
+      expect standings(ann) == [:halfway, :changed] and points == [2]
+    } else {
+      expect replies[1].contains("changed question 2 since")
+      expect standings(ann) == [:unseen, :unseen] and points.is_empty()
+    }
   })
 }
 
