@@ -38,7 +38,7 @@ test "only staff can tell what a member's email address is" with scenarios {
       () => admin.post_call(Server.people.invite("Ann", "ann@example.com", :student)),
       () => admin.post_call(Server.people.invite("Ann", "amy@example.com", :student)),
     )
-    send_hard_writes(bo, "bo")
+    send_hard_writes(bo)
   })
 }
 
@@ -51,7 +51,7 @@ test "a student can't tell what another has done, in practice or on an exam" wit
     (ann, bo) = (joined("ann"), joined("bo"))
     secret = ready_to(ann, work)
     _ = worlds.secretly(owner: ann, outsiders: [bo, anonymous()], () => secret.send())
-    send_hard_writes(bo, "bo")
+    send_hard_writes(bo)
   })
 }
 
@@ -104,14 +104,14 @@ test "a student can't tell a question's answer or its explanation before answeri
       }
 
       expect ann.send(Server.importing.add(pasted(["ORB01"]))) fails e and e.kind is :forbidden
-      send_hard_writes(bo, "bo")
+      send_hard_writes(bo)
     },
     except: ["POST /_calls/practice/answer", "POST /_calls/exams/hand_in"],
   )
 }
 
 // two_worlds can't make up arguments that work for these, so a student and a visitor send them.
-fn send_hard_writes(student: TestClient, name: Str) {
+fn send_hard_writes(student: TestClient) {
   for draw in Draw.all {
     exam = started(student, draw)
     choose(student, exam, 0, :c)
@@ -122,9 +122,11 @@ fn send_hard_writes(student: TestClient, name: Str) {
   expect student.send(importing) fails e and e.kind is :forbidden
   expect anonymous().send(importing) fails e and e.kind is :signed_out
 
-  since = checkpoint()
-  anonymous().send(Server.reset.send_link("{name}@example.com"))
-  anonymous().send(Server.reset.set_password(mailed_code(name, since), "a-password"))
+  // A new password signs its owner out, so it's set for someone who isn't one of the outsiders.
+  (_, since) = (joined("cy"), checkpoint())
+  anonymous().send(Server.reset.send_link("cy@example.com"))
+  anonymous().send(Server.reset.set_password(mailed_code("cy", since), "a-password"))
+  expect student.send(Server.account.me()) succeeds
 }
 
 fn play_with_pool(scene: fn()) {
