@@ -92,7 +92,7 @@ export mutation start(user: User, edit db: State, edit tx: Tx, draw: Draw) {
   id = tx.new_id()
   picks = draw_questions(db, access.own_rows(user), draw, id)
   if picks.is_empty() { fail calls.invalid("The pool has no questions yet.") }
-  db.papers.put(user.id, Private(user.id, Paper { id, draw, picks }))
+  db.put_paper(user.id, Paper { id, draw, picks })
 }
 
 // There's one question from each group that has any, and none has been answered yet. The unluckiest
@@ -169,12 +169,12 @@ export mutation pick(
   if not open.picks.has(question_id) { fail calls.not_found("That question isn't on your exam.") }
   _ = cards.as_shown(db, question_id, revision)
   open.picks[question_id] = Pick { revision, letter }
-  db.papers.put(user.id, Private(user.id, open))
+  db.put_paper(user.id, open)
 }
 
 export mutation discard(user: User, edit db: State, exam_id: Text) {
   _ = paper_named(db, access.own_rows(user), exam_id)
-  db.papers.remove(user.id)
+  db.remove_paper(user.id)
 }
 
 export mutation hand_in(user: User, edit db: State, edit tx: Tx, exam_id: Text) {
@@ -215,7 +215,7 @@ export mutation hand_in(user: User, edit db: State, edit tx: Tx, exam_id: Text) 
   marked = MarkedPaper { draw: open.draw, handed_in_at: tx.now, needed, lines }
   make_room_for_result(edit db, user.id)
   db.results.put((user.id, exam_id), Private(user.id, marked))
-  db.papers.remove(user.id)
+  db.remove_paper(user.id)
 }
 
 fn check_can_hand_in(lines: [Line]) {

@@ -28,7 +28,7 @@ pub type State {
 
   // Each student's mock exam that's under way, by their id, and their results, by theirs and the
   // exam's.
-  pub papers: store.Table<Text, Private<Paper>> = store.Table(),
+  pub readonly papers: store.Table<Text, Private<Paper>> = store.Table(),
   pub results: store.Table<(Text, Text), Private<MarkedPaper>> = store.Table(),
 }
 
@@ -188,6 +188,13 @@ pub fn State.questions_in(self, group_id: Str) -> List<(Text, Question)> {
 pub fn State.put_record(edit self, question_id: Str, student_id: Str, record: Record) {
   @records.put((question_id, student_id), Private(student_id, record))
 }
+
+// main.stet claims that only `exams.start` and `exams.pick` call this.
+pub fn State.put_paper(edit self, student_id: Str, take open: Paper) {
+  @papers.put(student_id, Private(student_id, open))
+}
+
+pub fn State.remove_paper(edit self, student_id: Str) { @papers.remove(student_id) }
 
 pub fn State.remove_question(edit self, id: Str) {
   _ = @records.remove_range(:under(id))
