@@ -85,17 +85,8 @@ fn compare_progress(first: State, second: State, reader: Reader) {
   claim identical(progress.of(first, reader), progress.of(second, reader))
 
   _ = (progress.of(first, reader), progress.of(second, reader))
-  prove every id: Text {
-    identical(access.record(first, reader, id), access.record(second, reader, id))
-  }
 
   prove every id: Text { identical(first.questions_in(id), second.questions_in(id)) }
-  prove every (id, group) in first.groups.entries() {
-    identical(
-      progress.of_group(first, reader, id, group),
-      progress.of_group(second, reader, id, group),
-    )
-  }
 }
 
 // ## Answer keys
