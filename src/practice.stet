@@ -34,6 +34,9 @@ export query next(user: User, db: State, chosen_group: Text?) -> Turn? {
   }
 
   claim if succeeds and result is some(served) { is_due(db, user.id, chosen_group, served) }
+  claim if succeeds and result is some(served) {
+    (served.standing is :mastered) == facts.has_mastered(db, user.id, served.card.question_id)
+  }
 
   // The ticket names the wording that's shown, and `answer` accepts it until something changes.
   claim if succeeds and result is some(served) {

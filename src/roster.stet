@@ -129,6 +129,7 @@ fn most_missed(db: State, outline: Progress, reports: [Progress]) -> List<Missed
 }
 
 export query student(staff: Staff, db: State, id: Text) -> StudentPage {
+  claim succeeds == (db.names.row(id) is not none)
   claim if succeeds { result.progress.is_true(db, id) }
 
   name = db.names.get(id) else fail calls.not_found("There's no such student.")
