@@ -8,6 +8,7 @@ The brief leaves these open. Each says what the app does today.
 - **Do answers on a mock exam count toward mastery?** Yes, once it's handed in. A blank loses the point, but isn't an answer, so it leaves mastery alone.
 - **Does mending a typo count as a change?** Yes. So does any edit to a question's choices, right answer or explanation. Saving it as it was doesn't, and nor does renaming its group.
 - **Should the two right answers be some time apart?** They needn't be. The last question left in a group is asked twice running.
+- **Should a question that's deleted during a mock exam be replaced?** It isn't. It drops off, so a student who is sure to pass any draw can still fail that one exam. With three groups of four mastered, 3 of 4 passes, but 2 of the remaining 3 doesn't.
 
 ## Rules that always hold
 

@@ -14,30 +14,48 @@ Open http://127.0.0.1:8081 and sign in. Under Pool, choose Import and then "Use 
     stet accept             # records the saved types, after they change
 
 ## What's proved
-For every mutation (src/state.stet):
+For every mutation, including any that's added later (src/state.stet):
 - Only an instructor changes the groups, the questions or the pass mark.
-- Every change to a question makes a new revision, and an answer is only ever saved against the current one.
+- Every change to a question makes a new revision, and leaves nobody with that question mastered.
+- An answer is only ever saved against the current revision. One call adds at most one answer to a question, so nothing is mastered in one go.
 - Nobody saves an answer or an exam for someone else. Answers are erased only along with their question.
-- One call adds at most one answer to a question, so nothing is mastered in one go.
 
-For the functions that decide (src/mastery.stet, scoring.stet, paper.stet and cards.stet):
-- A question is mastered exactly when the last two answers were right, and both were to its current revision.
-- No draw has fewer mastered questions than the lowest score, or more than the highest, and the unluckiest and luckiest draws have exactly those.
-- "Every draw is a pass" is given exactly when the unluckiest draw reaches the pass mark. With no questions, it isn't given.
-- The group that's picked as nearest completion is unfinished, and no other unfinished group has fewer questions left.
-- The unluckiest draw chooses only among a group's unmastered questions, if it has any.
-- Marking refuses an answer that names any revision but the current one.
+For what students and instructors are sent, measured against the saved pool and that student's own records (src/facts.stet defines the terms):
+- **Scores.** On a student's own progress, the instructor's roster and the instructor's page for a student, the lowest score counts just the fully mastered groups, and the highest those with any mastered question. "Every draw is a pass" is given exactly when the lowest reaches the pass mark, and never with no questions. No draw from the pool as it is then has fewer mastered questions than the lowest, or more than the highest.
+- **Mastery.** A question is shown as mastered exactly when the last two answers were right, and both were to its current revision.
+- **Practice** serves an unmastered question from an unfinished group with the fewest questions left, or from the group that the student chose. It serves a mastered one only where all is mastered, and nothing only where there are no questions.
+- **Wording.** In practice and on an exam, a question is sent with the prompt and the choices of the revision that it names.
+- **Answers.** A practice answer is accepted exactly when it names the current revision and hasn't been counted already. It's saved as right exactly when its choice is the key's.
+- **Drawing an exam** is accepted exactly when there are questions and none is under way. The exam has exactly one question from each group that has any, and the unluckiest has an unmastered one wherever it can.
+- **A pick** is accepted exactly when it's for a question on that exam, and names its current revision. It's saved with that choice and that revision.
+- **A hand-in** is accepted exactly when the exam is under way, some of it is still in the pool, and no pick is to an old wording. Each pick then becomes one answer, marked by the key, and a blank becomes none. The result has a point for each right pick, and the pass mark of that moment.
 
-Answer keys, students' answers and their exams are private rows. The compiler checks that the right to read one comes only from src/access.stet, or from the rules.
+For what a student mustn't learn (src/privacy.stet), refusals included:
+- Their progress, their next practice question and their exam sheet don't depend on any other student's rows.
+- Their exam sheet, a pick and a refused practice answer don't depend on any answer key. Nor does what a pick saves.
+
+The compiler also checks, by the claims in src/main.stet and the read-only tables in src/state.stet, that:
+- The right to read an answer key, or a student's answers or exams, comes only from src/access.stet or from the rules. Only a practice answer, a hand-in or an instructor's call opens a key.
+- Outside src/state.stet, only a practice answer or a hand-in saves an answer, and only a draw or a pick saves an exam that's under way.
+
+**Where the proofs stop.** They begin at a query's or a mutation's arguments, and end at its result. They trust Stet's store and sign-in, and say nothing of a call that panics, or of how long one takes. The server knows which wording a student saw only by the revision that the page sends back. An exam whose question is deleted while it's under way is no longer one of the draws that the scores are about (see NOTES.md).
+
+## What's checked as it runs
+- That only an instructor sets someone else's name.
+- That the rows which a new release starts with are sound: every question is in a group, and every answer is to a question in the pool, at a revision that it has reached. That no mutation breaks those is proved.
 
 ## What's only tested
-- Gathering a student's answers for those functions, passing them the revision that the student saw, and telling a right answer from a wrong one.
-- That the same answer sent twice counts once, that an exam has one question from each group, and its score.
-- That no reply shows a student someone else's progress, or an answer before they've tried the question.
-- Ties between groups, which question of a group comes next, importing, accounts, and everything on the page.
+src/model.tests plays generated lessons on the server and on a plain model, and src/access.tests looks for leaks in the routes.
+- Everything on the page, including that it sends back the revision that it showed.
+- Ties between groups, which question of a group comes next, and that a random draw can take any question.
+- That a question is saved as the instructor typed it, and that saving it unchanged resets nothing.
+- Who is in the class, the roster's tallies, labels, and the standings short of mastered.
+- The wording that a result keeps, and the list of a student's latest 20.
+- That the other replies give away no classmate's work and no answer key, such as the next practice question's key, or the words of a refused hand-in.
+- Restarts, lost replies, calls that race, importing and accounts.
 
 ## Reading the code
-Start at src/mastery.stet and src/scoring.stet, which are the idea, and then src/state.stet, which has the saved data and its rules. The files that src/routes.stet lists export what the screens in site/src/ call. package.stet limits what the server and the page can access.
+Start at src/mastery.stet and src/scoring.stet, which are the idea, and then src/state.stet, which has the saved data and its rules. src/facts.stet says what those rows mean, for the claims. The files that src/routes.stet lists export what the screens in site/src/ call. package.stet limits what the server and the page can access.
 
 The page uses Stet's look, data table, dialogs, menus, toasts, tooltips, shortcuts and icons. It leaves out extra/sortable, since the order of groups changes no score, and widgets/tabs, since each screen has an address of its own. The score arc is drawn by hand, as there's no part for charts.
 
