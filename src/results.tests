@@ -76,6 +76,36 @@ test "a pick that can't be saved is taken back, and a discarded exam counts for 
   })
 }
 
+test "a hand-in that waits behind a pick which fails isn't marked without that pick"
+    with scenarios, test_tabs {
+  is_reworded = each(false, true)
+  play(() => {
+    (ida, ann) = (signed_in("admin"), joined("ann"))
+    _ = [add_group(ida, "ORB", 1), add_group(ida, "ANT", 1)]
+    master(ann, ["ORB01"])
+    choose(ann, started(ann), 0, :a)
+    tab = ann.open_tab("/exam")
+    if is_reworded { pick(tab, "ORB01", "Right") } else { pick(tab, "ANT01", "Right") }
+
+    // Her last pick is refused as being to the old wording, or else is given up on after 30s.
+    tab.set_network(:offline)
+    if is_reworded { reword(ida, "ANT01", wording("Reworded?")) }
+    pick(tab, if is_reworded { "ANT01" } else { "ORB01" }, "Right")
+    wait(if is_reworded { 1s } else { 20s })
+    expect tab.texts(css(".chosen .words")) == ["Right", "Right"]
+    tab.click("Hand in")
+    wait(if is_reworded { 2s } else { 25s })
+    tab.set_network(:ok)
+    wait(1m)
+    expect ann.send(Server.results.mine()).is_empty()
+    expect standings(ann) == [:mastered, :unseen]
+
+    for label in ["ORB01", "ANT01"] { pick(tab, label, "Right") }
+    tab.click("Hand in")
+    expect tab.texts(css("h1")) == ["2 of 2"]
+  })
+}
+
 test "a student and their instructor see the same results" with scenarios, test_tabs {
   play(() => {
     (ida, ann) = (signed_in("admin"), joined("ann"))
