@@ -4,7 +4,7 @@ import server/scenarios { Call, TestClient, anonymous, checkpoint }
 import server/two_worlds
 import ../share/choices { Letter }
 import ./account { joined, mailed_code, signed_in }
-import ./exams { choose, current, started }
+import ./exams { choose, chosen, current, handed_in, started }
 import ./importing { pasted }
 import ./main { play }
 import ./paper { Draw }
@@ -64,7 +64,10 @@ fn ready_to(student: TestClient, work: Work) -> Call {
   if work is :start { return student.new_call(Server.exams.start(:unluckiest)) }
   exam = started(student)
   choose(student, exam, 0, :a)
-  if work is :hand_in { return student.new_call(Server.exams.hand_in(exam.id)) }
+  if work is :hand_in {
+    return student.new_call(Server.exams.hand_in(exam.id, chosen(student)))
+  }
+
   card = exam.questions[0].card
   student.new_call(Server.exams.pick(card.question_id, card.revision, :c, exam.id))
 }
@@ -92,7 +95,7 @@ test "a student can't tell a question's answer or its explanation before answeri
         () => ida.post_call(Server.questions.change(seen.id, Edit.of(seen.wording, second))),
       )
 
-      expect ann.send(Server.exams.hand_in(old_exam.id)) fails e and e.kind is :invalid
+      expect handed_in(ann, old_exam) fails e and e.kind is :invalid
       repeated_ticket = Ticket { ..next_turn(ann).ticket, answer_count: 1 }
       for letter in Letter.all {
         expect choose(ann, old_exam, 0, letter) fails e and e.kind is :invalid
@@ -151,7 +154,7 @@ fn set_up_users(name: Str) -> Customer {
     _ = user.send(Server.practice.answer(next_turn(user).ticket, letter))
   }
 
-  user.send(Server.exams.hand_in(started(user).id))
+  _ = handed_in(user, started(user))
   choose(user, started(user), 0, :c)
   ((clerk, _), (leaver, leaver_id)) =
     (invited("clerk-{name}", :instructor), invited("left-{name}", :instructor))

@@ -177,7 +177,18 @@ export mutation discard(user: User, edit db: State, exam_id: Text) {
   db.remove_paper(user.id)
 }
 
-export mutation hand_in(user: User, edit db: State, edit tx: Tx, exam_id: Text) {
+// `shown` is what the student's screen has chosen for each question. A pick shows before it's
+// saved, so one that then fails can leave the two apart.
+export mutation hand_in(
+  user: User,
+  edit db: State,
+  edit tx: Tx,
+  exam_id: Text,
+  shown: List<Letter?>,
+) {
+  // Nobody is marked on anything but the choices that they were looking at.
+  claim if succeeds { shown == facts.choices_saved(old db, user.id) }
+
   // It's accepted exactly when some of the exam is left, and no pick is to an old wording.
   claim succeeds
     == (facts.open_paper(old db, user.id) is some(exam)

@@ -23,8 +23,13 @@ pub fn choose(student: TestClient, exam: Exam, position: Int, letter: Letter) {
   student.send(Server.exams.pick(card.question_id, card.revision, letter, exam.id))
 }
 
-fn handed_in(student: TestClient, exam: Exam) -> Summary {
-  student.send(Server.exams.hand_in(exam.id))
+// What a screen that's up to date has chosen.
+pub fn chosen(student: TestClient) -> List<Letter?> {
+  current(student).questions.map(it => it.chosen)
+}
+
+pub fn handed_in(student: TestClient, exam: Exam) -> Summary {
+  student.send(Server.exams.hand_in(exam.id, chosen(student)))
   student.send(Server.results.review(exam.id)).summary
 }
 
@@ -67,10 +72,11 @@ test "picks outlast a restart, and count toward mastery once, at the hand-in" wi
     kill()
     scenarios.start([])
     expect started(ann) fails e and e.message == "You already have an exam under way."
-    expect current(ann).questions.map(it => it.chosen) == [some(Letter.c), some(Letter.b), none]
+    expect chosen(ann) == [some(Letter.c), some(Letter.b), none]
     expect standings(ann) == [:unseen, :mastered, :mastered]
 
-    replies = tasks.map_index(3, _ => ann.post_call(Server.exams.hand_in(exam.id)))
+    handing_in = Server.exams.hand_in(exam.id, chosen(ann))
+    replies = tasks.map_index(3, _ => ann.post_call(handing_in))
     expect replies.count(it => it.status() == 200) == 1
     expect standings(ann) == [:halfway, :missed, :mastered]
     expect ann.send(Server.results.mine()).map(it => (it.points, it.size, it.is_pass))
@@ -87,8 +93,9 @@ test "an exam is marked once, even if the server crashes or its disk fails" with
     exam = started(ann)
     choose(ann, exam, 0, :c)
     same_call = ann.with_header("idempotency-key", "hand-in")
-    _ = simulate(() => same_call.post_call(Server.exams.hand_in(exam.id)))
-    same_call.send(Server.exams.hand_in(exam.id))
+    handing_in = Server.exams.hand_in(exam.id, chosen(ann))
+    _ = simulate(() => same_call.post_call(handing_in))
+    same_call.send(handing_in)
     expect standings(ann) == [:halfway] and ann.send(Server.results.mine()).size == 1
   })
 }
@@ -119,7 +126,7 @@ test "a hand-in that races a change is marked by the old key, or refused whole" 
     rekeyed = Wording { ..seen.wording, right: :d }
     racing = [
       ida.new_call(Server.questions.change(seen.id, Edit.of(seen.wording, rekeyed))),
-      ann.new_call(Server.exams.hand_in(exam.id)),
+      ann.new_call(Server.exams.hand_in(exam.id, chosen(ann))),
     ]
 
     replies = simulate(only: [], () => tasks.map(racing, call => call.send()))
@@ -170,7 +177,7 @@ test "nobody can work on or read someone else's exam" with scenarios {
     _ = started(other)
     expect choose(other, exam, 0, :a) fails e and e.kind is :not_found
     expect other.send(Server.exams.discard(exam.id)) fails e and e.kind is :not_found
-    expect other.send(Server.exams.hand_in(exam.id)) fails e and e.kind is :not_found
+    expect handed_in(other, exam) fails e and e.kind is :not_found
     _ = handed_in(ann, exam)
     expect other.send(Server.results.review(exam.id)) fails e and e.kind is :not_found
   })

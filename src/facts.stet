@@ -187,6 +187,11 @@ pub spec fn picked(db: State, student_id: Text, question_id: Text) -> Pick? {
   try (try open_paper(db, student_id)).picks.get(question_id)
 }
 
+// What's saved as chosen for each question of the exam under way.
+pub spec fn choices_saved(db: State, student_id: Text) -> List<Letter?> {
+  questions_asked(db, student_id).map(id => picked(db, student_id, id)?.letter)
+}
+
 pub spec fn marked_paper(db: State, student_id: Text, exam_id: Text) -> MarkedPaper? {
   inside(db.results.row((student_id, exam_id)))
 }

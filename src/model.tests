@@ -5,13 +5,12 @@ import calls { Edit }
 import server/scenarios { TestClient, kill, wait }
 import ../share/choices { Letter }
 import ./account { joined, signed_in }
-import ./exams { choose, started }
+import ./exams { choose, handed_in, started }
 import ./main { play }
 import ./paper { Draw }
 import ./practice { Ticket }
 import ./questions { add_group, delete_question, reword, wording, Wording }
 import ./progress
-import ./results
 import ./roster
 
 // With so few of each, steps often meet at the same question.
@@ -132,8 +131,7 @@ fn sit_exam(
     points += Int(position != wrong_at)
   }
 
-  client.send(Server.exams.hand_in(exam.id))
-  summary = client.send(Server.results.review(exam.id)).summary
+  summary = handed_in(client, exam)
   expect (summary.points, summary.is_pass) == (points, model.passes(points))
 }
 

@@ -2,7 +2,7 @@
 import test_tabs { BrowserTab, css, in_row }
 import server/scenarios { becomes_true, wait }
 import ./account { joined, signed_in }
-import ./exams { choose, started }
+import ./exams { choose, handed_in, started }
 import ./main { play }
 import ./practice { master, standings }
 import ./progress { add_pool }
@@ -113,7 +113,7 @@ test "a student and their instructor see the same results" with scenarios, test_
     for (draw, right_count) in [(Draw.random, 1), (:unluckiest, 2)] {
       exam = started(ann, draw)
       for position in 0..right_count { choose(ann, exam, position, :c) }
-      ann.send(Server.exams.hand_in(exam.id))
+      _ = handed_in(ann, exam)
     }
 
     (own, instructors) = (ann.open_tab("/exam"), ida.open_tab("/class"))

@@ -74,7 +74,7 @@ async function study(student) {
     await student("exams/pick", { question_id, revision, letter: "b", exam_id: id });
   }
 
-  await student("exams/hand_in", { exam_id: id });
+  await student("exams/hand_in", { exam_id: id, shown: questions.map(() => "b") });
   assert.equal((await student("results/mine"))[0].points, groupCount);
 }
 

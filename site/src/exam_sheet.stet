@@ -14,14 +14,14 @@ pub view ExamSheet(exam: Exam) {
   live blank_count = @picks.count(it => it is none)
 
   fn hand_in() {
-    id = copy exam.id
+    (id, shown) = (copy exam.id, copy @picks)
     if @blank_count > 0 {
       title = "Hand in with {@blank_count.with_noun("question", "questions")} unanswered?"
       detail = "A blank loses the point, but doesn't change what you've mastered."
       if not await dialog.confirm(title, detail: detail, accept: "Hand in anyway") { return }
     }
 
-    await Server.exams.hand_in(id)
+    await Server.exams.hand_in(id, shown)
     router.push("/exam/{id}")
   }
 
