@@ -149,6 +149,8 @@ const only_for_admins = """
 // prints a line to add here, and a release waits for that.
 fn set_up_users(name: Str) -> Customer {
   (user, signed_out, admin) = (joined(name), joined("old-{name}"), signed_in("admin"))
+  ((clerk, _), (leaver, leaver_id)) =
+    (invited("clerk-{name}", :instructor), invited("left-{name}", :instructor))
   expect signed_out.post("/_calls/sign_out", "").status() == 204
   for letter in Letter.all {
     _ = user.send(Server.practice.answer(next_turn(user).ticket, letter))
@@ -156,8 +158,6 @@ fn set_up_users(name: Str) -> Customer {
 
   _ = handed_in(user, started(user))
   choose(user, started(user), 0, :c)
-  ((clerk, _), (leaver, leaver_id)) =
-    (invited("clerk-{name}", :instructor), invited("left-{name}", :instructor))
   Customer {
     people: [user],
     staff: [copy admin, copy clerk],  // They may see every user's data.

@@ -186,19 +186,18 @@ export mutation hand_in(
   exam_id: Text,
   shown: List<Letter?>,
 ) {
-  // Nobody is marked on anything but the choices that they were looking at.
-  claim if succeeds { shown == facts.choices_saved(old db, user.id) }
-
-  // It's accepted exactly when some of the exam is left, and no pick is to an old wording.
+  // It's accepted exactly when some of the exam is left, no pick is to an old wording, and the
+  // choices to be marked are those that the student was looking at.
   claim succeeds
     == (facts.open_paper(old db, user.id) is some(exam)
       and exam.id == exam_id
       and (any id, _ in exam.picks { (old db).questions.row(id) is not none })
-      and every id: Text {
+      and (every id: Text {
         if facts.picked(old db, user.id, id) is some(choice) {
           facts.is_current(old db, id, choice.revision)
         }
       })
+      and shown == facts.choices_saved(old db, user.id))
 
   // Each pick becomes one answer, a blank becomes none, and the exam can't be handed in again.
   claim if succeeds {
@@ -220,6 +219,12 @@ export mutation hand_in(
   open = paper_named(db, reader, exam_id)
   asked = lines_of(db, open)
   check_can_hand_in(asked)
+  if shown != asked.map(line => line.pick?.letter) {
+    fail calls.invalid(
+      "Your screen didn't match your saved answers, so nothing was handed in. Check them, and hand in again."
+    )
+  }
+
   record_answers(edit db, tx, reader, open.picks)
   lines = asked.map(line => marked_line(db, tx, line))
   needed = scoring.needed_to_pass(lines.size, db.pass_mark)

@@ -98,6 +98,7 @@ test "a hand-in that waits behind a pick which fails isn't marked without that p
     tab.set_network(:ok)
     wait(1m)
     expect ann.send(Server.results.mine()).is_empty()
+    expect tab.has_text(css("body"), "so nothing was handed in")
     expect standings(ann) == [:mastered, :unseen]
 
     for label in ["ORB01", "ANT01"] { pick(tab, label, "Right") }
