@@ -157,6 +157,23 @@ test "a deleted question drops off an open exam, but stays in a result" with sce
   })
 }
 
+test "a student who is sure to pass isn't failed by a question that's deleted mid-exam"
+    with scenarios {
+  play(() => {
+    (ida, ann) = (signed_in("admin"), joined("ann"))
+    for (code, size) in [("ORB", 2), ("ANT", 1), ("DOP", 1), ("LAW", 1)] {
+      _ = add_group(ida, code, size)
+    }
+
+    master(ann, ["ORB01", "ORB02", "ANT01", "DOP01"])
+    exam = started(ann)
+    for position in 0..3 { choose(ann, exam, position, :c) }
+    delete_question(ida, exam.questions[0].card.label)
+    expect ann.send(Server.progress.mine()).score.outlook is :certain
+    expect handed_in(ann, exam) fails e and e.kind is :invalid
+  })
+}
+
 test "a result keeps the pass mark that was set when it was handed in" with scenarios {
   play(() => {
     (ida, ann) = (signed_in("admin"), joined("ann"))
