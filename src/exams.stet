@@ -199,6 +199,10 @@ export mutation hand_in(
       })
       and shown == facts.choices_saved(old db, user.id))
 
+  // However the pool has changed since the draw, what's marked is one of the draws that the
+  // student's scores are about.
+  claim if succeeds { facts.is_draw(old db, facts.questions_asked(old db, user.id)) }
+
   // Each pick becomes one answer, a blank becomes none, and the exam can't be handed in again.
   claim if succeeds {
     facts.open_paper(db, user.id) is none and every id: Text {
