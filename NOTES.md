@@ -8,7 +8,7 @@ The brief leaves these open. Each says what the app does today.
 - **Do answers on a mock exam count toward mastery?** Yes, once it's handed in. A blank loses the point, but isn't an answer, so it leaves mastery alone.
 - **Does mending a typo count as a change?** Yes. So does any edit to a question's choices, right answer or explanation. Saving it as it was doesn't, and nor does renaming its group.
 - **Should the two right answers be some time apart?** They needn't be. The last question left in a group is asked twice running.
-- **Should a question that's deleted during a mock exam be replaced?** It isn't. It drops off, so a student who is sure to pass any draw can still fail that one exam. With three groups of four mastered, 3 of 4 passes, but 2 of the remaining 3 doesn't.
+- **What if the pool changes during a mock exam?** The exam is marked against the pool as it is at the hand-in. If a deletion or a new group has left it without a question from some group, the student has to draw one first, and keeps their other picks. The alternative is to mark it as it was drawn, deleted questions and all.
 
 ## Rules that always hold
 
@@ -25,9 +25,10 @@ The brief leaves these open. Each says what the app does today.
 - When an instructor changes a question, its mastery resets for everyone. Changing it back doesn't bring that back.
 - An answer to the old wording is refused, in practice and on a mock exam.
 - One answer counts once, however many times it's sent.
+- An exam is only marked on the choices that the student's screen showed when they handed in.
 
 ### Scores
-- A mock exam takes one question from each group.
+- A mock exam takes one question from each group, both when it's drawn and when it's marked.
 - The lowest score counts only fully mastered groups, and the highest counts groups with any mastered question.
 - No draw has fewer mastered questions than the lowest score, or more than the highest.
 - Nobody is shown as passing if some draw could fail them.
@@ -42,5 +43,5 @@ The brief leaves these open. Each says what the app does today.
 - An import adds all of its new questions or none. It skips any whose label, such as T8B01, is already in the pool.
 - The class is every student who has joined or accepted an invitation, and isn't disabled. Instructors can practice too, but aren't in it.
 - A mock exam is a random draw, or the student's unluckiest, which takes an unmastered question from each group that has one. It isn't timed, and a student has one under way at a time.
-- If a question is changed after a student has picked an answer to it, they can't hand in until they've picked again. If it's deleted, it drops off their exam, which is then marked out of one fewer.
+- If a question is changed after a student has picked an answer to it, they can't hand in until they've picked again. If it's deleted, it drops off their exam, and is only replaced if its group has others.
 - A result keeps the wording and the pass mark that it was marked with. Each student's latest 20 are kept.

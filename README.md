@@ -27,8 +27,9 @@ For what students and instructors are sent, measured against the saved pool and 
 - **Wording.** In practice and on an exam, a question is sent with the prompt and the choices of the revision that it names.
 - **Answers.** A practice answer is accepted exactly when it names the current revision and hasn't been counted already. It's saved as right exactly when its choice is the key's.
 - **Drawing an exam** is accepted exactly when there are questions and none is under way. The exam has exactly one question from each group that has any, and the unluckiest has an unmastered one wherever it can.
+- **Drawing the missing questions** leaves an exam with one from each group again. A group that still had one keeps it, with its pick.
 - **A pick** is accepted exactly when it's for a question on that exam, and names its current revision. It's saved with that choice and that revision.
-- **A hand-in** is accepted exactly when the exam is under way, some of it is still in the pool, and no pick is to an old wording. Each pick then becomes one answer, marked by the key, and a blank becomes none. The result has a point for each right pick, and the pass mark of that moment.
+- **A hand-in** is accepted exactly when the exam is under way, it has one question from each group that has any by then (and there is such a group), no pick is to an old wording, and the saved choices are those that the page says it showed. Each pick then becomes one answer, marked by the key, and a blank becomes none. The result has a point for each right pick, and the pass mark of that moment.
 
 For what a student mustn't learn (src/privacy.stet), refusals included:
 - Their progress, their next practice question and their exam sheet don't depend on any other student's rows.
@@ -38,7 +39,7 @@ The compiler also checks, by the claims in src/main.stet and the read-only table
 - The right to read an answer key, or a student's answers or exams, comes only from src/access.stet or from the rules. Only a practice answer, a hand-in or an instructor's call opens a key.
 - Outside src/state.stet, only a practice answer or a hand-in saves an answer, and only a draw or a pick saves an exam that's under way.
 
-**Where the proofs stop.** They begin at a query's or a mutation's arguments, and end at its result. They trust Stet's store and sign-in, and say nothing of a call that panics, or of how long one takes. The server knows which wording a student saw only by the revision that the page sends back. An exam whose question is deleted while it's under way is no longer one of the draws that the scores are about (see NOTES.md).
+**Where the proofs stop.** They begin at a query's or a mutation's arguments, and end at its result. They trust Stet's store and sign-in, and say nothing of a call that panics, or of how long one takes. The server knows which wording a student saw only by the revision that the page sends back.
 
 ## What's checked as it runs
 - That only an instructor sets someone else's name.
@@ -46,7 +47,7 @@ The compiler also checks, by the claims in src/main.stet and the read-only table
 
 ## What's only tested
 src/model.tests plays generated lessons on the server and on a plain model, and src/access.tests looks for leaks in the routes.
-- Everything on the page, including that it sends back the revision that it showed.
+- Everything on the page, including that it sends back the revision and the choices that it showed.
 - Ties between groups, which question of a group comes next, and that a random draw can take any question.
 - That a question is saved as the instructor typed it, and that saving it unchanged resets nothing.
 - Who is in the class, the roster's tallies, labels, and the standings short of mastered.

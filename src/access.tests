@@ -117,6 +117,7 @@ test "a student can't tell a question's answer or its explanation before answeri
 fn send_hard_writes(student: TestClient) {
   for draw in Draw.all {
     exam = started(student, draw)
+    student.send(Server.exams.top_up(exam.id))
     choose(student, exam, 0, :c)
     student.send(Server.exams.discard(exam.id))
   }

@@ -17,7 +17,9 @@ import ./state { State }
 // again.
 pub data ExamQuestion { card: Card, chosen: Letter?, was_changed: Bool }
 
-pub data Exam { id: Text, draw: Draw, questions: List<ExamQuestion> }
+// `is_short` says that the pool has changed since the draw, and left a group without a question
+// here.
+pub data Exam { id: Text, draw: Draw, questions: List<ExamQuestion>, is_short: Bool }
 
 // Each result holds a copy of its questions, so only a student's latest few are kept.
 const results_kept = 20
@@ -26,17 +28,19 @@ export query under_way(user: User, db: State) -> Exam? {
   claim succeeds and (result is none) == (facts.open_paper(db, user.id) is none)
   claim if succeeds and result is some(exam) {
     exam.questions.map(it => it.card.question_id) == facts.questions_asked(db, user.id)
+      and exam.is_short != facts.is_draw(db, facts.questions_asked(db, user.id))
       and every it in exam.questions { it.is_true(db, user.id) }
   }
 
   open = try access.open_paper(db, access.own_rows(user))
-  questions = lines_of(db, open).map(line => ExamQuestion {
+  asked = lines_of(db, open)
+  questions = asked.map(line => ExamQuestion {
     card: Card(db, line.question_id, line.question, open.id),
     chosen: if line.is_stale() { none } else { line.pick?.letter },
     was_changed: line.is_stale(),
   })
 
-  Exam { id: open.id, draw: open.draw, questions }
+  Exam { id: open.id, draw: open.draw, questions, is_short: not covers_every_group(db, asked) }
 }
 
 // A pick is only shown as chosen beside the wording that it was made for.
@@ -79,29 +83,80 @@ fn Line.is_stale(self) -> Bool {
   @pick is some(picked) and picked.revision != @question.revision
 }
 
+fn covers_every_group(db: State, lines: [Line]) -> Bool {
+  proved require every line in lines {
+    identical(db.questions.row(line.question_id), some(line.question))
+  }
+
+  claim result == facts.is_draw(db, lines.map(it => it.question_id))
+
+  group_ids = db.groups.all().keys().filter(id => has_questions(db, id))
+  prove db.groups.all().keys() == db.groups.entries().map(entry => entry.0)
+  prove group_ids == facts.exam_groups(db)
+  lines.map(it => it.question.group_id) == group_ids
+}
+
+fn has_questions(db: State, group_id: Str) -> Bool {
+  claim result == facts.has_questions(db, group_id)
+
+  db.questions.count_by(it => it.group, group_id) > 0
+}
+
 export mutation start(user: User, edit db: State, edit tx: Tx, draw: Draw) {
   claim succeeds
     == (facts.open_paper(old db, user.id) is none and not facts.exam_groups(old db).is_empty())
   claim if succeeds {
     facts.open_paper(db, user.id) is some(exam)
       and exam.draw == draw
-      and is_fresh_draw(old db, user.id, draw, exam.picks)
+      and is_drawn(old db, user.id, draw, Map(), exam.picks)
   }
 
   if db.papers.has(user.id) { fail calls.invalid("You already have an exam under way.") }
   id = tx.new_id()
-  picks = draw_questions(db, access.own_rows(user), draw, id)
+  picks = draw_questions(db, access.own_rows(user), draw, id, Map())
   if picks.is_empty() { fail calls.invalid("The pool has no questions yet.") }
   db.put_paper(user.id, Paper { id, draw, picks })
 }
 
-// There's one question from each group that has any, and none has been answered yet. The unluckiest
-// draw has a mastered question only where the whole group is mastered.
-spec fn is_fresh_draw(db: State, student_id: Text, draw: Draw, picks: Map<Text, Pick?>) -> Bool {
-  facts.is_draw(db, picks.keys())
-    and every id, picked in picks { picked is none and suits(db, student_id, draw, id) }
+// Draws a question for each group that an exam is short of, and leaves the rest of it alone.
+export mutation top_up(user: User, edit db: State, edit tx: Tx, exam_id: Text) {
+  spec was = facts.open_paper(old db, user.id)
+  claim succeeds == (was?.id == exam_id)
+  claim if succeeds {
+    was is some(earlier)
+      and facts.open_paper(db, user.id) is some(exam)
+      and exam.id == exam_id
+      and exam.draw == earlier.draw
+      and is_drawn(old db, user.id, exam.draw, earlier.picks, exam.picks)
+  }
+
+  reader = access.own_rows(user)
+  open = paper_named(db, reader, exam_id)
+  picks = draw_questions(db, reader, open.draw, tx.new_id(), open.picks)
+  db.put_paper(user.id, Paper { ..open, picks })
 }
 
+// There's one question from each group that has any. Where `kept` had one, it's there with its
+// pick, and the others are unanswered.
+spec fn is_drawn(
+  db: State,
+  student_id: Text,
+  draw: Draw,
+  kept: Map<Text, Pick?>,
+  picks: Map<Text, Pick?>,
+) -> Bool {
+  facts.is_draw(db, picks.keys()) and every id, picked in picks {
+    kept.get(id) == some(picked)
+      or (picked is none and suits(db, student_id, draw, id) and fills_a_gap(db, kept, id))
+  }
+}
+
+spec fn fills_a_gap(db: State, kept: Map<Text, Pick?>, question_id: Text) -> Bool {
+  question = db.questions.row(question_id) else return false
+  every id, _ in kept { not facts.is_in_group(db, id, question.group_id) }
+}
+
+// The unluckiest draw has a mastered question only where the whole group is mastered.
 spec fn suits(db: State, student_id: Text, draw: Draw, question_id: Text) -> Bool {
   question = db.questions.row(question_id) else return false
   draw is :random
@@ -109,10 +164,16 @@ spec fn suits(db: State, student_id: Text, draw: Draw, question_id: Text) -> Boo
       == facts.has_mastered_all(db, student_id, question.group_id)
 }
 
-fn draw_questions(db: State, reader: Reader, draw: Draw, exam_id: Str) -> Map<Text, Pick?> {
-  claim is_fresh_draw(db, reader.owner, draw, result)
+fn draw_questions(
+  db: State,
+  reader: Reader,
+  draw: Draw,
+  new_id: Str,
+  kept: Map<Text, Pick?>,
+) -> Map<Text, Pick?> {
+  claim is_drawn(db, reader.owner, draw, kept, result)
 
-  var rng = cards.rng_for(exam_id)  // Nobody can guess an id, so nobody can foresee the draw.
+  var rng = cards.rng_for(new_id)  // Nobody can guess an id, so nobody can foresee the draw.
   var picks = Map<Text, Pick?>()
   groups = progress.of(db, reader).groups
   prove facts.exam_groups(db).all_distinct(id => id)
@@ -120,7 +181,15 @@ fn draw_questions(db: State, reader: Reader, draw: Draw, exam_id: Str) -> Map<Te
   for done, group in groups {
     invariant picks.size == done
     invariant every i in 0..done { facts.is_in_group(db, picks.keys()[i], groups[i].id) }
-    invariant every id, picked in picks { picked is none and suits(db, reader.owner, draw, id) }
+    invariant every id, picked in picks {
+      kept.get(id) == some(picked)
+        or (picked is none and suits(db, reader.owner, draw, id) and fills_a_gap(db, kept, id))
+    }
+
+    if group.questions.first_where(it => kept.has(it.id)) is some(question) {
+      picks[question.id] = kept[question.id]
+      continue
+    }
 
     position = rng.choice(paper.candidates(group.standings(), draw)) else panic("it has questions")
     prove paper.candidates(group.standings(), draw).has(position)
@@ -186,22 +255,19 @@ export mutation hand_in(
   exam_id: Text,
   shown: List<Letter?>,
 ) {
-  // It's accepted exactly when some of the exam is left, no pick is to an old wording, and the
-  // choices to be marked are those that the student was looking at.
+  // It's accepted exactly when it's one of the draws that the student's scores are now about, no
+  // pick is to an old wording, and the choices to be marked are those that they were looking at.
   claim succeeds
     == (facts.open_paper(old db, user.id) is some(exam)
       and exam.id == exam_id
-      and (any id, _ in exam.picks { (old db).questions.row(id) is not none })
+      and not facts.exam_groups(old db).is_empty()
+      and facts.is_draw(old db, facts.questions_asked(old db, user.id))
       and (every id: Text {
         if facts.picked(old db, user.id, id) is some(choice) {
           facts.is_current(old db, id, choice.revision)
         }
       })
       and shown == facts.choices_saved(old db, user.id))
-
-  // However the pool has changed since the draw, what's marked is one of the draws that the
-  // student's scores are about.
-  claim if succeeds { facts.is_draw(old db, facts.questions_asked(old db, user.id)) }
 
   // Each pick becomes one answer, a blank becomes none, and the exam can't be handed in again.
   claim if succeeds {
@@ -222,6 +288,12 @@ export mutation hand_in(
   reader = access.own_rows(user)
   open = paper_named(db, reader, exam_id)
   asked = lines_of(db, open)
+  if not covers_every_group(db, asked) {
+    fail calls.invalid(
+      "The pool has changed, so your exam is short. Draw the missing questions, and then hand in."
+    )
+  }
+
   check_can_hand_in(asked)
   if shown != asked.map(line => line.pick?.letter) {
     fail calls.invalid(

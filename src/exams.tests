@@ -141,7 +141,8 @@ test "a hand-in that races a change is marked by the old key, or refused whole" 
   })
 }
 
-test "a deleted question drops off an open exam, but stays in a result" with scenarios {
+test "a group's last question drops off an open exam when it's deleted, but stays in a result"
+    with scenarios {
   play(() => {
     (ida, ann, bo) = (signed_in("admin"), joined("ann"), joined("bo"))
     _ = [add_group(ida, "ORB", 1), add_group(ida, "ANT", 1)]
@@ -170,7 +171,13 @@ test "a student who is sure to pass isn't failed by a question that's deleted mi
     for position in 0..3 { choose(ann, exam, position, :c) }
     delete_question(ida, exam.questions[0].card.label)
     expect ann.send(Server.progress.mine()).score.outlook is :certain
-    expect handed_in(ann, exam) fails e and e.kind is :invalid
+    expect handed_in(ann, exam) fails e and e.message.contains("your exam is short")
+
+    ann.send(Server.exams.top_up(exam.id))
+    expect chosen(ann) == [none, some(Letter.c), some(Letter.c), none]
+    choose(ann, current(ann), 0, :c)
+    summary = handed_in(ann, exam)
+    expect (summary.points, summary.size, summary.is_pass) == (3, 4, true)
   })
 }
 
@@ -193,6 +200,7 @@ test "nobody can work on or read someone else's exam" with scenarios {
     (exam, other) = (started(ann), if each(true, false) { bo } else { ida })
     _ = started(other)
     expect choose(other, exam, 0, :a) fails e and e.kind is :not_found
+    expect other.send(Server.exams.top_up(exam.id)) fails e and e.kind is :not_found
     expect other.send(Server.exams.discard(exam.id)) fails e and e.kind is :not_found
     expect handed_in(other, exam) fails e and e.kind is :not_found
     _ = handed_in(ann, exam)

@@ -40,7 +40,7 @@ claim never uses state.State.put_record except [cards.mark]
 claim never uses cards.mark except [practice.answer, exams.hand_in]
 
 // Nothing else can change an exam's questions, or move a pick to a wording that it wasn't made for.
-claim never uses state.State.put_paper except [exams.start, exams.pick]
+claim never uses state.State.put_paper except [exams.start, exams.top_up, exams.pick]
 
 fn main() {
   system.private_file_modes()  // so that this machine's other users can't read what it saves

@@ -109,6 +109,16 @@ spec fn differ_only_in_keys(first: State, second: State) -> Bool {
     }
 }
 
+proof fn same_draws(first: State, second: State, draw: [Text]) {
+  require differ_only_in_keys(first, second)
+  claim facts.exam_groups(first) == facts.exam_groups(second)
+  claim facts.is_draw(first, draw) == facts.is_draw(second, draw)
+
+  prove every id: Text {
+    facts.has_questions(first, id) == facts.has_questions(second, id)
+  }
+}
+
 pub fn exam_sheet_hides_keys(user: User, first: State, second: State) -> ProofOnly<Bool>
     fails nothing {
   proved require differ_only_in_keys(first, second)
@@ -117,6 +127,7 @@ pub fn exam_sheet_hides_keys(user: User, first: State, second: State) -> ProofOn
   sheets =
     (outcome(() => exams.under_way(user, first)), outcome(() => exams.under_way(user, second)))
   prove facts.questions_asked(first, user.id) == facts.questions_asked(second, user.id)
+  proof same_draws(first, second, facts.questions_asked(first, user.id))
   prove if sheets is (:replied(some(one)), :replied(some(other))) {
     one.questions.size == other.questions.size and every i in 0..one.questions.size {
       one.questions[i].card.question_id == other.questions[i].card.question_id

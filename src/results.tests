@@ -6,7 +6,7 @@ import ./exams { choose, handed_in, started }
 import ./main { play }
 import ./practice { master, standings }
 import ./progress { add_pool }
-import ./questions { add_group, reword, wording }
+import ./questions { add_group, delete_question, reword, wording }
 
 fn pick(tab: BrowserTab, label: Str, choice: Str) { tab.click(in_row(label, choice)) }
 
@@ -53,6 +53,35 @@ test "a question that changes during an exam has to be answered again" with scen
     pick(tab, "ORB01", "Right")
     tab.click("Hand in")
     expect tab.is_visible("That's a pass. It took 1.") and standings(ann) == [:halfway]
+  })
+}
+
+test "a student draws the questions that a change to the pool has left their exam short of"
+    with scenarios, test_tabs {
+  play(() => {
+    (ida, ann) = (signed_in("admin"), joined("ann"))
+    (orbits, _) = (add_group(ida, "ORB", 2), add_group(ida, "ANT", 1))
+    master(ann, ["ORB01"])
+    tab = ann.open_tab("/exam")
+    tab.click("Face the worst")
+    for label in ["ORB02", "ANT01"] { pick(tab, label, "Right") }
+
+    // A group that already has a question on the exam can gain another.
+    ida.send(Server.questions.add(orbits, wording("Another?")))
+    wait(5s)
+    expect tab.is_visible("Hand in")
+
+    delete_question(ida, "ORB02")
+    _ = add_group(ida, "DOP", 1)
+    expect becomes_true(5s, () => tab.has_text(css(".bar"), "The pool has changed"))
+    tab.click("Draw the missing questions")
+    expect tab.texts(css("article .code")) == ["ORB03", "ANT01", "DOP01"]
+    expect tab.is_visible("1 of 3 answered")
+
+    wait(1s)
+    for label in ["ORB03", "DOP01"] { pick(tab, label, "Right") }
+    tab.click("Hand in")
+    expect tab.texts(css("h1")) == ["3 of 3"]
   })
 }
 

@@ -189,7 +189,7 @@ pub fn State.put_record(edit self, question_id: Str, student_id: Str, record: Re
   @records.put((question_id, student_id), Private(student_id, record))
 }
 
-// main.stet claims that only `exams.start` and `exams.pick` call this.
+// main.stet claims that only `exams.start`, `exams.top_up` and `exams.pick` call this.
 pub fn State.put_paper(edit self, student_id: Str, take open: Paper) {
   @papers.put(student_id, Private(student_id, open))
 }

@@ -46,9 +46,20 @@ pub view ExamSheet(exam: Exam) {
       />
     }
     <div class="card row bar">
+      if exam.is_short {
+        <p class="alert warning" role="alert">
+          "The pool has changed, so this exam no longer has a question from each group."
+        </p>
+      }
       <p class="answered" role="status">"{@picks.size - @blank_count} of {@picks.size} answered"</p>
       <button class="ghost end" on.click={await discard()}>"Discard"</button>
-      <button class="primary" on.click={await hand_in()}>"Hand in"</button>
+      if exam.is_short {
+        <button class="primary" on.click={await Server.exams.top_up(exam.id)}>
+          "Draw the missing questions"
+        </button>
+      } else {
+        <button class="primary" on.click={await hand_in()}>"Hand in"</button>
+      }
     </div>
   </div>
 }
