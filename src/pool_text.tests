@@ -59,6 +59,16 @@ test "a fifth choice, or a question with no label, isn't taken for the end of ch
   expect refusal("T1A01 (A)\nWhich?\n{a_to_d}And this?\n{a_to_d}").starts_with("Line 8: ")
 }
 
+test "what follows a question with no blank line isn't taken for the end of choice D" {
+  first = "T1A01 (A)\nWhich?\n{a_to_d}"
+  [above, below] = read("{first}T1B - Antennas\nT1B01 (A)\nWhich?\n{a_to_d}") else panic("not two")
+  expect above.wording.choices.d == "Four" and below.heading.title == "Antennas"
+  expect read("{first}~~~~End of question pool text~~~~")[0].wording.choices.d == "Four"
+
+  // A word processor puts a tab after each letter.
+  expect refusal("{first}T1A02 D\nAnd this?\n{a_to_d.replace(" ", "\t")}").starts_with("Line 9: ")
+}
+
 test "no text makes the reader panic" (noise: List<Text>) {
   _ = refusal(noise.map(it => "{it} (A)\n{it}\n{a_to_d}{it} {it}").join("\n"))
 }
