@@ -69,6 +69,48 @@ test "what follows a question with no blank line isn't taken for the end of choi
   expect refusal("{first}T1A02 D\nAnd this?\n{a_to_d.replace(" ", "\t")}").starts_with("Line 9: ")
 }
 
+table Ending      | text: Str {
+  nothing_between | ""
+  blank_line      | "\n"
+  two_tildes      | "~~\n"
+  rule_of_tildes  | "~~~~ End of the page ~~~~\n"
+}
+
+// One way to lay a question out.
+data Layout { starts_group: Bool, is_wrapped: Bool, has_tabs: Bool, has_why: Bool, ending: Ending }
+
+test "a pool reads back as it was written, however it's laid out" (layouts: List<Layout>) {
+  var text = "", written = List<ReadQuestion>(), group = 0, number = 0
+  for layout in layouts {
+    if layout.starts_group or number is 0 | 99 {
+      group += 1
+      number = 0
+      text.add("G{group} - Topic {group}\n")
+    }
+
+    number += 1
+    code = "G{group}"
+    (gap, wrap) =
+      (if layout.has_tabs { "\t" } else { " " }, if layout.is_wrapped { "\n" } else { " " })
+    text.add("{pool.label(code, number)} (B)\nWhich{wrap}one?\n")
+    text.add("A.{gap}One\nB.{gap}Two\nC.{gap}Three\nD.{gap}See{wrap}{code} again\n")
+    if layout.has_why { text.add("Why:{gap}It's{wrap}even.\n") }
+    text.add(layout.ending.text)
+    written.push(ReadQuestion {
+      heading: Heading { code, title: "Topic {group}" },
+      number,
+      wording: Wording {
+        prompt: "Which one?",
+        choices: Choices { a: "One", b: "Two", c: "Three", d: "See {code} again" },
+        right: :b,
+        explanation: if layout.has_why { "It's even." } else { "" },
+      },
+    })
+  }
+
+  expect read(text) == written
+}
+
 test "no text makes the reader panic" (noise: List<Text>) {
   _ = refusal(noise.map(it => "{it} (A)\n{it}\n{a_to_d}{it} {it}").join("\n"))
 }
