@@ -30,11 +30,11 @@ const parts_needed = 5
 
 pub fn read(text: Str) -> List<ReadQuestion> {
   var blocks = List<Block>(), titles = Map<Text, Text>()
-  for index, raw_line in text.lines() {
-    line = unicode.trim(raw_line)
+  lines = text.lines().map(line => unicode.trim(line))
+  for index, line in lines {
     if read_opening(line) is some(opening) {
       blocks.push(Block { line_number: index + 1, opening })
-    } else if blocks.last()?.is_open == true {
+    } else if blocks.last() is some(block) and block.is_open and not block.ends_at(lines[index..]) {
       blocks[blocks.size - 1].add_line(line, index + 1)
     } else if is_marked(line) {
       fail problem(index + 1, "this isn't in a question. Begin each with a line such as T8B01 (C).")
@@ -48,7 +48,8 @@ pub fn read(text: Str) -> List<ReadQuestion> {
 }
 
 fn is_marked(line: Str) -> Bool {
-  line.starts_with("E. ") or markers.any(marker => line.starts_with("{marker} "))
+  spaced = line.replace("\t", " ")
+  spaced.starts_with("E. ") or markers.any(marker => spaced.starts_with("{marker} "))
 }
 
 fn problem(line_number: Int, what: Str) -> CallError { calls.invalid("Line {line_number}: {what}") }
@@ -76,8 +77,16 @@ fn read_heading(line: Str) -> Heading? {
   }
 }
 
+// Says whether these lines begin with another group's heading and then its first question. Any
+// other line that comes straight after a choice is the rest of that choice.
+fn Block.ends_at(self, lines: [Str]) -> Bool {
+  heading = read_heading(lines[0]) else return false
+  next = lines[1..].first_where(line => not line.is_empty()) else return false
+  heading.code != @opening.code and read_opening(next)?.code == heading.code
+}
+
 fn Block.add_line(edit self, line: Str, line_number: Int) {
-  if line == "~~" or line.is_empty() {
+  if line.starts_with("~~") or line.is_empty() {
     @is_open = line.is_empty() and @parts.size < parts_needed
   } else if markers.get(@parts.size - 1) is some(marker)
       and line.strip_prefix(marker) is some(rest) {
