@@ -43,6 +43,36 @@ test "an import says what it will add, and leaves what's there alone" with scena
   })
 }
 
+test "an instructor is told which lines an import leaves out" with scenarios, test_tabs {
+  play(() => {
+    tab = signed_in("admin").open_tab("/pool/import")
+    tab.type(
+      "Questions to import",
+      """
+        ORB - Orbits
+
+        ORB01 (D) [97.3]
+        When is it safe?
+        A. 1
+        B. 2
+        C. 3
+        D. Only when
+
+        the power is off
+        ~~
+        ORB02 (B) Which is NOT
+        an orbit?
+        A. 1
+        B. 2
+        C. 3
+        D. 4
+        """,
+    )
+    expect becomes_true(5s, () => tab.is_visible("2 new"))
+    expect tab.texts(css(".skipped li")) == ["Line 10: the power is off", "Line 12: Which is NOT"]
+  })
+}
+
 test "a text with a mistake in it adds nothing, and nor does a student" with scenarios {
   play(() => {
     (ida, good) = (signed_in("admin"), pasted(["ORB01"]))
