@@ -73,6 +73,40 @@ test "an instructor is told which lines an import leaves out" with scenarios, te
   })
 }
 
+type Piece = question | question_with_tail | other_layout | heading | prose | blank | tildes
+type Pieces = List<Piece> where it.size <= 8
+
+// Each `@` is where a word of the instructor's goes.
+fn Piece.text(self, number: Int) -> Text {
+  match self {
+    :question => "G0{number} (A) [97.3]\n@\nA. @\nB. @\nC. @\nD. @\nWhy: @"
+    :question_with_tail => "G0{number} (A) @\n@\nA. @\nB. @\nC. @\nD. @"
+    :other_layout => "{number}. @\na) @\nb) @"
+    :heading => "G - @"
+    :prose => "@ @"
+    :blank => ""
+    :tildes => "~~"
+  }
+}
+
+test "every word that's pasted is either imported, or shown in the preview" (pieces: Pieces)
+    with scenarios {
+  var template = Piece.question.text(0)
+  for position, piece in pieces { template.add("\n{piece.text(position + 1)}") }
+  parts = template.split('@').list()
+  words = List.filled_by(parts.size - 1, i => "word{i}word")
+  text = parts[0] + List.filled_by(words.size, i => words[i] + parts[i + 1]).join("")
+  play(() => {
+    ida = signed_in("admin")
+    preview = ida.post_call(Server.importing.preview(text))
+    _ = ida.send(Server.importing.add(text))
+    imported = ida.post_call(Server.questions.in_group(ida.send(Server.groups.list())[0].id))
+    expect words
+      .filter(word => not preview.contains(word) and not imported.contains(word))
+      .is_empty()
+  })
+}
+
 test "a text with a mistake in it adds nothing, and nor does a student" with scenarios {
   play(() => {
     (ida, good) = (signed_in("admin"), pasted(["ORB01"]))
