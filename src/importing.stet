@@ -4,31 +4,34 @@ import calls
 import server/backend { Staff, Tx }
 import ./groups { Heading }
 import ./pool { Group }
-import ./pool_text { ReadQuestion }
+import ./pool_text { ReadQuestion, SkippedLine }
 import ./state { State }
 
 // What an import would do to one group.
 pub data PlannedGroup { key code: Text, title: Text, new_count: Int = 0, skipped_count: Int = 0 }
 
+pub data Preview { groups: List<PlannedGroup>, skipped: List<SkippedLine> }
+
 const sample_text: Str = embed "sample_pool.txt"
 
 export query sample(_: Staff) -> Text { sample_text }
 
-export query preview(_: Staff, db: State, text: Text) -> List<PlannedGroup> {
+export query preview(_: Staff, db: State, text: Text) -> Preview {
+  reading = pool_text.read(text)
   var planned = Map<Text, PlannedGroup>()
-  for question in pool_text.read(text) {
+  for question in reading.questions {
     Heading { code, title } = question.heading
     saved_title = db.groups.find(it => it.code, code)?.1.title
     edit group = planned.get_or_insert(code, PlannedGroup { code, title: saved_title else title })
     if is_in_pool(db, question) { group.skipped_count += 1 } else { group.new_count += 1 }
   }
 
-  planned.values()
+  Preview { groups: planned.values(), skipped: reading.skipped }
 }
 
 // Returns how many questions were added.
 export mutation add(_: Staff, edit db: State, edit tx: Tx, text: Text) -> Int {
-  questions = pool_text.read(text)
+  questions = pool_text.read(text).questions
   if questions.is_empty() { fail calls.invalid("There are no questions in that text.") }
   new_questions = questions.filter(question => not is_in_pool(db, question))
   for question in new_questions {

@@ -15,6 +15,7 @@ test "an instructor starts from the sample pool" with scenarios, test_tabs {
     tab = signed_in("admin").open_tab("/pool")
     tab.click("Import")
     tab.click("Use the satellite sample")
+    expect tab.is_visible("Add 28 questions") and tab.count(css(".skipped")) == 0
     tab.click("Add 28 questions")
     expect tab.address() == "/pool" and tab.is_visible("Added 28 questions.")
     expect tab.texts(css("li .code")) == ["ORB", "DOP", "MOD", "ANT", "OPS", "LAW", "ELE", "SAF"]

@@ -1,5 +1,6 @@
 // Reads questions in the layout that US license pools are published in, with an optional
-// explanation of our own. Headings and notes between the questions are skipped.
+// explanation of our own. Notes between the questions are left out, and listed, since one may be
+// a piece of a question.
 //
 //     T8B - Satellite operation
 //     T8B01 (C) [97.3]
@@ -17,8 +18,11 @@ import ./questions { Wording }
 
 pub data ReadQuestion { heading: Heading, number: Int, wording: Wording }
 
-// A question's first line, such as "T8B01 (C)".
-data Opening { code: GroupCode, number: Int, right: Letter }
+pub data SkippedLine { key line_number: Int, text: Text }
+pub data Reading { questions: List<ReadQuestion>, skipped: List<SkippedLine> }
+
+// A question's first line, such as "T8B01 (C) [97.3]". `tail` is anything that follows those.
+data Opening { code: GroupCode, number: Int, right: Letter, tail: Text }
 
 // The lines of one question. `parts` has its prompt, and then as many as have been read of its four
 // choices and its explanation.
@@ -28,23 +32,33 @@ data Block { line_number: Int, opening: Opening, parts: List<Text> = [""], is_op
 const markers: [Str] = ["A.", "B.", "C.", "D.", "Why:"]
 const parts_needed = 5
 
-pub fn read(text: Str) -> List<ReadQuestion> {
-  var blocks = List<Block>(), titles = Map<Text, Text>()
+pub fn read(text: Str) -> Reading {
+  var blocks = List<Block>(), titles = Map<Text, Text>(), skipped = List<SkippedLine>()
   lines = text.lines().map(line => unicode.trim(line))
   for index, line in lines {
     if read_opening(line) is some(opening) {
+      if not opening.tail.is_empty() {
+        skipped.push(SkippedLine { line_number: index + 1, text: opening.tail })
+      }
+
       blocks.push(Block { line_number: index + 1, opening })
     } else if blocks.last() is some(block) and block.is_open and not block.ends_at(lines[index..]) {
       blocks[blocks.size - 1].add_line(line, index + 1)
     } else if is_marked(line) {
       fail problem(index + 1, "this isn't in a question. Begin each with a line such as T8B01 (C).")
-    } else if read_heading(line) is some(heading) {
-      titles[heading.code] = heading.title
+    } else if not line.is_empty() and not line.starts_with("~~") {
+      if read_heading(line) is some(heading) { titles[heading.code] = heading.title }
+      skipped.push(SkippedLine { line_number: index + 1, text: line })
     }
   }
 
   check_labels_differ(blocks)
-  blocks.map(block => block.finish(titles))
+  questions = blocks.map(block => block.finish(titles))
+
+  // Most notes read as headings too, so a line only counts as one if it gave a group its title.
+  headings = Set.of(questions.map(it => it.heading))
+  skipped.retain(it => read_heading(it.text) is not some(heading) or not headings.has(heading))
+  Reading { questions, skipped }
 }
 
 fn is_marked(line: Str) -> Bool {
@@ -57,13 +71,15 @@ fn problem(line_number: Int, what: Str) -> CallError { calls.invalid("Line {line
 // The label's last two digits are the question's number, and the rest is its group's code.
 fn read_opening(line: Str) -> Opening? {
   (label, some(rest)) = line.cut('(') else return none
-  (letter, some(_)) = rest.cut(')') else return none
+  (letter, some(after)) = rest.cut(')') else return none
+  tail = if after.trim().starts_with("[") { after.cut(']').1 else after } else { after }
   code = label.trim().first_bytes(max(0, label.trim().size - 2))
   digits = try label.trim().strip_prefix(code)
   Opening {
     code: try GroupCode.of(code.upper_ascii()),
     number: try digits.parse_digits(10),
     right: try Letter.from_name(letter.lower_ascii()),
+    tail: unicode.trim(tail),
   }
 }
 

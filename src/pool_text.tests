@@ -25,7 +25,9 @@ test "a published pool is read, with its wrapped lines and without its notes" {
     Which?
     {a_to_d}
     """
-  [first, second] = read(text.replace("\n", each("\n", "\r\n"))) else panic("there are two")
+  reading = read(text.replace("\n", each("\n", "\r\n")))
+  expect reading.skipped.map(it => it.line_number) == [1, 14]
+  [first, second] = reading.questions else panic("there are two")
   expect first.heading == Heading { code: "T8B", title: "Satellite operation" }
     and first.number == 1
   expect first.wording == Wording {
@@ -41,7 +43,7 @@ test "a published pool is read, with its wrapped lines and without its notes" {
 
 test "a long heading is cut at its first topic" {
   text = "T1A Licensing; {"and more; ".repeat(20)}\nT1A01 (A)\nWhich?\n{a_to_d}"
-  expect read(text)[0].heading.title == "Licensing"
+  expect read(text).questions[0].heading.title == "Licensing"
 }
 
 test "a mistake is reported with its line" {
@@ -61,9 +63,9 @@ test "a fifth choice, or a question with no label, isn't taken for the end of ch
 
 test "what follows a question with no blank line isn't taken for the end of choice D" {
   first = "T1A01 (A)\nWhich?\n{a_to_d}"
-  [above, below] = read("{first}T1B - Antennas\nT1B01 (A)\nWhich?\n{a_to_d}") else panic("not two")
+  [above, below] = read("{first}T1B - Antennas\nT1B01 (A)\nWhich?\n{a_to_d}").questions else panic("not two")
   expect above.wording.choices.d == "Four" and below.heading.title == "Antennas"
-  expect read("{first}~~~~End of question pool text~~~~")[0].wording.choices.d == "Four"
+  expect read("{first}~~~~End of question pool text~~~~").questions[0].wording.choices.d == "Four"
 
   // A word processor puts a tab after each letter.
   expect refusal("{first}T1A02 D\nAnd this?\n{a_to_d.replace(" ", "\t")}").starts_with("Line 9: ")
@@ -108,7 +110,7 @@ test "a pool reads back as it was written, however it's laid out" (layouts: List
     })
   }
 
-  expect read(text) == written
+  expect read(text) == Reading { questions: written, skipped: [] }
 }
 
 test "no text makes the reader panic" (noise: List<Text>) {

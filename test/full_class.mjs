@@ -82,7 +82,7 @@ try {
   await logged(/ready/);
   const ida = client();
   await ida("account/sign_in", { email: settings.ADMIN_EMAIL, password });
-  assert.equal((await ida("importing/preview", { text: poolText() })).length, groupCount);
+  assert.equal((await ida("importing/preview", { text: poolText() })).groups.length, groupCount);
   assert.equal(await ida("importing/add", { text: poolText() }), groupCount * groupSize);
 
   const students = [];

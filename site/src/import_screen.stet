@@ -3,6 +3,7 @@ import calls
 import router
 import widgets/toasts
 import ../../src/importing { PlannedGroup }
+import ../../src/pool_text { SkippedLine }
 import ./layout { BackLink, Shell }
 
 const example = """
@@ -55,13 +56,13 @@ view ImportScreen() at "/pool/import" in Shell {
       if @preview.failure is some(failure) {
         <p class="alert danger">{failure.message}</p>
       } else {
-        <Plan planned={@planned.value else []}/>
+        <Plan planned={@planned.value?.groups else []} skipped={@planned.value?.skipped else []}/>
       }
     </div>
   </form>
 }
 
-view Plan(planned: List<PlannedGroup>) {
+view Plan(planned: List<PlannedGroup>, skipped: List<SkippedLine>) {
   live new_count = planned.sum(group => group.new_count)
 
   if planned.is_empty() { <p class="muted">"No questions found yet."</p> }
@@ -79,6 +80,14 @@ view Plan(planned: List<PlannedGroup>) {
       </li>
     }
   </ul>
+  if not skipped.is_empty() {
+    <p class="alert warning">
+      "{skipped.size.with_noun("line", "lines")} will be left out. Check that none belongs to a question."
+    </p>
+    <ul class="skipped" tabindex="0" aria-label="Lines that will be left out">
+      for line in skipped { <li>"Line {line.line_number}: {line.text}"</li> }
+    </ul>
+  }
   <button class="primary" disabled={@new_count == 0}>
     "Add {@new_count.with_noun("question", "questions")}"
   </button>
