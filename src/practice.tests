@@ -160,7 +160,7 @@ test "choices change places between tries, unless one refers to the others" with
     _ = add_group(ida, "ORB", 1)
     expect orders_served(ann).size > 1
     var fixed = wording("Which?")
-    fixed.choices.d = "None of the above"
+    fixed.choices.d = each("None of the above", "A and B", "Any of the above", "Neither")
     reword(ida, "ORB01", fixed)
     expect orders_served(ann) == Set.of(["abcd"].map(it => Text(it)))
   })
