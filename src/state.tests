@@ -6,7 +6,7 @@ import ./pool { AnswerKey, key_owner }
 
 // The pool has one group, with one question, which is at its second revision. Ann has got that
 // right once.
-fn sample_state() -> State {
+pub fn sample_state() -> State {
   var sample = State {}
   sample.groups.insert("orbits", Group { code: "ORB", title: "Orbits" })
   sample.questions.insert("leo", question("What is a LEO?", revision: 2))
