@@ -38,7 +38,7 @@ The brief leaves these open. Each says what the app does today.
 - A group with no questions isn't on the exam, and counts toward no score. With no questions at all, nobody passes.
 - A student may choose a group to practice, in place of the nearest. Where everything is mastered, practice is a review, and a wrong answer takes mastery away.
 - Within a group, practice asks the unmastered question that has waited longest.
-- A question has four different choices. They're shuffled for each try, unless one begins with "All", "None", "Both" or "Neither".
+- A question has four different choices. They're shuffled for each try, unless one refers to the others: it begins with "All", "None", "Both" or "Neither", says "the above", or names two of the letters A to D.
 - Adding a question to a mastered group reopens it. Deleting a question or a group deletes everyone's answers to it.
 - An import adds all of its new questions or none. It skips any whose label, such as T8B01, is already in the pool.
 - In pasted text, a question ends at a line that begins `~~`, at a blank line after its choices, at the next label, or at the next group's heading. Until then, a line with no letter continues the one above it. Lines between questions are left out, and the preview lists them.

@@ -3,7 +3,7 @@ import calls
 import random
 import server/backend { Tx }
 import server/private_rows { Private, Reader }
-import ../share/choices { Choices, Letter }
+import ../share/choices { Letter }
 import ./access
 import ./facts
 import ./mastery
@@ -22,7 +22,7 @@ pub fn Card.new(db: State, question_id: Str, question: Question, occasion: Str) 
   claim result.question_id == question_id and result.is_true(db)
 
   var choices = Letter.all.map(letter => Choice { letter, text: question.choices.text(letter) })
-  if not depends_on_order(question.choices) {
+  if not choices.any(choice => refers_to_others(choice.text)) {
     var rng = rng_for("{question_id} {occasion}")
     rng.shuffle(edit choices)
   }
@@ -47,12 +47,14 @@ pub fn label_of(db: State, question: Question) -> Text {
   pool.label(group.code, question.number)
 }
 
-// A choice such as "None of the above" or "Both A and B" only makes sense where it was put.
-fn depends_on_order(choices: Choices) -> Bool {
-  Letter.all.any(letter => {
-    text = choices.text(letter).trim().lower_ascii()
-    ["all ", "none ", "both ", "neither "].any(opening => text.starts_with(opening))
-  })
+// A choice such as "None of the above" or "A and B" only makes sense where it was put. To take
+// another for one of those is harmless.
+fn refers_to_others(choice: Str) -> Bool {
+  spaced = choice.bytes.map(c => if c is 'A'..='Z' | 'a'..='z' | '0'..='9' { c } else { ' ' })
+  words = spaced.utf8_lossy().words().list()
+  words.first()?.lower_ascii() is some("all" | "none" | "both" | "neither")
+    or choice.lower_ascii().contains("the above")
+    or words.count(word => word is "A" | "B" | "C" | "D") >= 2
 }
 
 // The same text always gives the same numbers.
