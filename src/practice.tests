@@ -245,6 +245,18 @@ test "a student practices the group that they chose, and can switch back"
   })
 }
 
+test "a student whose chosen group is emptied is led back to the rest" with scenarios, test_tabs {
+  play(() => {
+    (ida, ann) = (signed_in("admin"), joined("ann"))
+    (orbits, _) = (add_group(ida, "ORB", 1), add_group(ida, "ANT", 1))
+    tab = ann.open_tab("/practice?group={orbits}")
+    delete_question(ida, "ORB01")
+    expect becomes_true(5s, () => tab.is_visible("This group has no questions"))
+    tab.click("Practice the rest of the pool")
+    expect tab.is_visible("ANT 1?")
+  })
+}
+
 test "an answer to the old wording is refused, and the new is shown" with scenarios, test_tabs {
   play(() => {
     (ida, ann) = (signed_in("admin"), joined("ann"))
