@@ -2,6 +2,7 @@ import test_tabs { BrowserTab, css }
 import server/scenarios { TestClient, becomes_true }
 import ./account { joined, signed_in }
 import ./main { play }
+import ./people { invited }
 import ./practice { answer_next, master }
 import ./questions { add_group, reword, wording }
 
@@ -64,5 +65,19 @@ test "a sure pass is taken back on an open screen when a question changes"
     expect becomes_true(5s, () => tab.is_visible("Passing depends on the draw"))
     expect figures(tab) == ["3 of 5", "4 of 5", "4 of 5"]
     expect tab.count(css(`.pip.changed[aria-label="PWR02: Changed, so reset"]`)) == 1
+  })
+}
+
+test "a screen says that the pool has no questions just when it has none"
+    with scenarios, test_tabs {
+  (orbit_count, antenna_count) = (each(0, 1), each(0, 1))
+  play(() => {
+    (ida, (ann, ann_id)) = (signed_in("admin"), invited("ann"))
+    (orbits, _) = (add_group(ida, "ORB", orbit_count), add_group(ida, "ANT", antenna_count))
+    addresses: List<Text> = ["/progress", "/practice", "/practice?group={orbits}", "/exam"]
+    for tab in addresses.map(it => ann.open_tab(it)) + [ida.open_tab("/class/{ann_id}")] {
+      expect tab.has_text(css("main"), "The pool has no questions")
+        == (orbit_count + antenna_count == 0)
+    }
   })
 }
