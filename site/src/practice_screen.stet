@@ -1,10 +1,11 @@
 // One question at a time, with the scores beside it.
+import icons
 import widgets/shortcuts
 import ../../share/choices { Letter }
 import ../../src/practice { Marking, Turn }
 import ../../src/progress { GroupProgress, Progress }
 import ./choice_list { ChoiceList, key_at }
-import ./layout { NoQuestions, Shell }
+import ./layout { Empty, NoQuestions, Shell }
 import ./progress_parts { Pips }
 import ./score_arc { ScoreArc }
 
@@ -87,8 +88,12 @@ view PracticeScreen(group: Text? = none) at "/practice" in Shell {
         </form>
         <Sidebar progress={@progress} turn={turn} is_chosen={group is not none}/>
       </div>
-    } else {
+    } else if @progress.groups.is_empty() {
       <NoQuestions/>
+    } else {
+      <Empty icon={icons.satellite_dish} title="This group has no questions">
+        <a class="button primary" href="/practice">"Practice the rest of the pool"</a>
+      </Empty>
     }
   </div>
 }
