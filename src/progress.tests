@@ -4,7 +4,7 @@ import ./account { joined, signed_in }
 import ./main { play }
 import ./people { invited }
 import ./practice { answer_next, master }
-import ./questions { add_group, reword, wording }
+import ./questions { add_group, delete_question, reword, wording }
 
 // Five groups are on the exam, so four make a pass. Returns their ids.
 pub fn add_pool(instructor: TestClient) -> List<Text> {
@@ -79,5 +79,17 @@ test "a screen says that the pool has no questions just when it has none"
       expect tab.has_text(css("main"), "The pool has no questions")
         == (orbit_count + antenna_count == 0)
     }
+  })
+}
+
+test "the keyboard can find out which question each dot is" with scenarios, test_tabs {
+  play(() => {
+    (ida, ann) = (signed_in("admin"), joined("ann"))
+    _ = add_group(ida, "ORB", 3)
+    delete_question(ida, "ORB02")
+    master(ann, ["ORB03"])
+    tab = ann.open_tab("/progress")
+    tab.press_in("About ORB", "tab")
+    expect becomes_true(2s, () => tab.is_visible("ORB01: Not tried yet, ORB03: Mastered"))
   })
 }
