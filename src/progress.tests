@@ -93,3 +93,16 @@ test "the keyboard can find out which question each dot is" with scenarios, test
     expect becomes_true(2s, () => tab.is_visible("ORB01: Not tried yet, ORB03: Mastered"))
   })
 }
+
+test "the keyboard can reach every tip" with scenarios, test_tabs {
+  play(() => {
+    (ida, (ann, ann_id)) = (signed_in("admin"), invited("ann"))
+    orbits = add_group(ida, "ORB", 2)
+    students: List<Text> = ["/progress", "/practice", "/exam", "/account"]
+    instructors: List<Text> = ["/class", "/class/{ann_id}", "/pool", "/pool/{orbits}", "/people"]
+    reachable = `a, button, [tabindex="0"], [tabindex="0"][data-tip] *`
+    for tab in students.map(it => ann.open_tab(it)) + instructors.map(it => ida.open_tab(it)) {
+      expect tab.count(css("[data-tip]:not({reachable})")) == 0
+    }
+  })
+}
