@@ -63,7 +63,8 @@ test "a fifth choice, or a question with no label, isn't taken for the end of ch
 
 test "what follows a question with no blank line isn't taken for the end of choice D" {
   first = "T1A01 (A)\nWhich?\n{a_to_d}"
-  [above, below] = read("{first}T1B - Antennas\nT1B01 (A)\nWhich?\n{a_to_d}").questions else panic("not two")
+  [above, below] =
+    read("{first}T1B - Antennas\nT1B01 (A)\nWhich?\n{a_to_d}").questions else panic("not two")
   expect above.wording.choices.d == "Four" and below.heading.title == "Antennas"
   expect read("{first}~~~~End of question pool text~~~~").questions[0].wording.choices.d == "Four"
 

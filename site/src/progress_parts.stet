@@ -1,6 +1,6 @@
 // The parts that show one student's progress, to them or to an instructor.
 import ../../share/standing { Standing }
-import ../../src/progress { GroupProgress, Progress }
+import ../../src/progress { GroupProgress, Progress, QuestionProgress }
 import ../../src/scoring { Outlook, Score }
 import ./score_arc { ScoreArc }
 
@@ -74,16 +74,25 @@ view Worth(group: GroupProgress) {
   }
 }
 
-// A dot for each of a group's questions, and how many are left.
+fn tip(question: QuestionProgress) -> Text { "{question.label}: {question.standing.label}" }
+
+// A dot for each of a group's questions, and how many are left. The keyboard stops once for the
+// group, and is given all of their tips.
 pub view Pips(group: GroupProgress, current_id: Str = "") {
-  <div class="pips">
+  <div
+    class="pips"
+    role="group"
+    aria-label="Questions in {group.code}"
+    tabindex="0"
+    data-tip={group.questions.map(tip).join(", ")}
+  >
     for question in group.questions {
       <span
         class="pip {question.standing.name}"
         class.current={question.id == current_id}
         role="img"
-        aria-label="{question.label}: {question.standing.label}"
-        data-tip="{question.label}: {question.standing.label}"
+        aria-label={tip(question)}
+        data-tip={tip(question)}
       ></span>
     }
     <small class="left muted">
