@@ -37,7 +37,7 @@ For what a student mustn't learn (src/privacy.stet), refusals included:
 
 The compiler also checks, by the claims in src/main.stet and the read-only tables in src/state.stet, that:
 - The right to read an answer key, or a student's answers or exams, comes only from src/access.stet or from the rules. Only a practice answer, a hand-in or an instructor's call opens a key.
-- Outside src/state.stet, only a practice answer or a hand-in saves an answer, and only a draw or a pick saves an exam that's under way.
+- Outside src/state.stet, only a practice answer or a hand-in saves an answer, only a draw or a pick saves an exam that's under way, and only a hand-in saves a result.
 
 **Where the proofs stop.** They begin at a query's or a mutation's arguments, and end at its result. They trust Stet's store and sign-in, and say nothing of a call that panics, or of how long one takes. The server knows which wording a student saw only by the revision that the page sends back.
 

@@ -1,7 +1,7 @@
 // Mock exams. A student's picks are saved as they go, and become answers when they hand in.
 import calls
 import server/backend { Tx, User }
-import server/private_rows { Private, Reader }
+import server/private_rows { Reader }
 import ../share/choices { Letter }
 import ./access
 import ./cards { Card }
@@ -20,9 +20,6 @@ pub data ExamQuestion { card: Card, chosen: Letter?, was_changed: Bool }
 // `is_short` says that the pool has changed since the draw, and left a group without a question
 // here.
 pub data Exam { id: Text, draw: Draw, questions: List<ExamQuestion>, is_short: Bool }
-
-// Each result holds a copy of its questions, so only a student's latest few are kept.
-const results_kept = 20
 
 export query under_way(user: User, db: State) -> Exam? {
   claim succeeds and (result is none) == (facts.open_paper(db, user.id) is none)
@@ -305,8 +302,7 @@ export mutation hand_in(
   lines = asked.map(line => marked_line(db, tx, line))
   needed = scoring.needed_to_pass(lines.size, db.pass_mark)
   marked = MarkedPaper { draw: open.draw, handed_in_at: tx.now, needed, lines }
-  make_room_for_result(edit db, user.id)
-  db.results.put((user.id, exam_id), Private(user.id, marked))
+  db.put_result(user.id, exam_id, marked)
   db.remove_paper(user.id)
 }
 
@@ -381,9 +377,4 @@ fn marked_line(db: State, tx: Tx, line: Line) -> MarkedLine {
     explanation: answer_key.explanation,
     is_right: line.pick?.letter == answer_key.right,
   }
-}
-
-fn make_room_for_result(edit db: State, student_id: Str) {
-  keys = db.results.all().under(student_id).keys()
-  if keys.size >= results_kept { db.results.remove((student_id, keys[0].1)) }
 }

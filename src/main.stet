@@ -42,6 +42,9 @@ claim never uses cards.mark except [practice.answer, exams.hand_in]
 // Nothing else can change an exam's questions, or move a pick to a wording that it wasn't made for.
 claim never uses state.State.put_paper except [exams.start, exams.top_up, exams.pick]
 
+// Nothing else can give a student a pass for their instructor to see.
+claim never uses state.State.put_result except [exams.hand_in]
+
 fn main() {
   system.private_file_modes()  // so that this machine's other users can't read what it saves
   host = settings.host("HOST") else "127.0.0.1"

@@ -29,7 +29,7 @@ pub type State {
   // Each student's mock exam that's under way, by their id, and their results, by theirs and the
   // exam's.
   pub readonly papers: store.Table<Text, Private<Paper>> = store.Table(),
-  pub results: store.Table<(Text, Text), Private<MarkedPaper>> = store.Table(),
+  pub readonly results: store.Table<(Text, Text), Private<MarkedPaper>> = store.Table(),
 }
 
 pub State is store.Tables
@@ -153,7 +153,9 @@ pub State is saved_state.Stored {
         changed.revision >= previous.revision
       })
 
-    checks.guard_rule("no answer is to a later revision than its question's", is_never_ahead)
+    kept_never_ahead =
+      checks.keeps_rule("no answer is to a later revision than its question's", is_never_ahead)
+    proved require kept_never_ahead
     proved require if facts.is_valid(before) and checks.have_passed() { facts.is_valid(after) }
   }
 }
@@ -195,6 +197,16 @@ pub fn State.put_paper(edit self, student_id: Str, take open: Paper) {
 }
 
 pub fn State.remove_paper(edit self, student_id: Str) { @papers.remove(student_id) }
+
+// Each result holds a copy of its questions, so only a student's latest few are kept.
+const results_kept = 20
+
+// main.stet claims that only `exams.hand_in` calls this.
+pub fn State.put_result(edit self, student_id: Str, exam_id: Str, take marked: MarkedPaper) {
+  keys = @results.all().under(student_id).keys()
+  if keys.size >= results_kept { @results.remove((student_id, keys[0].1)) }
+  @results.put((student_id, exam_id), Private(student_id, marked))
+}
 
 pub fn State.remove_question(edit self, id: Str) {
   _ = @records.remove_range(:under(id))
