@@ -104,7 +104,13 @@ test "a student can't tell a question's answer or its explanation before answeri
         }
 
         choose(ann, current(ann), 0, letter)
+        expect ann.send(Server.exams.hand_in(old_exam.id, [none])) fails e and e.kind is :invalid
       }
+
+      choose(ann, current(ann), 0, :c)
+      _ = add_group(ida, "DOP", 1)
+      expect handed_in(ann, old_exam) fails e and e.message.contains("your exam is short")
+      ann.send(Server.exams.top_up(old_exam.id))
 
       expect ann.send(Server.importing.add(pasted(["ORB01"]))) fails e and e.kind is :forbidden
       send_hard_writes(bo)
