@@ -9,6 +9,9 @@ The brief leaves these open. Each says what the app does today.
 - **Does mending a typo count as a change?** Yes. So does any edit to a question's choices, right answer or explanation. Saving it as it was doesn't, and nor does renaming its group.
 - **Should the two right answers be some time apart?** They needn't be. The last question left in a group is asked twice running.
 - **What if the pool changes during a mock exam?** The exam is marked against the pool as it is at the hand-in. If a deletion or a new group has left it without a question from some group, the student has to draw one first, and keeps their other picks. The alternative is to mark it as it was drawn, deleted questions and all.
+- **Is a mock exam closed-book?** No. A student can practice while one is under way, learn an answer there, and pick it on the exam, so an instructor can't rely on a mock result as they can on a supervised one. The alternative is to refuse practice until the exam is ended.
+- **Should a student be told if a question changes while they're reading it?** If they haven't chosen yet, the new wording just takes the old one's place, and their answer counts toward it. The alternative is to keep the old wording on the screen, and refuse the answer.
+- **Should an import remember what was deleted?** It doesn't. Pasting a pool again brings back a deleted question, and adds a second copy of a group whose code was changed. The preview counts them as new.
 
 ## Rules that always hold
 

@@ -48,7 +48,7 @@ The compiler also checks, by the claims in src/main.stet and the read-only table
 ## What's only tested
 src/model.tests plays generated lessons on the server and on a plain model, and src/access.tests looks for leaks in the routes.
 - Everything on the page, including that it sends back the revision and the choices that it showed.
-- Ties between groups, which question of a group comes next, and that a random draw can take any question.
+- Ties between groups, which question of a group comes next, when choices are shuffled, and that a random draw can take any question.
 - That a question is saved as the instructor typed it, and that saving it unchanged resets nothing.
 - Who is in the class, the roster's tallies, labels, and the standings short of mastered.
 - The wording that a result keeps, and the list of a student's latest 20.

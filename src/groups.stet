@@ -34,7 +34,7 @@ export mutation rename(_: Staff, edit db: State, id: Text, typed: Edit<Heading>)
   save(edit db, id, typed.over(Heading(find(db, id))))
 }
 
-// The group's questions go with it, so this is refused if someone has added one meanwhile.
+// The group's questions go with it, so this is refused if their number has changed meanwhile.
 export mutation delete(_: Staff, edit db: State, seen: Seen<ListedGroup>) {
   id = seen.value.id
   group = db.groups.get(id) else return

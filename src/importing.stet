@@ -1,5 +1,6 @@
 // Adding many questions at once, from pasted text. An import never changes a question that's
-// already in the pool, so it can't reset one, and it's harmless to repeat.
+// already in the pool, so it can't reset one. It knows a question only by its label, so repeating
+// it brings back any that has been deleted, or whose group has been given another code.
 import calls
 import server/backend { Staff, Tx }
 import ./groups { Heading }
