@@ -136,6 +136,22 @@ test "a hand-in that waits behind a pick which fails isn't marked without that p
   })
 }
 
+test "a hand-in that waits behind a slow pick is marked with it" with scenarios, test_tabs {
+  play(() => {
+    ann = joined("ann")
+    _ = add_group(signed_in("admin"), "ORB", 1)
+    choose(ann, started(ann), 0, :a)
+    tab = ann.open_tab("/exam")
+    tab.set_network(each(:late_request(5s), :lost_request(1), :lost_reply(1), :offline))
+    pick(tab, "ORB01", "Right")
+    tab.click("Hand in")
+    wait(3s)
+    tab.set_network(:ok)
+    wait(1m)
+    expect tab.texts(css("h1")) == ["1 of 1"] and standings(ann) == [:halfway]
+  })
+}
+
 test "a student and their instructor see the same results" with scenarios, test_tabs {
   play(() => {
     (ida, ann) = (signed_in("admin"), joined("ann"))
