@@ -95,7 +95,7 @@ test "every word that's pasted is either imported, or shown in the preview" (pie
   var template = Piece.question.text(0)
   for position, piece in pieces { template.add("\n{piece.text(position + 1)}") }
   parts = template.split('@').list()
-  words = List.filled_by(parts.size - 1, i => "word{i}word")
+  words = List.filled_by(parts.size - 1, i => "w{i}w")
   text = parts[0] + List.filled_by(words.size, i => words[i] + parts[i + 1]).join("")
   play(() => {
     ida = signed_in("admin")

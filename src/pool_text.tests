@@ -52,6 +52,8 @@ test "a mistake is reported with its line" {
     == "Line 8: T1A02 needs four choices, on lines that begin A. to D."
   expect refusal("{good}T1A02\nWhich?\n{a_to_d}").starts_with("Line 10: this isn't in a question.")
   expect refusal("{good}T1A02 (B)\n{a_to_d}") == "Line 8: part of T1A02 is blank or too long."
+  expect refusal(good.replace("Four", "and so on\n".repeat(40)))
+    == "Line 1: part of T1A01 is blank or too long."
   expect refusal("{good}{good}") == "Line 8: there's already a question T1A01 above."
   expect refusal(good.replace("Four", "One")) == "Line 1: two of the choices in T1A01 are the same."
 }
