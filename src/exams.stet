@@ -302,6 +302,7 @@ export mutation hand_in(
   lines = asked.map(line => marked_line(db, tx, line))
   needed = scoring.needed_to_pass(lines.size, db.pass_mark)
   marked = MarkedPaper { draw: open.draw, handed_in_at: tx.now, needed, lines }
+  prove facts.is_truly_marked(old db, user.id, marked)
   db.put_result(user.id, exam_id, marked)
   db.remove_paper(user.id)
 }

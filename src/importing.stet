@@ -36,6 +36,13 @@ export mutation add(_: Staff, edit db: State, edit tx: Tx, text: Text) -> Int {
   if questions.is_empty() { fail calls.invalid("There are no questions in that text.") }
   new_questions = questions.filter(question => not is_in_pool(db, question))
   for question in new_questions {
+    // Whatever was in the pool is still there, and its questions are as they were.
+    invariant every id: Text {
+      ((old db).groups.row(id) is none or db.groups.row(id) is not none)
+        and ((old db).questions.row(id) is none
+          or identical(db.questions.row(id), (old db).questions.row(id)))
+    }
+
     group_id = find_or_add_group(edit db, edit tx, question.heading)
     db.questions.insert(tx.new_id(), question.wording.as_question(group_id, question.number))
   }
