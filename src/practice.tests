@@ -1,11 +1,11 @@
-import calls { Edit }
+import calls { Edit, Seen }
 import tasks
 import test_tabs { BrowserTab, css }
 import server/scenarios { TestClient, anonymous, becomes_true, kill, start, wait }
 import ./account { joined, signed_in }
 import ./groups { Heading }
 import ./main { play }
-import ./questions { add_group, delete_question, labeled, reword, wording }
+import ./questions { add_group, add_two_groups, delete_question, labeled, reword, wording, Wording }
 
 pub fn next_turn(student: TestClient, group_id: Text? = none) -> Turn {
   student.send(Server.practice.next(group_id)) else panic("there are no questions")
@@ -248,10 +248,15 @@ test "a student practices the group that they chose, and can switch back"
 test "a student whose chosen group is emptied is led back to the rest" with scenarios, test_tabs {
   play(() => {
     (ida, ann) = (signed_in("admin"), joined("ann"))
-    (orbits, _) = (add_group(ida, "ORB", 1), add_group(ida, "ANT", 1))
-    tab = ann.open_tab("/practice?group={orbits}")
-    delete_question(ida, "ORB01")
-    expect becomes_true(5s, () => tab.is_visible("This group has no questions"))
+    tab = ann.open_tab("/practice?group={add_two_groups(ida)}")
+    for label in ["ORB01", "ORB02"] { delete_question(ida, label) }
+    expect becomes_true(5s, () => tab.has_text(css(".arc .figure"), "0 / 1"))
+    expect tab.texts(css("legend")) == ["ORB 1?"]
+
+    check_answer(tab, "Right")
+    expect tab.has_text(css("body"), "That question has been taken out of the pool")
+    expect tab.is_visible("This group has no questions") and standings(ann) == [:unseen, :unseen]
+    wait(1s)
     tab.click("Practice the rest of the pool")
     expect tab.is_visible("ANT 1?")
   })
@@ -271,6 +276,79 @@ test "an answer to the old wording is refused, and the new is shown" with scenar
     expect standings(ann) == [:unseen]
     check_answer(tab, "Right")
     expect standings(ann) == [:halfway]
+  })
+}
+
+test "a question that changes before she has chosen stays as it was, and her answer is refused"
+    with scenarios, test_tabs {
+  play(() => {
+    (ida, ann) = (signed_in("admin"), joined("ann"))
+    _ = add_two_groups(ida)
+    tab = ann.open_tab("/practice")
+    reword(ida, "ORB01", Wording { ..wording("NOT ORB 1?"), right: :d })
+    wait(5s)
+    expect tab.texts(css("legend")) == ["ORB 1?"]
+
+    check_answer(tab, "Right")
+    expect tab.has_text(css("body"), "An instructor has changed that question")
+    expect standings(ann) == [:unseen, :unseen, :unseen, :unseen]
+    expect tab.texts(css("legend")) == ["NOT ORB 1?"] and tab.count(css("input:checked")) == 0
+
+    check_answer(tab, "Way off")
+    expect tab.is_visible("Right. Once more, and it's mastered.")
+    expect standings(ann) == [:halfway, :unseen, :unseen, :unseen]
+  })
+}
+
+test "a question stays, and her answer counts, when another group becomes the nearest"
+    with scenarios, test_tabs {
+  play(() => {
+    (ida, ann) = (signed_in("admin"), joined("ann"))
+    orbits = add_two_groups(ida)
+    tab = ann.open_tab("/practice")
+    choices = tab.texts(css(".words"))
+    ida.send(Server.questions.add(orbits, wording("ORB 3?")))
+    wait(5s)
+    expect tab.texts(css("legend")) == ["ORB 1?"] and tab.texts(css(".words")) == choices
+    expect tab.is_visible("3 to go")
+
+    check_answer(tab, "Right")
+    expect standings(ann) == [:halfway, :unseen, :unseen, :unseen, :unseen]
+    wait(1s)
+    tab.click("Next question")
+    expect tab.texts(css("h1")) == ["ANT01"]
+  })
+}
+
+test "a question stays when its group is deleted, and her answer is refused"
+    with scenarios, test_tabs {
+  play(() => {
+    (ida, ann) = (signed_in("admin"), joined("ann"))
+    tab = ann.open_tab("/practice?group={add_two_groups(ida)}")
+    ida.send(Server.groups.delete(Seen.of(ida.send(Server.groups.list())[0])))
+    wait(5s)
+    expect tab.texts(css("legend")) == ["ORB 1?"] and tab.has_text(css(".arc .figure"), "0 / 1")
+
+    check_answer(tab, "Right")
+    expect tab.has_text(css("body"), "That question has been taken out of the pool")
+    expect tab.texts(css("h1")) == ["That group is no longer in the pool."]
+    tab.reload()
+    expect tab.texts(css("h1")) == ["That group is no longer in the pool."]
+  })
+}
+
+test "after Back on a slow line, an old wording isn't shown and then replaced"
+    with scenarios, test_tabs {
+  play(() => {
+    (ida, ann) = (signed_in("admin"), joined("ann"))
+    _ = add_two_groups(ida)
+    tab = ann.open_tab("/practice")
+    tab.click("Progress")
+    reword(ida, "ORB01", wording("NOT ORB 1?"))
+    tab.set_network(:late_reply(3s), only: "practice/next")
+    tab.back()
+    expect not tab.is_visible("ORB 1?")
+    expect becomes_true(5s, () => tab.is_visible("NOT ORB 1?"))
   })
 }
 

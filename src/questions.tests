@@ -21,6 +21,12 @@ pub fn add_group(instructor: TestClient, code: Str, size: Int) -> Text {
   id
 }
 
+// Adds ORB01, ORB02, ANT01 and ANT02, and returns the id of ORB.
+pub fn add_two_groups(instructor: TestClient) -> Text {
+  (orbits, _) = (add_group(instructor, "ORB", 2), add_group(instructor, "ANT", 2))
+  orbits
+}
+
 // Finds a question by its label, such as ORB01.
 pub fn labeled(instructor: TestClient, label: Str) -> ShownQuestion {
   for group in instructor.send(Server.groups.list()) {
