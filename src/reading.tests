@@ -1,0 +1,151 @@
+// Changes the pool in generated ways while a student is reading. The server only knows what she
+// read from the revision that the page sends, so no claim can say that her answer was to that.
+import calls { Edit, Seen }
+import test_tabs { BrowserTab, css }
+import server/scenarios { TestClient, wait }
+import ../share/choices { Letter }
+import ./account { joined, signed_in }
+import ./groups { Heading }
+import ./main { play }
+import ./questions { add_two_groups, delete_question, ListedQuestion, reword, wording }
+import ./practice
+import ./progress
+
+// A place in a list, which wraps round.
+type Place = Int where 0 <= it <= 3
+type Part = prompt | choice | right | explanation
+
+type Change =
+  | reword(Place, Part)
+  | delete(Place)
+  | add(group: Place)
+  | rename_group(Place)
+  | delete_group(Place)
+
+fn at<T: Copy>(items: [T], place: Place) -> T? {
+  if items.is_empty() { none } else { items[place % items.size] }
+}
+
+fn whole_pool(instructor: TestClient) -> List<ListedQuestion> {
+  groups = instructor.send(Server.groups.list())
+  groups.flat_map(group => instructor.send(Server.questions.in_group(group.id)).questions)
+}
+
+// Each change has a `stamp` of its own, so no two prompts are alike.
+fn Change.make(self, instructor: TestClient, stamp: Int) {
+  groups = instructor.send(Server.groups.list())
+  match self {
+    :reword(place, part) => if at(whole_pool(instructor), place) is some(listed) {
+      var changed = copy listed.question.wording
+      match part {
+        :prompt => changed.prompt = "Reworded {stamp}?"
+        :choice => changed.choices.a = "Wrong {stamp}"
+        :right => changed.right = Letter.all[(Int(changed.right) + 1) % Letter.all.size]
+        :explanation => changed.explanation = "Because of {stamp}."
+      }
+
+      reword(instructor, listed.label, changed)
+    }
+    :delete(place) => if at(whole_pool(instructor), place) is some(listed) {
+      delete_question(instructor, listed.label)
+    }
+    :add(place) => if at(groups, place) is some(group) {
+      instructor.send(Server.questions.add(group.id, wording("Added {stamp}?")))
+    }
+    :rename_group(place) => if at(groups, place) is some(group) {
+      renaming = Edit.of(group.heading, Heading { code: "G{stamp}X", title: "Renamed" })
+      _ = instructor.send(Server.groups.rename(group.id, renaming))
+    }
+    :delete_group(place) => if at(groups, place) is some(group) {
+      instructor.send(Server.groups.delete(Seen.of(group)))
+    }
+  }
+
+  wait(2s)
+}
+
+// Leaves the screen while the change is made, and comes Back on a slow line. Whatever is shown at
+// first has to stay.
+fn miss_change(tab: BrowserTab, instructor: TestClient, change: Change, stamp: Int, query: Str) {
+  tab.click("Progress")
+  change.make(instructor, stamp)
+  tab.set_network(:late_reply(3s), only: query)
+  tab.back()
+  at_first = words_shown(tab)
+  wait(5s)
+  expect at_first.is_empty() or at_first == words_shown(tab)
+}
+
+fn words_shown(tab: BrowserTab) -> List<Text> { tab.texts(css("legend, .words")) }
+
+// ## Practice
+
+type PracticeStep = change(Change) | miss(Change) | choose | answer | reload
+type PracticeSteps = List<PracticeStep> where it.size <= 6
+
+// What she was served. `is_current` turns false once an instructor has changed or deleted it.
+data Served { id: Text?, words: List<Text>, is_current: Bool = true }
+
+// The screen has just been served, so it has what's due now, with nothing chosen.
+fn newly_served(tab: BrowserTab, student: TestClient, group_id: Text?) -> Served {
+  due = student.send(Server.practice.next(group_id)) catch _ { none }
+  words = due.map(it => [copy it.card.prompt] + it.card.choices.map(choice => choice.text)) else []
+  expect words_shown(tab) == words and tab.count(css("input:checked")) == 0
+  Served { id: due?.card.question_id, words }
+}
+
+// The ids of the questions that she has answered since then.
+fn answered_since(student: TestClient, since: Moment) -> List<Text> {
+  questions = student.send(Server.progress.mine()).groups.flat_map(it => copy it.questions)
+  questions.filter(it => it.answered_at is some(moment) and moment > since).map(it => it.id)
+}
+
+test "a practice question stays as it was served, and an answer counts just if it's unchanged" (
+  steps: PracticeSteps,
+  has_chosen_group: Bool,
+) with scenarios, test_tabs {
+  set_time_limit(5m)
+  play(() => {
+    (ida, ann) = (signed_in("admin"), joined("ann"))
+    orbits = add_two_groups(ida)
+    group_id = if has_chosen_group { some(orbits) } else { none }
+    tab = ann.open_tab(if has_chosen_group { "/practice?group={orbits}" } else { "/practice" })
+    var served = newly_served(tab, ann, group_id)
+    for stamp, step in steps + [PracticeStep.answer] {
+      wait(1s)
+      match step {
+        :change(change) => {
+          before = whole_pool(ida).first_where(it => it.question.id == served.id)?.question
+          change.make(ida, stamp)
+          if before is some(question) {
+            if not whole_pool(ida).any(it => it.question == question) { served.is_current = false }
+          } else if served.id is none {
+            served = newly_served(tab, ann, group_id)
+          }
+        }
+        :miss(change) => {
+          miss_change(tab, ida, change, stamp, "practice/next")
+          served = newly_served(tab, ann, group_id)
+        }
+        :choose => if served.id is not none { tab.click("Way off") }
+        :answer => if served.id is some(id) {
+          since = Clock.now()
+          wait(1s)
+          tab.click("Right")
+          tab.click("Check answer")
+          expect answered_since(ann, since) == if served.is_current { [copy id] } else { [] }
+          expect tab.has_text(css("body"), "your answer wasn't counted") != served.is_current
+          wait(1s)
+          if served.is_current { tab.click("Next question") }
+          served = newly_served(tab, ann, group_id)
+        }
+        :reload => {
+          tab.reload()
+          served = newly_served(tab, ann, group_id)
+        }
+      }
+
+      expect words_shown(tab) == served.words
+    }
+  })
+}
