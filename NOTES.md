@@ -10,7 +10,6 @@ The brief leaves these open. Each says what the app does today.
 - **Should the two right answers be some time apart?** They needn't be. The last question left in a group is asked twice running.
 - **What if the pool changes during a mock exam?** The exam is marked against the pool as it is at the hand-in. If a deletion or a new group has left it without a question from some group, the student has to draw one first, and keeps their other picks. The alternative is to mark it as it was drawn, deleted questions and all.
 - **Is a mock exam closed-book?** No. A student can practice while one is under way, learn an answer there, and pick it on the exam, so an instructor can't rely on a mock result as they can on a supervised one. The alternative is to refuse practice until the exam is ended.
-- **Should a student be told if a question changes while they're reading it?** If they haven't chosen yet, the new wording just takes the old one's place, and their answer counts toward it. The alternative is to keep the old wording on the screen, and refuse the answer.
 - **Should an import remember what was deleted?** It doesn't. Pasting a pool again brings back a deleted question, and adds a second copy of a group whose code was changed. The preview counts them as new.
 
 ## Rules that always hold
@@ -41,6 +40,8 @@ The brief leaves these open. Each says what the app does today.
 - A group with no questions isn't on the exam, and counts toward no score. With no questions at all, nobody passes.
 - A student may choose a group to practice, in place of the nearest. Where everything is mastered, practice is a review, and a wrong answer takes mastery away.
 - Within a group, practice asks the unmastered question that has waited longest.
+- In practice, a question stays on the screen as it was served, with its choices in the same order, until the student answers it, chooses another group, or leaves or reloads the screen. The scores beside it keep up with the pool.
+- If that question has been changed or deleted meanwhile, or they've answered it in another window, their answer is refused. They're told why, and shown whatever is due now, with nothing chosen. Otherwise it counts, even if another group has become the nearest.
 - A question has four different choices. They're shuffled for each try, unless one refers to the others: it begins with "All", "None", "Both" or "Neither", says "the above", or names two of the letters A to D.
 - Adding a question to a mastered group reopens it. Deleting a question or a group deletes everyone's answers to it.
 - An import adds all of its new questions or none. It skips any whose label, such as T8B01, is already in the pool.

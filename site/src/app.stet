@@ -2,7 +2,7 @@
 // import that file here.
 import calls { CallError }
 import site
-import ./layout { Layout }
+import ./layout { Layout, Refusal }
 import ./account_screen
 import ./pool_screen
 import ./class_screen
@@ -28,9 +28,6 @@ view ErrorPage(error: CallError) at else in Layout {
   if error.kind is :signed_out and not Server.session_ended {
     <Welcome/>
   } else {
-    <main class="flow narrow">
-      <h1>{error.message}</h1>
-      <p><a class="button" href="/">"Go to the first page"</a></p>
-    </main>
+    <main class="flow narrow"><Refusal error={error}/></main>
   }
 }

@@ -1,5 +1,6 @@
 // What the screens share.
 import avatar { Avatar }
+import calls { CallError }
 import icons { Icon }
 import router
 import widgets/dialog
@@ -73,6 +74,20 @@ pub view Field(label: Str, ...input) {<div><label>{label} <input .../></label></
 // What a list shows while it has nothing in it.
 pub view Empty(icon: icons.Drawing, title: Str, children: view()) {
   <div class="empty"><Icon name={icon}/><h2>{title}</h2>children()</div>
+}
+
+// What a screen that doesn't await its queries shows until it has their results.
+pub view Loading(failure: CallError?) {
+  if failure is some(error) {
+    <Refusal error={error}/>
+  } else {
+    <div class="empty"><span class="spinner" role="img" aria-label="Loading"></span></div>
+  }
+}
+
+pub view Refusal(error: CallError) {
+  <h1>{error.message}</h1>
+  <p><a class="button" href="/">"Go to the first page"</a></p>
 }
 
 pub view BackLink(to: Href, label: Str) {

@@ -5,20 +5,22 @@ import ../../share/choices { Letter }
 import ../../src/practice { Marking, Turn }
 import ../../src/progress { GroupProgress, Progress }
 import ./choice_list { ChoiceList, key_at }
-import ./layout { Empty, NoQuestions, Shell }
+import ./layout { Empty, Loading, NoQuestions, Shell }
 import ./progress_parts { Pips }
 import ./score_arc { ScoreArc }
 
-// Once the student has chosen, their question stays on the screen until they move on, even though
-// the server is by then offering the next.
-data Attempt { turn: Turn, letter: Letter, marking: Marking? = none }
+// A question stays on the screen as it was served until the student moves on, whatever the server
+// is offering by then. So their answer names the wording that they read.
+data Attempt { turn: Turn, letter: Letter? = none, marking: Marking? = none }
 
 view PracticeScreen(group: Text? = none) at "/practice" in Shell {
-  live offered = await Server.practice.next(group)
-  live progress = await Server.progress.mine()
+  // Awaiting these would let a question be taken away unannounced: by the error page if the chosen
+  // group is deleted, and after Back, which shows the last results and then starts the screen over.
+  live offered = Server.practice.next(group)
+  live progress = Server.progress.mine()
   var attempt: Attempt? = none
   var listener = shortcuts.Listener()
-  live turn = if @attempt is some(attempt) { some(attempt.turn) } else { @offered }
+  live turn = if @attempt is some(attempt) { some(attempt.turn) } else { @offered else none }
   live commands = [0, 1, 2, 3].map(position => {
     shortcuts.Command { id: position, label: "Choose {key_at(position)}", keys: key_at(position) }
   })
@@ -26,14 +28,19 @@ view PracticeScreen(group: Text? = none) at "/practice" in Shell {
   task start_over {
     restart on group
 
+    check.stop()
     @attempt = none
   }
 
+  task hold_what_is_offered {
+    run while @attempt is none and @offered is some(some(turn))
+
+    @attempt = Attempt { turn }
+  }
+
   fn choose(letter: Letter) {
-    shown = @turn else return
-    if @attempt?.marking is none and not check.running {
-      @attempt = Attempt { turn: shown, letter }
-    }
+    shown = @attempt else return
+    if shown.marking is none and not check.running { @attempt = Attempt { ..shown, letter } }
   }
 
   fn choose_by_key(position: Int) {
@@ -46,7 +53,8 @@ view PracticeScreen(group: Text? = none) at "/practice" in Shell {
     skip if running
 
     sent = @attempt else return
-    marking = await Server.practice.answer(sent.turn.ticket, sent.letter) catch error {
+    letter = sent.letter else return
+    marking = await Server.practice.answer(sent.turn.ticket, letter) catch error {
       // After a refusal the question is out of date. After an outage it can be sent again.
       if error.kind is :invalid | :not_found { @attempt = none }
       fail error
@@ -81,14 +89,18 @@ view PracticeScreen(group: Text? = none) at "/practice" in Shell {
             </button>
           } else {
             <div class="row">
-              <button class="primary" disabled={@attempt is none}>"Check answer"</button>
+              <button class="primary" disabled={@attempt?.letter is none}>"Check answer"</button>
               <small class="muted end wide-only">"Or press A to D, and then Enter"</small>
             </div>
           }
         </form>
-        <Sidebar progress={@progress} turn={turn} is_chosen={group is not none}/>
+        if @progress is some(progress) {
+          <Sidebar progress={progress} turn={turn} is_chosen={group is not none}/>
+        }
       </div>
-    } else if @progress.groups.is_empty() {
+    } else if @offered is none or @progress is none {
+      <Loading failure={@offered.failure else @progress.failure}/>
+    } else if @progress?.groups.is_empty() == true {
       <NoQuestions/>
     } else {
       <Empty icon={icons.satellite_dish} title="This group has no questions">
