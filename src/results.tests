@@ -6,7 +6,7 @@ import ./exams { choose, handed_in, started }
 import ./main { play }
 import ./practice { master, standings }
 import ./progress { add_pool }
-import ./questions { add_group, delete_question, reword, wording }
+import ./questions { add_group, add_two_groups, delete_question, reword, wording, Wording }
 
 fn pick(tab: BrowserTab, label: Str, choice: Str) { tab.click(in_row(label, choice)) }
 
@@ -53,6 +53,86 @@ test "a question that changes during an exam has to be answered again" with scen
     pick(tab, "ORB01", "Right")
     tab.click("Hand in")
     expect tab.is_visible("That's a pass. It took 1.") and standings(ann) == [:halfway]
+  })
+}
+
+// The notice on each question, or "" if it has none.
+pub fn notices(tab: BrowserTab) -> List<Text> {
+  List.filled_by(tab.count(css("article")), i => {
+    tab.texts(css("article:nth-of-type({i + 1}) [role=alert]")).join("")
+  })
+}
+
+const read_again = "An instructor changed this question. Read it again."
+
+test "an unanswered question that changes has a notice, until the sheet is left or reloaded"
+    with scenarios, test_tabs {
+  ending = each("hand in", "leave", "reload")
+  play(() => {
+    (ida, ann) = (signed_in("admin"), joined("ann"))
+    _ = add_two_groups(ida)
+    labels = started(ann).questions.map(it => it.card.label)
+    tab = ann.open_tab("/exam")
+    reword(ida, labels[0], wording("Reworded?"))
+    expect becomes_true(5s, () => tab.is_visible("Reworded?"))
+    expect notices(tab) == [read_again, ""]
+
+    wait(1s)
+    for label in labels { pick(tab, label, "Right") }
+    expect notices(tab) == [read_again, ""]
+    if ending != "hand in" {
+      if ending == "reload" {
+        tab.reload()
+      } else {
+        tab.click("Progress")
+        tab.back()
+      }
+
+      expect notices(tab) == ["", ""]
+    }
+
+    tab.click("Hand in")
+    expect tab.texts(css("h1")) == ["2 of 2"]
+  })
+}
+
+test "a new explanation gets a notice too, and that question can be left blank"
+    with scenarios, test_tabs {
+  play(() => {
+    (ida, ann) = (signed_in("admin"), joined("ann"))
+    _ = add_two_groups(ida)
+    cards = started(ann).questions.map(it => it.card)
+    tab = ann.open_tab("/exam")
+    reword(ida, cards[0].label, Wording { ..wording(cards[0].prompt), explanation: "Just so." })
+    wait(5s)
+    pick(tab, cards[1].label, "Right")
+    expect notices(tab) == [read_again, ""]
+    tab.click("Hand in")
+    tab.click("Hand in anyway")
+    expect tab.texts(css("h1")) == ["1 of 2"]
+  })
+}
+
+test "a second change gets a notice of its own, which says if a pick has gone"
+    with scenarios, test_tabs {
+  play(() => {
+    (ida, ann) = (signed_in("admin"), joined("ann"))
+    _ = add_group(ida, "ORB", 1)
+    choose(ann, started(ann), 0, :c)
+    tab = ann.open_tab("/exam")
+    reword(ida, "ORB01", wording("Reworded?"))
+    wait(5s)
+    expect notices(tab) == ["{read_again} Then pick your answer again."]
+
+    pick(tab, "ORB01", "Right")
+    reword(ida, "ORB01", wording("Reworded again?"))
+    wait(5s)
+    expect notices(tab) == [
+      "An instructor changed this question 2 times. Read it again. Then pick your answer again.",
+    ]
+    tab.reload()
+    expect notices(tab)
+      == ["An instructor changed this after you answered it. Read it, and answer again."]
   })
 }
 
