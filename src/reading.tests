@@ -1,13 +1,16 @@
 // Changes the pool in generated ways while a student is reading. The server only knows what she
 // read from the revision that the page sends, so no claim can say that her answer was to that.
 import calls { Edit, Seen }
-import test_tabs { BrowserTab, css }
+import test_tabs { BrowserTab, css, in_row }
 import server/scenarios { TestClient, wait }
 import ../share/choices { Letter }
 import ./account { joined, signed_in }
+import ./cards { Card }
+import ./exams { current, started }
 import ./groups { Heading }
 import ./main { play }
 import ./questions { add_two_groups, delete_question, ListedQuestion, reword, wording }
+import ./results { notices }
 import ./practice
 import ./progress
 
@@ -78,6 +81,8 @@ fn miss_change(tab: BrowserTab, instructor: TestClient, change: Change, stamp: I
 
 fn words_shown(tab: BrowserTab) -> List<Text> { tab.texts(css("legend, .words")) }
 
+fn words_of(card: Card) -> List<Text> { [copy card.prompt] + card.choices.map(it => it.text) }
+
 // ## Practice
 
 type PracticeStep = change(Change) | miss(Change) | choose | answer | reload
@@ -89,7 +94,7 @@ data Served { id: Text?, words: List<Text>, is_current: Bool = true }
 // The screen has just been served, so it has what's due now, with nothing chosen.
 fn newly_served(tab: BrowserTab, student: TestClient, group_id: Text?) -> Served {
   due = student.send(Server.practice.next(group_id)) catch _ { none }
-  words = due.map(it => [copy it.card.prompt] + it.card.choices.map(choice => choice.text)) else []
+  words = due.map(it => words_of(it.card)) else []
   expect words_shown(tab) == words and tab.count(css("input:checked")) == 0
   Served { id: due?.card.question_id, words }
 }
@@ -146,6 +151,69 @@ test "a practice question stays as it was served, and an answer counts just if i
       }
 
       expect words_shown(tab) == served.words
+    }
+  })
+}
+
+// ## Mock exams
+
+type ExamStep = change(Change) | miss(Change) | pick(Place) | top_up | reload
+type ExamSteps = List<ExamStep> where it.size <= 6
+
+// The notice that each question has, by its id.
+fn notices_by_id(tab: BrowserTab, student: TestClient) -> Map<Text, Text> {
+  (questions, shown) = (current(student).questions, notices(tab))
+  expect shown.size == questions.size
+  var by_id = Map<Text, Text>()
+  for position, question in questions { by_id[question.card.question_id] = shown[position] }
+  by_id
+}
+
+test "an exam sheet tells of each change to a question that's on it, and of no other" (
+  steps: ExamSteps,
+) with scenarios, test_tabs {
+  set_time_limit(5m)
+  play(() => {
+    (ida, ann) = (signed_in("admin"), joined("ann"))
+    _ = add_two_groups(ida)
+    exam_id = started(ann).id
+    tab = ann.open_tab("/exam")
+    var changed_while_open = Set<Text>()
+    for stamp, step in steps {
+      wait(1s)
+      match step {
+        :change(change) => {
+          (old_pool, old_notices) = (whole_pool(ida), notices_by_id(tab, ann))
+          change.make(ida, stamp)
+          new_pool = whole_pool(ida)
+          for id, notice in notices_by_id(tab, ann) {
+            is_changed = old_pool.first_where(it => it.question.id == id)?.question
+              != new_pool.first_where(it => it.question.id == id)?.question
+            expect (notice != old_notices[id]) == is_changed
+            if is_changed { _ = changed_while_open.add(id) }
+          }
+        }
+        :miss(change) => {
+          miss_change(tab, ida, change, stamp, "exams/under_way")
+          changed_while_open = Set()
+        }
+        :pick(place) => if at(current(ann).questions, place) is some(question) {
+          tab.click(in_row(question.card.label, "Right"))
+        }
+        :top_up => {
+          ann.send(Server.exams.top_up(exam_id))
+          wait(2s)
+        }
+        :reload => {
+          tab.reload()
+          changed_while_open = Set()
+        }
+      }
+
+      questions = current(ann).questions
+      expect words_shown(tab) == questions.flat_map(it => words_of(it.card))
+      expect notices(tab).map(it => it.contains("Read it"))
+        == questions.map(it => it.was_changed or changed_while_open.has(it.card.question_id))
     }
   })
 }
