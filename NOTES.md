@@ -26,6 +26,7 @@ The brief leaves these open. Each says what the app does today.
 - A question is mastered when the student's last two answers to it were right, and at no other time.
 - When an instructor changes a question, its mastery resets for everyone. Changing it back doesn't bring that back.
 - An answer to the old wording is refused, in practice and on a mock exam.
+- A student's answer never counts toward a wording that replaced the one on their screen, unless they've been told of the change.
 - One answer counts once, however many times it's sent.
 - An exam is only marked on the choices that the student's screen showed when they handed in.
 
@@ -48,5 +49,6 @@ The brief leaves these open. Each says what the app does today.
 - In pasted text, a question ends at a line that begins `~~`, at a blank line after its choices, at the next label, or at the next group's heading. Until then, a line with no letter continues the one above it. Lines between questions are left out, and the preview lists them.
 - The class is every student who has joined or accepted an invitation, and isn't disabled. Instructors can practice too, but aren't in it.
 - A mock exam is a random draw, or the student's unluckiest, which takes an unmastered question from each group that has one. It isn't timed, and a student has one under way at a time.
+- If a question changes in any way while an exam sheet is open, the new wording appears with a notice on that question, picked or not. The notice counts the changes, and stays until the student leaves or reloads the sheet, even once they pick. A blank can still be handed in.
 - If a question is changed after a student has picked an answer to it, they can't hand in until they've picked again. If it's deleted, it drops off their exam, and is only replaced if its group has others.
 - A result keeps the wording and the pass mark that it was marked with. Each student's latest 20 are kept.

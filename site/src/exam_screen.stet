@@ -3,34 +3,38 @@ import icons { Icon }
 import ../../src/paper { Draw }
 import ../../src/scoring { Score }
 import ./exam_sheet { ExamSheet }
-import ./layout { NoQuestions, Shell }
+import ./layout { Loading, NoQuestions, Shell }
 import ./result_table { ResultTable }
 import ../../src/exams
 import ../../src/progress
 import ../../src/results
 
 view ExamScreen() at "/exam" in Shell {
-  live under_way = await Server.exams.under_way()
-  live progress = await Server.progress.mine()
-  live history = await Server.results.mine()
+  // If these were awaited, Back would show the last results and then start the screen over, which
+  // would replace a question's wording with no notice.
+  live under_way = Server.exams.under_way()
+  live progress = Server.progress.mine()
+  live history = Server.results.mine()
 
   <title>"Mock exam"</title>
-  if @under_way is some(exam) {
+  if @under_way is some(some(exam)) {
     <ExamSheet exam={exam} key={exam.id}/>
-  } else {
+  } else if @under_way is some(none) and @progress is some(progress) and @history is some(history) {
     <header>
       <hgroup>
         <h1>"Mock exam"</h1>
         <p>"One question from each group, marked at the end. Your answers count toward mastery."</p>
       </hgroup>
     </header>
-    if @progress.groups.is_empty() { <NoQuestions/> } else { <Draws score={@progress.score}/> }
-    if not @history.is_empty() {
+    if progress.groups.is_empty() { <NoQuestions/> } else { <Draws score={progress.score}/> }
+    if not history.is_empty() {
       <section>
         <h2>"Your results"</h2>
-        <ResultTable summaries={@history} links_to_review={true}/>
+        <ResultTable summaries={history} links_to_review={true}/>
       </section>
     }
+  } else {
+    <Loading failure={@under_way.failure else @progress.failure else @history.failure}/>
   }
 }
 

@@ -65,12 +65,25 @@ pub view ExamSheet(exam: Exam) {
 }
 
 view QuestionBox(number: Int, question: ExamQuestion, chosen: Letter?, on.choose: Letter) {
+  var first_revision = question.card.revision
+
+  // The notice counts the changes, so that a second one can't hide behind the first's.
+  live change_count = question.card.revision - @first_revision
+  live has_lost_pick = question.was_changed and chosen is none
+
   <article class="card stack">
     <div class="row">
       <h2 class="eyebrow">"Question {number}"</h2>
       <span class="code end">{question.card.label}</span>
     </div>
-    if question.was_changed and chosen is none {
+    if @change_count > 0 {
+      <p class="alert warning" role="alert">
+        "An instructor changed this question"
+        if @change_count > 1 { " {@change_count} times" }
+        ". Read it again."
+        if @has_lost_pick { " Then pick your answer again." }
+      </p>
+    } else if @has_lost_pick {
       <p class="alert warning" role="alert">
         "An instructor changed this after you answered it. Read it, and answer again."
       </p>
