@@ -1,9 +1,10 @@
-import test_tabs { css }
-import server/scenarios { becomes_true }
+import calls { Edit }
+import test_tabs { BrowserTab, css }
+import server/scenarios { TestClient, becomes_true }
 import ./account { joined, signed_in }
 import ./main { play }
 import ./practice { master, scores }
-import ./questions { add_group, labeled }
+import ./questions { add_group, delete_question, labeled }
 import ./progress
 
 pub fn pasted(labels: [Str]) -> Text {
@@ -41,6 +42,50 @@ test "an import says what it will add, and leaves what's there alone" with scena
     expect labeled(ida, "ORB07").wording.right == :b
     expect ann.send(Server.progress.mine()).groups[0].questions.map(it => it.label)
       == ["ORB01", "ORB03", "ORB07"]
+  })
+}
+
+fn previewing(instructor: TestClient, text: Str) -> BrowserTab {
+  tab = instructor.open_tab("/pool/import")
+  tab.paste("Questions to import", text)
+  expect becomes_true(5s, () => tab.count(css(".list li")) > 0)
+  tab
+}
+
+fn marked_new(tab: BrowserTab) -> List<Text> { tab.texts(css("li:has(.badge) .code")) }
+fn said_of_exam(tab: BrowserTab) -> List<Text> { tab.texts(css("form p", showing: "exam")) }
+
+// Each group that has questions named under it, and what's said there.
+fn named(tab: BrowserTab) -> List<Text> { tab.texts(css("li:has(.added) :is(.code, .added)")) }
+
+test "pasting a pool again shows what will come back, and what that does to the exam"
+    with scenarios, test_tabs {
+  play(() => {
+    ida = signed_in("admin")
+    _ = ida.send(Server.importing.add(sample_text))
+    delete_question(ida, "ORB01")
+    tab = previewing(ida, sample_text)
+    expect named(tab) == ["ORB", "Adds ORB01"]
+    expect marked_new(tab).is_empty() and said_of_exam(tab).is_empty()
+
+    doppler = copy ida.send(Server.groups.list())[1]
+    renaming = Edit.of(doppler.heading, Heading { ..doppler.heading, code: "SHF" })
+    _ = ida.send(Server.groups.rename(doppler.id, renaming))
+    expect becomes_true(5s, () => marked_new(tab) == ["DOP"])
+    expect named(tab) == ["ORB", "Adds ORB01"] and tab.texts(css(".badge")) == ["New group"]
+    expect said_of_exam(tab) == ["The exam will grow from 8 questions to 9."]
+    tab.click("Add 4 questions")
+    expect tab.is_visible("Added 4 questions.")
+  })
+}
+
+test "filling an empty group grows the exam, though the group isn't new" with scenarios, test_tabs {
+  play(() => {
+    ida = signed_in("admin")
+    _ = [add_group(ida, "ORB", 1), add_group(ida, "ANT", 0)]
+    tab = previewing(ida, pasted(["ANT01", "ANT02"]))
+    expect named(tab) == ["ANT", "Adds ANT01, ANT02"] and marked_new(tab).is_empty()
+    expect said_of_exam(tab) == ["The exam will grow from 1 question to 2."]
   })
 }
 
