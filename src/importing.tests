@@ -5,6 +5,7 @@ import ./account { joined, signed_in }
 import ./main { play }
 import ./practice { master, scores }
 import ./questions { add_group, delete_question, labeled }
+import ./pool
 import ./progress
 
 pub fn pasted(labels: [Str]) -> Text {
@@ -86,6 +87,73 @@ test "filling an empty group grows the exam, though the group isn't new" with sc
     tab = previewing(ida, pasted(["ANT01", "ANT02"]))
     expect named(tab) == ["ANT", "Adds ANT01, ANT02"] and marked_new(tab).is_empty()
     expect said_of_exam(tab) == ["The exam will grow from 1 question to 2."]
+  })
+}
+
+// With so few labels, a paste often meets what's in the pool.
+type Code = orb | ant | dop
+type Number = Int where 1 <= it <= 2
+type Labels = List<(Code, Number)> where it.size <= 5
+
+fn distinct(labels: Labels) -> List<Text> {
+  var texts = List<Text>()
+  for (code, number) in labels {
+    label = pool.label(code.name.upper_ascii(), number)
+    if not texts.has(label) { texts.push(label) }
+  }
+
+  texts
+}
+
+data Contents { codes: List<Text>, labels: List<Text>, exam_size: Int }
+
+fn contents(instructor: TestClient) -> Contents {
+  overall = instructor.send(Server.progress.mine())
+  Contents {
+    codes: instructor.send(Server.groups.list()).map(it => it.heading.code),
+    labels: overall.groups.flat_map(group => group.questions.map(it => it.label)),
+    exam_size: overall.score.size,
+  }
+}
+
+test "an import does just what its preview showed" (
+  earlier: Labels,
+  deleted: Labels,
+  pasting: Labels,
+) with scenarios, test_tabs {
+  set_time_limit(5m)
+  if pasting.is_empty() { return }
+  play(() => {
+    ida = signed_in("admin")
+    if not earlier.is_empty() {
+      _ = ida.send(Server.importing.add(pasted(distinct(earlier))))
+    }
+
+    for label in distinct(deleted) {
+      if distinct(earlier).has(label) { delete_question(ida, label) }
+    }
+
+    (before, text) = (contents(ida), pasted(distinct(pasting)))
+    tab = previewing(ida, text)
+    tab.set_network(:offline)  // so that the preview stays as it is
+    _ = ida.send(Server.importing.add(text))
+    after = contents(ida)
+
+    expect marked_new(tab) == after.codes.filter(code => not before.codes.has(code))
+    added = after.labels.filter(label => not before.labels.has(label))
+    for code in after.codes {
+      (row, labels) = (css(".list li", showing: code), added.filter(it => it.starts_with(code)))
+      if not labels.is_empty() { expect tab.has_text(row, "{labels.size} new") }
+      to_name = if before.codes.has(code) { labels } else { [] }
+      in_order = distinct(pasting).filter(it => to_name.has(it)).join(", ")
+      expect tab.texts(css(".added", showing: code))
+        == if to_name.is_empty() { [] } else { ["Adds {in_order}"] }
+    }
+
+    was = before.exam_size.with_noun("question", "questions")
+    growth = "The exam will grow from {was} to {after.exam_size}."
+    expect said_of_exam(tab) == if after.exam_size == before.exam_size { [] } else { [growth] }
+    expect tab.is_visible("Add {added.size.with_noun("question", "questions")}")
   })
 }
 
