@@ -10,7 +10,6 @@ The brief leaves these open. Each says what the app does today.
 - **Should the two right answers be some time apart?** They needn't be. The last question left in a group is asked twice running.
 - **What if the pool changes during a mock exam?** The exam is marked against the pool as it is at the hand-in. If a deletion or a new group has left it without a question from some group, the student has to draw one first, and keeps their other picks. The alternative is to mark it as it was drawn, deleted questions and all.
 - **Is a mock exam closed-book?** No. A student can practice while one is under way, learn an answer there, and pick it on the exam, so an instructor can't rely on a mock result as they can on a supervised one. The alternative is to refuse practice until the exam is ended.
-- **Should an import remember what was deleted?** It doesn't. Pasting a pool again brings back a deleted question, and adds a second copy of a group whose code was changed. The preview counts them as new.
 
 ## Rules that always hold
 
@@ -45,7 +44,8 @@ The brief leaves these open. Each says what the app does today.
 - If that question has been changed or deleted meanwhile, or they've answered it in another window, their answer is refused. They're told why, and shown whatever is due now, with nothing chosen. Otherwise it counts, even if another group has become the nearest.
 - A question has four different choices. They're shuffled for each try, unless one refers to the others: it begins with "All", "None", "Both" or "Neither", says "the above", or names two of the letters A to D.
 - Adding a question to a mastered group reopens it. Deleting a question or a group deletes everyone's answers to it.
-- An import adds all of its new questions or none. It skips any whose label, such as T8B01, is already in the pool.
+- An import adds all of its new questions or none. It skips any whose label, such as T8B01, is already in the pool. It doesn't remember what was deleted or given another code.
+- An import's preview marks each group whose code isn't in the pool as new. For any other group, it names each question that will be added. It says from what size to what size the exam will grow, and nothing of its size if it won't.
 - In pasted text, a question ends at a line that begins `~~`, at a blank line after its choices, at the next label, or at the next group's heading. Until then, a line with no letter continues the one above it. Lines between questions are left out, and the preview lists them.
 - The class is every student who has joined or accepted an invitation, and isn't disabled. Instructors can practice too, but aren't in it.
 - A mock exam is a random draw, or the student's unluckiest, which takes an unmastered question from each group that has one. It isn't timed, and a student has one under way at a time.

@@ -87,16 +87,7 @@ fn covers_every_group(db: State, lines: [Line]) -> Bool {
 
   claim result == facts.is_draw(db, lines.map(it => it.question_id))
 
-  group_ids = db.groups.all().keys().filter(id => has_questions(db, id))
-  prove db.groups.all().keys() == db.groups.entries().map(entry => entry.0)
-  prove group_ids == facts.exam_groups(db)
-  lines.map(it => it.question.group_id) == group_ids
-}
-
-fn has_questions(db: State, group_id: Str) -> Bool {
-  claim result == facts.has_questions(db, group_id)
-
-  db.questions.count_by(it => it.group, group_id) > 0
+  lines.map(it => it.question.group_id) == db.exam_groups()
 }
 
 export mutation start(user: User, edit db: State, edit tx: Tx, draw: Draw) {

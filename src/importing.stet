@@ -8,10 +8,21 @@ import ./pool { Group }
 import ./pool_text { ReadQuestion, SkippedLine }
 import ./state { State }
 
-// What an import would do to one group.
-pub data PlannedGroup { key code: Text, title: Text, new_count: Int = 0, skipped_count: Int = 0 }
+// What an import would do to one group. `added` has the labels of the questions that it would gain.
+pub data PlannedGroup {
+  key code: Text,
+  title: Text,
+  is_new: Bool,
+  added: List<Text> = [],
+  skipped_count: Int = 0,
+}
 
-pub data Preview { groups: List<PlannedGroup>, skipped: List<SkippedLine> }
+pub data Preview {
+  groups: List<PlannedGroup>,
+  skipped: List<SkippedLine>,
+  exam_size_before: Int,
+  exam_size_after: Int,
+}
 
 const sample_text: Str = embed "sample_pool.txt"
 
@@ -23,11 +34,31 @@ export query preview(_: Staff, db: State, text: Text) -> Preview {
   for question in reading.questions {
     Heading { code, title } = question.heading
     saved_title = db.groups.find(it => it.code, code)?.1.title
-    edit group = planned.get_or_insert(code, PlannedGroup { code, title: saved_title else title })
-    if is_in_pool(db, question) { group.skipped_count += 1 } else { group.new_count += 1 }
+    edit group = planned.get_or_insert(code, PlannedGroup {
+      code,
+      title: saved_title else title,
+      is_new: saved_title is none,
+    })
+
+    if is_in_pool(db, question) {
+      group.skipped_count += 1
+    } else {
+      group.added.push(pool.label(code, question.number))
+    }
   }
 
-  Preview { groups: planned.values(), skipped: reading.skipped }
+  // An empty group isn't on the exam, so filling one grows the exam as a new group does.
+  on_exam = Set.of(db.exam_groups())
+  joining_count = planned.count((code, _) => {
+    db.groups.find(it => it.code, code) is not some((id, _)) or not on_exam.has(id)
+  })
+
+  Preview {
+    groups: planned.values(),
+    skipped: reading.skipped,
+    exam_size_before: on_exam.size,
+    exam_size_after: on_exam.size + joining_count,
+  }
 }
 
 // Returns how many questions were added.

@@ -186,6 +186,20 @@ pub fn State.questions_in(self, group_id: Str) -> List<(Text, Question)> {
   rows.sorted_by(((_, question)) => question.number)
 }
 
+// The ids of the groups that an exam takes a question from.
+pub fn State.exam_groups(self) -> List<Text> {
+  claim result == facts.exam_groups(self)
+
+  prove @groups.all().keys() == @groups.entries().map(entry => entry.0)
+  @groups.all().keys().filter(id => @has_questions(id))
+}
+
+fn State.has_questions(self, group_id: Str) -> Bool {
+  claim result == facts.has_questions(self, group_id)
+
+  @questions.count_by(it => it.group, group_id) > 0
+}
+
 // main.stet claims that only `cards.mark` calls this.
 pub fn State.put_record(edit self, question_id: Str, student_id: Str, record: Record) {
   @records.put((question_id, student_id), Private(student_id, record))

@@ -2,8 +2,7 @@
 import calls
 import router
 import widgets/toasts
-import ../../src/importing { PlannedGroup }
-import ../../src/pool_text { SkippedLine }
+import ../../src/importing { Preview }
 import ./layout { BackLink, Shell }
 
 const example = """
@@ -56,36 +55,46 @@ view ImportScreen() at "/pool/import" in Shell {
       if @preview.failure is some(failure) {
         <p class="alert danger">{failure.message}</p>
       } else {
-        <Plan planned={@planned.value?.groups else []} skipped={@planned.value?.skipped else []}/>
+        <Plan preview={@planned.value}/>
       }
     </div>
   </form>
 }
 
-view Plan(planned: List<PlannedGroup>, skipped: List<SkippedLine>) {
-  live new_count = planned.sum(group => group.new_count)
+view Plan(preview: Preview?) {
+  live planned = preview?.groups else []
+  live skipped = preview?.skipped else []
+  live new_count = @planned.sum(group => group.added.size)
 
-  if planned.is_empty() { <p class="muted">"No questions found yet."</p> }
+  if @planned.is_empty() { <p class="muted">"No questions found yet."</p> }
   <ul class="list">
-    for group in planned {
+    for group in @planned {
       <li>
         <span class="code">{group.code}</span>
         <div>
           {group.title}
           <small>
-            "{group.new_count} new"
+            "{group.added.size} new"
             if group.skipped_count > 0 { ", {group.skipped_count} skipped as already in the pool" }
           </small>
+          if not group.is_new and not group.added.is_empty() {
+            <p class="added">"Adds {group.added.join(", ")}"</p>
+          }
         </div>
+        if group.is_new { <span class="badge warning">"New group"</span> }
       </li>
     }
   </ul>
-  if not skipped.is_empty() {
+  if preview is some(it) and it.exam_size_after > it.exam_size_before {
+    size = it.exam_size_before.with_noun("question", "questions")
+    <p class="alert warning">"The exam will grow from {size} to {it.exam_size_after}."</p>
+  }
+  if not @skipped.is_empty() {
     <p class="alert warning">
-      "{skipped.size.with_noun("line", "lines")} will be left out. Check that none belongs to a question."
+      "{@skipped.size.with_noun("line", "lines")} will be left out. Check that none belongs to a question."
     </p>
     <ul class="skipped" tabindex="0" aria-label="Lines that will be left out">
-      for line in skipped { <li>"Line {line.line_number}: {line.text}"</li> }
+      for line in @skipped { <li>"Line {line.line_number}: {line.text}"</li> }
     </ul>
   }
   <button class="primary" disabled={@new_count == 0}>
