@@ -90,6 +90,21 @@ test "filling an empty group grows the exam, though the group isn't new" with sc
   })
 }
 
+test "nothing can be added while the preview is still of an earlier text"
+    with scenarios, test_tabs {
+  play(() => {
+    ida = signed_in("admin")
+    _ = add_group(ida, "ORB", 1)
+    tab = previewing(ida, pasted(["ORB02"]))
+    tab.set_network(:late_reply(3s), only: "importing/preview")
+    tab.paste("Questions to import", pasted(["ANT01"]))
+    expect tab.is_disabled("Add 1 question")
+    expect becomes_true(5s, () => marked_new(tab) == ["ANT"])
+    tab.click("Add 2 questions")
+    expect tab.is_visible("Added 2 questions.")
+  })
+}
+
 // With so few labels, a paste often meets what's in the pool.
 type Code = orb | ant | dop
 type Number = Int where 1 <= it <= 2
