@@ -131,13 +131,28 @@ fn contents(instructor: TestClient) -> Contents {
   }
 }
 
+// Pastes them in two goes on a slow line, and waits only until the button can be pressed.
+fn hurried(instructor: TestClient, labels: [Text], first_count: Int) -> BrowserTab {
+  tab = instructor.open_tab("/pool/import")
+  if first_count > 0 {
+    tab.paste("Questions to import", pasted(labels[..first_count]))
+  }
+
+  tab.set_network(:late_reply(1s), only: "importing/preview")
+  tab.paste("Questions to import", pasted(labels[first_count..]))
+  _ = becomes_true(5s, () => tab.is_enabled(css("form button")))
+  tab
+}
+
 test "an import does just what its preview showed" (
   earlier: Labels,
   deleted: Labels,
   pasting: Labels,
+  split: u8,
 ) with scenarios, test_tabs {
   set_time_limit(5m)
-  if pasting.is_empty() { return }
+  labels = distinct(pasting)
+  if labels.is_empty() { return }
   play(() => {
     ida = signed_in("admin")
     if not earlier.is_empty() {
@@ -148,27 +163,29 @@ test "an import does just what its preview showed" (
       if distinct(earlier).has(label) { delete_question(ida, label) }
     }
 
-    (before, text) = (contents(ida), pasted(distinct(pasting)))
-    tab = previewing(ida, text)
-    tab.set_network(:offline)  // so that the preview stays as it is
-    _ = ida.send(Server.importing.add(text))
+    before = contents(ida)
+    tab = hurried(ida, labels, Int(split) % labels.size)
+    (new_codes, said, button) = (marked_new(tab), said_of_exam(tab), tab.texts(css("form button")))
+    (rows, names) = (tab.texts(css(".list li")), tab.texts(css(".added")))
+    if tab.is_enabled(css("form button")) { tab.click(css("form button")) }
     after = contents(ida)
 
-    expect marked_new(tab) == after.codes.filter(code => not before.codes.has(code))
-    added = after.labels.filter(label => not before.labels.has(label))
+    added = labels.filter(label => not before.labels.has(label))
+    expect after.labels.sorted() == (before.labels + added).sorted()
+    expect button == ["Add {added.size.with_noun("question", "questions")}"]
+    expect new_codes == after.codes.filter(code => not before.codes.has(code))
     for code in after.codes {
-      (row, labels) = (css(".list li", showing: code), added.filter(it => it.starts_with(code)))
-      if not labels.is_empty() { expect tab.has_text(row, "{labels.size} new") }
-      to_name = if before.codes.has(code) { labels } else { [] }
-      in_order = distinct(pasting).filter(it => to_name.has(it)).join(", ")
-      expect tab.texts(css(".added", showing: code))
-        == if to_name.is_empty() { [] } else { ["Adds {in_order}"] }
+      gained = added.filter(it => it.starts_with(code))
+      is_named = before.codes.has(code) and not gained.is_empty()
+      expect gained.is_empty()
+        or rows.any(it => it.starts_with(code) and it.contains("{gained.size} new"))
+      expect names.filter(it => it.contains(code))
+        == if is_named { ["Adds {gained.join(", ")}"] } else { [] }
     }
 
     was = before.exam_size.with_noun("question", "questions")
     growth = "The exam will grow from {was} to {after.exam_size}."
-    expect said_of_exam(tab) == if after.exam_size == before.exam_size { [] } else { [growth] }
-    expect tab.is_visible("Add {added.size.with_noun("question", "questions")}")
+    expect said == if after.exam_size == before.exam_size { [] } else { [growth] }
   })
 }
 
