@@ -36,6 +36,9 @@ The brief leaves these open. Each says what the app does today.
 - Nobody is shown as passing if some draw could fail them.
 - Practice serves an unmastered question from the group nearest completion.
 
+### Importing
+- If the pool hasn't changed in between, an import adds just the groups and questions that its preview showed, and leaves the exam at the size that it gave.
+
 ## Other rules
 - A group with no questions isn't on the exam, and counts toward no score. With no questions at all, nobody passes.
 - A student may choose a group to practice, in place of the nearest. Where everything is mastered, practice is a review, and a wrong answer takes mastery away.
@@ -45,7 +48,7 @@ The brief leaves these open. Each says what the app does today.
 - A question has four different choices. They're shuffled for each try, unless one refers to the others: it begins with "All", "None", "Both" or "Neither", says "the above", or names two of the letters A to D.
 - Adding a question to a mastered group reopens it. Deleting a question or a group deletes everyone's answers to it.
 - An import adds all of its new questions or none. It skips any whose label, such as T8B01, is already in the pool. It doesn't remember what was deleted or given another code.
-- An import's preview marks each group whose code isn't in the pool as new. For any other group, it names each question that will be added. It says from what size to what size the exam will grow, and nothing of its size if it won't.
+- An import's preview marks each group whose code isn't in the pool as new. For any other group, it names each question that will be added. It says from what size to what size the exam will grow, and nothing of its size if it won't. Nothing can be added until it has caught up with the text.
 - In pasted text, a question ends at a line that begins `~~`, at a blank line after its choices, at the next label, or at the next group's heading. Until then, a line with no letter continues the one above it. Lines between questions are left out, and the preview lists them.
 - The class is every student who has joined or accepted an invitation, and isn't disabled. Instructors can practice too, but aren't in it.
 - A mock exam is a random draw, or the student's unluckiest, which takes an unmastered question from each group that has one. It isn't timed, and a student has one under way at a time.

@@ -55,13 +55,14 @@ view ImportScreen() at "/pool/import" in Shell {
       if @preview.failure is some(failure) {
         <p class="alert danger">{failure.message}</p>
       } else {
-        <Plan preview={@planned.value}/>
+        <Plan preview={@planned.value} is_stale={@planned.is_stale}/>
       }
     </div>
   </form>
 }
 
-view Plan(preview: Preview?) {
+// A stale preview is of an earlier text, so it doesn't say what the button would add.
+view Plan(preview: Preview?, is_stale: Bool) {
   live planned = preview?.groups else []
   live skipped = preview?.skipped else []
   live new_count = @planned.sum(group => group.added.size)
@@ -97,7 +98,7 @@ view Plan(preview: Preview?) {
       for line in @skipped { <li>"Line {line.line_number}: {line.text}"</li> }
     </ul>
   }
-  <button class="primary" disabled={@new_count == 0}>
+  <button class="primary" disabled={is_stale or @new_count == 0}>
     "Add {@new_count.with_noun("question", "questions")}"
   </button>
 }
