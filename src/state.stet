@@ -190,8 +190,9 @@ pub fn State.questions_in(self, group_id: Str) -> List<(Text, Question)> {
 pub fn State.exam_groups(self) -> List<Text> {
   claim result == facts.exam_groups(self)
 
-  prove @groups.all().keys() == @groups.entries().map(entry => entry.0)
-  @groups.all().keys().filter(id => @has_questions(id))
+  ids = @groups.all().keys()
+  prove ids == @groups.entries().map(entry => entry.0)
+  ids.filter(id => @has_questions(id))
 }
 
 fn State.has_questions(self, group_id: Str) -> Bool {
