@@ -337,6 +337,39 @@ test "a question stays when its group is deleted, and her answer is refused"
   })
 }
 
+test "a question that she has answered in another window stays, but doesn't count again"
+    with scenarios, test_tabs {
+  play(() => {
+    ann = joined("ann")
+    _ = add_two_groups(signed_in("admin"))
+    tab = ann.open_tab("/practice")
+    expect answer_next(ann, true) == "ORB01"
+    wait(5s)
+    check_answer(tab, "Right")
+    expect tab.has_text(css("body"), "You've already answered that question in another window")
+    expect tab.texts(css("h1")) == ["ORB02"]
+    expect standings(ann) == [:halfway, :unseen, :unseen, :unseen]
+  })
+}
+
+test "a slow answer doesn't bring its question back once she has changed groups"
+    with scenarios, test_tabs {
+  play(() => {
+    ann = joined("ann")
+    orbits = add_two_groups(signed_in("admin"))
+    master(ann, ["ANT01"])
+    tab = ann.open_tab("/practice?group={orbits}")
+    tab.set_network(:late_reply(1500ms))
+    check_answer(tab, "Right")
+    tab.click("Switch to ANT, which is nearest completion")
+    wait(5s)
+    expect tab.texts(css("h1")) == ["ANT02"] and tab.count(css("input:checked")) == 0
+    tab.back()
+    expect tab.texts(css("h1")) == ["ORB02"]
+    expect standings(ann) == [:halfway, :unseen, :mastered, :unseen]
+  })
+}
+
 test "after Back on a slow line, an old wording isn't shown and then replaced"
     with scenarios, test_tabs {
   play(() => {
