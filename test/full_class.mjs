@@ -52,6 +52,14 @@ function poolText() {
   }).join("");
 }
 
+// How many groups and questions the pool's text would add, and the exam's size before and after.
+async function previewed(instructor) {
+  const { groups, ...sizes } = await instructor("importing/preview", { text: poolText() });
+  assert.equal(groups.length, groupCount);
+  const [newGroups, added] = [groups.filter(it => it.is_new), groups.flatMap(it => it.added)];
+  return [newGroups.length, added.length, sizes.exam_size_before, sizes.exam_size_after];
+}
+
 async function joined(number) {
   const student = client();
   const details = { name: `Student ${number}`, email: `s${number}@example.com`, password };
@@ -82,8 +90,9 @@ try {
   await logged(/ready/);
   const ida = client();
   await ida("account/sign_in", { email: settings.ADMIN_EMAIL, password });
-  assert.equal((await ida("importing/preview", { text: poolText() })).groups.length, groupCount);
+  assert.deepEqual(await previewed(ida), [groupCount, groupCount * groupSize, 0, groupCount]);
   assert.equal(await ida("importing/add", { text: poolText() }), groupCount * groupSize);
+  assert.deepEqual(await previewed(ida), [0, 0, groupCount, groupCount]);
 
   const students = [];
   for (let number = 0; number < classSize; number++) students.push(await joined(number));
