@@ -1,15 +1,7 @@
 # Notes
 
 ## Open questions
-The brief leaves these open. Each says what the app does today.
-
-- **What is "nearest completion"?** The unfinished group with the fewest questions left to master. A tie goes to the group that needs the fewest right answers, and then to the one that was entered first.
-- **What passes?** 74% of the exam, rounded up to a whole question, as on the US license exams (26 of 35). An instructor can change the percentage.
-- **Do answers on a mock exam count toward mastery?** Yes, once it's handed in. A blank loses the point, but isn't an answer, so it leaves mastery alone.
-- **Does mending a typo count as a change?** Yes. So does any edit to a question's choices, right answer or explanation. Saving it as it was doesn't, and nor does renaming its group.
-- **Should the two right answers be some time apart?** They needn't be. The last question left in a group is asked twice running.
-- **What if the pool changes during a mock exam?** The exam is marked against the pool as it is at the hand-in. If a deletion or a new group has left it without a question from some group, the student has to draw one first, and keeps their other picks. The alternative is to mark it as it was drawn, deleted questions and all.
-- **Is a mock exam closed-book?** No. A student can practice while one is under way, learn an answer there, and pick it on the exam, so an instructor can't rely on a mock result as they can on a supervised one. The alternative is to refuse practice until the exam is ended.
+None.
 
 ## Rules that always hold
 
@@ -40,6 +32,10 @@ The brief leaves these open. Each says what the app does today.
 - If the pool hasn't changed in between, an import adds just the groups and questions that its preview showed, and leaves the exam at the size that it gave.
 
 ## Other rules
+- A pass is 74% of the exam, rounded up to a whole question, as on the US license exams (26 of 35). An instructor can change the percentage.
+- The group nearest completion is the unfinished one with the fewest questions left to master. A tie goes to the group that needs the fewest right answers, and then to the one that was entered first.
+- Any edit to a question's prompt, choices, right answer or explanation is a change, even mending a typo. Saving it as it was isn't, and nor is renaming its group.
+- The two right answers needn't be any time apart. The last question left in a group is asked twice running.
 - A group with no questions isn't on the exam, and counts toward no score. With no questions at all, nobody passes.
 - A student may choose a group to practice, in place of the nearest. Where everything is mastered, practice is a review, and a wrong answer takes mastery away.
 - Within a group, practice asks the unmastered question that has waited longest.
@@ -52,6 +48,9 @@ The brief leaves these open. Each says what the app does today.
 - In pasted text, a question ends at a line that begins `~~`, at a blank line after its choices, at the next label, or at the next group's heading. Until then, a line with no letter continues the one above it. Lines between questions are left out, and the preview lists them.
 - The class is every student who has joined or accepted an invitation, and isn't disabled. Instructors can practice too, but aren't in it.
 - A mock exam is a random draw, or the student's unluckiest, which takes an unmastered question from each group that has one. It isn't timed, and a student has one under way at a time.
+- A mock exam is open-book: a student can practice while one is under way.
+- Answers on a mock exam count toward mastery once it's handed in. A blank loses the point, but isn't an answer, so it leaves mastery alone.
+- An exam is marked against the pool as it is at the hand-in. If a deletion or a new group has left it without a question from some group, the student has to draw one first, and keeps their other picks.
 - If a question changes in any way while an exam sheet is open, the new wording appears with a notice on that question, picked or not. The notice counts the changes, and stays until the student leaves or reloads the sheet, even once they pick. A blank can still be handed in.
 - If a question is changed after a student has picked an answer to it, they can't hand in until they've picked again. If it's deleted, it drops off their exam, and is only replaced if its group has others.
 - A result keeps the wording and the pass mark that it was marked with. Each student's latest 20 are kept.

@@ -13,6 +13,10 @@ Open http://127.0.0.1:8081 and sign in. Under Pool, choose Import and then "Use 
     stet test --scripts     # runs the tests, and then the built server with a full-size class
     stet accept             # records the saved types, after they change
 
+## What instructors should know
+- **A mock exam is open-book.** A student can practice while one is under way, learn an answer there, and pick it on the exam. So don't rely on a mock result as you would on a supervised one.
+- **An import remembers nothing,** and knows a question only by its label. Pasting a pool again brings back any question that you've deleted, and adds a second copy of a group whose code you've changed. Either can take away a student's sure pass, so read the preview. It marks new groups, names the questions that other groups will gain, and says if the exam will grow.
+
 ## What's proved
 For every mutation, including any that's added later (src/state.stet):
 - Only an instructor changes the groups, the questions or the pass mark.
@@ -46,8 +50,9 @@ The compiler also checks, by the claims in src/main.stet and the read-only table
 - That the rows which a new release starts with are sound: every question is in a group, and every answer is to a question in the pool, at a revision that it has reached. That no mutation breaks those is proved.
 
 ## What's only tested
-src/model.tests plays generated lessons on the server and on a plain model, and src/access.tests looks for leaks in the routes.
-- Everything on the page, including that it sends back the revision and the choices that it showed.
+src/model.tests plays generated lessons on the server and on a plain model, src/reading.tests changes the pool while a student is reading, and src/access.tests looks for leaks in the routes.
+- Everything on the page, including that it sends back the revision and the choices that it showed, keeps a practice question as it was served, and puts a notice on an exam's question that changes.
+- That an import does what its preview showed.
 - Ties between groups, which question of a group comes next, when choices are shuffled, and that a random draw can take any question.
 - That a question is saved as the instructor typed it, and that saving it unchanged resets nothing.
 - Who is in the class, the roster's tallies, labels, and the standings short of mastered.
