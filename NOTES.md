@@ -7,16 +7,16 @@ None.
 
 ### Who may see and do what
 - A visitor sees nothing but the forms for signing in and joining. Anyone may join, as a student.
-- A student practices, takes mock exams, and sees their own scores. They see nothing of another student's.
+- A student practices, rechecks, takes mock exams, and sees their own scores. They see nothing of another student's.
 - A student isn't told a question's right answer until they've answered it, or handed in an exam that has it.
-- Only an instructor changes the groups, the questions or the pass mark. Instructors see every student's progress and mock exam scores, and whose lowest score already passes.
+- Only an instructor changes the groups, the questions, the pass mark or how long a confirmation lasts. Instructors see every student's progress and mock exam scores, whose lowest score already passes, and who has a confirmed pass.
 - Nobody can answer for someone else, not even an instructor.
 - An admin is an instructor who also gives out roles.
 
 ### Mastery
 - A question is mastered when the student's last two answers to it were right, and at no other time.
 - When an instructor changes a question, its mastery resets for everyone. Changing it back doesn't bring that back.
-- An answer to the old wording is refused, in practice and on a mock exam.
+- An answer to the old wording is refused, in practice, in a recheck and on a mock exam.
 - A student's answer never counts toward a wording that replaced the one on their screen, unless they've been told of the change.
 - One answer counts once, however many times it's sent.
 - An exam is only marked on the choices that the student's screen showed when they handed in.
@@ -27,6 +27,12 @@ None.
 - No draw has fewer mastered questions than the lowest score, or more than the highest.
 - Nobody is shown as passing if some draw could fail them.
 - Practice serves an unmastered question from the group nearest completion.
+
+### Confirming
+- A question is never confirmed without a right answer, 12 hours or more after the one before, within the days allowed.
+- A right pick on a mock exam never confirms.
+- The confirmed score is never above the lowest score.
+- A recheck serves only what's due.
 
 ### Importing
 - If the pool hasn't changed in between, an import adds just the groups and questions that its preview showed, and leaves the exam at the size that it gave.
@@ -54,3 +60,17 @@ None.
 - If a question changes in any way while an exam sheet is open, the new wording appears with a notice on that question, picked or not. The notice counts the changes, and stays until the student leaves or reloads the sheet, even once they pick. A blank can still be handed in.
 - If a question is changed after a student has picked an answer to it, they can't hand in until they've picked again. If it's deleted, it drops off their exam, and is only replaced if its group has others.
 - A result keeps the wording and the pass mark that it was marked with. Each student's latest 20 are kept.
+
+### Rechecks
+- A right answer confirms a question if it's given in practice or in a recheck, at least 12 hours after the student's previous answer to that wording. So a first answer never does. One that comes sooner neither confirms nor ends anything, but the 12 hours start again.
+- A question is confirmed while it's mastered and its latest confirming answer is less than 14 days old. A day is 24 hours. Any wrong answer wipes out the confirming answers before it, and so does a change to the question.
+- An instructor can change the 14 days for the whole class, to a whole number from 3 to 90. That applies at once to past answers too, so it can bring back a confirmation that had run out.
+- A pick on a mock exam is an answer, given at the hand-in. A right one starts the 12 hours again, and a wrong one wipes out the confirmation. A blank changes nothing.
+- Answers that were saved before there were rechecks confirm nothing, but count as previous answers.
+- A question is due when it's mastered, its last answer is at least 12 hours old, and it's either unconfirmed or has two days or less of its confirmation left.
+- Among the groups that have a due question, the recheck takes fully mastered ones first, then the one with the fewest unconfirmed questions, mastered or not, and then the one that was entered first. Within the group it asks the due question that has waited longest since its last answer, and a tie goes to the lower number.
+- A recheck answer is an ordinary answer, so a wrong one takes mastery away. After each, the student is told whether the question is now confirmed.
+- A recheck's question stays on the screen, and an answer to it is counted or refused, just as in practice. It was due when it was served, so it stays and counts even if an instructor then makes confirmations last longer.
+- With nothing due, the recheck says when the next question will be, or that nothing is mastered yet.
+- The confirmed score counts the groups on the exam in which every question is confirmed. It's a confirmed pass when it reaches the pass mark, and never with no questions.
+- Times go by the server's clock. A screen that's left open catches up with the passing of time within a minute.
