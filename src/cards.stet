@@ -6,7 +6,7 @@ import server/private_rows { Private, Reader }
 import ../share/choices { Letter }
 import ./access
 import ./facts
-import ./mastery
+import ./mastery { Source }
 import ./pool { AnswerKey, Question }
 import ./state { State }
 
@@ -88,17 +88,18 @@ pub fn mark(
   question_id: Str,
   revision: Int,
   letter: Letter,
+  source: Source,
 ) -> AnswerKey {
   claim succeeds == facts.is_current(old db, question_id, revision)
   claim if succeeds {
-    facts.has_gained_answer(old db, db, reader.owner, question_id, letter)
+    facts.has_gained_answer(old db, db, reader.owner, question_id, letter, source, tx.now)
       and db.records.differs_only_at((old db).records, (question_id, reader.owner))
       and facts.answer_key(db, question_id) == result
   }
 
   answer_key = access.key_for_marking(tx, as_shown(db, question_id, revision))
   earlier = access.record(db, reader, question_id)
-  record = mastery.after_answer(earlier, revision, letter == answer_key.right, tx.now)
+  record = mastery.after_answer(earlier, revision, letter == answer_key.right, source, tx.now)
   db.put_record(question_id, reader.owner, record)
   answer_key
 }

@@ -261,7 +261,7 @@ export mutation hand_in(
   claim if succeeds {
     facts.open_paper(db, user.id) is none and every id: Text {
       if facts.picked(old db, user.id, id) is some(choice) {
-        facts.has_gained_answer(old db, db, user.id, id, choice.letter)
+        facts.has_gained_answer(old db, db, user.id, id, choice.letter, :mock_exam, tx.now)
       } else {
         identical(db.records.row((id, user.id)), (old db).records.row((id, user.id)))
       }
@@ -329,14 +329,14 @@ fn record_answers(edit db: State, tx: Tx, reader: Reader, picks: Map<Text, Pick?
       if picks.get(id) is some(some(choice))
           and not _rest.has(id)
           and db.questions.row(id) is not none {
-        facts.has_gained_answer(old db, db, reader.owner, id, choice.letter)
+        facts.has_gained_answer(old db, db, reader.owner, id, choice.letter, :mock_exam, tx.now)
       } else {
         identical(db.records.row((id, reader.owner)), (old db).records.row((id, reader.owner)))
       }
     }
 
     if picked is some(answer) and db.questions.has(question_id) {
-      _ = cards.mark(edit db, tx, reader, question_id, answer.revision, answer.letter)
+      _ = cards.mark(edit db, tx, reader, question_id, answer.revision, answer.letter, :mock_exam)
     }
   }
 }
@@ -355,7 +355,8 @@ spec fn has_one_more_answer(
   key.1 == reader.owner
     and (old_row is none or old_row?.owner == reader.owner)
     and before.questions.row(key.0)?.revision == record.revision
-    and record == mastery.after_answer(earlier, record.revision, record.is_last_right, now)
+    and record
+      == mastery.after_answer(earlier, record.revision, record.is_last_right, :mock_exam, now)
 }
 
 fn marked_line(db: State, tx: Tx, line: Line) -> MarkedLine {

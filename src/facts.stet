@@ -3,7 +3,7 @@
 // both.
 import server/private_rows { Private }
 import ../share/choices { Letter }
-import ./mastery { Record }
+import ./mastery { Record, Source }
 import ./paper { MarkedPaper, Paper, Pick }
 import ./pool { AnswerKey }
 import ./scoring { Score }
@@ -54,18 +54,34 @@ pub spec fn answer_count(db: State, student_id: Text, question_id: Text) -> Int 
   record(db, student_id, question_id)?.answer_count else 0
 }
 
-// The student has one more answer to the question, and it's saved as right only if `letter` is.
+// The student has one more answer to the question, given `now`. It's saved as right only if
+// `letter` is.
 pub spec fn has_gained_answer(
   before: State,
   after: State,
   student_id: Text,
   question_id: Text,
   letter: Letter,
+  source: Source,
+  now: Moment,
 ) -> Bool {
   saved = record(after, student_id, question_id) else return false
   saved.is_last_right == is_right(before, question_id, letter)
     and saved.is_previous_right == (record(before, student_id, question_id)?.is_last_right == true)
     and saved.answer_count == answer_count(before, student_id, question_id) + 1
+    and saved.answered_at == now
+    and if not saved.is_last_right {
+      saved.confirmed_at is none
+    } else if source is :practice and has_rested(before, student_id, question_id, now) {
+      saved.confirmed_at == now
+    } else {
+      saved.confirmed_at == record(before, student_id, question_id)?.confirmed_at
+    }
+}
+
+// The student has answered the question as it reads now, but not in the last 12 hours.
+pub spec fn has_rested(db: State, student_id: Text, question_id: Text, now: Moment) -> Bool {
+  record(db, student_id, question_id) is some(saved) and now - saved.answered_at >= 12h
 }
 
 // ## Mastery

@@ -109,7 +109,7 @@ export mutation answer(
     == (facts.is_current(old db, id, ticket.revision)
       and ticket.answer_count == facts.answer_count(old db, user.id, id))
   claim if succeeds {
-    facts.has_gained_answer(old db, db, user.id, id, letter)
+    facts.has_gained_answer(old db, db, user.id, id, letter, :practice, tx.now)
       and db.records.differs_only_at((old db).records, (id, user.id))
       and facts.is_right(db, id, result.right)
       and (result.standing is :mastered) == facts.has_mastered(db, user.id, id)
@@ -129,7 +129,7 @@ export mutation answer(
     )
   }
 
-  answer_key = cards.mark(edit db, tx, reader, question_id, revision, letter)
+  answer_key = cards.mark(edit db, tx, reader, question_id, revision, letter, :practice)
   standing = mastery.standing(access.record(db, reader, question_id), revision)
   Marking { right: answer_key.right, explanation: answer_key.explanation, standing }
 }

@@ -91,11 +91,27 @@ pub State is saved_state.Stored {
     kept_wording = tx.keeps_rule("an answer is to the current wording", is_to_current_wording)
     proved require kept_wording
 
+    // This doesn't ask `mastery.after_answer`, so that a slip there can't give a confirmation away.
+    is_earned = records.all_changes(before.records, (_, old_row, new_row) => {
+      record = opened(new_row) else return true
+      confirmed_at = record.confirmed_at else return true
+      earlier = opened(old_row) else return false
+      record.is_last_right
+        and record.revision == earlier.revision
+        and (earlier.confirmed_at == confirmed_at
+          or (confirmed_at == tx.now and tx.now - earlier.answered_at >= 12h))
+    })
+
+    kept_earned = tx.keeps_rule("only a right answer after 12 hours' rest confirms", is_earned)
+    proved require kept_earned
+
     // A rule can't see which choice was sent. That it's marked by the key is a claim of
     // `cards.mark`, which is the only way to save a record.
     is_one_answer = records.all_changes(before.records, (_, old_row, new_row) => {
       record = opened(new_row) else return true
-      record == mastery.after_answer(opened(old_row), record.revision, record.is_last_right, tx.now)
+      (earlier, revision, is_right) = (opened(old_row), record.revision, record.is_last_right)
+      record == mastery.after_answer(earlier, revision, is_right, :practice, tx.now)
+        or record == mastery.after_answer(earlier, revision, is_right, :mock_exam, tx.now)
     })
 
     kept_one_answer = tx.keeps_rule("mastery is earned one answer at a time", is_one_answer)

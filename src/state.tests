@@ -15,7 +15,7 @@ pub fn sample_state() -> State {
 }
 
 fn answered(earlier: Record?, revision: Int = 2) -> Record {
-  mastery.after_answer(earlier, revision, true, Moment.epoch())
+  mastery.after_answer(earlier, revision, true, :practice, Moment.epoch())
 }
 
 fn put_record(edit db: State, student: Str, record: Record, owner: Str? = none) {
@@ -29,10 +29,10 @@ fn question(prompt: Str, revision: Int = 1, group_id: Str = "orbits") -> Questio
 }
 
 // Returns the name of the rule that stops this edit, if one does. Ida is the only instructor.
-fn broken_rule(user_id: Str, make_edit: fn(edit State)) -> Text? {
+fn broken_rule(user_id: Str, make_edit: fn(edit State), now: Moment = Moment.epoch()) -> Text? {
   role = if user_id == "ida" { Role.instructor } else { Role.student }
   before = sample_state()
-  var after = copy before, tx = saved_state.fake_tx(user_id, Moment.epoch(), role.rank())
+  var after = copy before, tx = saved_state.fake_tx(user_id, now, role.rank())
   make_edit(edit after)
   saved_state.run_rules(before, after, edit tx)
   tx.broken_rule.map(rule => "{rule.text()}")
@@ -83,6 +83,22 @@ test "mastery is earned one answer at a time" {
   expect broken_rule("ann", db => put_record(edit db, "ann", twice)) is none
   expect broken_rule("bo", db => put_record(edit db, "bo", twice))
     == "mastery is earned one answer at a time"
+}
+
+test "only a right answer after 12 hours' rest confirms" {
+  (rule, rested) = ("only a right answer after 12 hours' rest confirms", Moment.epoch() + 12h)
+  earned = mastery.after_answer(answered(none), 2, true, :practice, rested)
+  expect earned.confirmed_at == rested
+  expect broken_rule("ann", db => put_record(edit db, "ann", earned), now: rested) is none
+  expect broken_rule("bo", db => put_record(edit db, "bo", earned), now: rested) == rule
+
+  soon = rested - 1us
+  (now, forged) = each(
+    (soon, Record { ..earned, answered_at: soon, confirmed_at: soon }),
+    (rested, Record { ..earned, is_last_right: false }),
+    (rested, Record { ..earned, confirmed_at: rested + 1h }),
+  )
+  expect broken_rule("ann", db => put_record(edit db, "ann", forged), now: now) == rule
 }
 
 test "a deleted question leaves no answers behind" {
