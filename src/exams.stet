@@ -101,7 +101,7 @@ export mutation start(user: User, edit db: State, edit tx: Tx, draw: Draw) {
 
   if db.papers.has(user.id) { fail calls.invalid("You already have an exam under way.") }
   id = tx.new_id()
-  picks = draw_questions(db, access.own_rows(user), draw, id, Map())
+  picks = draw_questions(db, access.own_rows(user), draw, id, Map(), tx.now)
   if picks.is_empty() { fail calls.invalid("The pool has no questions yet.") }
   db.put_paper(user.id, Paper { id, draw, picks })
 }
@@ -120,7 +120,7 @@ export mutation top_up(user: User, edit db: State, edit tx: Tx, exam_id: Text) {
 
   reader = access.own_rows(user)
   open = paper_named(db, reader, exam_id)
-  picks = draw_questions(db, reader, open.draw, tx.new_id(), open.picks)
+  picks = draw_questions(db, reader, open.draw, tx.new_id(), open.picks, tx.now)
   db.put_paper(user.id, Paper { ..open, picks })
 }
 
@@ -158,12 +158,13 @@ fn draw_questions(
   draw: Draw,
   new_id: Str,
   kept: Map<Text, Pick?>,
+  now: Moment,
 ) -> Map<Text, Pick?> {
   claim is_drawn(db, reader.owner, draw, kept, result)
 
   var rng = cards.rng_for(new_id)  // Nobody can guess an id, so nobody can foresee the draw.
   var picks = Map<Text, Pick?>()
-  groups = progress.of(db, reader).groups
+  groups = progress.of(db, reader, now).groups
   prove facts.exam_groups(db).all_distinct(id => id)
   prove groups.all_distinct(it => it.id)
   for done, group in groups {

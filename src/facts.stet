@@ -3,6 +3,7 @@
 // both.
 import server/private_rows { Private }
 import ../share/choices { Letter }
+import ./confirming { ConfirmedScore }
 import ./mastery { Record, Source }
 import ./paper { MarkedPaper, Paper, Pick }
 import ./pool { AnswerKey }
@@ -164,6 +165,34 @@ pub proof fn true_score_covers_every_draw(db: State, student_id: Text, score: Sc
   claim if score.outlook is :certain {
     points(db, student_id, draw) * 100 >= draw.size * db.pass_mark
   }
+}
+
+// ## Confirming
+
+// The question is mastered, and its latest confirming answer is less than the days allowed old.
+pub spec fn has_confirmed(db: State, student_id: Text, question_id: Text, now: Moment) -> Bool {
+  has_mastered(db, student_id, question_id)
+    and record(db, student_id, question_id)?.confirmed_at is some(confirmed_at)
+    and now - confirmed_at < 24h * db.confirmation_days
+}
+
+pub spec fn has_confirmed_all(db: State, student_id: Text, group_id: Text, now: Moment) -> Bool {
+  every id: Text {
+    not is_in_group(db, id, group_id) or has_confirmed(db, student_id, id, now)
+  }
+}
+
+// It counts the groups on the exam in which every question is confirmed, and it's a pass if that
+// reaches the pass mark.
+pub spec fn is_true_confirmed_score(
+  db: State,
+  student_id: Text,
+  score: ConfirmedScore,
+  now: Moment,
+) -> Bool {
+  groups = exam_groups(db)
+  score.points == groups.count(id => has_confirmed_all(db, student_id, id, now))
+    and score.is_pass == passes(db, score.points, groups.size)
 }
 
 // ## Practice

@@ -1,6 +1,6 @@
 // Practice serves one question at a time, and marks each answer at once.
 import calls
-import server/backend { Tx, User }
+import server/backend { Now, Tx, User }
 import server/private_rows { Reader }
 import ../share/choices { Letter }
 import ../share/standing { Standing }
@@ -23,7 +23,7 @@ pub data Marking { right: Letter, explanation: Text, standing: Standing }
 
 // Serves the group that the student has chosen, or else the one that's nearest completion. Where
 // all is mastered it serves a review, so this is none only if there are no questions.
-export query next(user: User, db: State, chosen_group: Text?) -> Turn? {
+export query next(user: User, db: State, now: Now, chosen_group: Text?) -> Turn? {
   claim succeeds == (chosen_group is not some(id) or db.groups.row(id) is not none)
   claim if succeeds and result is none {
     if chosen_group is some(id) {
@@ -50,9 +50,9 @@ export query next(user: User, db: State, chosen_group: Text?) -> Turn? {
 
   reader = access.own_rows(user)
   candidates = if chosen_group is some(id) {
-    to_practice(progress.of_group(db, reader, id, groups.find(db, id)))
+    to_practice(progress.of_group(db, reader, id, groups.find(db, id), now))
   } else {
-    overall = progress.of(db, reader)
+    overall = progress.of(db, reader, now)
     if overall.nearest is some(group) {
       to_practice(group)
     } else {

@@ -1,6 +1,6 @@
 // Proves that some replies don't depend on what a student mustn't see, by making each call on two
 // states that differ only in that. Refusals are compared too. Nothing calls this code.
-import server/backend { Tx, User }
+import server/backend { Now, Tx, User }
 import server/private_rows { Reader }
 import ../share/choices { Letter }
 import ./access
@@ -21,23 +21,28 @@ spec fn agree<T>(pair: (T, T)) -> Bool { identical(pair.0, pair.1) }
 
 // ## Other students
 
-// The pool and this student's own rows are the same. Anyone else's may differ in any way.
+// The pool, the class's settings and this student's own rows are the same. Anyone else's may differ
+// in any way.
 spec fn differ_only_in_others(first: State, second: State, student_id: Text) -> Bool {
   identical((first.groups, first.questions), (second.groups, second.questions))
     and first.pass_mark == second.pass_mark
+    and first.confirmation_days == second.confirmation_days
     and identical(first.papers.row(student_id), second.papers.row(student_id))
     and every id: Text {
       identical(first.records.row((id, student_id)), second.records.row((id, student_id)))
     }
 }
 
-pub fn progress_hides_others(user: User, first: State, second: State) -> ProofOnly<Bool>
+pub fn progress_hides_others(user: User, first: State, second: State, now: Now) -> ProofOnly<Bool>
     fails nothing {
   proved require differ_only_in_others(first, second, user.id)
   claim result
 
-  compare_progress(first, second, access.own_rows(user))
-  reports = (outcome(() => progress.mine(user, first)), outcome(() => progress.mine(user, second)))
+  compare_progress(first, second, access.own_rows(user), now)
+  reports = (
+    outcome(() => progress.mine(user, first, now)),
+    outcome(() => progress.mine(user, second, now)),
+  )
   proof_only(agree(reports))
 }
 
@@ -45,15 +50,16 @@ pub fn practice_hides_others(
   user: User,
   first: State,
   second: State,
+  now: Now,
   chosen_group: Text?,
 ) -> ProofOnly<Bool> fails nothing {
   proved require differ_only_in_others(first, second, user.id)
   claim result
 
-  compare_progress(first, second, access.own_rows(user))
+  compare_progress(first, second, access.own_rows(user), now)
   turns = (
-    outcome(() => practice.next(user, first, chosen_group)),
-    outcome(() => practice.next(user, second, chosen_group)),
+    outcome(() => practice.next(user, first, now, chosen_group)),
+    outcome(() => practice.next(user, second, now, chosen_group)),
   )
   proof_only(agree(turns))
 }
@@ -69,7 +75,7 @@ pub fn exam_sheet_hides_others(user: User, first: State, second: State) -> Proof
 }
 
 // This is a step of those proofs. It makes the calls, since a proof only follows one that returns.
-fn compare_progress(first: State, second: State, reader: Reader) {
+fn compare_progress(first: State, second: State, reader: Reader, now: Moment) {
   proved require differ_only_in_others(first, second, reader.owner)
   claim every id: Text {
     identical(access.record(first, reader, id), access.record(second, reader, id))
@@ -77,14 +83,14 @@ fn compare_progress(first: State, second: State, reader: Reader) {
 
   claim every (id, group) in first.groups.entries() {
     identical(
-      progress.of_group(first, reader, id, group),
-      progress.of_group(second, reader, id, group),
+      progress.of_group(first, reader, id, group, now),
+      progress.of_group(second, reader, id, group, now),
     )
   }
 
-  claim identical(progress.of(first, reader), progress.of(second, reader))
+  claim identical(progress.of(first, reader, now), progress.of(second, reader, now))
 
-  _ = (progress.of(first, reader), progress.of(second, reader))
+  _ = (progress.of(first, reader, now), progress.of(second, reader, now))
 
   prove every id: Text { identical(first.questions_in(id), second.questions_in(id)) }
 }

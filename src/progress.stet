@@ -1,16 +1,23 @@
 // How far a student has got with the pool. It's worked out afresh from their records each time, so
 // no saved score can fall behind a change to the pool.
-import server/backend { User }
+import server/backend { Now, User }
 import server/private_rows { Reader }
 import ../share/standing { Standing }
 import ./access
+import ./confirming { ConfirmedScore }
 import ./facts
 import ./mastery
 import ./pool
 import ./scoring { Score }
 import ./state { State }
 
-pub data QuestionProgress { key id: Text, label: Text, standing: Standing, answered_at: Moment? }
+pub data QuestionProgress {
+  key id: Text,
+  label: Text,
+  standing: Standing,
+  answered_at: Moment?,
+  is_confirmed: Bool,
+}
 
 pub data GroupProgress {
   key id: Text,
@@ -21,30 +28,38 @@ pub data GroupProgress {
 }
 
 // `groups` has those that are on the exam, and `nearest` is the one that's nearest completion.
-pub data Progress { score: Score, groups: List<GroupProgress>, nearest: GroupProgress? }
-
-export query mine(user: User, db: State) -> Progress {
-  claim succeeds and result.is_true(db, user.id)
-
-  of(db, access.own_rows(user))
+pub data Progress {
+  score: Score,
+  confirmed: ConfirmedScore,
+  groups: List<GroupProgress>,
+  nearest: GroupProgress?,
 }
 
-pub fn of(db: State, reader: Reader) -> Progress {
-  claim result.is_true(db, reader.owner)
+export query mine(user: User, db: State, now: Now) -> Progress {
+  claim succeeds and result.is_true(db, user.id, now)
 
-  groups = groups_on_exam(db, reader)
+  of(db, access.own_rows(user), now)
+}
+
+pub fn of(db: State, reader: Reader, now: Moment) -> Progress {
+  claim result.is_true(db, reader.owner, now)
+
+  groups = groups_on_exam(db, reader, now)
   standings = groups.map(group => group.standings())
-  proof score_is_true(db, reader.owner, groups)
-  proof nearest_is_true(db, reader.owner, groups)
+  proof score_is_true(db, reader.owner, groups, now)
+  proof nearest_is_true(db, reader.owner, groups, now)
   nearest = scoring.nearest_completion(standings).map(position => copy groups[position])
-  Progress { score: scoring.score(standings, db.pass_mark), groups, nearest }
+  score = scoring.score(standings, db.pass_mark)
+  points = groups.count(group => group.unconfirmed_count() == 0)
+  confirmed = ConfirmedScore { points, is_pass: points >= score.needed }
+  Progress { score, confirmed, groups, nearest }
 }
 
-fn groups_on_exam(db: State, reader: Reader) -> List<GroupProgress> {
+fn groups_on_exam(db: State, reader: Reader, now: Moment) -> List<GroupProgress> {
   claim result.map(it => it.id) == facts.exam_groups(db)
-  claim every group in result { group.is_true(db, reader.owner) }
+  claim every group in result { group.is_true(db, reader.owner, now) }
 
-  var groups = db.groups.all().to_list().map(((id, group)) => of_group(db, reader, id, group))
+  var groups = db.groups.all().to_list().map(((id, group)) => of_group(db, reader, id, group, now))
   prove groups.map(it => it.id) == db.groups.entries().map(entry => entry.0)
   prove every group in groups {
     group.questions.is_empty() != facts.has_questions(db, group.id)
@@ -56,8 +71,14 @@ fn groups_on_exam(db: State, reader: Reader) -> List<GroupProgress> {
   groups
 }
 
-pub fn of_group(db: State, reader: Reader, id: Str, group: pool.Group) -> GroupProgress {
-  claim result.id == id and result.is_true(db, reader.owner)
+pub fn of_group(
+  db: State,
+  reader: Reader,
+  id: Str,
+  group: pool.Group,
+  now: Moment,
+) -> GroupProgress {
+  claim result.id == id and result.is_true(db, reader.owner, now)
 
   questions = db.questions_in(id).map(((question_id, question)) => {
     record = access.record(db, reader, question_id)
@@ -66,6 +87,7 @@ pub fn of_group(db: State, reader: Reader, id: Str, group: pool.Group) -> GroupP
       label: pool.label(group.code, question.number),
       standing: mastery.standing(record, question.revision),
       answered_at: record?.answered_at,
+      is_confirmed: confirming.is_confirmed(record, question.revision, db.confirmation_days, now),
     }
   })
 
@@ -75,21 +97,26 @@ pub fn of_group(db: State, reader: Reader, id: Str, group: pool.Group) -> GroupP
 
 pub fn GroupProgress.standings(self) -> List<Standing> { @questions.map(it => it.standing) }
 
+pub fn GroupProgress.unconfirmed_count(self) -> Int { @questions.count(it => not it.is_confirmed) }
+
 // ## What's proved of a report
 
-pub spec fn Progress.is_true(self, db: State, student_id: Text) -> Bool {
+pub spec fn Progress.is_true(self, db: State, student_id: Text, now: Moment) -> Bool {
   facts.is_true_score(db, student_id, @score)
+    and facts.is_true_confirmed_score(db, student_id, @confirmed, now)
+    and @confirmed.points <= @score.lowest
     and @groups.map(it => it.id) == facts.exam_groups(db)
-    and (every group in @groups { group.is_true(db, student_id) })
+    and (every group in @groups { group.is_true(db, student_id, now) })
     and if @nearest is some(group) {
-      group.is_true(db, student_id) and facts.is_nearest(db, student_id, group.id)
+      group.is_true(db, student_id, now) and facts.is_nearest(db, student_id, group.id)
     } else {
       facts.has_mastered_pool(db, student_id)
     }
 }
 
-// It lists each of the group's questions once, and shows as mastered just those that are.
-pub spec fn GroupProgress.is_true(self, db: State, student_id: Text) -> Bool {
+// It lists each of the group's questions once, and shows as mastered or confirmed just those that
+// are.
+pub spec fn GroupProgress.is_true(self, db: State, student_id: Text, now: Moment) -> Bool {
   @questions.all_distinct(it => it.id)
     and (every id: Text {
       if facts.is_in_group(db, id, @id) {
@@ -99,16 +126,17 @@ pub spec fn GroupProgress.is_true(self, db: State, student_id: Text) -> Bool {
     and (every it in @questions {
       facts.is_in_group(db, it.id, @id)
         and (it.standing is :mastered) == facts.has_mastered(db, student_id, it.id)
+        and it.is_confirmed == facts.has_confirmed(db, student_id, it.id, now)
     })
     and @questions_left == @questions.count(it => it.standing is not :mastered)
 }
 
 // Counting groups by their lists of standings comes to the same as counting them by the saved rows.
-proof fn score_is_true(db: State, student_id: Text, groups: [GroupProgress]) {
+proof fn score_is_true(db: State, student_id: Text, groups: [GroupProgress], now: Moment) {
   spec ids = facts.exam_groups(db)
 
   require groups.map(it => it.id) == ids
-  require every group in groups { group.is_true(db, student_id) }
+  require every group in groups { group.is_true(db, student_id, now) }
 
   spec standings = groups.map(group => group.standings())
   claim facts.is_true_score(db, student_id, scoring.score(standings, db.pass_mark))
@@ -129,11 +157,11 @@ proof fn score_is_true(db: State, student_id: Text, groups: [GroupProgress]) {
     == ids.count(id => facts.has_mastered_any(db, student_id, id))
 }
 
-proof fn nearest_is_true(db: State, student_id: Text, groups: [GroupProgress]) {
+proof fn nearest_is_true(db: State, student_id: Text, groups: [GroupProgress], now: Moment) {
   spec ids = facts.exam_groups(db)
 
   require groups.map(it => it.id) == ids
-  require every group in groups { group.is_true(db, student_id) }
+  require every group in groups { group.is_true(db, student_id, now) }
 
   spec standings = groups.map(group => group.standings())
   claim if scoring.nearest_completion(standings) is some(position) {
@@ -148,13 +176,13 @@ proof fn nearest_is_true(db: State, student_id: Text, groups: [GroupProgress]) {
       and (standings[i].count(it => it is not :mastered) == 0)
         == facts.has_mastered_all(db, student_id, ids[i])
   } by {
-    count_left_is_true(db, student_id, groups[i])
+    count_left_is_true(db, student_id, groups[i], now)
   }
 }
 
 // Two lists that have the same ids, once each, are the same size.
-proof fn count_left_is_true(db: State, student_id: Text, group: GroupProgress) {
-  require group.is_true(db, student_id)
+proof fn count_left_is_true(db: State, student_id: Text, group: GroupProgress, now: Moment) {
+  require group.is_true(db, student_id, now)
 
   spec saved = facts.left_to_master(db, student_id, group.id)
   claim group.questions_left == saved.size

@@ -1,10 +1,12 @@
+import calls { Edit }
 import test_tabs { BrowserTab, css }
-import server/scenarios { TestClient, becomes_true }
+import server/scenarios { TestClient, becomes_true, wait }
 import ./account { joined, signed_in }
 import ./main { play }
 import ./people { invited }
 import ./practice { answer_next, master }
-import ./questions { add_group, delete_question, reword, wording }
+import ./questions { add_group, add_two_groups, delete_question, reword, wording }
+import ./roster
 
 // Five groups are on the exam, so four make a pass. Returns their ids.
 pub fn add_pool(instructor: TestClient) -> List<Text> {
@@ -104,5 +106,54 @@ test "the keyboard can reach every tip" with scenarios, test_tabs {
     for tab in students.map(it => ann.open_tab(it)) + instructors.map(it => ida.open_tab(it)) {
       expect tab.count(css("[data-tip]:not({reachable})")) == 0
     }
+  })
+}
+
+// ## Confirming
+
+// The lowest score, the confirmed score, and whether that's a pass.
+pub fn confirmed_scores(student: TestClient) -> (Int, Int, Bool) {
+  progress = student.send(Server.progress.mine())
+  (progress.score.lowest, progress.confirmed.points, progress.confirmed.is_pass)
+}
+
+pub fn confirmed_labels(student: TestClient) -> List<Text> {
+  questions = student.send(Server.progress.mine()).groups.flat_map(it => copy it.questions)
+  questions.filter(it => it.is_confirmed).map(it => it.label)
+}
+
+test "a confirmation dates from its answer, even if mastery came later" with scenarios {
+  play(() => {
+    (ida, ann) = (signed_in("admin"), joined("ann"))
+    expect confirmed_scores(ann) == (0, 0, false)
+    _ = add_group(ida, "ORB", 1)
+    _ = answer_next(ann, false)
+    wait(12h)
+    _ = answer_next(ann, true)
+    expect confirmed_scores(ann) == (0, 0, false) and confirmed_labels(ann) == []
+    wait(1h)
+    _ = answer_next(ann, true)
+    expect confirmed_scores(ann) == (1, 1, true) and confirmed_labels(ann) == ["ORB01"]
+    wait(335h - 1m)
+    expect confirmed_labels(ann) == ["ORB01"]
+    wait(1m)
+    expect confirmed_scores(ann) == (1, 0, false) and confirmed_labels(ann) == []
+  })
+}
+
+test "the confirmed score counts whole groups, and follows the pass mark and the days"
+    with scenarios {
+  play(() => {
+    (ida, ann) = (signed_in("admin"), joined("ann"))
+    _ = [add_two_groups(ida), add_group(ida, "NEW", 0)]
+    master(ann, ["ORB01", "ORB02", "ANT01", "ANT02"])
+    wait(12h)
+    expect [0, 1, 2].map(_ => answer_next(ann, true)) == ["ORB01", "ORB02", "ANT01"]
+    expect confirmed_scores(ann) == (2, 1, false)
+    _ = ida.send(Server.roster.set_pass_mark(Edit.of(74, 50)))
+    wait(72h)
+    expect confirmed_scores(ann) == (2, 1, true)
+    _ = ida.send(Server.roster.set_confirmation_days(Edit.of(14, 3)))
+    expect confirmed_scores(ann) == (2, 0, false)
   })
 }

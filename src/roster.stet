@@ -1,10 +1,11 @@
 // What instructors see of the class.
 import calls { Edit }
-import server/backend { Staff }
+import server/backend { Now, Staff }
 import server/members { Member }
 import server/saved_state
 import ./access
 import ./account
+import ./confirming { ConfirmedScore, Days }
 import ./facts
 import ./progress { Progress }
 import ./results { Summary }
@@ -16,6 +17,7 @@ pub data Student {
   key id: Text,
   name: Text,
   score: Score,
+  confirmed: ConfirmedScore,
   mastered_count: Int,
   last_answer: Moment?,
 }
@@ -39,6 +41,7 @@ pub data Roster {
   question_count: Int,
   pass_mark: Percent,
   needed: Int,
+  confirmation_days: Days,
 }
 
 pub data StudentPage { name: Text, progress: Progress, exams: List<Summary> }
@@ -46,31 +49,31 @@ pub data StudentPage { name: Text, progress: Progress, exams: List<Summary> }
 const most_missed_limit = 5
 
 // This needs the list of accounts too, so it reads the store itself in place of taking `db`.
-export query everyone(staff: Staff) -> Roster {
+export query everyone(staff: Staff, now: Now) -> Roster {
   claim if succeeds {
     any saved_state.Database<State>.state(_) returned db {
-      every it in result.students { facts.is_true_score(db, it.id, it.score) }
+      every it in result.students { it.is_true(db, now) }
     }
   }
 
-  roster_of(staff, database.state(), database.members().list().items)
+  roster_of(staff, database.state(), database.members().list().items, now)
 }
 
-fn roster_of(staff: Staff, db: State, accounts: [Member]) -> Roster {
-  claim every it in result.students { facts.is_true_score(db, it.id, it.score) }
+fn roster_of(staff: Staff, db: State, accounts: [Member], now: Moment) -> Roster {
+  claim every it in result.students { it.is_true(db, now) }
   claim result.students.map(it => it.id) == accounts.filter(is_in_class).map(it => it.id)
   claim facts.is_pass_mark(db, result.needed, facts.exam_groups(db).size)
 
   var students = List<Student>(), reports = List<Progress>()
   for member in accounts {
     if not is_in_class(member) { continue }
-    report = progress.of(db, access.student_rows(staff, member.id))
+    report = progress.of(db, access.student_rows(staff, member.id), now)
     students.push(summary(db, member.id, report))
     reports.push(report)
   }
 
   // Everyone's progress lists the same groups and questions, so the instructor's gives the outline.
-  outline = progress.of(db, access.student_rows(staff, staff.id))
+  outline = progress.of(db, access.student_rows(staff, staff.id), now)
   Roster {
     students,
     groups: group_tallies(outline, reports),
@@ -78,7 +81,14 @@ fn roster_of(staff: Staff, db: State, accounts: [Member]) -> Roster {
     question_count: db.questions.size(),
     pass_mark: db.pass_mark,
     needed: outline.score.needed,
+    confirmation_days: db.confirmation_days,
   }
+}
+
+spec fn Student.is_true(self, db: State, now: Moment) -> Bool {
+  facts.is_true_score(db, @id, @score)
+    and facts.is_true_confirmed_score(db, @id, @confirmed, now)
+    and @confirmed.points <= @score.lowest
 }
 
 fn is_in_class(member: Member) -> Bool {
@@ -91,6 +101,7 @@ fn summary(db: State, id: Str, report: Progress) -> Student {
     id,
     name: account.name_of(db, id),
     score: report.score,
+    confirmed: report.confirmed,
     mastered_count: questions.count(it => it.standing is :mastered),
     last_answer: questions.filter_map(it => it.answered_at).max(),
   }
@@ -128,16 +139,21 @@ fn most_missed(db: State, outline: Progress, reports: [Progress]) -> List<Missed
   missed
 }
 
-export query student(staff: Staff, db: State, id: Text) -> StudentPage {
+export query student(staff: Staff, db: State, now: Now, id: Text) -> StudentPage {
   claim succeeds == (db.names.row(id) is not none)
-  claim if succeeds { result.progress.is_true(db, id) }
+  claim if succeeds { result.progress.is_true(db, id, now) }
 
   name = db.names.get(id) else fail calls.not_found("There's no such student.")
   reader = access.student_rows(staff, id)
-  StudentPage { name, progress: progress.of(db, reader), exams: results.summaries(db, reader) }
+  StudentPage { name, progress: progress.of(db, reader, now), exams: results.summaries(db, reader) }
 }
 
 export mutation set_pass_mark(_: Staff, edit db: State, typed: Edit<Percent>) -> Percent {
   db.pass_mark = typed.over(db.pass_mark)
   db.pass_mark
+}
+
+export mutation set_confirmation_days(_: Staff, edit db: State, typed: Edit<Days>) -> Days {
+  db.confirmation_days = typed.over(db.confirmation_days)
+  db.confirmation_days
 }

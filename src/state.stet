@@ -4,6 +4,7 @@ import server/members
 import server/private_rows { Private }
 import server/saved_state
 import server/store
+import ./confirming { Days }
 import ./facts
 import ./mastery { Record }
 import ./paper { MarkedPaper, Paper }
@@ -22,6 +23,7 @@ pub type State {
   pub groups: store.Table<Text, Group, store.InMemory, GroupIndexes> = store.Table(),
   pub questions: store.Table<Text, Question, store.InMemory, QuestionIndexes> = store.Table(),
   pub pass_mark: Percent = 74,
+  pub confirmation_days: Days = 14,
 
   // By question id and student id. Each belongs to its student, and only `put_record` saves one.
   pub readonly records: store.Table<(Text, Text), Private<Record>> = store.Table(),
@@ -53,7 +55,8 @@ pub State is saved_state.Stored {
   // This runs after every change, and nothing is saved if a rule is broken. `stet prove` shows that
   // no mutation can break one that has a `proved require`.
   fn rules(before: State, after: State, edit tx: saved_state.Tx) {
-    State { names, groups, questions, pass_mark, records, papers, results } = after
+    State { names, groups, questions, pass_mark, confirmation_days, records, papers, results } =
+      after
     is_instructor = tx.role >= Role.instructor.rank()
 
     only_own_name = names.all_changes(before.names, (member_id, _, _) => member_id == tx.user_id)
@@ -64,6 +67,12 @@ pub State is saved_state.Stored {
       and pass_mark == before.pass_mark
     kept_pool = tx.keeps_rule("only an instructor changes the pool", is_instructor or is_same_pool)
     proved require kept_pool
+
+    kept_days = tx.keeps_rule(
+      "only an instructor changes how long a confirmation lasts",
+      is_instructor or confirmation_days == before.confirmation_days,
+    )
+    proved require kept_days
 
     is_revised = questions.all_changes(before.questions, (_, old_question, new_question) => {
       previous = old_question else return true

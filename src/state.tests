@@ -53,6 +53,12 @@ test "only an instructor changes the pool" {
   expect broken_rule("ann", db => { db.pass_mark = 1 }) == rule
 }
 
+test "only an instructor changes how long a confirmation lasts" {
+  expect broken_rule("ida", db => { db.confirmation_days = 90 }) is none
+  expect broken_rule("ann", db => { db.confirmation_days = 90 })
+    == "only an instructor changes how long a confirmation lasts"
+}
+
 test "every change to a question makes a new revision" {
   expect broken_rule("ida", db => db.questions.put("leo", question("Why?", revision: 3))) is none
   expect broken_rule("ida", db => db.questions.put("leo", question("Why?", revision: each(1, 2))))

@@ -19,7 +19,7 @@ pub table outlook_label(outlook: Outlook) -> Str {
 
 pub view StudentTable(students: List<Student>, question_count: Int) {
   live rows = students.map(student => {
-    Student { id, name, score, mastered_count, last_answer } = student
+    Student { id, name, score, confirmed: _, mastered_count, last_answer } = student
     Row { id, name, score, mastered_count, last_answer }
   })
 
