@@ -195,6 +195,24 @@ pub spec fn is_true_confirmed_score(
     and score.is_pass == passes(db, score.points, groups.size)
 }
 
+// The question is mastered, its last answer is at least 12 hours old, and it's either unconfirmed
+// or has two days or less of its confirmation left.
+pub spec fn is_due(db: State, student_id: Text, question_id: Text, now: Moment) -> Bool {
+  is_running_out = record(db, student_id, question_id)?.confirmed_at is some(confirmed_at)
+    and 24h * db.confirmation_days - (now - confirmed_at) <= 48h
+  has_mastered(db, student_id, question_id)
+    and has_rested(db, student_id, question_id, now)
+    and (not has_confirmed(db, student_id, question_id, now) or is_running_out)
+}
+
+pub spec fn has_any_due(db: State, student_id: Text, now: Moment) -> Bool {
+  any group_id in exam_groups(db) {
+    any id: Text {
+      is_in_group(db, id, group_id) and is_due(db, student_id, id, now)
+    }
+  }
+}
+
 // ## Practice
 
 // The ids of the group's questions that the student has yet to master.

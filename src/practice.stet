@@ -6,6 +6,7 @@ import ../share/choices { Letter }
 import ../share/standing { Standing }
 import ./access
 import ./cards { Card }
+import ./confirming
 import ./facts
 import ./groups
 import ./mastery
@@ -18,8 +19,8 @@ pub data Ticket { question_id: Text, revision: Int, answer_count: Int }
 
 pub data Turn { ticket: Ticket, card: Card, standing: Standing, group_id: Text }
 
-// `standing` is where the answer has left the student.
-pub data Marking { right: Letter, explanation: Text, standing: Standing }
+// `standing` and `is_confirmed` are where the answer has left the student.
+pub data Marking { right: Letter, explanation: Text, standing: Standing, is_confirmed: Bool }
 
 // Serves the group that the student has chosen, or else the one that's nearest completion. Where
 // all is mastered it serves a review, so this is none only if there are no questions.
@@ -33,20 +34,8 @@ export query next(user: User, db: State, now: Now, chosen_group: Text?) -> Turn?
     }
   }
 
-  claim if succeeds and result is some(served) { is_due(db, user.id, chosen_group, served) }
-  claim if succeeds and result is some(served) {
-    (served.standing is :mastered) == facts.has_mastered(db, user.id, served.card.question_id)
-  }
-
-  // The ticket names the wording that's shown, and `answer` accepts it until something changes.
-  claim if succeeds and result is some(served) {
-    Card { question_id, revision, .. } = served.card
-    answer_count = facts.answer_count(db, user.id, question_id)
-    served.card.is_true(db)
-      and served.ticket.question_id == question_id
-      and served.ticket.revision == revision
-      and served.ticket.answer_count == answer_count
-  }
+  claim if succeeds and result is some(served) { is_next(db, user.id, chosen_group, served) }
+  claim if succeeds and result is some(served) { served.is_true(db, user.id) }
 
   reader = access.own_rows(user)
   candidates = if chosen_group is some(id) {
@@ -65,8 +54,18 @@ export query next(user: User, db: State, now: Now, chosen_group: Text?) -> Turn?
   turn(db, reader, oldest)
 }
 
+// The ticket names the wording that's shown, and `answer` accepts it until something changes.
+pub spec fn Turn.is_true(self, db: State, student_id: Text) -> Bool {
+  Card { question_id, revision, .. } = @card
+  (@standing is :mastered) == facts.has_mastered(db, student_id, question_id)
+    and @card.is_true(db)
+    and @ticket.question_id == question_id
+    and @ticket.revision == revision
+    and @ticket.answer_count == facts.answer_count(db, student_id, question_id)
+}
+
 // The question is from the right group, and is unmastered unless all of that group is mastered.
-spec fn is_due(db: State, student_id: Text, chosen_group: Text?, served: Turn) -> Bool {
+spec fn is_next(db: State, student_id: Text, chosen_group: Text?, served: Turn) -> Bool {
   (question_id, group_id) = (served.card.question_id, served.group_id)
   is_right_group = if chosen_group is some(id) {
     group_id == id
@@ -84,7 +83,7 @@ fn to_practice(group: GroupProgress) -> List<QuestionProgress> {
   group.questions.filter(it => it.standing is not :mastered or group.questions_left == 0)
 }
 
-fn turn(db: State, reader: Reader, served: QuestionProgress) -> Turn {
+pub fn turn(db: State, reader: Reader, served: QuestionProgress) -> Turn {
   question = db.questions.get(served.id) else panic("it has just been listed")
   count = answer_count(db, reader, served.id, question.revision)
   Turn {
@@ -113,6 +112,7 @@ export mutation answer(
       and db.records.differs_only_at((old db).records, (id, user.id))
       and facts.is_right(db, id, result.right)
       and (result.standing is :mastered) == facts.has_mastered(db, user.id, id)
+      and result.is_confirmed == facts.has_confirmed(db, user.id, id, tx.now)
   }
 
   // A wrong answer never leaves a question mastered, and a first answer never masters it.
@@ -130,8 +130,13 @@ export mutation answer(
   }
 
   answer_key = cards.mark(edit db, tx, reader, question_id, revision, letter, :practice)
-  standing = mastery.standing(access.record(db, reader, question_id), revision)
-  Marking { right: answer_key.right, explanation: answer_key.explanation, standing }
+  record = access.record(db, reader, question_id)
+  Marking {
+    right: answer_key.right,
+    explanation: answer_key.explanation,
+    standing: mastery.standing(record, revision),
+    is_confirmed: confirming.is_confirmed(record, revision, db.confirmation_days, tx.now),
+  }
 }
 
 fn answer_count(db: State, reader: Reader, question_id: Str, revision: Int) -> Int {

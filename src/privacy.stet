@@ -9,6 +9,7 @@ import ./facts
 import ./pool { Question }
 import ./practice { Ticket }
 import ./progress
+import ./recheck
 import ./state { State }
 
 type Outcome<T, E> = replied(T) | refused(E)
@@ -62,6 +63,17 @@ pub fn practice_hides_others(
     outcome(() => practice.next(user, second, now, chosen_group)),
   )
   proof_only(agree(turns))
+}
+
+pub fn recheck_hides_others(user: User, first: State, second: State, now: Now) -> ProofOnly<Bool>
+    fails nothing {
+  proved require differ_only_in_others(first, second, user.id)
+  claim result
+
+  compare_progress(first, second, access.own_rows(user), now)
+  offers =
+    (outcome(() => recheck.next(user, first, now)), outcome(() => recheck.next(user, second, now)))
+  proof_only(agree(offers))
 }
 
 pub fn exam_sheet_hides_others(user: User, first: State, second: State) -> ProofOnly<Bool>

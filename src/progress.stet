@@ -17,6 +17,7 @@ pub data QuestionProgress {
   standing: Standing,
   answered_at: Moment?,
   is_confirmed: Bool,
+  due_at: Moment?,  // when it's due for a recheck, if it's mastered
 }
 
 pub data GroupProgress {
@@ -31,6 +32,7 @@ pub data GroupProgress {
 pub data Progress {
   score: Score,
   confirmed: ConfirmedScore,
+  due_count: Int,
   groups: List<GroupProgress>,
   nearest: GroupProgress?,
 }
@@ -52,7 +54,8 @@ pub fn of(db: State, reader: Reader, now: Moment) -> Progress {
   score = scoring.score(standings, db.pass_mark)
   points = groups.count(group => group.unconfirmed_count() == 0)
   confirmed = ConfirmedScore { points, is_pass: points >= score.needed }
-  Progress { score, confirmed, groups, nearest }
+  due_count = groups.sum(group => group.questions.count(it => it.is_due(now)))
+  Progress { score, confirmed, due_count, groups, nearest }
 }
 
 fn groups_on_exam(db: State, reader: Reader, now: Moment) -> List<GroupProgress> {
@@ -88,6 +91,7 @@ pub fn of_group(
       standing: mastery.standing(record, question.revision),
       answered_at: record?.answered_at,
       is_confirmed: confirming.is_confirmed(record, question.revision, db.confirmation_days, now),
+      due_at: confirming.due_at(record, question.revision, db.confirmation_days),
     }
   })
 
@@ -98,6 +102,8 @@ pub fn of_group(
 pub fn GroupProgress.standings(self) -> List<Standing> { @questions.map(it => it.standing) }
 
 pub fn GroupProgress.unconfirmed_count(self) -> Int { @questions.count(it => not it.is_confirmed) }
+
+pub fn QuestionProgress.is_due(self, now: Moment) -> Bool { @due_at is some(at) and at <= now }
 
 // ## What's proved of a report
 
@@ -114,8 +120,8 @@ pub spec fn Progress.is_true(self, db: State, student_id: Text, now: Moment) -> 
     }
 }
 
-// It lists each of the group's questions once, and shows as mastered or confirmed just those that
-// are.
+// It lists each of the group's questions once, and shows as mastered, confirmed or due just those
+// that are.
 pub spec fn GroupProgress.is_true(self, db: State, student_id: Text, now: Moment) -> Bool {
   @questions.all_distinct(it => it.id)
     and (every id: Text {
@@ -127,6 +133,8 @@ pub spec fn GroupProgress.is_true(self, db: State, student_id: Text, now: Moment
       facts.is_in_group(db, it.id, @id)
         and (it.standing is :mastered) == facts.has_mastered(db, student_id, it.id)
         and it.is_confirmed == facts.has_confirmed(db, student_id, it.id, now)
+        and (it.due_at is not none) == (it.standing is :mastered)
+        and every at: Now { it.is_due(at) == facts.is_due(db, student_id, it.id, at) }
     })
     and @questions_left == @questions.count(it => it.standing is not :mastered)
 }

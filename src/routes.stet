@@ -10,6 +10,7 @@ import ./people
 import ./practice
 import ./progress
 import ./questions
+import ./recheck
 import ./reset
 import ./results
 import ./roster
@@ -32,6 +33,7 @@ pub fn add(edit router: backend.Router) {
   practice.add_routes(edit router)
   progress.add_routes(edit router)
   questions.add_routes(edit router)
+  recheck.add_routes(edit router)
   reset.add_routes(edit router)
   results.add_routes(edit router)
   roster.add_routes(edit router)

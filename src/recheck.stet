@@ -1,0 +1,39 @@
+// A recheck serves the questions that are due, one at a time. Their answers are ordinary ones, so
+// they go to `practice.answer`.
+import server/backend { Now, User }
+import ./access
+import ./facts
+import ./practice { Turn }
+import ./progress { GroupProgress, QuestionProgress }
+import ./state { State }
+
+pub type Offer = due(Turn) | next_due(at: Moment) | nothing_mastered
+
+export query next(user: User, db: State, now: Now) -> Offer {
+  claim succeeds
+  claim if succeeds and result is :due(served) {
+    facts.is_due(db, user.id, served.card.question_id, now) and served.is_true(db, user.id)
+  }
+
+  // Left alone, some question is due from just that moment on.
+  claim if succeeds and result is :next_due(at) {
+    at > now and every later: Now { facts.has_any_due(db, user.id, later) == (later >= at) }
+  }
+
+  claim if succeeds and result is :nothing_mastered {
+    every group_id in facts.exam_groups(db) { not facts.has_mastered_any(db, user.id, group_id) }
+  }
+
+  reader = access.own_rows(user)
+  groups = progress.of(db, reader, now).groups
+  if first_due(groups, now) is some(question) { return :due(practice.turn(db, reader, question)) }
+  soonest = groups.flat_map(group => group.questions.filter_map(it => it.due_at)).min()
+  :next_due(soonest else return :nothing_mastered)
+}
+
+// `min_by` gives a tie to the first, which is the group entered first, or the lower number.
+fn first_due(groups: [GroupProgress], now: Moment) -> QuestionProgress? {
+  waiting = groups.filter(group => group.questions.any(it => it.is_due(now)))
+  group = try waiting.min_by(it => (it.questions_left > 0, it.unconfirmed_count()))
+  group.questions.filter(it => it.is_due(now)).min_by(it => it.answered_at else Moment.epoch())
+}

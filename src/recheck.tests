@@ -1,0 +1,214 @@
+import calls { Edit }
+import tasks
+import server/scenarios { TestClient, anonymous, wait }
+import ./account { joined, signed_in }
+import ./exams { choose, handed_in, started }
+import ./main { play }
+import ./mastery { hour }
+import ./practice { answer_next, master, next_turn }
+import ./progress { confirmed_labels, confirmed_scores }
+import ./questions { add_group, add_two_groups }
+import ./roster
+import ./groups
+
+const all_four: [Str] = ["ORB01", "ORB02", "ANT01", "ANT02"]
+
+// Ann masters ORB01, ORB02, ANT01 and ANT02, in that order. Returns the instructor and her.
+fn after_mastering() -> (TestClient, TestClient) {
+  (ida, ann) = (signed_in("admin"), joined("ann"))
+  _ = add_two_groups(ida)
+  master(ann, all_four)
+  (ida, ann)
+}
+
+// She then confirms them all, at hour 12.
+fn after_confirming() -> (TestClient, TestClient) {
+  (ida, ann) = after_mastering()
+  wait(12h)
+  for label in all_four { expect recheck_next(ann, true) == label }
+  (ida, ann)
+}
+
+fn due_turn(student: TestClient) -> Turn {
+  :due(turn) = student.send(Server.recheck.next()) else panic("nothing is due")
+  turn
+}
+
+// Answers whatever the recheck serves, and returns its label.
+pub fn recheck_next(student: TestClient, is_right: Bool) -> Text {
+  served = due_turn(student)
+  marking = student.send(Server.practice.answer(served.ticket, if is_right { :c } else { :a }))
+  expect marking.is_confirmed == is_right
+  served.card.label
+}
+
+fn due_count(student: TestClient) -> Int { student.send(Server.progress.mine()).due_count }
+
+// Calls take a few milliseconds, which this rounds away.
+pub fn time_until(moment: Moment) -> Duration { (moment - Clock.now()).round_up(1m) }
+
+fn next_due_in(student: TestClient) -> Duration? {
+  :next_due(at) = student.send(Server.recheck.next()) else return none
+  time_until(at)
+}
+
+test "mastered questions fall due after 12 hours, and right answers make a confirmed pass"
+    with scenarios {
+  play(() => {
+    (ida, ann) = after_mastering()
+    expect confirmed_scores(ann) == (2, 0, false) and next_due_in(ann) == 12h
+    wait(12h - 1m)
+    expect due_count(ann) == 0 and next_due_in(ann) == 1m
+    wait(1m)
+    for done, (label, points) in [("ORB01", 0), ("ORB02", 1), ("ANT01", 1), ("ANT02", 2)] {
+      expect due_count(ann) == 4 - done and recheck_next(ann, true) == label
+      expect confirmed_scores(ann) == (2, points, points == 2)
+    }
+
+    expect ida.send(Server.roster.everyone()).students.map(it => it.confirmed.is_pass) == [true]
+  })
+}
+
+test "a confirmation falls due two days before it runs out, and more days bring it back"
+    with scenarios {
+  play(() => {
+    (ida, ann) = after_confirming()
+    wait(288h - 1m)
+    expect due_count(ann) == 0 and next_due_in(ann) == 1m
+    wait(1m)
+    expect due_count(ann) == 4 and confirmed_scores(ann) == (2, 2, true)
+    wait(48h)
+    expect due_count(ann) == 4 and confirmed_scores(ann) == (2, 0, false)
+    wait(2h)
+    expect ida.send(Server.roster.set_confirmation_days(Edit.of(14, 15))) == 15
+    expect confirmed_scores(ann) == (2, 2, true)
+  })
+}
+
+test "only an instructor sets the days, and only to a whole number from 3 to 90" with scenarios {
+  play(() => {
+    (ida, ann) = (signed_in("admin"), joined("ann"))
+    setting = Server.roster.set_confirmation_days(Edit.of(14, 15))
+    expect ann.send(setting) fails e and e.kind is :forbidden
+    expect anonymous().send(setting) fails e and e.kind is :signed_out
+    for days in ["2", "91", "0", "-14", "14.5", "null", `"many"`] {
+      expect post_days(ida, 14, days) == 400
+    }
+
+    expect ida.send(Server.roster.everyone()).confirmation_days == 14
+    expect post_days(ida, 14, "3") == 200 and post_days(ida, 3, "90") == 200
+    expect ida.send(Server.roster.everyone()).confirmation_days == 90
+  })
+}
+
+// The page's own call can't hold a value that's out of range. Returns the reply's status.
+fn post_days(instructor: TestClient, was: Int, typed: Str) -> Int {
+  body = "\{\"typed\": \{\"was\": {was}, \"now\": {typed}}}"
+  instructor.post("/_calls/roster/set_confirmation_days", body).status()
+}
+
+test "a wrong recheck answer takes mastery away, and sends its group to the back" with scenarios {
+  play(() => {
+    (_, ann) = after_mastering()
+    wait(12h)
+    expect recheck_next(ann, false) == "ORB01" and confirmed_scores(ann) == (1, 0, false)
+    expect [0, 1, 2].map(_ => recheck_next(ann, true)) == ["ANT01", "ANT02", "ORB02"]
+    expect [0, 1].map(_ => answer_next(ann, true)) == ["ORB01", "ORB01"]
+    expect confirmed_scores(ann) == (2, 1, false) and next_due_in(ann) == 12h
+    wait(12h)
+    expect due_count(ann) == 1 and due_turn(ann).card.label == "ORB01"
+  })
+}
+
+test "practicing a question too soon puts off its recheck" with scenarios {
+  play(() => {
+    (ida, ann) = after_mastering()
+    wait(11h)
+    expect answer_next(ann, true, ida.send(Server.groups.list())[0].id) == "ORB01"
+    wait(1h)
+    expect due_count(ann) == 3
+    expect [0, 1, 2].map(_ => recheck_next(ann, true)) == ["ORB02", "ANT01", "ANT02"]
+    expect next_due_in(ann) == 11h
+  })
+}
+
+test "a right pick on a mock exam confirms nothing, but counts from the hand-in" with scenarios {
+  play(() => {
+    (_, ann) = after_mastering()
+    exam = started(ann)
+    choose(ann, exam, 0, :c)
+    wait(12h)
+    _ = handed_in(ann, exam)
+    expect confirmed_labels(ann) == [] and due_count(ann) == 3
+    expect [0, 1, 2].map(_ => recheck_next(ann, true))
+      == all_four.filter(it => it != exam.questions[0].card.label).map(it => Text(it))
+    expect next_due_in(ann) == 12h
+  })
+}
+
+test "a wrong pick takes a confirmation away, and a right pick or a blank doesn't" with scenarios {
+  play(() => {
+    (_, ann) = after_confirming()
+    (exam, is_right) = (started(ann), each(true, false))
+    choose(ann, exam, 0, if is_right { :c } else { :a })
+    _ = handed_in(ann, exam)
+    expect confirmed_scores(ann) == if is_right { (2, 2, true) } else { (1, 1, false) }
+  })
+}
+
+test "nothing is due, or will be, until something is mastered" with scenarios {
+  play(() => {
+    (ida, ann) = (signed_in("admin"), joined("ann"))
+    expect ann.send(Server.recheck.next()) is :nothing_mastered
+    _ = add_group(ida, "ORB", 1)
+    _ = answer_next(ann, true)
+    wait(12h)
+    expect ann.send(Server.recheck.next()) is :nothing_mastered and due_count(ann) == 0
+  })
+}
+
+test "a question that's open in a recheck and in practice is only answered once" with scenarios {
+  play(() => {
+    (_, ann) = after_mastering()
+    wait(12h)
+    answers = [
+      Server.practice.answer(due_turn(ann).ticket, :c),
+      Server.practice.answer(next_turn(ann).ticket, :a),
+    ]
+    accepted =
+      simulate(only: [], () => tasks.map_index(2, i => ann.post_call(answers[i]).status() == 200))
+    expect accepted[0] != accepted[1]
+    expect confirmed_labels(ann).size == Int(accepted[0])
+    expect confirmed_scores(ann).0 == if accepted[0] { 2 } else { 1 }
+  })
+}
+
+// ## The order
+
+// Its questions are mastered, and are due 12 hours after the hour that's given for each.
+fn group_of(
+  code: Str,
+  answered: [Int],
+  confirmed_count: Int = 0,
+  questions_left: Int = 0,
+) -> GroupProgress {
+  questions = List.filled_by(answered.size, i => QuestionProgress {
+    id: "{code}{i + 1}",
+    label: "",
+    standing: :mastered,
+    answered_at: hour(answered[i]),
+    is_confirmed: i < confirmed_count,
+    due_at: hour(answered[i] + 12),
+  })
+
+  GroupProgress { id: code, code, title: "", questions, questions_left }
+}
+
+fn first_id(groups: [GroupProgress]) -> Text? { first_due(groups, hour(20))?.id }
+
+expect first_id([]) is none and first_id([group_of("A", [9, 20])]) is none
+expect first_id([group_of("A", [9, 5, 3, 3])]) == "A3"
+expect first_id([group_of("A", [9]), group_of("B", [8, 8])]) == "B1"
+expect first_id([group_of("A", [5, 5]), group_of("B", [1, 1])]) == "A1"
+expect first_id([group_of("A", [1, 1]), group_of("B", [5, 5, 5], confirmed_count: 2)]) == "B1"
+expect first_id([group_of("A", [1], questions_left: 1), group_of("B", [5, 5, 5])]) == "B1"
