@@ -178,7 +178,7 @@ fn orders_served(student: TestClient) -> Set<Text> {
 
 // ## Through the page
 
-fn check_answer(tab: BrowserTab, choice: Str) {
+pub fn check_answer(tab: BrowserTab, choice: Str) {
   wait(1s)
   tab.click(choice)
   tab.click("Check answer")

@@ -17,6 +17,11 @@ pub fn add_pool(instructor: TestClient) -> List<Text> {
 // The unluckiest draw, the luckiest, and the pass mark.
 pub fn figures(tab: BrowserTab) -> List<Text> { tab.texts(css(".figures dd")) }
 
+// Whether it's a confirmed pass, the confirmed score, and how many questions are due.
+pub fn confirmation(tab: BrowserTab) -> List<Text> {
+  tab.texts(css(".confirmation h2, .confirmation dd"))
+}
+
 fn segments(tab: BrowserTab) -> List<Int> {
   ["sure", "lucky", "open"].map(kind => tab.count(css(".segment.{kind}")))
 }

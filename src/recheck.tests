@@ -1,13 +1,14 @@
 import calls { Edit }
 import tasks
-import server/scenarios { TestClient, anonymous, wait }
+import test_tabs { css }
+import server/scenarios { TestClient, anonymous, becomes_true, wait }
 import ./account { joined, signed_in }
 import ./exams { choose, handed_in, started }
 import ./main { play }
 import ./mastery { hour }
-import ./practice { answer_next, master, next_turn }
-import ./progress { confirmed_labels, confirmed_scores }
-import ./questions { add_group, add_two_groups }
+import ./practice { answer_next, check_answer, master, next_turn }
+import ./progress { confirmation, confirmed_labels, confirmed_scores }
+import ./questions { add_group, add_two_groups, delete_question, reword, wording }
 import ./roster
 import ./groups
 
@@ -212,3 +213,143 @@ expect first_id([group_of("A", [9]), group_of("B", [8, 8])]) == "B1"
 expect first_id([group_of("A", [5, 5]), group_of("B", [1, 1])]) == "A1"
 expect first_id([group_of("A", [1, 1]), group_of("B", [5, 5, 5], confirmed_count: 2)]) == "B1"
 expect first_id([group_of("A", [1], questions_left: 1), group_of("B", [5, 5, 5])]) == "B1"
+
+// ## Through the page
+
+test "an open recheck says when the next question is due, and then serves it"
+    with scenarios, test_tabs {
+  play(() => {
+    (ida, ann) = (signed_in("admin"), joined("ann"))
+    _ = add_two_groups(ida)
+    tab = ann.open_tab("/")
+    tab.click("Recheck")
+    expect tab.is_visible("Nothing is mastered yet")
+    master(ann, all_four)
+    expect becomes_true(5s, () => tab.is_visible("Nothing is due"))
+    expect tab.texts(css(".next-due")) == ["The next question will be due on Mar 1, 2027, 9:00 PM."]
+    tab.close()
+
+    wait(12h - 1m)
+    later = ann.open_tab("/recheck")
+    expect later.is_visible("Nothing is due")
+    expect confirmation(later) == ["No confirmed pass", "0 of 2", "0 questions"]
+    wait(2m)
+    for (label, shown) in [
+      ("ORB01", ["No confirmed pass", "0 of 2", "3 questions"]),
+      ("ORB02", ["No confirmed pass", "1 of 2", "2 questions"]),
+      ("ANT01", ["No confirmed pass", "1 of 2", "1 question"]),
+      ("ANT02", ["Confirmed pass", "2 of 2", "0 questions"]),
+    ] {
+      expect later.texts(css("h1")) == [label] and not later.is_visible("Because of physics.")
+      check_answer(later, "Right")
+      expect later.is_visible("Right. That's confirmed.")
+        and later.is_visible("Because of physics.")
+      expect confirmation(later) == shown.map(it => Text(it))
+      wait(1s)
+      later.click("Next question")
+    }
+
+    expect later.has_text(css(".next-due"), "on Mar 13, 2027, 9:01 PM.")
+  })
+}
+
+test "a recheck can be answered by key, and says when a question is lost"
+    with scenarios, test_tabs {
+  play(() => {
+    (_, ann) = after_mastering()
+    wait(12h)
+    tab = ann.open_tab("/recheck")
+    position = tab.texts(css(".words")).find("Way off") else panic("it isn't offered")
+    for key in [["a", "b", "c", "d"][position], "enter"] {
+      wait(1s)
+      tab.press(key)
+    }
+
+    expect tab.is_visible("Not this time, so it isn't confirmed, and it's no longer mastered.")
+    expect tab.texts(css(".choice.right .words")) == ["Right"]
+    wait(1s)
+    tab.press("enter")
+    expect tab.texts(css("h1")) == ["ANT01"] and confirmed_scores(ann) == (1, 0, false)
+  })
+}
+
+test "a recheck keeps a changed question as it was served, and refuses her answer"
+    with scenarios, test_tabs {
+  play(() => {
+    (ida, ann) = after_confirming()
+    wait(288h)
+    tab = ann.open_tab("/recheck")
+    reword(ida, "ORB01", wording("Reworded?"))
+    wait(5s)
+    expect tab.texts(css("legend")) == ["ORB 1?"]
+    expect confirmation(tab) == ["No confirmed pass", "1 of 2", "3 questions"]
+
+    check_answer(tab, "Right")
+    expect tab.has_text(css("body"), "An instructor has changed that question")
+    expect tab.texts(css("h1")) == ["ANT01"] and tab.count(css("input:checked")) == 0
+    expect [0, 1].map(_ => answer_next(ann, true)) == ["ORB01", "ORB01"]
+    expect confirmed_scores(ann) == (2, 1, false)
+    expect confirmed_labels(ann) == ["ORB02", "ANT01", "ANT02"]
+  })
+}
+
+test "a recheck refuses an answer to a question that's been deleted, or answered meanwhile"
+    with scenarios, test_tabs {
+  play(() => {
+    (ida, ann) = after_mastering()
+    wait(12h)
+    (tab, is_deleted) = (ann.open_tab("/recheck"), each(true, false))
+    if is_deleted { delete_question(ida, "ORB01") } else { _ = recheck_next(ann, true) }
+    wait(5s)
+    expect tab.texts(css("h1")) == ["ORB01"]
+    check_answer(tab, "Wrong")
+    expect tab.has_text(
+      css("body"),
+      if is_deleted { "taken out of the pool" } else { "another window" },
+    )
+    expect tab.texts(css("h1")) == ["ORB02"] and confirmed_scores(ann).0 == 2
+  })
+}
+
+test "a question that was due when it was served stays, and counts, if the days grow"
+    with scenarios, test_tabs {
+  play(() => {
+    (ida, ann) = after_confirming()
+    wait(288h)
+    tab = ann.open_tab("/recheck")
+    _ = ida.send(Server.roster.set_confirmation_days(Edit.of(14, 20)))
+    wait(5s)
+    check_answer(tab, "Right")
+    expect tab.is_visible("Right. That's confirmed.")
+    wait(1s)
+    tab.click("Next question")
+    expect tab.is_visible("Nothing is due")
+  })
+}
+
+test "after Back on a slow line, a recheck doesn't show a question that's no longer due"
+    with scenarios, test_tabs {
+  play(() => {
+    (_, ann) = after_mastering()
+    wait(12h)
+    tab = ann.open_tab("/recheck")
+    tab.click("Progress")
+    expect recheck_next(ann, true) == "ORB01"
+    tab.set_network(:late_reply(3s), only: "recheck/next")
+    tab.back()
+    expect not tab.is_visible("ORB 1?")
+    expect becomes_true(5s, () => tab.is_visible("ORB 2?"))
+  })
+}
+
+test "a recheck answer counts once, whatever the network does" with scenarios, test_tabs {
+  play(() => {
+    (_, ann) = after_mastering()
+    wait(12h)
+    tab = ann.open_tab("/recheck")
+    tab.set_network(each(:lost_request(1), :lost_reply(1), :repeat(5s)))
+    check_answer(tab, "Right")
+    wait(45s)
+    expect tab.is_visible("Right. That's confirmed.") and confirmed_labels(ann) == ["ORB01"]
+  })
+}

@@ -13,6 +13,7 @@ import ./import_screen
 import ./people_screen
 import ./practice_screen
 import ./progress_screen
+import ./recheck_screen
 import ./reset_screens
 import ./result_screen
 import ./student_screen

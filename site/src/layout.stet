@@ -46,6 +46,7 @@ pub view Shell(children: view()) in Layout {
           <NavLink section="progress" icon={icons.orbit} label="Progress"/>
         }
         <NavLink section="practice" icon={icons.radio_tower} label="Practice"/>
+        <NavLink section="recheck" icon={icons.moon_star} label="Recheck"/>
         <NavLink section="exam" icon={icons.clipboard_check} label="Mock exam"/>
       </nav>
       <div class="row">

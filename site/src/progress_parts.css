@@ -8,6 +8,14 @@
 .figures dt.lucky { color: var(--warning) }
 .figures dd { font-size: 1.4rem; font-weight: 650; font-variant-numeric: tabular-nums; color: white }
 
+.confirmation { display: flex; flex-wrap: wrap; align-items: center; gap: 0.75rem 2.25rem }
+.confirmation > div { flex: 1 1 20rem }
+.confirmation h2 { display: flex; align-items: center; gap: 0.4rem; margin: 0; font-size: 1.15rem }
+.confirmation p { margin: 0.25rem 0 0; font-size: 0.9rem }
+.confirmation dl { display: flex; flex-wrap: wrap; gap: 0.5rem 2rem; margin: 0 }
+.confirmation dt { font-size: 0.85rem; font-weight: 500; color: var(--muted-foreground) }
+.confirmation dd { margin: 0; font-size: 1.4rem; font-weight: 650; font-variant-numeric: tabular-nums; color: var(--foreground) }
+
 .legend-row { margin-block: 2rem 1.1rem }
 .legend-row h2 { margin: 0 }
 .legend { display: flex; flex-wrap: wrap; gap: 0.25rem 1rem; margin-block: 0; padding: 0; list-style: none; font-size: 0.85rem; color: var(--muted-foreground) }

@@ -1,4 +1,5 @@
 // The parts that show one student's progress, to them or to an instructor.
+import icons { Icon }
 import ../../share/standing { Standing }
 import ../../src/progress { GroupProgress, Progress, QuestionProgress }
 import ../../src/scoring { Outlook, Score }
@@ -31,6 +32,32 @@ pub view ScorePanel(score: Score, children: view()) {
       </dl>
       children()
     </div>
+  </div>
+}
+
+// How much has been got right again after a rest. `children` is for a button.
+pub view ConfirmedCard(progress: Progress, children: view()) {
+  <div class="card confirmation">
+    <div>
+      <h2 class.success={progress.confirmed.is_pass}>
+        if progress.confirmed.is_pass {
+          <Icon name={icons.badge_check}/>"Confirmed pass"
+        } else {
+          "No confirmed pass"
+        }
+      </h2>
+      <p class="muted">
+        "A right answer confirms a mastered question for a while, if it comes 12 hours or more after the one before. This score counts fully confirmed groups."
+      </p>
+    </div>
+    <dl>
+      <div>
+        <dt>"Confirmed score"</dt>
+        <dd>"{progress.confirmed.points} of {progress.score.size}"</dd>
+      </div>
+      <div><dt>"Due now"</dt><dd>{progress.due_count.with_noun("question", "questions")}</dd></div>
+    </dl>
+    children()
   </div>
 }
 
