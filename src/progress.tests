@@ -105,7 +105,7 @@ test "the keyboard can reach every tip" with scenarios, test_tabs {
   play(() => {
     (ida, (ann, ann_id)) = (signed_in("admin"), invited("ann"))
     orbits = add_group(ida, "ORB", 2)
-    students: List<Text> = ["/progress", "/practice", "/exam", "/account"]
+    students: List<Text> = ["/progress", "/practice", "/recheck", "/exam", "/account"]
     instructors: List<Text> = ["/class", "/class/{ann_id}", "/pool", "/pool/{orbits}", "/people"]
     reachable = `a, button, [tabindex="0"], [tabindex="0"][data-tip] *`
     for tab in students.map(it => ann.open_tab(it)) + instructors.map(it => ida.open_tab(it)) {
@@ -160,5 +160,49 @@ test "the confirmed score counts whole groups, and follows the pass mark and the
     expect confirmed_scores(ann) == (2, 1, true)
     _ = ida.send(Server.roster.set_confirmation_days(Edit.of(14, 3)))
     expect confirmed_scores(ann) == (2, 0, false)
+  })
+}
+
+test "a student and an instructor see which questions are confirmed, until that runs out"
+    with scenarios, test_tabs {
+  play(() => {
+    (ida, (ann, ann_id)) = (signed_in("admin"), invited("ann"))
+    _ = add_two_groups(ida)
+    _ = ida.send(Server.roster.set_pass_mark(Edit.of(74, 50)))
+    master(ann, ["ORB01", "ORB02", "ANT01", "ANT02"])
+    wait(12h)
+    for _ in 0..3 { _ = answer_next(ann, true) }
+    wait(336h - 1m)
+    tabs = [ann.open_tab("/progress"), ida.open_tab("/class/{ann_id}")]
+    for tab in tabs {
+      expect confirmation(tab) == ["Confirmed pass", "1 of 2", "4 questions"]
+      expect tab.count(css(".pips .confirmed")) == 3
+      expect tab.count(css(`.pip.confirmed[aria-label="ANT01: Confirmed"]`)) == 1
+      expect tab.count(css(`.pip:not(.confirmed)[aria-label="ANT02: Mastered"]`)) == 1
+      expect tab.texts(css(".left")) == ["All confirmed", "All mastered"]
+    }
+
+    wait(90s)
+    for tab in tabs {
+      expect confirmation(tab) == ["No confirmed pass", "0 of 2", "4 questions"]
+      expect tab.count(css(".pips .confirmed")) == 0 and figures(tab)[0] == "2 of 2"
+    }
+
+    tabs[0].click("Go to the recheck")
+    expect tabs[0].texts(css("h1")) == ["ORB01"]
+  })
+}
+
+test "a hidden tab has caught up with the time once it's shown" with scenarios, test_tabs {
+  play(() => {
+    ann = joined("ann")
+    _ = add_group(signed_in("admin"), "ORB", 1)
+    master(ann, ["ORB01"])
+    tab = ann.open_tab("/progress")
+    expect confirmation(tab)[2] == "0 questions"
+    tab.hide()
+    wait(12h)
+    tab.show()
+    expect becomes_true(5s, () => confirmation(tab)[2] == "1 question")
   })
 }

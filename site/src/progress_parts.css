@@ -40,4 +40,6 @@
 .pip.missed { border-color: var(--destructive); background: linear-gradient(135deg, transparent 41%, var(--destructive) 42% 58%, transparent 59%) }
 .pip.halfway { border-color: var(--success-mark); background: linear-gradient(90deg, var(--success-mark) 50%, transparent 50%) }
 .pip.mastered { border-color: var(--success-mark); background: var(--success-mark) }
+.pip.confirmed { border-color: var(--success); border-radius: 0.2rem; background: var(--success) }
+.pip.confirmed::after { content: ""; position: absolute; inset: 0 28% 20%; border: solid var(--background); border-width: 0 2px 2px 0; rotate: 45deg }
 .pip.current { outline: 2px solid var(--foreground); outline-offset: 1px }

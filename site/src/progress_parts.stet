@@ -66,6 +66,7 @@ pub view GroupGrid(progress: Progress, links_to_practice: Bool) {
   <div class="row legend-row">
     <h2>"Group by group"</h2>
     <ul class="legend end">
+      <li><span class="pip confirmed"></span>"Confirmed"</li>
       for standing in Standing.all key standing {
         <li><span class="pip {standing.name}"></span>{standing.label}</li>
       }
@@ -101,7 +102,10 @@ view Worth(group: GroupProgress) {
   }
 }
 
-fn tip(question: QuestionProgress) -> Text { "{question.label}: {question.standing.label}" }
+fn tip(question: QuestionProgress) -> Text {
+  state = if question.is_confirmed { "Confirmed" } else { question.standing.label }
+  "{question.label}: {state}"
+}
 
 // A dot for each of a group's questions, and how many are left. The keyboard stops once for the
 // group, and is given all of their tips.
@@ -116,6 +120,7 @@ pub view Pips(group: GroupProgress, current_id: Str = "") {
     for question in group.questions {
       <span
         class="pip {question.standing.name}"
+        class.confirmed={question.is_confirmed}
         class.current={question.id == current_id}
         role="img"
         aria-label={tip(question)}
@@ -123,7 +128,13 @@ pub view Pips(group: GroupProgress, current_id: Str = "") {
       ></span>
     }
     <small class="left muted">
-      if group.questions_left == 0 { "All mastered" } else { "{group.questions_left} to go" }
+      if group.questions.all(it => it.is_confirmed) {
+        "All confirmed"
+      } else if group.questions_left == 0 {
+        "All mastered"
+      } else {
+        "{group.questions_left} to go"
+      }
     </small>
   </div>
 }

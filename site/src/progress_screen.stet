@@ -1,7 +1,7 @@
 // A student's own scores, and where they stand in each group.
 import icons { Icon }
 import ./layout { NoQuestions, Shell }
-import ./progress_parts { GroupGrid, ScorePanel }
+import ./progress_parts { ConfirmedCard, GroupGrid, ScorePanel }
 import ../../src/progress
 
 view ProgressScreen() at "/progress" in Shell {
@@ -32,6 +32,9 @@ view ProgressScreen() at "/progress" in Shell {
         <a class="button" href="/exam">"Take a mock exam"</a>
       </div>
     </ScorePanel>
+    <ConfirmedCard progress={@progress}>
+      <a class="button" href="/recheck"><Icon name={icons.moon_star}/>"Go to the recheck"</a>
+    </ConfirmedCard>
     <GroupGrid progress={@progress} links_to_practice={true}/>
   }
 }

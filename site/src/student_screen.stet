@@ -1,6 +1,6 @@
 // One student's progress, as an instructor sees it.
 import ./layout { BackLink, NoQuestions, Shell }
-import ./progress_parts { GroupGrid, ScorePanel }
+import ./progress_parts { ConfirmedCard, GroupGrid, ScorePanel }
 import ./result_table { ResultTable }
 import ../../src/roster
 
@@ -14,6 +14,7 @@ view StudentScreen(id: Text) at "/class/{id}" in Shell {
     <NoQuestions/>
   } else {
     <ScorePanel score={@student.progress.score}/>
+    <ConfirmedCard progress={@student.progress}/>
     <GroupGrid progress={@student.progress} links_to_practice={false}/>
   }
   if not @student.exams.is_empty() {
