@@ -29,6 +29,15 @@
 
 .account { display: flex; align-items: center; gap: 0.5rem; color: inherit; text-decoration: none }
 .account > .wide-only { max-width: 11rem; overflow: hidden; text-overflow: ellipsis; white-space: nowrap }
+
+/* On a tablet, or a phone on its side, the bar sheds what it can to fit its links. An instructor has six. */
+@media (48rem < width < 76rem) {
+  .shell > header:has(nav > :nth-child(6)) :is(nav svg, .wide-only) { display: none }
+}
+@media (48rem < width < 62rem) {
+  .brand > span, .account > .wide-only { display: none }
+}
+
 .back { display: flex; align-items: center; gap: 0.35rem; width: fit-content; margin-block-end: 0.75rem; color: var(--muted-foreground); text-decoration: none }
 .group-title { font-weight: 600; color: inherit; text-decoration: none }
 a.group-title:hover, .back:hover { color: var(--primary-text); text-decoration: underline }

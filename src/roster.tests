@@ -5,7 +5,8 @@ import ./main { play }
 import ./people { invited }
 import ./practice { answer_next, master }
 import ./progress { add_pool, figures }
-import ./questions { add_group }
+import ./questions { add_group, add_two_groups }
+import ./recheck { recheck_next }
 
 // Four of five make a pass. Ann is sure of four, Bo could be lucky, Cy hasn't started, and Di can't
 // pass yet. Bo and Di last got ANT02 wrong, and Di did ORB01.
@@ -83,7 +84,7 @@ test "an instructor reads who passes, and opens one student" with scenarios, tes
     tab.reload()
 
     expect tab.has_text(css("hgroup"), "A pass is 4 of 5.")
-    expect tab.texts(css(".tallies dd")) == ["1", "1", "2"]
+    expect tab.texts(css(".tallies dd")) == ["1", "1", "2", "0"]
     expect tab.texts(css(".name")) == ["Ann", "Di", "Bo", "Cy"]
     expect tab.texts(css("td .badge"))
       == ["Passes on any draw", "Not passing yet", "Depends on the draw", "Not passing yet"]
@@ -119,5 +120,59 @@ test "who passes follows the pass mark, and the students' answers" with scenario
 
     master(bo, ["PWR02"])
     expect becomes_true(5s, () => sure_to_pass(tab) == ["Ann", "Bo", "Di"])
+  })
+}
+
+// Ann, Bo and Cy master the whole pool, and 12 hours later confirm one group, both and neither.
+fn add_rechecked_class(instructor: TestClient) {
+  _ = add_two_groups(instructor)
+  students = [(joined("Ann"), 3), (joined("Bo"), 4), (joined("Cy"), 0)]
+  for (student, _) in students { master(student, ["ORB01", "ORB02", "ANT01", "ANT02"]) }
+  wait(12h)
+  for (student, count) in students {
+    for _ in 0..count { _ = recheck_next(student, true) }
+  }
+}
+
+// The confirmed passes that are counted, and the students who are marked as having one.
+fn confirmed_passes(tab: BrowserTab) -> List<Text> {
+  tab.texts(css(".tallies .confirmed dd, tr:has(.confirmed-pass) .name"))
+}
+
+test "an instructor reads and sorts the confirmed scores" with scenarios, test_tabs {
+  play(() => {
+    ida = signed_in("admin")
+    add_rechecked_class(ida)
+    tab = ida.open_tab("/class")
+    expect tab.texts(css(".name")) == ["Ann", "Bo", "Cy"]
+    expect tab.texts(css(".points")) == ["1", "2", "0"] and confirmed_passes(tab) == ["1", "Bo"]
+    tab.click("Confirmed")
+    expect tab.texts(css(".name")) == ["Cy", "Ann", "Bo"]
+    tab.click("Confirmed")
+    expect tab.texts(css(".name")) == ["Bo", "Ann", "Cy"]
+  })
+}
+
+test "a confirmed pass runs out on an open screen, and more days bring it back"
+    with scenarios, test_tabs {
+  play(() => {
+    ida = signed_in("admin")
+    add_rechecked_class(ida)
+    wait(336h - 1m)
+    tab = ida.open_tab("/class")
+    expect confirmed_passes(tab) == ["1", "Bo"]
+    wait(90s)
+    expect confirmed_passes(tab) == ["0"] and tab.texts(css(".lowest")) == ["2", "2", "2"]
+
+    tab.click("Confirmations last 14 days")
+    for days in ["2", "91"] {
+      tab.type("Days", days)
+      tab.click("Save")
+      expect tab.is_visible("Enter a whole number from 3 to 90.")
+    }
+
+    tab.type("Days", "15")
+    tab.click("Save")
+    expect confirmed_passes(tab) == ["1", "Bo"] and tab.is_visible("Confirmations last 15 days")
   })
 }

@@ -2,6 +2,7 @@
 import editing { Draft }
 import icons { Icon }
 import widgets/dialog
+import ../../src/confirming { Days }
 import ../../src/roster { Roster }
 import ../../src/scoring { Outlook, Percent }
 import ./layout { Empty, Field, Shell }
@@ -10,6 +11,7 @@ import ./student_table { outlook_label, StudentTable }
 view ClassScreen() at "/class" in Shell {
   live roster = await Server.roster.everyone()
   var is_setting_mark = false
+  var is_setting_days = false
 
   <title>"The class"</title>
   <header>
@@ -17,13 +19,18 @@ view ClassScreen() at "/class" in Shell {
       <h1>"The class"</h1>
       if not @roster.groups.is_empty() {
         <p>
-          "A pass is {@roster.needed} of {@roster.groups.size}. A student's lowest score counts only the groups that they've fully mastered."
+          "A pass is {@roster.needed} of {@roster.groups.size}. A student's lowest score counts only the groups that they've fully mastered, and their confirmed score those that they've got right again after 12 hours or more."
         </p>
       }
     </hgroup>
-    <button on.click={@is_setting_mark = true}>
-      <Icon name={icons.flag}/>"Pass mark: {@roster.pass_mark}%"
-    </button>
+    <div class="row">
+      <button on.click={@is_setting_mark = true}>
+        <Icon name={icons.flag}/>"Pass mark: {@roster.pass_mark}%"
+      </button>
+      <button on.click={@is_setting_days = true}>
+        <Icon name={icons.moon_star}/>"Confirmations last {@roster.confirmation_days} days"
+      </button>
+    </div>
   </header>
   if @roster.groups.is_empty() {
     <Empty icon={icons.library_big} title="Begin with the questions">
@@ -43,6 +50,10 @@ view ClassScreen() at "/class" in Shell {
           <dd>"{@roster.students.count(it => it.score.outlook == outlook)}"</dd>
         </div>
       }
+      <div class="confirmed">
+        <dt>"Confirmed pass"</dt>
+        <dd>"{@roster.students.count(it => it.confirmed.is_pass)}"</dd>
+      </div>
     </dl>
     <StudentTable students={@roster.students} question_count={@roster.question_count}/>
     <div class="columns">
@@ -52,6 +63,9 @@ view ClassScreen() at "/class" in Shell {
   }
   if @is_setting_mark {
     <PassMarkDialog pass_mark={@roster.pass_mark} on.close={@is_setting_mark = false}/>
+  }
+  if @is_setting_days {
+    <DaysDialog days={@roster.confirmation_days} on.close={@is_setting_days = false}/>
   }
 }
 
@@ -116,6 +130,31 @@ view PassMarkDialog(pass_mark: Percent, on.close) {
       <h2>"Pass mark"</h2>
       <p class="muted">"It's rounded up to a whole question. The US license exams need 74%."</p>
       <Field label="Percent" inputmode="numeric" value={edit @draft} required/>
+      <footer>
+        <button type="button" on.click={on.close()}>"Cancel"</button>
+        <button class="primary">"Save"</button>
+      </footer>
+    </form>
+  </dialog.Dialog>
+}
+
+view DaysDialog(days: Days, on.close) {
+  var draft = Draft.of(days)
+
+  <dialog.Dialog aria-label="How long a confirmation lasts" on.close={on.close()}>
+    <form
+      edits={edit @draft}
+      key={1}
+      on.submit={
+        await Server.roster.set_confirmation_days(form)
+        await on.close()
+      }
+    >
+      <h2>"How long a confirmation lasts"</h2>
+      <p class="muted">
+        "From 3 to 90 days, for the whole class. It applies at once to past answers too."
+      </p>
+      <Field label="Days" inputmode="numeric" value={edit @draft} required/>
       <footer>
         <button type="button" on.click={on.close()}>"Cancel"</button>
         <button class="primary">"Save"</button>

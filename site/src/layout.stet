@@ -36,7 +36,10 @@ pub view Shell(children: view()) in Layout {
 
   <div class="shell">
     <header>
-      <a class="brand" href="/"><Icon name={icons.satellite}/>"Worst Possible Exam"</a>
+      <a class="brand" href="/" aria-label="Worst Possible Exam">
+        <Icon name={icons.satellite}/>
+        <span>"Worst Possible Exam"</span>
+      </a>
       <nav>
         if @me.is_instructor {
           <NavLink section="class" icon={icons.users} label="Class"/>

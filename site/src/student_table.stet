@@ -1,13 +1,22 @@
 // The class as a table, with the highest of the lowest scores first.
 import avatar { Avatar }
 import fields
+import icons { Icon }
 import extra/data_table { FilterOption }
 import widgets/relative_time
+import ../../src/confirming { ConfirmedScore }
 import ../../src/roster { Student }
 import ../../src/scoring { Outlook, Score }
 import ./score_arc { segment_class }
 
-data Row { id: Text, name: Text, score: Score, mastered_count: Int, last_answer: Moment? }
+data Row {
+  id: Text,
+  name: Text,
+  score: Score,
+  confirmed: ConfirmedScore,
+  mastered_count: Int,
+  last_answer: Moment?,
+}
 
 Row is fields.Fields
 
@@ -19,8 +28,8 @@ pub table outlook_label(outlook: Outlook) -> Str {
 
 pub view StudentTable(students: List<Student>, question_count: Int) {
   live rows = students.map(student => {
-    Student { id, name, score, confirmed: _, mastered_count, last_answer } = student
-    Row { id, name, score, mastered_count, last_answer }
+    Student { id, name, score, confirmed, mastered_count, last_answer } = student
+    Row { id, name, score, confirmed, mastered_count, last_answer }
   })
 
   live outlooks = Outlook.all.map(it => FilterOption { value: it.name, label: outlook_label(it) })
@@ -30,6 +39,7 @@ pub view StudentTable(students: List<Student>, question_count: Int) {
     data_table.column("range", "Range", has_data: false),
     data_table.column("score.lowest", "Lowest"),
     data_table.column("score.highest", "Highest"),
+    data_table.column("confirmed.points", "Confirmed"),
     data_table.column("mastered_count", "Mastered"),
     data_table.column("last_answer", "Last answer"),
   ]
@@ -41,7 +51,7 @@ pub view StudentTable(students: List<Student>, question_count: Int) {
     <data_table.Search table={@table} label="Find a student"/>
     <data_table.Filter table={@table} field="score.outlook"/>
   </div>
-  <data_table.Table table={@table} label="Students">
+  <data_table.Table table={@table} label="Students" class="students">
     view cell(row, field) {
       match field {
         "name" => <a class="row-link student" href="/class/{row.id}">
@@ -51,6 +61,7 @@ pub view StudentTable(students: List<Student>, question_count: Int) {
         "range" => <RangeBar score={row.score}/>
         "score.lowest" => <strong class="lowest">"{row.score.lowest}"</strong>
         "score.highest" => <span class="highest">"{row.score.highest}"</span>
+        "confirmed.points" => <Confirmed score={row.confirmed}/>
         "mastered_count" => <span class="mastered">"{row.mastered_count} of {question_count}"</span>
         else => <LastAnswer at={row.last_answer}/>
       }
@@ -62,6 +73,15 @@ pub view StudentTable(students: List<Student>, question_count: Int) {
 view OutlookBadge(outlook: Outlook) {
   <span class="badge" class.success={outlook is :certain} class.warning={outlook is :possible}>
     {outlook_label(outlook)}
+  </span>
+}
+
+view Confirmed(score: ConfirmedScore) {
+  <span class="confirmed">
+    <strong class="points">"{score.points}"</strong>
+    if score.is_pass {
+      <span class="badge success confirmed-pass"><Icon name={icons.badge_check}/>"Pass"</span>
+    }
   </span>
 }
 
