@@ -8,15 +8,17 @@ import ./account { joined, signed_in }
 import ./exams { choose, handed_in, started }
 import ./main { play }
 import ./paper { Draw }
-import ./practice { Ticket }
+import ./practice { Turn }
 import ./questions { add_group, delete_question, reword, wording, Wording }
 import ./progress
+import ./recheck
 import ./roster
 
 // With so few of each, steps often meet at the same question.
 type Student = Int where 0 <= it <= 1
 type Group = Int where 0 <= it <= 2
 type Position = Int where 0 <= it <= 4
+type FewDays = Int where 3 <= it <= 4
 
 type Step =
   | practice(Student, right_count: Position, ends_wrong: Bool)
@@ -26,15 +28,23 @@ type Step =
   | delete(Position)
   | set_pass_mark(is_low: Bool)
   | restart
+  | recheck(Student, right_count: Position, ends_wrong: Bool)
+  | pass_time(pause: Position)
+  | set_days(FewDays)
 
 type Lesson = List<Step> where it.size <= 12
 
 const codes: [Str] = ["ORB", "ANT", "DOP"]
 
+// In hours. A whole lesson of the longest still ends before anyone's session does.
+const pauses = [1, 11, 12, 24, 48]
+
+data Answer { is_right: Bool, hour: Int, is_on_exam: Bool }
+
 // `answers` are to the current wording, and `last_tried` is when any wording was last answered.
-data Tries { answers: List<Bool> = [], last_tried: Int = 0 }
+data Tries { answers: List<Answer> = [], last_tried: Int = 0 }
 data Asked { group: Group, number: Int, right: Letter, tries: [Tries; 2] = [Tries {}, Tries {}] }
-data Model { pool: List<Asked>, pass_mark: Int = 74, clock: Int = 0 }
+data Model { pool: List<Asked>, pass_mark: Int = 74, days: Int = 14, clock: Int = 0, hour: Int = 0 }
 
 fn Asked.label(self) -> Text { "{codes[@group]}{@number.zero_pad(2)}" }
 
@@ -43,7 +53,7 @@ fn Asked.choice(self, is_right: Bool) -> Letter {
 }
 
 fn Asked.answers_needed(self, student: Student) -> Int {
-  match @tries[student].answers.reversed() {
+  match @tries[student].answers.map(it => it.is_right).reversed() {
     [true, true, ..] => 0
     [true, ..] => 1
     else => 2
@@ -79,10 +89,66 @@ fn Model.next_label(self, student: Student) -> Text? {
   due.min_by(it => it.tries[student].last_tried)?.label()
 }
 
+// How many hours are left of the question's confirmation, if it's confirmed.
+fn Model.hours_left(self, asked: Asked, student: Student) -> Int? {
+  answers = asked.tries[student].answers
+  for i in reverse 1..answers.size {
+    if not answers[i].is_right or not asked.is_mastered(student) { return none }
+    if answers[i].is_on_exam or answers[i].hour - answers[i - 1].hour < 12 { continue }
+    left = @days * 24 - (@hour - answers[i].hour)
+    return if left > 0 { left } else { none }
+  }
+
+  none
+}
+
+fn Model.is_confirmed(self, asked: Asked, student: Student) -> Bool {
+  @hours_left(asked, student) is not none
+}
+
+fn Model.is_due(self, asked: Asked, student: Student) -> Bool {
+  last = asked.tries[student].answers.last() else return false
+  is_running_out = @hours_left(asked, student) is not some(left) or left <= 48
+  asked.is_mastered(student) and @hour - last.hour >= 12 and is_running_out
+}
+
+// Lets the hours go by until something is due.
+fn Model.hours_until_due(self, student: Student) -> Int? {
+  var later = copy self
+  for hours in 0..=@days * 24 {
+    if later.pool.any(it => later.is_due(it, student)) { return hours }
+    later.hour += 1
+  }
+
+  none
+}
+
+fn Model.recheck_label(self, student: Student) -> Text? {
+  due = @pool.filter(it => @is_due(it, student))
+  first = due.min_by(asked => {
+    group = @pool.filter(it => it.group == asked.group)
+    (
+      group.any(it => not it.is_mastered(student)),
+      group.count(it => not @is_confirmed(it, student)),
+      asked.group,
+      asked.tries[student].last_tried,
+      asked.number,
+    )
+  })
+
+  first?.label()
+}
+
 // Notes an answer, and returns the choice to send for it.
-fn Model.answer(edit self, student: Student, label: Str, is_right: Bool) -> Letter {
+fn Model.answer(
+  edit self,
+  student: Student,
+  label: Str,
+  is_right: Bool,
+  is_on_exam: Bool = false,
+) -> Letter {
   edit asked = @pool[@pool.find_where(it => it.label() == label) else panic("it isn't in the pool")]
-  asked.tries[student].answers.push(is_right)
+  asked.tries[student].answers.push(Answer { is_right, hour: @hour, is_on_exam })
   asked.tries[student].last_tried = @clock
   asked.choice(is_right)
 }
@@ -92,12 +158,23 @@ data Class { instructor: TestClient, students: List<TestClient>, group_ids: List
 fn practice_once(class: Class, edit model: Model, student: Student, is_right: Bool) {
   served = class.students[student].send(Server.practice.next(none))
   expect served?.card.label == model.next_label(student)
-  turn = served else return
+  if served is some(turn) { answer_turn(class, edit model, student, turn, is_right) }
+}
+
+fn recheck_once(class: Class, edit model: Model, student: Student, is_right: Bool) {
+  :due(turn) = class.students[student].send(Server.recheck.next()) else return
+  answer_turn(class, edit model, student, turn, is_right)
+  compare_rechecks(class, model)
+}
+
+fn answer_turn(class: Class, edit model: Model, student: Student, turn: Turn, is_right: Bool) {
   wait(1s)
   model.clock += 1
   letter = model.answer(student, turn.card.label, is_right)
   marking = class.students[student].send(Server.practice.answer(turn.ticket, letter))
   expect (marking.right == letter) == is_right
+  expect marking.is_confirmed
+    == model.pool.any(it => it.label() == turn.card.label and model.is_confirmed(it, student))
 }
 
 fn sit_exam(
@@ -127,7 +204,8 @@ fn sit_exam(
   var points = 0
   for position, question in exam.questions {
     if position == blank_at { continue }
-    choose(client, exam, position, model.answer(student, question.card.label, position != wrong_at))
+    letter = model.answer(student, question.card.label, position != wrong_at, is_on_exam: true)
+    choose(client, exam, position, letter)
     points += Int(position != wrong_at)
   }
 
@@ -168,6 +246,18 @@ fn take_step(class: Class, edit model: Model, step: Step) {
       kill()
       scenarios.start([])
     }
+    :recheck(student, right_count, ends_wrong) => {
+      for _ in 0..right_count { recheck_once(class, edit model, student, true) }
+      recheck_once(class, edit model, student, not ends_wrong)
+    }
+    :pass_time(pause) => {
+      wait(1h * pauses[pause])
+      model.hour += pauses[pause]
+    }
+    :set_days(days) => {
+      _ = ida.send(Server.roster.set_confirmation_days(Edit.of(model.days, days)))
+      model.days = days
+    }
   }
 }
 
@@ -183,17 +273,51 @@ fn compare_scores(class: Class, model: Model) {
   }
 }
 
-test "the server agrees with a plain model of the class" (lesson: Lesson) with scenarios {
-  set_time_limit(5m)
+fn compare_rechecks(class: Class, model: Model) {
+  listed = class.instructor.send(Server.roster.everyone()).students
+  for student, client in class.students {
+    shown = client.send(Server.progress.mine())
+    points = model.groups().count(group => group.all(it => model.is_confirmed(it, student)))
+    expect (shown.confirmed.points, shown.confirmed.is_pass) == (points, model.passes(points))
+    expect listed[student].confirmed == shown.confirmed and points <= shown.score.lowest
+    expect shown.due_count == model.pool.count(it => model.is_due(it, student))
+    expect shown.groups.map(group => group.questions.map(it => it.is_confirmed))
+      == model.groups().map(group => group.map(it => model.is_confirmed(it, student)))
+
+    // The seconds that a lesson's answers take come to less than an hour.
+    match client.send(Server.recheck.next()) {
+      :due(turn) => expect model.recheck_label(student) == turn.card.label
+      :next_due(at) => expect model.hours_until_due(student) == (at - Clock.now()).round_up(1h) / 1h
+      :nothing_mastered => expect not model.pool.any(it => it.is_mastered(student))
+    }
+  }
+}
+
+fn play_lesson(steps: [Step]) {
   play(() => {
     instructor = signed_in("admin")
     group_ids = codes.map(code => add_group(instructor, code, 0))
     class = Class { instructor, students: [joined("ann"), joined("bo")], group_ids }
     var model = Model { pool: [] }
     opening: List<Step> = [:add(0, :a), :add(0, :b), :add(1, :c), :add(2, :d)]
-    for step in opening + lesson {
+    for step in opening + steps {
       take_step(class, edit model, step)
       compare_scores(class, model)
+      compare_rechecks(class, model)
     }
   })
+}
+
+test "the server agrees with a plain model of the class" (lesson: Lesson) with scenarios {
+  set_time_limit(5m)
+  play_lesson(lesson)
+}
+
+// Few lessons would get this far by themselves. Both students have mastered the pool, and Ann has
+// confirmed three of its four questions.
+test "the server agrees with the model on the morning after" (lesson: Lesson) with scenarios {
+  set_time_limit(5m)
+  studying = [0, 1, 0, 1].map(student => Step.practice(student, 3, false))
+  morning: List<Step> = [:set_days(3), :pass_time(2), :recheck(0, 2, false)]
+  play_lesson(studying + morning + lesson)
 }

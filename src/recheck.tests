@@ -46,11 +46,9 @@ pub fn recheck_next(student: TestClient, is_right: Bool) -> Text {
 fn due_count(student: TestClient) -> Int { student.send(Server.progress.mine()).due_count }
 
 // Calls take a few milliseconds, which this rounds away.
-pub fn time_until(moment: Moment) -> Duration { (moment - Clock.now()).round_up(1m) }
-
 fn next_due_in(student: TestClient) -> Duration? {
   :next_due(at) = student.send(Server.recheck.next()) else return none
-  time_until(at)
+  (at - Clock.now()).round_up(1m)
 }
 
 test "mastered questions fall due after 12 hours, and right answers make a confirmed pass"
