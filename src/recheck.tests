@@ -1,10 +1,10 @@
 import calls { Edit }
 import tasks
 import test_tabs { css }
-import server/scenarios { TestClient, anonymous, becomes_true, wait }
+import server/scenarios { TestClient, anonymous, becomes_true, kill, start, wait }
 import ./account { joined, signed_in }
 import ./exams { choose, handed_in, started }
-import ./main { play }
+import ./main { play, play_on }
 import ./mastery { hour }
 import ./practice { answer_next, check_answer, master, next_turn }
 import ./progress { confirmation, confirmed_labels, confirmed_scores }
@@ -179,6 +179,33 @@ test "a question that's open in a recheck and in practice is only answered once"
     expect accepted[0] != accepted[1]
     expect confirmed_labels(ann).size == Int(accepted[0])
     expect confirmed_scores(ann).0 == if accepted[0] { 2 } else { 1 }
+  })
+}
+
+// The last release without rechecks saved this, in a scene that did what `after_mastering` does.
+// So its answers are from the first second of any scene.
+const old_journal: [u8] = embed "before_rechecks.journal"
+
+test "answers from before rechecks confirm nothing, but count as previous answers"
+    with scenarios, test_tabs {
+  play_on([("data/state.1", old_journal)], () => {
+    wait(20h)
+    (ida, ann) = (signed_in("admin"), signed_in("ann"))
+    expect confirmed_scores(ann) == (2, 0, false) and due_count(ann) == 4
+    expect ida.send(Server.roster.everyone()).confirmation_days == 14
+
+    // A client would repeat that scene's idempotency keys, but a page has its own.
+    tab = ann.open_tab("/recheck")
+    for label in all_four {
+      expect tab.texts(css("h1")) == [label]
+      check_answer(tab, "Right")
+      wait(1s)
+      tab.click("Next question")
+    }
+
+    kill()
+    start([])
+    expect confirmed_scores(ann) == (2, 2, true) and next_due_in(ann) == 288h
   })
 }
 
