@@ -1,6 +1,6 @@
 // Mock exams. A student's picks are saved as they go, and become answers when they hand in.
 import calls
-import server/backend { Tx, User }
+import server/backend { Now, Tx, User }
 import server/private_rows { Reader }
 import ../share/choices { Letter }
 import ./access
@@ -158,7 +158,7 @@ fn draw_questions(
   draw: Draw,
   new_id: Str,
   kept: Map<Text, Pick?>,
-  now: Moment,
+  now: Now,
 ) -> Map<Text, Pick?> {
   claim is_drawn(db, reader.owner, draw, kept, result)
 

@@ -205,6 +205,12 @@ pub spec fn is_due(db: State, student_id: Text, question_id: Text, now: Moment) 
     and (not has_confirmed(db, student_id, question_id, now) or is_running_out)
 }
 
+// The ids of the group's questions that are due.
+pub spec fn due_in(db: State, student_id: Text, group_id: Text, now: Moment) -> List<Text> {
+  ids = db.questions.entries().map(entry => entry.0)
+  ids.filter(id => is_in_group(db, id, group_id) and is_due(db, student_id, id, now))
+}
+
 pub spec fn has_any_due(db: State, student_id: Text, now: Moment) -> Bool {
   any group_id in exam_groups(db) {
     any id: Text {

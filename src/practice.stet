@@ -41,12 +41,7 @@ export query next(user: User, db: State, now: Now, chosen_group: Text?) -> Turn?
   candidates = if chosen_group is some(id) {
     to_practice(progress.of_group(db, reader, id, groups.find(db, id), now))
   } else {
-    overall = progress.of(db, reader, now)
-    if overall.nearest is some(group) {
-      to_practice(group)
-    } else {
-      overall.groups.flat_map(it => copy it.questions)
-    }
+    from_whole_pool(db, reader, now)
   }
 
   // Asking the one that has waited longest puts as much as possible between its two answers.
@@ -79,11 +74,31 @@ spec fn is_next(db: State, student_id: Text, chosen_group: Text?, served: Turn) 
       == facts.has_mastered_all(db, student_id, group_id)
 }
 
+fn from_whole_pool(db: State, reader: Reader, now: Now) -> List<QuestionProgress> {
+  claim if result.is_empty() { facts.exam_groups(db).is_empty() }
+  claim every it in result {
+    (it.standing is :mastered) == facts.has_mastered(db, reader.owner, it.id)
+      and db.questions.row(it.id) is some(question)
+      and (facts.is_nearest(db, reader.owner, question.group_id)
+        or facts.has_mastered_pool(db, reader.owner))
+      and (it.standing is :mastered) == facts.has_mastered_all(db, reader.owner, question.group_id)
+  }
+
+  overall = progress.of(db, reader, now)
+  if overall.nearest is some(group) { return to_practice(group) }
+  prove every group in overall.groups { facts.has_mastered_all(db, reader.owner, group.id) }
+  overall.groups.flat_map(it => copy it.questions)
+}
+
 fn to_practice(group: GroupProgress) -> List<QuestionProgress> {
   group.questions.filter(it => it.standing is not :mastered or group.questions_left == 0)
 }
 
 pub fn turn(db: State, reader: Reader, served: QuestionProgress) -> Turn {
+  proved require (served.standing is :mastered) == facts.has_mastered(db, reader.owner, served.id)
+  claim result.card.question_id == served.id and facts.is_in_group(db, served.id, result.group_id)
+  claim result.is_true(db, reader.owner)
+
   question = db.questions.get(served.id) else panic("it has just been listed")
   count = answer_count(db, reader, served.id, question.revision)
   Turn {

@@ -62,6 +62,8 @@ pub fn practice_hides_others(
     outcome(() => practice.next(user, first, now, chosen_group)),
     outcome(() => practice.next(user, second, now, chosen_group)),
   )
+  prove if chosen_group is none { agree(turns) }
+  prove if chosen_group is not none { agree(turns) }
   proof_only(agree(turns))
 }
 
@@ -87,7 +89,7 @@ pub fn exam_sheet_hides_others(user: User, first: State, second: State) -> Proof
 }
 
 // This is a step of those proofs. It makes the calls, since a proof only follows one that returns.
-fn compare_progress(first: State, second: State, reader: Reader, now: Moment) {
+fn compare_progress(first: State, second: State, reader: Reader, now: Now) {
   proved require differ_only_in_others(first, second, reader.owner)
   claim every id: Text {
     identical(access.record(first, reader, id), access.record(second, reader, id))

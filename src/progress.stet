@@ -38,29 +38,32 @@ pub data Progress {
 }
 
 export query mine(user: User, db: State, now: Now) -> Progress {
-  claim succeeds and result.is_true(db, user.id, now)
+  claim succeeds and result.is_true(db, user.id) and result.is_true_of_rechecks(db, user.id, now)
 
   of(db, access.own_rows(user), now)
 }
 
-pub fn of(db: State, reader: Reader, now: Moment) -> Progress {
-  claim result.is_true(db, reader.owner, now)
+pub fn of(db: State, reader: Reader, now: Now) -> Progress {
+  claim result.is_true(db, reader.owner)
+  claim result.is_true_of_rechecks(db, reader.owner, now)
 
   groups = groups_on_exam(db, reader, now)
   standings = groups.map(group => group.standings())
-  proof score_is_true(db, reader.owner, groups, now)
-  proof nearest_is_true(db, reader.owner, groups, now)
+  proof score_is_true(db, reader.owner, groups)
+  proof nearest_is_true(db, reader.owner, groups)
+  proof rechecks_are_true(db, reader.owner, groups, now)
   nearest = scoring.nearest_completion(standings).map(position => copy groups[position])
   score = scoring.score(standings, db.pass_mark)
   points = groups.count(group => group.unconfirmed_count() == 0)
   confirmed = ConfirmedScore { points, is_pass: points >= score.needed }
-  due_count = groups.sum(group => group.questions.count(it => it.is_due(now)))
+  due_count = groups.sum(group => group.due_count(now))
   Progress { score, confirmed, due_count, groups, nearest }
 }
 
 fn groups_on_exam(db: State, reader: Reader, now: Moment) -> List<GroupProgress> {
   claim result.map(it => it.id) == facts.exam_groups(db)
-  claim every group in result { group.is_true(db, reader.owner, now) }
+  claim every group in result { group.is_true(db, reader.owner) }
+  claim every group in result { group.is_true_of_rechecks(db, reader.owner, now) }
 
   var groups = db.groups.all().to_list().map(((id, group)) => of_group(db, reader, id, group, now))
   prove groups.map(it => it.id) == db.groups.entries().map(entry => entry.0)
@@ -81,7 +84,8 @@ pub fn of_group(
   group: pool.Group,
   now: Moment,
 ) -> GroupProgress {
-  claim result.id == id and result.is_true(db, reader.owner, now)
+  claim result.id == id and result.is_true(db, reader.owner)
+  claim result.is_true_of_rechecks(db, reader.owner, now)
 
   questions = db.questions_in(id).map(((question_id, question)) => {
     record = access.record(db, reader, question_id)
@@ -103,26 +107,25 @@ pub fn GroupProgress.standings(self) -> List<Standing> { @questions.map(it => it
 
 pub fn GroupProgress.unconfirmed_count(self) -> Int { @questions.count(it => not it.is_confirmed) }
 
+pub fn GroupProgress.due_count(self, now: Moment) -> Int { @questions.count(it => it.is_due(now)) }
+
 pub fn QuestionProgress.is_due(self, now: Moment) -> Bool { @due_at is some(at) and at <= now }
 
 // ## What's proved of a report
 
-pub spec fn Progress.is_true(self, db: State, student_id: Text, now: Moment) -> Bool {
+pub spec fn Progress.is_true(self, db: State, student_id: Text) -> Bool {
   facts.is_true_score(db, student_id, @score)
-    and facts.is_true_confirmed_score(db, student_id, @confirmed, now)
-    and @confirmed.points <= @score.lowest
     and @groups.map(it => it.id) == facts.exam_groups(db)
-    and (every group in @groups { group.is_true(db, student_id, now) })
+    and (every group in @groups { group.is_true(db, student_id) })
     and if @nearest is some(group) {
-      group.is_true(db, student_id, now) and facts.is_nearest(db, student_id, group.id)
+      group.is_true(db, student_id) and facts.is_nearest(db, student_id, group.id)
     } else {
       facts.has_mastered_pool(db, student_id)
     }
 }
 
-// It lists each of the group's questions once, and shows as mastered, confirmed or due just those
-// that are.
-pub spec fn GroupProgress.is_true(self, db: State, student_id: Text, now: Moment) -> Bool {
+// It lists each of the group's questions once, and shows as mastered just those that are.
+pub spec fn GroupProgress.is_true(self, db: State, student_id: Text) -> Bool {
   @questions.all_distinct(it => it.id)
     and (every id: Text {
       if facts.is_in_group(db, id, @id) {
@@ -132,19 +135,16 @@ pub spec fn GroupProgress.is_true(self, db: State, student_id: Text, now: Moment
     and (every it in @questions {
       facts.is_in_group(db, it.id, @id)
         and (it.standing is :mastered) == facts.has_mastered(db, student_id, it.id)
-        and it.is_confirmed == facts.has_confirmed(db, student_id, it.id, now)
-        and (it.due_at is not none) == (it.standing is :mastered)
-        and every at: Now { it.is_due(at) == facts.is_due(db, student_id, it.id, at) }
     })
     and @questions_left == @questions.count(it => it.standing is not :mastered)
 }
 
 // Counting groups by their lists of standings comes to the same as counting them by the saved rows.
-proof fn score_is_true(db: State, student_id: Text, groups: [GroupProgress], now: Moment) {
+proof fn score_is_true(db: State, student_id: Text, groups: [GroupProgress]) {
   spec ids = facts.exam_groups(db)
 
   require groups.map(it => it.id) == ids
-  require every group in groups { group.is_true(db, student_id, now) }
+  require every group in groups { group.is_true(db, student_id) }
 
   spec standings = groups.map(group => group.standings())
   claim facts.is_true_score(db, student_id, scoring.score(standings, db.pass_mark))
@@ -165,11 +165,11 @@ proof fn score_is_true(db: State, student_id: Text, groups: [GroupProgress], now
     == ids.count(id => facts.has_mastered_any(db, student_id, id))
 }
 
-proof fn nearest_is_true(db: State, student_id: Text, groups: [GroupProgress], now: Moment) {
+proof fn nearest_is_true(db: State, student_id: Text, groups: [GroupProgress]) {
   spec ids = facts.exam_groups(db)
 
   require groups.map(it => it.id) == ids
-  require every group in groups { group.is_true(db, student_id, now) }
+  require every group in groups { group.is_true(db, student_id) }
 
   spec standings = groups.map(group => group.standings())
   claim if scoring.nearest_completion(standings) is some(position) {
@@ -184,13 +184,13 @@ proof fn nearest_is_true(db: State, student_id: Text, groups: [GroupProgress], n
       and (standings[i].count(it => it is not :mastered) == 0)
         == facts.has_mastered_all(db, student_id, ids[i])
   } by {
-    count_left_is_true(db, student_id, groups[i], now)
+    count_left_is_true(db, student_id, groups[i])
   }
 }
 
 // Two lists that have the same ids, once each, are the same size.
-proof fn count_left_is_true(db: State, student_id: Text, group: GroupProgress, now: Moment) {
-  require group.is_true(db, student_id, now)
+proof fn count_left_is_true(db: State, student_id: Text, group: GroupProgress) {
+  require group.is_true(db, student_id)
 
   spec saved = facts.left_to_master(db, student_id, group.id)
   claim group.questions_left == saved.size
@@ -198,6 +198,69 @@ proof fn count_left_is_true(db: State, student_id: Text, group: GroupProgress, n
   claim (saved.size == 0) == facts.has_mastered_all(db, student_id, group.id)
 
   spec listed = group.questions.filter(it => it.standing is not :mastered)
+  pigeonhole(listed, it => it.id, saved)
+  pigeonhole(saved, id => id, listed.map(it => it.id))
+}
+
+// ## What's proved of its rechecks
+
+pub spec fn Progress.is_true_of_rechecks(self, db: State, student_id: Text, now: Moment) -> Bool {
+  opaque
+
+  facts.is_true_confirmed_score(db, student_id, @confirmed, now)
+    and @confirmed.points <= @score.lowest
+    and @due_count == facts.exam_groups(db).sum(id => facts.due_in(db, student_id, id, now).size)
+    and every group in @groups { group.is_true_of_rechecks(db, student_id, now) }
+}
+
+// It shows as confirmed just the questions that are, and says when each falls due.
+pub spec fn GroupProgress.is_true_of_rechecks(
+  self,
+  db: State,
+  student_id: Text,
+  now: Moment,
+) -> Bool {
+  opaque
+
+  every it in @questions {
+    it.is_confirmed == facts.has_confirmed(db, student_id, it.id, now)
+      and (it.due_at is not none) == facts.has_mastered(db, student_id, it.id)
+      and every at: Now { it.is_due(at) == facts.is_due(db, student_id, it.id, at) }
+  }
+}
+
+proof fn rechecks_are_true(db: State, student_id: Text, groups: [GroupProgress], now: Now) {
+  spec ids = facts.exam_groups(db)
+
+  require groups.map(it => it.id) == ids
+  require every group in groups { group.is_true(db, student_id) }
+  require every group in groups { group.is_true_of_rechecks(db, student_id, now) }
+
+  spec points = ids.count(id => facts.has_confirmed_all(db, student_id, id, now))
+  claim groups.count(group => group.unconfirmed_count() == 0) == points
+  claim points <= ids.count(id => facts.has_mastered_all(db, student_id, id))
+  claim groups.sum(group => group.due_count(now))
+    == ids.sum(id => facts.due_in(db, student_id, id, now).size)
+
+  prove every i in 0..ids.size { groups[i].id == ids[i] }
+  prove every i in 0..ids.size {
+    (groups[i].unconfirmed_count() == 0) == facts.has_confirmed_all(db, student_id, ids[i], now)
+  }
+
+  prove every i in 0..ids.size {
+    groups[i].due_count(now) == facts.due_in(db, student_id, ids[i], now).size
+  } by {
+    count_due_is_true(db, student_id, groups[i], now)
+  }
+}
+
+proof fn count_due_is_true(db: State, student_id: Text, group: GroupProgress, now: Now) {
+  require group.is_true(db, student_id) and group.is_true_of_rechecks(db, student_id, now)
+
+  spec saved = facts.due_in(db, student_id, group.id, now)
+  claim group.due_count(now) == saved.size
+
+  spec listed = group.questions.filter(it => it.is_due(now))
   pigeonhole(listed, it => it.id, saved)
   pigeonhole(saved, id => id, listed.map(it => it.id))
 }

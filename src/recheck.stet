@@ -27,13 +27,56 @@ export query next(user: User, db: State, now: Now) -> Offer {
   reader = access.own_rows(user)
   groups = progress.of(db, reader, now).groups
   if first_due(groups, now) is some(question) { return :due(practice.turn(db, reader, question)) }
-  soonest = groups.flat_map(group => group.questions.filter_map(it => it.due_at)).min()
-  :next_due(soonest else return :nothing_mastered)
+  proof lists_what_is_due(db, user.id, groups, now)
+  :next_due(soonest_due(groups) else return :nothing_mastered)
+}
+
+fn soonest_due(groups: [GroupProgress]) -> Moment? {
+  claim (result is none) == every group in groups {
+    every it in group.questions { it.due_at is none }
+  }
+
+  claim if result is some(soonest) {
+    every at: Now {
+      (at >= soonest) == any group in groups {
+        any it in group.questions { it.is_due(at) }
+      }
+    }
+  }
+
+  groups.flat_map(group => copy group.questions).filter_map(it => it.due_at).min()
 }
 
 // `min_by` gives a tie to the first, which is the group entered first, or the lower number.
 fn first_due(groups: [GroupProgress], now: Moment) -> QuestionProgress? {
-  waiting = groups.filter(group => group.questions.any(it => it.is_due(now)))
+  claim (result is none) == every group in groups {
+    every it in group.questions { not it.is_due(now) }
+  }
+
+  claim if result is some(question) {
+    question.is_due(now) and any group in groups { group.questions.has(question) }
+  }
+
+  waiting = groups.filter(group => group.due_count(now) > 0)
   group = try waiting.min_by(it => (it.questions_left > 0, it.unconfirmed_count()))
   group.questions.filter(it => it.is_due(now)).min_by(it => it.answered_at else Moment.epoch())
+}
+
+// Looking through a student's progress comes to the same as looking through the saved rows.
+proof fn lists_what_is_due(db: State, student_id: Text, groups: [GroupProgress], now: Now) {
+  require groups.map(it => it.id) == facts.exam_groups(db)
+  require every group in groups { group.is_true(db, student_id) }
+  require every group in groups { group.is_true_of_rechecks(db, student_id, now) }
+
+  claim every at: Now {
+    facts.has_any_due(db, student_id, at) == any group in groups {
+      any it in group.questions { it.is_due(at) }
+    }
+  }
+
+  claim if every group in groups {
+    every it in group.questions { it.due_at is none }
+  } {
+    every group_id in facts.exam_groups(db) { not facts.has_mastered_any(db, student_id, group_id) }
+  }
 }

@@ -59,7 +59,7 @@ export query everyone(staff: Staff, now: Now) -> Roster {
   roster_of(staff, database.state(), database.members().list().items, now)
 }
 
-fn roster_of(staff: Staff, db: State, accounts: [Member], now: Moment) -> Roster {
+fn roster_of(staff: Staff, db: State, accounts: [Member], now: Now) -> Roster {
   claim every it in result.students { it.is_true(db, now) }
   claim result.students.map(it => it.id) == accounts.filter(is_in_class).map(it => it.id)
   claim facts.is_pass_mark(db, result.needed, facts.exam_groups(db).size)
@@ -141,7 +141,9 @@ fn most_missed(db: State, outline: Progress, reports: [Progress]) -> List<Missed
 
 export query student(staff: Staff, db: State, now: Now, id: Text) -> StudentPage {
   claim succeeds == (db.names.row(id) is not none)
-  claim if succeeds { result.progress.is_true(db, id, now) }
+  claim if succeeds {
+    result.progress.is_true(db, id) and result.progress.is_true_of_rechecks(db, id, now)
+  }
 
   name = db.names.get(id) else fail calls.not_found("There's no such student.")
   reader = access.student_rows(staff, id)
