@@ -69,7 +69,7 @@ async function joined(number) {
   return student;
 }
 
-// Masters one group, and then gets full marks on an exam.
+// Masters one group, gets full marks on an exam, and is told to come back in 12 hours.
 async function study(student) {
   for (let i = 0; i < 2 * groupSize; i++) {
     const { ticket } = await student("practice/next", { chosen_group: null });
@@ -84,6 +84,10 @@ async function study(student) {
 
   await student("exams/hand_in", { exam_id: id, shown: questions.map(() => "b") });
   assert.equal((await student("results/mine"))[0].points, groupCount);
+
+  const { next_due } = await student("recheck/next");
+  assert.equal(Math.round((Date.parse(next_due) - Date.now()) / 3_600_000), 12);
+  assert.equal((await student("progress/mine")).due_count, 0);
 }
 
 try {
@@ -98,9 +102,13 @@ try {
   for (let number = 0; number < classSize; number++) students.push(await joined(number));
   await Promise.all(students.map(study));
 
+  assert.equal(await ida("roster/set_confirmation_days", { typed: { was: 14, now: 90 } }), 90);
   const roster = await ida("roster/everyone");
   const scores = roster.students.map(({ score }) => [score.lowest, score.highest, score.needed]);
   assert.deepEqual(scores, Array(classSize).fill([1, 1, 37]));
+  assert.ok(roster.students.every(({ confirmed }) => confirmed.points === 0 && !confirmed.is_pass));
+  const page = await ida("roster/student", { id: roster.students[0].id });
+  assert.equal(page.progress.groups.length, groupCount);
   console.log("Slowest replies, in ms:", slowest);
 } finally {
   server.kill();
