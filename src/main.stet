@@ -35,7 +35,7 @@ claim never uses private_rows.read_as except [
 claim never uses access.key_for_marking except [practice.answer, exams.hand_in]
 
 // These are the only ways to save an answer. Each claims that it saves the student's own choice,
-// marked by the key, so give any other that you list such a claim too.
+// marked by the key, and says if that confirms, so give any other that you list such a claim too.
 claim never uses state.State.put_record except [cards.mark]
 claim never uses cards.mark except [practice.answer, exams.hand_in]
 
