@@ -136,6 +136,7 @@ fn send_hard_writes(student: TestClient) {
   (_, since) = (joined("cy"), checkpoint())
   anonymous().send(Server.reset.send_link("cy@example.com"))
   anonymous().send(Server.reset.set_password(mailed_code("cy", since), "a-password"))
+  signed_in("cy").send(Server.account.change_password("a-password", "a-new-password"))
   expect student.send(Server.account.me()) succeeds
 }
 
