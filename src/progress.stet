@@ -4,7 +4,7 @@ import server/backend { Now, User }
 import server/private_rows { Reader }
 import ../share/standing { Standing }
 import ./access
-import ./confirming { ConfirmedScore }
+import ./confirming { ConfirmedScore, Days }
 import ./facts
 import ./mastery
 import ./pool
@@ -32,6 +32,7 @@ pub data GroupProgress {
 pub data Progress {
   score: Score,
   confirmed: ConfirmedScore,
+  confirmation_days: Days,
   due_count: Int,
   groups: List<GroupProgress>,
   nearest: GroupProgress?,
@@ -57,7 +58,7 @@ pub fn of(db: State, reader: Reader, now: Now) -> Progress {
   points = groups.count(group => group.unconfirmed_count() == 0)
   confirmed = ConfirmedScore { points, is_pass: points >= score.needed }
   due_count = groups.sum(group => group.due_count(now))
-  Progress { score, confirmed, due_count, groups, nearest }
+  Progress { score, confirmed, confirmation_days: db.confirmation_days, due_count, groups, nearest }
 }
 
 fn groups_on_exam(db: State, reader: Reader, now: Moment) -> List<GroupProgress> {
@@ -209,6 +210,7 @@ pub spec fn Progress.is_true_of_rechecks(self, db: State, student_id: Text, now:
 
   facts.is_true_confirmed_score(db, student_id, @confirmed, now)
     and @confirmed.points <= @score.lowest
+    and @confirmation_days == db.confirmation_days
     and @due_count == facts.exam_groups(db).sum(id => facts.due_in(db, student_id, id, now).size)
     and every group in @groups { group.is_true_of_rechecks(db, student_id, now) }
 }

@@ -278,6 +278,24 @@ test "an open recheck says when the next question is due, and then serves it"
   })
 }
 
+test "her progress and her recheck say how many days a confirmation lasts"
+    with scenarios, test_tabs {
+  stage = each("nothing mastered", "nothing due", "something due")
+  play(() => {
+    (ida, ann) = (signed_in("admin"), joined("ann"))
+    _ = add_two_groups(ida)
+    if stage != "nothing mastered" { master(ann, all_four) }
+    if stage == "something due" { wait(12h) }
+    tabs = [ann.open_tab("/progress"), ann.open_tab("/recheck")]
+    for tab in tabs { expect tab.has_text(css("main"), "for 14 days") }
+    _ = ida.send(Server.roster.set_confirmation_days(Edit.of(14, 30)))
+    wait(5s)
+    for tab in tabs {
+      expect tab.has_text(css("main"), "for 30 days") and not tab.has_text(css("main"), "14 days")
+    }
+  })
+}
+
 test "a recheck can be answered by key, and says when a question is lost"
     with scenarios, test_tabs {
   play(() => {

@@ -47,7 +47,7 @@ pub view ConfirmedCard(progress: Progress, children: view()) {
         }
       </h2>
       <p class="muted">
-        "A right answer confirms a mastered question for a while, if it comes 12 hours or more after the one before. This score counts fully confirmed groups."
+        "A right answer confirms a mastered question for {progress.confirmation_days} days, if it comes 12 hours or more after the one before. This score counts fully confirmed groups."
       </p>
     </div>
     <dl>

@@ -30,6 +30,9 @@ view RecheckScreen() at "/recheck" in Shell {
       <Empty icon={icons.moon_star} title="Nothing is mastered yet">
         <p>
           "Once you've mastered a question, it's due here 12 hours after your last answer to it."
+          if @progress is some(progress) {
+            " A right answer then confirms it for {progress.confirmation_days} days."
+          }
         </p>
         <a class="button primary" href="/practice">"Start practicing"</a>
       </Empty>
