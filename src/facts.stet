@@ -6,7 +6,7 @@ import ../share/choices { Letter }
 import ./confirming { ConfirmedScore }
 import ./mastery { Record, Source }
 import ./paper { MarkedPaper, Paper, Pick }
-import ./pool { AnswerKey }
+import ./pool { AnswerKey, Question }
 import ./scoring { Score }
 import ./state { State }
 
@@ -33,6 +33,15 @@ pub spec fn exam_groups(db: State) -> List<Text> {
 // The question is in the pool, and hasn't changed since that revision.
 pub spec fn is_current(db: State, question_id: Text, revision: Int) -> Bool {
   db.questions.row(question_id)?.revision == revision
+}
+
+// The question is as it was, apart from its group and its number.
+pub spec fn is_unchanged(before: State, after: State, question_id: Text) -> Bool {
+  match (before.questions.row(question_id), after.questions.row(question_id)) {
+    (some(was), some(now)) =>
+      identical(now, Question { ..was, group_id: now.group_id, number: now.number })
+    (was, now) => was is none and now is none
+  }
 }
 
 pub spec fn answer_key(db: State, question_id: Text) -> AnswerKey? {
@@ -118,7 +127,7 @@ pub spec fn is_valid(db: State) -> Bool {
 // Nobody has mastered a question that has just been added or changed.
 pub spec fn resets_what_changed(before: State, after: State) -> Bool {
   every id: Text {
-    identical(after.questions.row(id), before.questions.row(id))
+    is_unchanged(before, after, id)
       or every student_id: Text { not has_mastered(after, student_id, id) }
   }
 }

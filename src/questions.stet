@@ -5,6 +5,7 @@ import server/backend { Staff, Tx }
 import server/private_rows { Private }
 import ../share/choices { Choices, Letter }
 import ./access
+import ./facts
 import ./groups { Heading }
 import ./pool { AnswerKey, Explanation, key_owner, Prompt, Question }
 import ./state { State }
@@ -53,13 +54,20 @@ export query in_group(staff: Staff, db: State, group_id: Text) -> GroupPage {
 export mutation add(_: Staff, edit db: State, edit tx: Tx, group_id: Text, wording: Wording) {
   _ = groups.find(db, group_id)
   wording.check_choices_differ()
-  number = (db.questions_in(group_id).last()?.1.number else 0) + 1
-  db.questions.insert(tx.new_id(), wording.as_question(group_id, number))
+  db.questions.insert(tx.new_id(), wording.as_question(group_id, next_number(db, group_id)))
+}
+
+fn next_number(db: State, group_id: Str) -> Int {
+  (db.questions_in(group_id).last()?.1.number else 0) + 1
+}
+
+fn find(db: State, id: Str) -> Question {
+  db.questions.get(id) else fail calls.not_found("That question has been deleted.")
 }
 
 // Saving a question as it was makes no new revision, so it resets nobody's mastery.
 export mutation change(staff: Staff, edit db: State, id: Text, typed: Edit<Wording>) -> Wording {
-  saved = db.questions.get(id) else fail calls.not_found("That question has been deleted.")
+  saved = find(db, id)
   previous = wording_of(staff, saved)
   wording = typed.over(previous)
   wording.check_choices_differ()
@@ -74,6 +82,41 @@ export mutation change(staff: Staff, edit db: State, id: Text, typed: Edit<Wordi
   }
 
   wording
+}
+
+// Returns the question's label. It keeps its id and its revision, which are all that an answer or
+// a pick knows it by.
+export mutation move(_: Staff, edit db: State, id: Text, group_id: Text) -> Text {
+  claim succeeds
+    == ((old db).questions.row(id) is not none and (old db).groups.row(group_id) is not none)
+  claim if succeeds {
+    facts.is_in_group(db, id, group_id)
+      and facts.is_unchanged(old db, db, id)
+      and db.questions.differs_only_at((old db).questions, id)
+      and identical(
+        (db.groups, db.records, db.papers, db.results),
+        old (db.groups, db.records, db.papers, db.results),
+      )
+  }
+
+  claim if facts.is_in_group(old db, id, group_id) { identical(db, old db) }
+
+  // Nobody gains or loses anything by it, now or later.
+  claim every student_id: Text, question_id: Text, at: Moment {
+    facts.has_mastered(db, student_id, question_id)
+        == facts.has_mastered(old db, student_id, question_id)
+      and facts.has_confirmed(db, student_id, question_id, at)
+        == facts.has_confirmed(old db, student_id, question_id, at)
+      and facts.is_due(db, student_id, question_id, at)
+        == facts.is_due(old db, student_id, question_id, at)
+  }
+
+  saved = find(db, id)
+  group = groups.find(db, group_id)
+  if saved.group_id == group_id { return pool.label(group.code, saved.number) }
+  number = next_number(db, group_id)
+  db.questions.put(id, Question { ..saved, group_id, number })
+  pool.label(group.code, number)
 }
 
 export mutation delete(staff: Staff, edit db: State, seen: Seen<ShownQuestion>) {

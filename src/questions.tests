@@ -47,7 +47,14 @@ pub fn delete_question(instructor: TestClient, label: Str) {
   instructor.send(Server.questions.delete(Seen.of(labeled(instructor, label))))
 }
 
-fn labels(instructor: TestClient, group_id: Str) -> List<Text> {
+// Moves a question to the group that has this code, and returns its new label.
+pub fn move_question(instructor: TestClient, label: Str, code: Str) -> Text {
+  group = instructor.send(Server.groups.list()).first_where(it => it.heading.code == code)
+    else panic("no group has that code")
+  instructor.send(Server.questions.move(labeled(instructor, label).id, group.id))
+}
+
+pub fn labels(instructor: TestClient, group_id: Str) -> List<Text> {
   instructor.send(Server.questions.in_group(group_id)).questions.map(it => it.label)
 }
 

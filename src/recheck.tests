@@ -46,7 +46,7 @@ pub fn recheck_next(student: TestClient, is_right: Bool) -> Text {
 fn due_count(student: TestClient) -> Int { student.send(Server.progress.mine()).due_count }
 
 // Calls take a few milliseconds, which this rounds away.
-fn next_due_in(student: TestClient) -> Duration? {
+pub fn next_due_in(student: TestClient) -> Duration? {
   :next_due(at) = student.send(Server.recheck.next()) else return none
   (at - Clock.now()).round_up(1m)
 }

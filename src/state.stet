@@ -77,11 +77,21 @@ pub State is saved_state.Stored {
     is_revised = questions.all_changes(before.questions, (_, old_question, new_question) => {
       previous = old_question else return true
       changed = new_question else return true
-      changed.revision > previous.revision
+      changed.revision > previous.revision or is_same_but_for_label(previous, changed)
     })
 
     kept_revised = tx.keeps_rule("every change to a question makes a new revision", is_revised)
     proved require kept_revised
+
+    // A new revision would take everyone's mastery away.
+    is_moved_whole = questions.all_changes(before.questions, (_, old_question, new_question) => {
+      previous = old_question else return true
+      changed = new_question else return true
+      changed.group_id == previous.group_id or is_same_but_for_label(previous, changed)
+    })
+
+    kept_moved_whole = tx.keeps_rule("a move changes nothing but the label", is_moved_whole)
+    proved require kept_moved_whole
 
     only_own_records = records.all_changes(before.records, (key, _, new_row) => {
       row = new_row else return not questions.has(key.0)
@@ -186,6 +196,10 @@ pub State is saved_state.Stored {
 }
 
 pub proof fn new_state_is_valid() { claim facts.is_valid(State {}) }
+
+fn is_same_but_for_label(one: Question, other: Question) -> Bool {
+  other == Question { ..one, group_id: other.group_id, number: other.number }
+}
 
 // The rules may look inside anyone's row.
 fn opened(stored: Private<Record>?) -> Record? {

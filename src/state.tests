@@ -50,6 +50,8 @@ test "only an instructor changes the pool" {
   expect broken_rule("ann", db => db.groups.put(each("orbits", "new"), renamed)) == rule
   expect broken_rule("ann", db => db.questions.put("new", question("Why?"))) == rule
   expect broken_rule("ann", db => db.remove_question("leo")) == rule
+  renumbered = Question { ..question("What is a LEO?", revision: 2), number: 2 }
+  expect broken_rule("ann", db => db.questions.put("leo", renumbered)) == rule
   expect broken_rule("ann", db => { db.pass_mark = 1 }) == rule
 }
 
@@ -63,6 +65,27 @@ test "every change to a question makes a new revision" {
   expect broken_rule("ida", db => db.questions.put("leo", question("Why?", revision: 3))) is none
   expect broken_rule("ida", db => db.questions.put("leo", question("Why?", revision: each(1, 2))))
     == "every change to a question makes a new revision"
+}
+
+test "a move needs no new revision, and can't carry a change with it" {
+  moved = Question { ..question("What is a LEO?", revision: 2, group_id: "sky"), number: 7 }
+  expect broken_rule("ida", db => put_in_new_group(edit db, moved)) is none
+  expect broken_rule("ida", db => put_in_new_group(edit db, Question { ..moved, revision: 3 }))
+    == "a move changes nothing but the label"
+
+  changed = each(
+    Question { ..moved, prompt: "Why?" },
+    Question { ..moved, choices: Choices { ..moved.choices, d: "Late" } },
+    Question { ..moved, answer_key: Private(key_owner, AnswerKey { right: :b, explanation: "" }) },
+    Question { ..moved, revision: 1 },
+  )
+  expect broken_rule("ida", db => put_in_new_group(edit db, changed))
+    == "every change to a question makes a new revision"
+}
+
+fn put_in_new_group(edit db: State, moved: Question) {
+  db.groups.insert("sky", Group { code: "SKY", title: "Sky" })
+  db.questions.put("leo", moved)
 }
 
 test "every question is in a group" {
