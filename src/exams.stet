@@ -87,7 +87,8 @@ fn covers_every_group(db: State, lines: [Line]) -> Bool {
 
   claim result == facts.is_draw(db, lines.map(it => it.question_id))
 
-  lines.map(it => it.question.group_id) == db.exam_groups()
+  // A move can leave the questions out of their groups' order, and a sheet isn't rearranged.
+  lines.map(it => it.question.group_id).sorted() == db.exam_groups().sorted()
 }
 
 export mutation start(user: User, edit db: State, edit tx: Tx, draw: Draw) {

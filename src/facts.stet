@@ -21,6 +21,11 @@ pub spec fn is_in_group(db: State, question_id: Text, group_id: Text) -> Bool {
   db.questions.row(question_id)?.group_id == group_id
 }
 
+// This only means something for a question that's in the pool.
+pub spec fn group_of(db: State, question_id: Text) -> Text {
+  db.questions.row(question_id)?.group_id else ""
+}
+
 pub spec fn has_questions(db: State, group_id: Text) -> Bool {
   any id: Text { is_in_group(db, id, group_id) }
 }
@@ -155,10 +160,10 @@ pub spec fn is_pass_mark(db: State, needed: Int, size: Int) -> Bool {
   passes(db, needed, size) and not passes(db, needed - 1, size)
 }
 
-// A draw has the id of one question from each group that has any.
+// A draw has the id of one question from each group that has any, in any order.
 pub spec fn is_draw(db: State, draw: [Text]) -> Bool {
-  groups = exam_groups(db)
-  draw.size == groups.size and every i in 0..draw.size { is_in_group(db, draw[i], groups[i]) }
+  (every id in draw { db.questions.row(id) is not none })
+    and is_permutation(draw.map(id => group_of(db, id)), exam_groups(db))
 }
 
 // What a student scores who gets just their mastered questions right.

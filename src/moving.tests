@@ -1,14 +1,18 @@
 // Moving a question to another group, and what that does to everyone else.
 import calls { Seen }
 import tasks
+import test_tabs { css, in_row }
 import server/scenarios { TestClient, anonymous, kill, start, wait }
+import ../share/choices { Letter }
 import ./account { joined, signed_in }
+import ./exams { choose, chosen, current, handed_in, started }
 import ./importing { pasted }
 import ./main { play }
 import ./practice { master, next_turn, scores }
 import ./progress { confirmed_labels, confirmed_scores }
 import ./questions { add_group, delete_question, labeled, labels, move_question }
 import ./recheck { next_due_in, recheck_next }
+import ./results { notices }
 import ./groups
 import ./roster
 
@@ -125,5 +129,77 @@ test "pasting a moved question's old label adds a copy, and its new one is skipp
     expect ida.send(Server.importing.add(pasted(["ORB02", "ANT03"]))) == 1
     expect labels(ida, orbits) == ["ORB01", "ORB02", "ORB03"]
     expect labeled(ida, "ANT03").wording.prompt == "ORB 2?"
+  })
+}
+
+// ## Mock exams
+
+// Ann has mastered all but ORB01 and ANT01, so those are her unluckiest exam.
+fn sitting_exam() -> Class {
+  class = new_class()
+  master(class.ann, ["ORB02", "ORB03", "ANT02"])
+  _ = started(class.ann, :unluckiest)
+  class
+}
+
+test "an exam is handed in as usual after a move, and its result outlasts another"
+    with scenarios, test_tabs {
+  play(() => {
+    Class { ida, ann, .. } = sitting_exam()
+    tab = ann.open_tab("/exam")
+    for label in ["ORB01", "ANT01"] { tab.click(in_row(label, "Right")) }
+    _ = move_question(ida, "ORB03", "ANT")
+    wait(5s)
+    expect notices(tab) == ["", ""] and tab.count(css(".alert")) == 0
+    tab.click("Hand in")
+    expect tab.texts(css("h1")) == ["2 of 2"]
+
+    expect move_question(ida, "ORB01", "ANT") == "ANT04"
+    tab.reload()
+    expect tab.texts(css("li .code")) == ["ORB01", "ANT01"] and tab.texts(css("h1")) == ["2 of 2"]
+  })
+}
+
+test "an exam whose questions change places keeps its order and its picks"
+    with scenarios, test_tabs {
+  play(() => {
+    Class { ida, ann, .. } = sitting_exam()
+    tab = ann.open_tab("/exam")
+    tab.click(in_row("ORB01", "Right"))
+    tab.click(in_row("ANT01", "Way off"))
+    _ = [move_question(ida, "ORB01", "ANT"), move_question(ida, "ANT01", "ORB")]
+    wait(5s)
+    expect tab.texts(css("article .code")) == ["ANT03", "ORB04"] and tab.count(css(".alert")) == 0
+    expect tab.texts(css(".chosen .words")) == ["Right", "Way off"]
+    tab.click("Hand in")
+    expect tab.texts(css("h1")) == ["1 of 2"] and tab.texts(css(".missed h2")) == ["ANT 1?"]
+  })
+}
+
+test "an exam is handed in as usual if a group's only question moves to an empty group"
+    with scenarios {
+  play(() => {
+    (ida, ann) = (signed_in("admin"), joined("ann"))
+    _ = [add_group(ida, "ORB", 1), add_group(ida, "ANT", 1), add_group(ida, "DOP", 0)]
+    exam = started(ann)
+    _ = move_question(ida, "ORB01", "DOP")
+    choose(ann, exam, 0, :c)
+    expect chosen(ann) == [some(Letter.c), none] and handed_in(ann, exam).points == 1
+    expect ann.send(Server.results.review(exam.id)).lines.map(it => it.label) == ["DOP01", "ANT01"]
+  })
+}
+
+test "an exam that a move has left short of a group keeps all of its picks" with scenarios {
+  play(() => {
+    Class { ida, ann, .. } = sitting_exam()
+    (exam, _) = (current(ann), add_group(ida, "DOP", 0))
+    for position in 0..2 { choose(ann, exam, position, :c) }
+    (moved, is_on_exam) = each(("ORB01", true), ("ORB03", false))
+    _ = move_question(ida, moved, "DOP")
+    expect handed_in(ann, exam) fails e and e.message.contains("your exam is short")
+    ann.send(Server.exams.top_up(exam.id))
+    expect chosen(ann).map(it => it is not none) == [not is_on_exam, true, is_on_exam]
+    summary = handed_in(ann, exam)
+    expect (summary.points, summary.size) == (2, 3)
   })
 }
