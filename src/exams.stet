@@ -17,15 +17,17 @@ import ./state { State }
 // again.
 pub data ExamQuestion { card: Card, chosen: Letter?, was_changed: Bool }
 
-// `is_short` says that the pool has changed since the draw, and left a group without a question
-// here.
-pub data Exam { id: Text, draw: Draw, questions: List<ExamQuestion>, is_short: Bool }
+// Whether an exam still has one question from each group. A move can leave it `doubled`, with more
+// than one from some group, and it may then be short of another too.
+pub type Coverage = whole | short | doubled
+
+pub data Exam { id: Text, draw: Draw, questions: List<ExamQuestion>, coverage: Coverage }
 
 export query under_way(user: User, db: State) -> Exam? {
   claim succeeds and (result is none) == (facts.open_paper(db, user.id) is none)
   claim if succeeds and result is some(exam) {
     exam.questions.map(it => it.card.question_id) == facts.questions_asked(db, user.id)
-      and exam.is_short != facts.is_draw(db, facts.questions_asked(db, user.id))
+      and (exam.coverage is :whole) == facts.is_draw(db, facts.questions_asked(db, user.id))
       and every it in exam.questions { it.is_true(db, user.id) }
   }
 
@@ -37,7 +39,7 @@ export query under_way(user: User, db: State) -> Exam? {
     was_changed: line.is_stale(),
   })
 
-  Exam { id: open.id, draw: open.draw, questions, is_short: not covers_every_group(db, asked) }
+  Exam { id: open.id, draw: open.draw, questions, coverage: coverage(db, asked) }
 }
 
 // A pick is only shown as chosen beside the wording that it was made for.
@@ -80,15 +82,17 @@ fn Line.is_stale(self) -> Bool {
   @pick is some(picked) and picked.revision != @question.revision
 }
 
-fn covers_every_group(db: State, lines: [Line]) -> Bool {
+fn coverage(db: State, lines: [Line]) -> Coverage {
   proved require every line in lines {
     identical(db.questions.row(line.question_id), some(line.question))
   }
 
-  claim result == facts.is_draw(db, lines.map(it => it.question_id))
+  claim (result is :whole) == facts.is_draw(db, lines.map(it => it.question_id))
 
   // A move can leave the questions out of their groups' order, and a sheet isn't rearranged.
-  lines.map(it => it.question.group_id).sorted() == db.exam_groups().sorted()
+  group_ids = lines.map(it => it.question.group_id)
+  if group_ids.sorted() == db.exam_groups().sorted() { return :whole }
+  if Set.of(group_ids).size < group_ids.size { :doubled } else { :short }
 }
 
 export mutation start(user: User, edit db: State, edit tx: Tx, draw: Draw) {
@@ -107,7 +111,8 @@ export mutation start(user: User, edit db: State, edit tx: Tx, draw: Draw) {
   db.put_paper(user.id, Paper { id, draw, picks })
 }
 
-// Draws a question for each group that an exam is short of, and leaves the rest of it alone.
+// Draws a question for each group that an exam is short of, and keeps just one where a group has
+// several. It leaves the rest alone.
 export mutation top_up(user: User, edit db: State, edit tx: Tx, exam_id: Text) {
   spec was = facts.open_paper(old db, user.id)
   claim succeeds == (was?.id == exam_id)
@@ -125,8 +130,8 @@ export mutation top_up(user: User, edit db: State, edit tx: Tx, exam_id: Text) {
   db.put_paper(user.id, Paper { ..open, picks })
 }
 
-// There's one question from each group that has any. Where `kept` had one, it's there with its
-// pick, and the others are unanswered.
+// There's one question from each group that has any. Where `kept` had any, it's one of those, with
+// its pick, and is only a blank if they all were. The others are unanswered.
 spec fn is_drawn(
   db: State,
   student_id: Text,
@@ -135,8 +140,15 @@ spec fn is_drawn(
   picks: Map<Text, Pick?>,
 ) -> Bool {
   facts.is_draw(db, picks.keys()) and every id, picked in picks {
-    kept.get(id) == some(picked)
+    (kept.get(id) == some(picked) and (picked is not none or wastes_no_pick(db, kept, id)))
       or (picked is none and suits(db, student_id, draw, id) and fills_a_gap(db, kept, id))
+  }
+}
+
+spec fn wastes_no_pick(db: State, kept: Map<Text, Pick?>, question_id: Text) -> Bool {
+  question = db.questions.row(question_id) else return false
+  every id, picked in kept {
+    picked is none or not facts.is_in_group(db, id, question.group_id)
   }
 }
 
@@ -172,11 +184,12 @@ fn draw_questions(
     invariant picks.size == done
     invariant every i in 0..done { facts.is_in_group(db, picks.keys()[i], groups[i].id) }
     invariant every id, picked in picks {
-      kept.get(id) == some(picked)
+      (kept.get(id) == some(picked) and (picked is not none or wastes_no_pick(db, kept, id)))
         or (picked is none and suits(db, reader.owner, draw, id) and fills_a_gap(db, kept, id))
     }
 
-    if group.questions.first_where(it => kept.has(it.id)) is some(question) {
+    answered = group.questions.first_where(it => kept.get(it.id) is some(some(_)))
+    if (answered else group.questions.first_where(it => kept.has(it.id))) is some(question) {
       picks[question.id] = kept[question.id]
       continue
     }
@@ -278,9 +291,13 @@ export mutation hand_in(
   reader = access.own_rows(user)
   open = paper_named(db, reader, exam_id)
   asked = lines_of(db, open)
-  if not covers_every_group(db, asked) {
-    fail calls.invalid(
+  match coverage(db, asked) {
+    :whole => {}
+    :short => fail calls.invalid(
       "The pool has changed, so your exam is short. Draw the missing questions, and then hand in."
+    )
+    :doubled => fail calls.invalid(
+      "A question has moved, so your exam has more than one from a group. Update the exam, and then hand in."
     )
   }
 

@@ -8,7 +8,7 @@ import ./account { joined, signed_in }
 import ./exams { choose, chosen, current, handed_in, started }
 import ./importing { pasted }
 import ./main { play }
-import ./practice { master, next_turn, scores }
+import ./practice { master, next_turn, scores, standings }
 import ./progress { confirmed_labels, confirmed_scores }
 import ./questions { add_group, delete_question, labeled, labels, move_question }
 import ./recheck { next_due_in, recheck_next }
@@ -201,5 +201,60 @@ test "an exam that a move has left short of a group keeps all of its picks" with
     expect chosen(ann).map(it => it is not none) == [not is_on_exam, true, is_on_exam]
     summary = handed_in(ann, exam)
     expect (summary.points, summary.size) == (2, 3)
+  })
+}
+
+test "an exam with two questions from one group is updated before it's handed in"
+    with scenarios, test_tabs {
+  (picked, kept) =
+    each((["ANT01", "ANT03"][..], "ANT01"), (["ANT01"][..], "ANT01"), (["ANT03"][..], "ANT03"))
+  play(() => {
+    Class { ida, ann, .. } = sitting_exam()
+    tab = ann.open_tab("/exam")
+    _ = move_question(ida, "ORB01", "ANT")
+    wait(5s)
+    expect tab.texts(css("article .code")) == ["ANT03", "ANT01"] and notices(tab) == ["", ""]
+    expect tab.has_text(css(".bar"), "more than one from the same group")
+    for label in picked { tab.click(in_row(label, "Right")) }
+    expect not tab.is_visible("Hand in")
+    expect handed_in(ann, current(ann)) fails e and e.message.contains("Update the exam")
+
+    tab.click("Update the exam")
+    shown = tab.texts(css("article .code"))
+    expect shown.size == 2 and shown[0].starts_with("ORB") and shown[1] == kept
+    expect chosen(ann) == [none, some(Letter.c)]
+    wait(1s)
+    tab.click(in_row(shown[0], "Right"))
+    tab.click("Hand in")
+    expect tab.texts(css("h1")) == ["2 of 2"] and standings(ann).count(it => it is :halfway) == 1
+  })
+}
+
+test "a student who is sure to pass isn't failed by a move mid-exam" with scenarios {
+  play(() => {
+    (ida, ann) = (signed_in("admin"), joined("ann"))
+    for code in ["ORB", "ANT", "DOP", "LAW", "PWR"] { _ = add_group(ida, code, 1) }
+    master(ann, ["ORB01", "ANT01", "DOP01"])
+    exam = started(ann)
+    for position in 0..3 { choose(ann, exam, position, :c) }
+
+    // Marked as it was drawn, this would be 3 of 5, and a fail.
+    _ = move_question(ida, "PWR01", "LAW")
+    expect ann.send(Server.progress.mine()).score.outlook is :certain
+    expect handed_in(ann, exam) fails e and e.message.contains("Update the exam")
+    ann.send(Server.exams.top_up(exam.id))
+    expect current(ann).questions.map(it => it.card.label) == ["ORB01", "ANT01", "DOP01", "LAW01"]
+    summary = handed_in(ann, exam)
+    expect (summary.points, summary.size, summary.is_pass) == (3, 4, true)
+  })
+}
+
+test "an exam is whole again once its question is moved back" with scenarios {
+  play(() => {
+    Class { ida, ann, .. } = sitting_exam()
+    exam = current(ann)
+    for position in 0..2 { choose(ann, exam, position, :c) }
+    expect move_question(ida, move_question(ida, "ORB01", "ANT"), "ORB") == "ORB04"
+    expect handed_in(ann, exam).points == 2
   })
 }

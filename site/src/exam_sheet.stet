@@ -46,16 +46,20 @@ pub view ExamSheet(exam: Exam) {
       />
     }
     <div class="card row bar">
-      if exam.is_short {
+      if exam.coverage is :doubled {
+        <p class="alert warning" role="alert">
+          "A question has moved, so this exam has more than one from the same group. Updating keeps just one of those, answered if possible, and draws any that are missing."
+        </p>
+      } else if exam.coverage is :short {
         <p class="alert warning" role="alert">
           "The pool has changed, so this exam no longer has a question from each group."
         </p>
       }
       <p class="answered" role="status">"{@picks.size - @blank_count} of {@picks.size} answered"</p>
       <button class="ghost end" on.click={await discard()}>"Discard"</button>
-      if exam.is_short {
+      if exam.coverage is not :whole {
         <button class="primary" on.click={await Server.exams.top_up(exam.id)}>
-          "Draw the missing questions"
+          if exam.coverage is :short { "Draw the missing questions" } else { "Update the exam" }
         </button>
       } else {
         <button class="primary" on.click={await hand_in()}>"Hand in"</button>
