@@ -2,14 +2,15 @@
 import calls { Seen }
 import tasks
 import test_tabs { css, in_row }
-import server/scenarios { TestClient, anonymous, kill, start, wait }
+import server/scenarios { TestClient, anonymous, becomes_true, kill, start, wait }
 import ../share/choices { Letter }
 import ./account { joined, signed_in }
 import ./exams { choose, chosen, current, handed_in, started }
 import ./importing { pasted }
 import ./main { play }
+import ./people { invited }
 import ./practice { master, next_turn, scores, standings }
-import ./progress { confirmed_labels, confirmed_scores }
+import ./progress { confirmed_labels, confirmed_scores, figures }
 import ./questions { add_group, delete_question, labeled, labels, move_question }
 import ./recheck { next_due_in, recheck_next }
 import ./results { notices }
@@ -129,6 +130,85 @@ test "pasting a moved question's old label adds a copy, and its new one is skipp
     expect ida.send(Server.importing.add(pasted(["ORB02", "ANT03"]))) == 1
     expect labels(ida, orbits) == ["ORB01", "ORB02", "ORB03"]
     expect labeled(ida, "ANT03").wording.prompt == "ORB 2?"
+  })
+}
+
+// ## The group's page
+
+test "an instructor moves a question from its group's page, and is told its new label"
+    with scenarios, test_tabs {
+  play(() => {
+    Class { ida, orbits, antennas, .. } = new_class()
+    _ = add_group(ida, "DOP", 0)
+    tab = ida.open_tab("/pool/{orbits}")
+    tab.click("Move ORB02")
+    expect tab.texts(css("option")) == ["Choose a group", "ANT: About ANT", "DOP: About DOP"]
+
+    // No group is taken to be the one until it's chosen.
+    tab.click("Move")
+    expect labels(ida, orbits).size == 3
+    tab.type("Move to", "ANT: About ANT")
+    tab.set_network(each(:ok, :lost_reply(1), :repeat(5s)))
+    tab.click("Move")
+    expect becomes_true(30s, () => tab.is_visible("ORB02 is now ANT03."))
+    expect tab.texts(css("article .code")) == ["ORB01", "ORB03"] and not tab.is_visible("Move to")
+
+    wait(10s)  // for a repeated request to arrive
+    tab.visit("/pool/{antennas}")
+    expect tab.texts(css("article .code")) == ["ANT01", "ANT02", "ANT03"]
+    expect tab.texts(css("article .prompt")) == ["ANT 1?", "ANT 2?", "ORB 2?"]
+  })
+}
+
+test "an instructor is told why, if the question or the chosen group goes while they choose"
+    with scenarios, test_tabs {
+  is_group_deleted = each(false, true)
+  play(() => {
+    Class { ida, orbits, .. } = new_class()
+    _ = add_group(ida, "DOP", 0)
+    tab = invited("ivy", :instructor).0.open_tab("/pool/{orbits}")
+    tab.click("Move ORB02")
+    tab.type("Move to", "ANT: About ANT")
+    if is_group_deleted {
+      ida.send(Server.groups.delete(Seen.of(ida.send(Server.groups.list())[1])))
+    } else {
+      delete_question(ida, "ORB02")
+    }
+
+    wait(5s)
+    tab.click("Move")
+    expect tab.has_text(
+      css("dialog"),
+      if is_group_deleted {
+        "That group is no longer in the pool."
+      } else {
+        "That question has been deleted."
+      },
+    )
+    expect labels(ida, orbits).has("ORB02") == is_group_deleted
+  })
+}
+
+test "with only one group, an instructor is told to add another" with scenarios, test_tabs {
+  play(() => {
+    ida = signed_in("admin")
+    tab = ida.open_tab("/pool/{add_group(ida, "ORB", 1)}")
+    tab.click("Move ORB01")
+    expect tab.has_text(css("dialog"), "There's no other group") and tab.is_disabled("Move")
+  })
+}
+
+test "an open progress screen and class screen follow a move" with scenarios, test_tabs {
+  play(() => {
+    Class { ida, ann, .. } = new_class()
+    master(ann, ["ORB01", "ORB02"])
+    (own, instructors) = (ann.open_tab("/progress"), ida.open_tab("/class"))
+    expect figures(own) == ["0 of 2", "1 of 2", "2 of 2"]
+    expect instructors.texts(css(".lowest, .highest")) == ["0", "1"]
+    _ = move_question(ida, "ORB03", "ANT")
+    wait(5s)
+    expect figures(own) == ["1 of 2", "1 of 2", "2 of 2"]
+    expect instructors.texts(css(".lowest, .highest")) == ["1", "1"]
   })
 }
 

@@ -3,13 +3,23 @@ import calls
 import icons { Icon }
 import widgets/dialog
 import ../../share/choices { Letter }
+import ../../src/groups { ListedGroup }
 import ../../src/questions { ListedQuestion }
 import ./layout { BackLink, Empty, Shell }
-import ./question_forms { EditQuestionDialog, NewQuestionDialog }
+import ./question_forms { EditQuestionDialog, MoveQuestionDialog, NewQuestionDialog }
 
 view GroupScreen(id: Text) at "/pool/{id}" in Shell {
   live group = await Server.questions.in_group(id)
   var is_adding = false
+
+  // The dialog keeps the question and the groups that it opened with. So if one is deleted
+  // meanwhile, the move is refused with a reason, and doesn't vanish or go elsewhere.
+  var moving: (ListedQuestion, List<ListedGroup>)? = none
+
+  fn offer_move(listed: ListedQuestion) {
+    all_groups = await Server.groups.list()
+    @moving = (listed, all_groups.filter(it => it.id != id))
+  }
 
   <title>{@group.heading.title}</title>
   <BackLink to="/pool" label="Question pool"/>
@@ -32,14 +42,19 @@ view GroupScreen(id: Text) at "/pool/{id}" in Shell {
     </Empty>
   }
   <div class="questions">
-    for listed in @group.questions key listed.question.id { <QuestionCard listed={listed}/> }
+    for listed in @group.questions key listed.question.id {
+      <QuestionCard listed={listed} on.move={await offer_move(listed)}/>
+    }
   </div>
   if @is_adding {
     <NewQuestionDialog group_id={id} on.close={@is_adding = false}/>
   }
+  if @moving is some((listed, others)) {
+    <MoveQuestionDialog listed={listed} others={others} on.close={@moving = none}/>
+  }
 }
 
-view QuestionCard(listed: ListedQuestion) {
+view QuestionCard(listed: ListedQuestion, on.move) {
   live wording = listed.question.wording
   live decision = calls.deciding_on(listed.question)
   var is_editing = false
@@ -56,6 +71,9 @@ view QuestionCard(listed: ListedQuestion) {
       <span class="code">{listed.label}</span>
       <button class="ghost icon end" aria-label="Edit {listed.label}" on.click={@is_editing = true}>
         <Icon name={icons.pencil}/>
+      </button>
+      <button class="ghost icon" aria-label="Move {listed.label}" on.click={await on.move()}>
+        <Icon name={icons.folder_input}/>
       </button>
       <button class="ghost icon" aria-label="Delete {listed.label}" on.click={await delete()}>
         <Icon name={icons.trash_2}/>

@@ -1,8 +1,9 @@
-// The dialogs in which an instructor writes a question, or changes one.
+// The dialogs in which an instructor writes a question, changes one or moves one.
 import editing { Draft }
 import widgets/dialog
 import widgets/toasts
 import ../../share/choices { Letter }
+import ../../src/groups { ListedGroup }
 import ../../src/questions { ListedQuestion, Wording }
 import ./layout { Field }
 
@@ -52,6 +53,40 @@ pub view EditQuestionDialog(listed: ListedQuestion, on.close) {
       </footer>
     </form>
   </dialog.AlertDialog>
+}
+
+pub view MoveQuestionDialog(listed: ListedQuestion, others: List<ListedGroup>, on.close) {
+  <dialog.Dialog aria-label="Move the question" on.close={on.close()}>
+    <form
+      on.submit={
+        label = await Server.questions.move(listed.question.id, form)
+        toasts.show("{listed.label} is now {label}.", kind: :success)
+        await on.close()
+      }
+    >
+      <h2>"Move {listed.label}"</h2>
+      if others.is_empty() {
+        <p>"There's no other group to move it to. Add one to the pool first."</p>
+      } else {
+        <p class="muted">"It gets a new label, and everyone keeps their answers to it."</p>
+        <div>
+          <label>
+            "Move to"
+            <select name="group_id" required>
+              <option value="">"Choose a group"</option>
+              for other in others {
+                <option value={other.id}>"{other.heading.code}: {other.heading.title}"</option>
+              }
+            </select>
+          </label>
+        </div>
+      }
+      <footer>
+        <button type="button" on.click={on.close()}>"Cancel"</button>
+        <button class="primary" disabled={others.is_empty()}>"Move"</button>
+      </footer>
+    </form>
+  </dialog.Dialog>
 }
 
 view WordingFields(edit wording: Draft<Wording>) {
