@@ -82,7 +82,7 @@
 - Its wording stays, and so do everyone's answers and when it's due. Scores, practice, the recheck and the class screen count it in its new group at once.
 - Moving a question to the group that it's in does nothing. If the question or the chosen group has been deleted meanwhile, the move is refused, and the instructor is told which. If someone else has moved it meanwhile, it's moved from where it is now.
 - In practice or a recheck it stays on the screen, under the label that it was served with, and its answer counts. The group that's shown beside it is its new one.
-- An instructor who is editing it keeps their form, and can save it.
+- An instructor who is editing it keeps their form, and can save it. The form stays if it's deleted too, and saving then says so.
 - An exam that's under way keeps its questions and picks, in the same order, and shows the new label with no notice. It's handed in as usual if it still has one question from each group.
 - If a move has put two of an exam's questions in one group, the sheet says so, and the student has to update the exam before they hand in. That keeps one of the two: one that they've picked an answer to if there is one, and otherwise or on a tie the lower number. The other drops off, and its pick counts for nothing. Any group that's missing gets a question, and their other picks stay.
 - A result keeps the labels that it was marked with.

@@ -9,9 +9,9 @@ import ./exams { choose, chosen, current, handed_in, started }
 import ./importing { pasted }
 import ./main { play }
 import ./people { invited }
-import ./practice { master, next_turn, scores, standings }
+import ./practice { answer_next, check_answer, master, next_turn, scores, standings }
 import ./progress { confirmed_labels, confirmed_scores, figures }
-import ./questions { add_group, delete_question, labeled, labels, move_question }
+import ./questions { add_group, delete_question, labeled, labels, move_question, reword, wording }
 import ./recheck { next_due_in, recheck_next }
 import ./results { notices }
 import ./groups
@@ -209,6 +209,66 @@ test "an open progress screen and class screen follow a move" with scenarios, te
     wait(5s)
     expect figures(own) == ["1 of 2", "1 of 2", "2 of 2"]
     expect instructors.texts(css(".lowest, .highest")) == ["1", "1"]
+  })
+}
+
+test "an instructor who is editing a question when it's moved can still save it"
+    with scenarios, test_tabs {
+  meanwhile = each("nothing", "a change", "a deletion")
+  play(() => {
+    Class { ida, orbits, antennas, .. } = new_class()
+    tab = invited("ivy", :instructor).0.open_tab("/pool/{orbits}")
+    tab.click("Edit ORB02")
+    tab.type("Question", "Mine?")
+    _ = move_question(ida, "ORB02", "ANT")
+    if meanwhile == "a change" { reword(ida, "ANT03", wording("Theirs?")) }
+    if meanwhile == "a deletion" { delete_question(ida, "ANT03") }
+    wait(5s)
+    tab.click("Save")
+    expect tab.is_visible("Save") == (meanwhile != "nothing")
+    if meanwhile == "a deletion" {
+      expect tab.is_visible("That question has been deleted.") and labels(ida, antennas).size == 2
+    } else {
+      expect labeled(ida, "ANT03").wording.prompt
+        == if meanwhile == "nothing" { "Mine?" } else { "Theirs?" }
+    }
+  })
+}
+
+// ## Practice and rechecks
+
+test "a practice question stays on the screen when it's moved, and her answer counts"
+    with scenarios, test_tabs {
+  has_chosen_group = each(false, true)
+  play(() => {
+    Class { ida, ann, orbits, .. } = new_class()
+    master(ann, all_five[1..])
+    expect answer_next(ann, true) == "ORB01"
+    tab = ann.open_tab(if has_chosen_group { "/practice?group={orbits}" } else { "/practice" })
+    shown = tab.texts(css("h1, legend, .words"))
+    _ = move_question(ida, "ORB01", "ANT")
+    wait(5s)
+    expect tab.texts(css("h1, legend, .words")) == shown and shown[0] == "ORB01"
+    expect tab.texts(css(".group-title")) == ["About ANT"]
+
+    check_answer(tab, "Right")
+    expect tab.is_visible("Right twice running. That's mastered.") and scores(ann) == (2, 2)
+    expect tab.attribute(css(".pip.current"), "aria-label") == "ANT03: Mastered"
+  })
+}
+
+test "a recheck's question stays on the screen when it's moved, and her answer confirms it"
+    with scenarios, test_tabs {
+  play(() => {
+    Class { ida, ann, .. } = new_class()
+    master(ann, all_five)
+    wait(12h)
+    tab = ann.open_tab("/recheck")
+    _ = move_question(ida, "ANT01", "ORB")
+    wait(5s)
+    expect tab.texts(css("legend, .group-title")) == ["ANT 1?", "About ORB"]
+    check_answer(tab, "Right")
+    expect tab.is_visible("Right. That's confirmed.") and confirmed_labels(ann) == ["ORB04"]
   })
 }
 

@@ -2,7 +2,7 @@
 import widgets/shortcuts
 import ../../share/choices { Letter }
 import ../../src/practice { Marking, Turn }
-import ../../src/progress { GroupProgress }
+import ../../src/progress { GroupProgress, Progress }
 import ./choice_list { ChoiceList, key_at }
 import ./progress_parts { Pips }
 
@@ -102,7 +102,12 @@ view AnswerForm(turn: Turn, held: held_question, verdict: view(Marking)) {
   </form>
 }
 
-// The group that the question is from.
+// The group that the question is in now, or the one that it was served from if it has been deleted.
+pub fn group_of(progress: Progress, turn: Turn) -> GroupProgress? {
+  progress.groups.first_where(group => group.questions.any(it => it.id == turn.card.question_id))
+    else progress.groups.first_where(group => group.id == turn.group_id)
+}
+
 pub view GroupCard(group: GroupProgress, turn: Turn, eyebrow: Str, children: view()) {
   <div class="card stack">
     <p class="eyebrow">{eyebrow}</p>

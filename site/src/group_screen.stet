@@ -12,6 +12,9 @@ view GroupScreen(id: Text) at "/pool/{id}" in Shell {
   live group = await Server.questions.in_group(id)
   var is_adding = false
 
+  // This isn't kept in the question's card, which goes if someone else moves the question.
+  var editing: ListedQuestion? = none
+
   // The dialog keeps the question and the groups that it opened with. So if one is deleted
   // meanwhile, the move is refused with a reason, and doesn't vanish or go elsewhere.
   var moving: (ListedQuestion, List<ListedGroup>)? = none
@@ -43,21 +46,24 @@ view GroupScreen(id: Text) at "/pool/{id}" in Shell {
   }
   <div class="questions">
     for listed in @group.questions key listed.question.id {
-      <QuestionCard listed={listed} on.move={await offer_move(listed)}/>
+      <QuestionCard listed={listed} on.edit={@editing = listed} on.move={await offer_move(listed)}/>
     }
   </div>
   if @is_adding {
     <NewQuestionDialog group_id={id} on.close={@is_adding = false}/>
+  }
+  if @editing is some(opened) {
+    latest = @group.questions.first_where(it => it.question.id == opened.question.id)
+    <EditQuestionDialog listed={latest else opened} on.close={@editing = none}/>
   }
   if @moving is some((listed, others)) {
     <MoveQuestionDialog listed={listed} others={others} on.close={@moving = none}/>
   }
 }
 
-view QuestionCard(listed: ListedQuestion, on.move) {
+view QuestionCard(listed: ListedQuestion, on.edit, on.move) {
   live wording = listed.question.wording
   live decision = calls.deciding_on(listed.question)
-  var is_editing = false
 
   fn delete() {
     (title, detail) = ("Delete {listed.label}?", "Everyone's answers to it will be deleted too.")
@@ -69,7 +75,7 @@ view QuestionCard(listed: ListedQuestion, on.move) {
   <article class="card stack">
     <div class="row tools">
       <span class="code">{listed.label}</span>
-      <button class="ghost icon end" aria-label="Edit {listed.label}" on.click={@is_editing = true}>
+      <button class="ghost icon end" aria-label="Edit {listed.label}" on.click={on.edit()}>
         <Icon name={icons.pencil}/>
       </button>
       <button class="ghost icon" aria-label="Move {listed.label}" on.click={await on.move()}>
@@ -91,8 +97,5 @@ view QuestionCard(listed: ListedQuestion, on.move) {
       }
     </ul>
     if not @wording.explanation.is_blank() { <p class="muted">{@wording.explanation}</p> }
-    if @is_editing {
-      <EditQuestionDialog listed={listed} on.close={@is_editing = false}/>
-    }
   </article>
 }

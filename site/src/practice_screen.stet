@@ -4,7 +4,7 @@ import ../../share/standing { Standing }
 import ../../src/practice { Turn }
 import ../../src/progress { GroupProgress, Progress }
 import ./layout { Empty, Loading, NoQuestions, Shell }
-import ./asking { GroupCard, held_question, Question }
+import ./asking { group_of, GroupCard, held_question, Question }
 import ./score_arc { ScoreArc }
 
 view PracticeScreen(group: Text? = none) at "/practice" in Shell {
@@ -22,7 +22,7 @@ view PracticeScreen(group: Text? = none) at "/practice" in Shell {
           {verdict_for(marking.standing, turn.standing is :mastered)}
         }
         if @progress is some(progress) {
-          <Sidebar progress={progress} turn={turn} is_chosen={group is not none}/>
+          <Sidebar progress={progress} turn={turn} chosen_group={group}/>
         }
       </Question>
     } else if @offered is none or @progress is none {
@@ -45,12 +45,12 @@ table verdict_for(standing: Standing, was_mastered: Bool) -> Str {
   _         | false => "Not this time. It takes two right in a row."
 }
 
-view Sidebar(progress: Progress, turn: Turn, is_chosen: Bool) {
+view Sidebar(progress: Progress, turn: Turn, chosen_group: Text?) {
   live score = progress.score
 
-  if progress.groups.first_where(it => it.id == turn.group_id) is some(group) {
-    <GroupCard group={group} turn={turn} eyebrow={why_served(progress, group, is_chosen)}>
-      if is_chosen and progress.nearest is some(nearest) and nearest.id != group.id {
+  if group_of(progress, turn) is some(group) {
+    <GroupCard group={group} turn={turn} eyebrow={why_served(progress, group, chosen_group == group.id)}>
+      if chosen_group is not none and progress.nearest is some(nearest) and nearest.id != group.id {
         <a href="/practice">"Switch to {nearest.code}, which is nearest completion"</a>
       }
     </GroupCard>

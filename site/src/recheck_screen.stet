@@ -4,7 +4,7 @@ import locale
 import ../../src/practice { Marking, Turn }
 import ../../src/progress { Progress }
 import ../../src/recheck
-import ./asking { GroupCard, held_question, Question }
+import ./asking { group_of, GroupCard, held_question, Question }
 import ./layout { Empty, Loading, Shell }
 import ./progress_parts { ConfirmedCard }
 
@@ -52,7 +52,7 @@ fn verdict_for(marking: Marking) -> Str {
 }
 
 view Sidebar(progress: Progress, turn: Turn) {
-  if progress.groups.first_where(it => it.id == turn.group_id) is some(group) {
+  if group_of(progress, turn) is some(group) {
     <GroupCard group={group} turn={turn} eyebrow="Recheck"/>
   }
   <ConfirmedCard progress={progress}/>
