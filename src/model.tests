@@ -5,11 +5,11 @@ import calls { Edit }
 import server/scenarios { TestClient, kill, wait }
 import ../share/choices { Letter }
 import ./account { joined, signed_in }
-import ./exams { choose, handed_in, started }
+import ./exams { choose, current, handed_in, started }
 import ./main { play }
 import ./paper { Draw }
 import ./practice { Turn }
-import ./questions { add_group, delete_question, reword, wording, Wording }
+import ./questions { add_group, delete_question, move_question, reword, wording, Wording }
 import ./progress
 import ./recheck
 import ./roster
@@ -20,9 +20,12 @@ type Group = Int where 0 <= it <= 2
 type Position = Int where 0 <= it <= 4
 type FewDays = Int where 3 <= it <= 4
 
+data Move { position: Position, group: Group }
+type Moves = List<Move> where it.size <= 2
+
 type Step =
   | practice(Student, right_count: Position, ends_wrong: Bool)
-  | sit_exam(Student, Draw, wrong_at: Position, blank_at: Position)
+  | sit_exam(Student, Draw, wrong_at: Position, blank_at: Position, meanwhile: Moves)
   | add(Group, right: Letter)
   | change(Position, right: Letter)
   | delete(Position)
@@ -31,6 +34,7 @@ type Step =
   | recheck(Student, right_count: Position, ends_wrong: Bool)
   | pass_time(pause: Position)
   | set_days(FewDays)
+  | move(Move)
 
 type Lesson = List<Step> where it.size <= 12
 
@@ -177,6 +181,36 @@ fn answer_turn(class: Class, edit model: Model, student: Student, turn: Turn, is
     == model.pool.any(it => it.label() == turn.card.label and model.is_confirmed(it, student))
 }
 
+fn Model.next_number(self, group: Group) -> Int {
+  (@pool.filter(it => it.group == group).map(it => it.number).max() else 0) + 1
+}
+
+// Returns the question's old label and its new one.
+fn move(class: Class, edit model: Model, step: Move) -> (Text, Text)? {
+  var asked = copy try model.pool.get(step.position)
+  was = asked.label()
+  if asked.group != step.group {
+    asked.group = step.group
+    asked.number = model.next_number(step.group)
+    _ = model.pool.remove(step.position)
+    model.pool.push(copy asked)
+  }
+
+  expect move_question(class.instructor, was, codes[step.group]) == asked.label()
+  (was, asked.label())
+}
+
+// A question on an exam. `is_right` is none for a blank.
+data Entry { label: Text, is_right: Bool? }
+
+// What's left of a sheet once each group has only one: an answered one, and then the lower number.
+fn Model.kept_of(self, sheet: [Entry]) -> List<Entry> {
+  @groups().filter_map(group => {
+    entries = group.filter_map(asked => sheet.first_where(it => it.label == asked.label()))
+    entries.min_by(it => it.is_right is none)
+  })
+}
+
 fn sit_exam(
   class: Class,
   edit model: Model,
@@ -184,6 +218,7 @@ fn sit_exam(
   draw: Draw,
   wrong_at: Position,
   blank_at: Position,
+  meanwhile: [Move],
 ) {
   client = class.students[student]
   if model.pool.is_empty() {
@@ -199,18 +234,45 @@ fn sit_exam(
     expect model.every_score(student).min() == drawn.count(it => it.is_mastered(student))
   }
 
-  wait(1s)
-  model.clock += 1
-  var points = 0
+  var sheet = List<Entry>()
   for position, question in exam.questions {
-    if position == blank_at { continue }
-    letter = model.answer(student, question.card.label, position != wrong_at, is_on_exam: true)
-    choose(client, exam, position, letter)
-    points += Int(position != wrong_at)
+    label = question.card.label
+    sheet.push(Entry {
+      label,
+      is_right: if position == blank_at { none } else { position != wrong_at },
+    })
+
+    asked = drawn.first_where(it => it.label() == label) else panic("it isn't in the pool")
+    if position != blank_at {
+      choose(client, exam, position, asked.choice(position != wrong_at))
+    }
   }
 
-  summary = handed_in(client, exam)
+  for step in meanwhile {
+    (was, label) = move(class, edit model, step) else continue
+    for edit entry in sheet {
+      if entry.label == was { entry.label = label }
+    }
+  }
+
+  expect current(client).questions.map(it => (it.card.label, it.chosen is none))
+    == sheet.map(it => (it.label, it.is_right is none))
+  kept = model.kept_of(sheet)
+  if kept.size != sheet.size or kept.size != model.groups().size {
+    expect handed_in(client, exam) fails e and e.kind is :invalid
+    client.send(Server.exams.top_up(exam.id))
+  }
+
+  wait(1s)
+  model.clock += 1
+  for entry in kept {
+    is_right = entry.is_right else continue
+    _ = model.answer(student, entry.label, is_right, is_on_exam: true)
+  }
+
+  (summary, points) = (handed_in(client, exam), kept.count(it => it.is_right == true))
   expect (summary.points, summary.is_pass) == (points, model.passes(points))
+  expect summary.size == model.groups().size
 }
 
 fn take_step(class: Class, edit model: Model, step: Step) {
@@ -220,12 +282,11 @@ fn take_step(class: Class, edit model: Model, step: Step) {
       for _ in 0..right_count { practice_once(class, edit model, student, true) }
       practice_once(class, edit model, student, not ends_wrong)
     }
-    :sit_exam(student, draw, wrong_at, blank_at) =>
-      sit_exam(class, edit model, student, draw, wrong_at, blank_at)
+    :sit_exam(student, draw, wrong_at, blank_at, meanwhile) =>
+      sit_exam(class, edit model, student, draw, wrong_at, blank_at, meanwhile)
     :add(group, right) => {
       ida.send(Server.questions.add(class.group_ids[group], Wording { ..wording("Which?"), right }))
-      last_number = model.pool.filter(it => it.group == group).map(it => it.number).max() else 0
-      model.pool.push(Asked { group, number: last_number + 1, right })
+      model.pool.push(Asked { group, number: model.next_number(group), right })
     }
     :change(position, right) => if edit model.pool.get(position) is some(asked) {
       reword(ida, asked.label(), Wording { ..wording("Which?"), right })
@@ -258,6 +319,7 @@ fn take_step(class: Class, edit model: Model, step: Step) {
       _ = ida.send(Server.roster.set_confirmation_days(Edit.of(model.days, days)))
       model.days = days
     }
+    :move(moved) => _ = move(class, edit model, moved)
   }
 }
 
@@ -281,8 +343,8 @@ fn compare_rechecks(class: Class, model: Model) {
     expect (shown.confirmed.points, shown.confirmed.is_pass) == (points, model.passes(points))
     expect listed[student].confirmed == shown.confirmed and points <= shown.score.lowest
     expect shown.due_count == model.pool.count(it => model.is_due(it, student))
-    expect shown.groups.map(group => group.questions.map(it => it.is_confirmed))
-      == model.groups().map(group => group.map(it => model.is_confirmed(it, student)))
+    expect shown.groups.map(group => group.questions.map(it => (it.label, it.is_confirmed)))
+      == model.groups().map(group => group.map(it => (it.label(), model.is_confirmed(it, student))))
 
     // The seconds that a lesson's answers take come to less than an hour.
     match client.send(Server.recheck.next()) {

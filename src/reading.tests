@@ -24,6 +24,7 @@ type Change =
   | add(group: Place)
   | rename_group(Place)
   | delete_group(Place)
+  | move(Place, group: Place)
 
 fn at<T: Copy>(items: [T], place: Place) -> T? {
   if items.is_empty() { none } else { items[place % items.size] }
@@ -61,6 +62,10 @@ fn Change.make(self, instructor: TestClient, stamp: Int) {
     }
     :delete_group(place) => if at(groups, place) is some(group) {
       instructor.send(Server.groups.delete(Seen.of(group)))
+    }
+    :move(place, to) => if at(whole_pool(instructor), place) is some(listed)
+        and at(groups, to) is some(group) {
+      _ = instructor.send(Server.questions.move(listed.question.id, group.id))
     }
   }
 
