@@ -9,7 +9,7 @@ import ./facts
 import ./mastery
 import ./paper { Draw, MarkedLine, MarkedPaper, Paper, Pick }
 import ./pool { Question }
-import ./progress
+import ./progress { GroupProgress }
 import ./scoring
 import ./state { State }
 
@@ -28,6 +28,8 @@ export query under_way(user: User, db: State) -> Exam? {
   claim if succeeds and result is some(exam) {
     exam.questions.map(it => it.card.question_id) == facts.questions_asked(db, user.id)
       and (exam.coverage is :whole) == facts.is_draw(db, facts.questions_asked(db, user.id))
+      and (exam.coverage is :doubled)
+        == facts.repeats_a_group(db, facts.questions_asked(db, user.id))
       and every it in exam.questions { it.is_true(db, user.id) }
   }
 
@@ -88,11 +90,24 @@ fn coverage(db: State, lines: [Line]) -> Coverage {
   }
 
   claim (result is :whole) == facts.is_draw(db, lines.map(it => it.question_id))
+  claim (result is :doubled) == facts.repeats_a_group(db, lines.map(it => it.question_id))
 
-  // A move can leave the questions out of their groups' order, and a sheet isn't rearranged.
   group_ids = lines.map(it => it.question.group_id)
-  if group_ids.sorted() == db.exam_groups().sorted() { return :whole }
-  if Set.of(group_ids).size < group_ids.size { :doubled } else { :short }
+  prove group_ids == lines.map(it => it.question_id).map(id => facts.group_of(db, id))
+  Coverage.of_groups(group_ids, db.exam_groups())
+}
+
+// A move can leave the questions out of their groups' order, and a sheet isn't rearranged.
+fn Coverage.of_groups(asked: [Text], wanted: [Text]) -> Coverage {
+  proved require wanted.all_distinct(id => id)
+  claim (result is :whole) == is_permutation(asked, wanted)
+  claim (result is :doubled) != asked.all_distinct(id => id)
+
+  (one, other) = (asked.sorted(), wanted.sorted())
+  prove is_permutation(one, other) == is_permutation(asked, wanted)
+  prove if is_permutation(one, other) { one == other }
+  if one == other { return :whole }
+  if Set.of(asked).size < asked.size { :doubled } else { :short }
 }
 
 export mutation start(user: User, edit db: State, edit tx: Tx, draw: Draw) {
@@ -188,9 +203,8 @@ fn draw_questions(
         or (picked is none and suits(db, reader.owner, draw, id) and fills_a_gap(db, kept, id))
     }
 
-    answered = group.questions.first_where(it => kept.get(it.id) is some(some(_)))
-    if (answered else group.questions.first_where(it => kept.has(it.id))) is some(question) {
-      picks[question.id] = kept[question.id]
+    if one_to_keep(db, reader, group, kept) is some(id) {
+      picks[id] = kept[id]
       continue
     }
 
@@ -202,7 +216,24 @@ fn draw_questions(
     picks[group.questions[position].id] = none
   }
 
+  prove picks.keys().map(id => facts.group_of(db, id)) == facts.exam_groups(db)
   picks
+}
+
+// Of a group's questions that are on the exam, this is the first that has a pick, or else the
+// first.
+fn one_to_keep(db: State, reader: Reader, group: GroupProgress, kept: Map<Text, Pick?>) -> Text? {
+  proved require group.is_true(db, reader.owner)
+  claim if result is some(id) {
+    facts.is_in_group(db, id, group.id)
+      and kept.get(id) is some(picked)
+      and (picked is not none or wastes_no_pick(db, kept, id))
+  } else {
+    every id, _ in kept { not facts.is_in_group(db, id, group.id) }
+  }
+
+  answered = group.questions.first_where(it => kept.get(it.id) is some(some(_)))
+  (answered else group.questions.first_where(it => kept.has(it.id)))?.id
 }
 
 fn paper_named(db: State, reader: Reader, exam_id: Str) -> Paper {

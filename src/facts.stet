@@ -49,6 +49,17 @@ pub spec fn is_unchanged(before: State, after: State, question_id: Text) -> Bool
   }
 }
 
+// It's the number after the group's highest, or 1 if the group is empty.
+pub spec fn is_next_number(db: State, group_id: Text, number: Int) -> Bool {
+  if not has_questions(db, group_id) { return number == 1 }
+  (every id: Text {
+    if db.questions.row(id) is some(it) and it.group_id == group_id { it.number < number }
+  })
+    and any id: Text {
+      is_in_group(db, id, group_id) and db.questions.row(id)?.number == number - 1
+    }
+}
+
 pub spec fn answer_key(db: State, question_id: Text) -> AnswerKey? {
   inside(db.questions.row(question_id)?.answer_key)
 }
@@ -166,6 +177,10 @@ pub spec fn is_draw(db: State, draw: [Text]) -> Bool {
     and is_permutation(draw.map(id => group_of(db, id)), exam_groups(db))
 }
 
+pub spec fn repeats_a_group(db: State, draw: [Text]) -> Bool {
+  not draw.map(id => group_of(db, id)).all_distinct(id => id)
+}
+
 // What a student scores who gets just their mastered questions right.
 pub spec fn points(db: State, student_id: Text, draw: [Text]) -> Int {
   draw.count(id => has_mastered(db, student_id, id))
@@ -179,6 +194,13 @@ pub proof fn true_score_covers_every_draw(db: State, student_id: Text, score: Sc
   claim if score.outlook is :certain {
     points(db, student_id, draw) * 100 >= draw.size * db.pass_mark
   }
+
+  spec drawn = draw.map(id => group_of(db, id))
+  prove every id in draw { is_in_group(db, id, group_of(db, id)) }
+  prove score.lowest == drawn.count(id => has_mastered_all(db, student_id, id))
+  prove score.highest == drawn.count(id => has_mastered_any(db, student_id, id))
+  prove score.lowest == draw.count(id => has_mastered_all(db, student_id, group_of(db, id)))
+  prove score.highest == draw.count(id => has_mastered_any(db, student_id, group_of(db, id)))
 }
 
 // ## Confirming

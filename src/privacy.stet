@@ -85,6 +85,9 @@ pub fn exam_sheet_hides_others(user: User, first: State, second: State) -> Proof
 
   sheets =
     (outcome(() => exams.under_way(user, first)), outcome(() => exams.under_way(user, second)))
+  prove facts.questions_asked(first, user.id) == facts.questions_asked(second, user.id)
+  proof same_draws(first, second, facts.questions_asked(first, user.id))
+  prove if sheets is (:replied(some(one)), :replied(some(other))) { one.coverage == other.coverage }
   proof_only(agree(sheets))
 }
 
@@ -130,10 +133,21 @@ spec fn differ_only_in_keys(first: State, second: State) -> Bool {
 }
 
 proof fn same_draws(first: State, second: State, draw: [Text]) {
-  require differ_only_in_keys(first, second)
+  require identical(first.groups, second.groups)
+  require every id: Text {
+    first.questions.row(id)?.group_id == second.questions.row(id)?.group_id
+  }
+
   claim facts.exam_groups(first) == facts.exam_groups(second)
   claim facts.is_draw(first, draw) == facts.is_draw(second, draw)
+  claim facts.repeats_a_group(first, draw) == facts.repeats_a_group(second, draw)
 
+  prove draw.map(id => facts.group_of(first, id)) == draw.map(id => facts.group_of(second, id))
+  prove every id: Text, group_id: Text {
+    facts.is_in_group(first, id, group_id) == facts.is_in_group(second, id, group_id)
+  }
+
+  prove first.groups.entries().map(it => it.0) == second.groups.entries().map(it => it.0)
   prove every id: Text {
     facts.has_questions(first, id) == facts.has_questions(second, id)
   }

@@ -58,6 +58,8 @@ export mutation add(_: Staff, edit db: State, edit tx: Tx, group_id: Text, wordi
 }
 
 fn next_number(db: State, group_id: Str) -> Int {
+  claim facts.is_next_number(db, group_id, result)
+
   (db.questions_in(group_id).last()?.1.number else 0) + 1
 }
 
@@ -100,6 +102,13 @@ export mutation move(_: Staff, edit db: State, id: Text, group_id: Text) -> Text
   }
 
   claim if facts.is_in_group(old db, id, group_id) { identical(db, old db) }
+  claim if succeeds {
+    db.questions.row(id) is some(moved)
+      and db.groups.row(group_id) is some(joined)
+      and result == pool.label(joined.code, moved.number)
+      and (facts.is_in_group(old db, id, group_id)
+        or facts.is_next_number(old db, group_id, moved.number))
+  }
 
   // Nobody gains or loses anything by it, now or later.
   claim every student_id: Text, question_id: Text, at: Moment {

@@ -220,6 +220,7 @@ pub fn State.questions_in(self, group_id: Str) -> List<(Text, Question)> {
   }
 
   claim result.all_distinct(row => row.0)
+  claim every row in result { row.1.number <= result[result.size - 1].1.number }
 
   rows = @questions.all_with_key(it => it.group, group_id).to_list()
   rows.sorted_by(((_, question)) => question.number)

@@ -49,7 +49,11 @@ view Sidebar(progress: Progress, turn: Turn, chosen_group: Text?) {
   live score = progress.score
 
   if group_of(progress, turn) is some(group) {
-    <GroupCard group={group} turn={turn} eyebrow={why_served(progress, group, chosen_group == group.id)}>
+    <GroupCard
+      group={group}
+      turn={turn}
+      eyebrow={why_served(progress, group, chosen_group == group.id)}
+    >
       if chosen_group is not none and progress.nearest is some(nearest) and nearest.id != group.id {
         <a href="/practice">"Switch to {nearest.code}, which is nearest completion"</a>
       }
