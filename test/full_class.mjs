@@ -90,6 +90,28 @@ async function study(student) {
   assert.equal((await student("progress/mine")).due_count, 0);
 }
 
+// Moves all of the first group into the last, while every student has an exam under way.
+async function moveMidExam(instructor, students) {
+  await Promise.all(students.map(student => student("exams/start", { draw: "random" })));
+  const groups = await instructor("groups/list");
+  const { questions } = await instructor("questions/in_group", { group_id: groups[0].id });
+  const labels = await Promise.all(questions.map(({ question: { id } }) =>
+    instructor("questions/move", { id, group_id: groups.at(-1).id })));
+  assert.deepEqual(labels.sort(), questions.map((_, i) => `G${groupCount - 1}X${groupSize + 1 + i}`));
+
+  await Promise.all(students.map(async student => {
+    const { id, coverage } = await student("exams/under_way");
+    assert.equal(coverage, "doubled");
+    await student("exams/top_up", { exam_id: id });
+    await student("exams/hand_in", { exam_id: id, shown: Array(groupCount - 1).fill(null) });
+  }));
+
+  // The group that they'd mastered is now half of another.
+  const roster = await instructor("roster/everyone");
+  const scores = roster.students.map(it => [it.score.lowest, it.score.highest, it.mastered_count]);
+  assert.deepEqual(scores, Array(classSize).fill([0, 1, groupSize]));
+}
+
 try {
   await logged(/ready/);
   const ida = client();
@@ -109,6 +131,7 @@ try {
   assert.ok(roster.students.every(({ confirmed }) => confirmed.points === 0 && !confirmed.is_pass));
   const page = await ida("roster/student", { id: roster.students[0].id });
   assert.equal(page.progress.groups.length, groupCount);
+  await moveMidExam(ida, students);
   console.log("Slowest replies, in ms:", slowest);
 } finally {
   server.kill();
