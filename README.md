@@ -21,52 +21,63 @@ Open http://127.0.0.1:8081 and sign in. Under Pool, choose Import and then "Use 
 - **An import remembers nothing,** and knows a question only by its label. Pasting a pool again brings back any question that you've deleted, and adds a second copy of a group whose code you've changed. Pasting a moved question's old label adds a copy of it too, and a pasted question that has its new label is skipped. What's added can take away a student's sure pass, so read the preview. It marks new groups, names the questions that other groups will gain, and says if the exam will grow.
 
 ## What's proved
-For every mutation, including any that's added later (src/state.stet):
+The proofs are about the server: what it saves, and what it replies. The page is only tested. Below, a question's *wording* is its prompt, choices, right answer and explanation. Each change makes a new wording, even one that changes it back. A *pick* is a choice on a mock exam that hasn't been handed in yet.
+
+### Whatever anyone saves
+These also hold for any call that's added later (src/state.stet).
 - Only an instructor changes the groups, the questions, the pass mark or how long a confirmation lasts, or moves a question.
-- Every change to a question, other than to its group or number, makes a new revision, and leaves nobody with that question mastered. A question that changes group keeps its wording, its key and its revision.
-- An answer is only ever saved against the current revision. One call adds at most one answer to a question, so nothing is mastered in one go.
-- A confirming answer is only ever saved for a right answer, at its own time, 12 hours or more after the one before to that wording. None survives a wrong answer, or passes to a new wording.
+- Changing a question's wording leaves nobody with it mastered. Moving it to another group never changes its wording.
+- An answer is only ever saved against the current wording. One call adds at most one answer to a question, so nothing is mastered in one go.
+- Only a right answer confirms, and only 12 hours or more after the one before to that wording. A wrong answer or a new wording ends the confirmation.
 - Nobody saves an answer or an exam for someone else. Answers are erased only along with their question.
 
-For what students and instructors are sent, measured against the saved pool and that student's own records (src/facts.stet defines the terms):
-- **Scores.** On a student's own progress, the instructor's roster and the instructor's page for a student, the lowest score counts just the fully mastered groups, and the highest those with any mastered question. "Every draw is a pass" is given exactly when the lowest reaches the pass mark, and never with no questions. No draw from the pool as it is then has fewer mastered questions than the lowest, or more than the highest.
-- **Mastery.** A question is shown as mastered exactly when the last two answers were right, and both were to its current revision.
-- **Confirmation.** A question is shown as confirmed, on a student's progress and after their answer, exactly when it's mastered and its latest confirming answer is less than the days allowed old. On the three screens that show scores, the confirmed score counts just the fully confirmed groups, is never above the lowest, and is a pass exactly when it reaches the pass mark, and never with no questions. A student's progress has the days that are saved.
-- **A move** is accepted exactly when the question and the group are both in the pool. The question takes the number after that group's highest, or 1, and the reply is its label. No other question, and no group, answer, exam or result changes, so nobody gains or loses a mastery or a confirmation, and everything falls due when it would have. Moving a question to its own group changes nothing.
-- **A recheck** serves a question exactly when some question is due, and the one that it serves is. Otherwise it gives the moment at which the next will be, or says that nothing is mastered, and that's true. The number shown as due is the number that are.
-- **Practice** serves an unmastered question from an unfinished group with the fewest questions left, or from the group that the student chose. It serves a mastered one only where all is mastered, and nothing only where there are no questions.
-- **Wording.** In practice, in a recheck and on an exam, a question is sent with the prompt and the choices of the revision that it names.
-- **Answers.** An answer in practice or a recheck is accepted exactly when it names the current revision and hasn't been counted already. It's saved as right exactly when its choice is the key's, and confirms exactly when it's right and the one before is at least 12 hours old. A right one that comes sooner keeps the confirmation that was there.
-- **Drawing an exam** is accepted exactly when there are questions and none is under way. The exam has exactly one question from each group that has any, and the unluckiest has an unmastered one wherever it can.
-- **Drawing the missing questions, or updating an exam,** leaves it with one from each group again. A group that still had one keeps it, with its pick. A group that had several keeps one of them, and that's a blank only if they all were.
-- **A pick** is accepted exactly when it's for a question on that exam, and names its current revision. It's saved with that choice and that revision.
-- **A hand-in** is accepted exactly when the exam is under way, it has one question from each group that has any by then, in any order (and there is such a group), no pick is to an old wording, and the saved choices are those that the page says it showed. Each pick then becomes one answer, marked by the key, and a blank becomes none. No pick confirms, and a right one keeps the confirmation that was there. The result has a point for each right pick, and the pass mark of that moment.
+### Scores and practice
+These and the rules for exams are measured against the saved pool and that student's own answers (src/facts.stet defines the terms).
+- **Mastery.** A question is shown as mastered exactly when the last two answers were right, and both were to its current wording.
+- **Scores.** The lowest score counts just the fully mastered groups, and the highest those with any mastered question. No draw from the pool as it is then has fewer mastered questions than the lowest, or more than the highest. "Every draw is a pass" is given exactly when the lowest reaches the pass mark, and never with no questions. That holds on a student's progress, the class screen and the instructor's page for a student.
+- **Confirmation.** A question is shown as confirmed exactly when it's mastered, and its latest confirming answer is less than the days allowed old. A student is told the number of days that's saved.
+- **The confirmed score** counts just the fully confirmed groups, and is never above the lowest. It's a pass exactly when it reaches the pass mark, and never with no questions. That holds on the same three screens.
+- **Practice** serves an unmastered question from the group that the student chose, or else from an unfinished group with the fewest questions left. It serves a mastered one only where all is mastered, and nothing only where there are no questions.
+- **A recheck** serves a due question whenever there is one, and no other. Otherwise it says truly when the next will be due, or that nothing is mastered. The number shown as due is right.
+- **A question is sent** with its current prompt and choices, in practice, in a recheck and on an exam.
+- **An answer** in practice or a recheck is accepted exactly when the question is still in the pool, unchanged, and the student hasn't answered it since it was served. It's marked by the instructor's right answer. A right one confirms exactly when the one before is at least 12 hours old, and otherwise keeps the confirmation that was there.
+- **A move** by an instructor is accepted exactly when the question and the group are both in the pool. The question takes the number after that group's highest, or 1, and the reply is its new label. Nobody gains or loses a mastery or a confirmation, and everything falls due when it would have. No other question, and no group, answer, pick or result changes, though an exam under way may then need updating. Moving a question to its own group changes nothing.
 
-For what a student mustn't learn (src/privacy.stet), refusals included:
-- Their progress, their next practice question, their recheck and their exam sheet don't depend on any other student's rows.
-- Their exam sheet, a pick and a refused practice answer don't depend on any answer key. Nor does what a pick saves.
+### Mock exams
+- **An exam can be drawn** exactly when there are questions and none is under way. It has one question from each group that has any, and the unluckiest has an unmastered one wherever it can.
+- **Drawing the missing questions, or updating an exam,** leaves it with one from each group again. A group that still had one keeps it, with its pick. A group that had several keeps one, and prefers one with a pick. But that may be a pick for an old wording, so the student can lose a good answer and be left with a question to answer again.
+- **A pick** is accepted exactly when it's for the current wording of a question on that exam, and is saved as it was made.
+- **A hand-in** is accepted exactly when the exam is under way, has one question from each group that has any by then, and has no pick for an old wording, and the saved picks are those that the page says it showed. An exam with no questions is refused.
+- **Marking** turns each pick into one answer, and a blank into none. No pick confirms, and a right one keeps the confirmation that was there. The result has a point for each right pick, and the pass mark of that moment.
+
+### What a student mustn't learn
+These cover refusals too (src/privacy.stet).
+- Their progress, their next practice question, their recheck and their exam sheet don't depend on any other student's work.
+- Their exam sheet, a pick and a refused practice answer don't depend on any right answer or explanation. Nor does what a pick saves.
 
 The compiler also checks, by the claims in src/main.stet and the read-only tables in src/state.stet, that:
-- The right to read an answer key, or a student's answers or exams, comes only from src/access.stet or from the rules. Only a practice answer, a hand-in or an instructor's call opens a key.
-- Outside src/state.stet, only a practice answer or a hand-in saves an answer, only a draw or a pick saves an exam that's under way, and only a hand-in saves a result.
+- Only a practice answer, a hand-in or an instructor's call opens a question's right answer. The right to read that, or a student's answers or exams, comes only from src/access.stet or from the rules in src/state.stet.
+- Outside src/state.stet, only a practice answer or a hand-in saves an answer, only a draw, an update or a pick saves an exam that's under way, and only a hand-in saves a result.
 
-**Where the proofs stop.** They begin at a query's or a mutation's arguments, and end at its result. They trust Stet's store and sign-in and the server's clock, and say nothing of a call that panics, or of how long one takes. The server knows which wording a student saw only by the revision that the page sends back.
+**Where the proofs stop.** They begin at a call's arguments, and end at its result. They trust Stet's store and sign-in and the server's clock, and say nothing of a call that panics, or of how long one takes. The server only knows which wording a student saw because the page sends back its number.
 
 ## What's checked as it runs
 - That only an instructor sets someone else's name.
-- That the rows which a new release starts with are sound: every question is in a group, and every answer is to a question in the pool, at a revision that it has reached. That no mutation breaks those is proved.
+- That deleting a group leaves none of its questions behind. That nothing else leaves a question without a group is proved.
+- That the data which a new release starts with is sound: every question is in a group, and every answer is to a wording that a question in the pool has had. That answers stay so is proved.
 
 ## What's only tested
 src/model.tests plays generated lessons on the server and on a plain model, with moves in the middle of exams, src/reading.tests changes the pool while a student is reading, and src/access.tests looks for leaks in the routes.
-- Everything on the page, including that it sends back the revision and the choices that it showed, keeps a question in practice or a recheck as it was served, catches up with the time, and puts a notice on an exam's question that changes.
-- That an import does what its preview showed.
+- Everything on the page, including that it sends back the wording's number and the picks that it showed, keeps a question in practice or a recheck as it was served, catches up with the time, and puts a notice on an exam's question that changes.
+- That an import does what its preview showed, and that a deletion takes only what the instructor chose. REVIEWS.md has a case where deleting a group takes more.
 - Ties between groups, which question of a group comes next, the order of a recheck, which of two answered or two blank questions an updated exam keeps, when choices are shuffled, and that a random draw can take any question.
-- That a question is saved as the instructor typed it, and that saving it unchanged resets nothing.
-- Who is in the class, the roster's tallies, how a label is spelled and which one a screen shows, and the standings short of mastered.
-- The wording that a result keeps, and the list of a student's latest 20.
-- That the other replies give away no classmate's work and no answer key, such as the next practice question's key, or the words of a refused hand-in.
-- That the days are saved as the instructor typed them, and that data from before rechecks opens with nothing confirmed. src/before_rechecks.journal is such data.
-- Restarts, lost replies, calls that race, importing and accounts.
+- That a question, the pass mark and the days are saved as the instructor typed them, and that saving a question unchanged resets nothing.
+- Who is in the class, the class screen's tallies, how a label is spelled and which one a screen shows, and the standings short of mastered, such as "Right once".
+- The wording that a result keeps, and the lists of a student's latest 20 results that they and their instructors see.
+- That the other replies give away no classmate's work and no right answer, such as the next practice question's, or in the words of a refused hand-in.
+- That data from before rechecks opens with nothing confirmed. src/before_rechecks.journal is such data.
+- Accounts, including that only an admin can make someone an instructor.
+- Restarts, lost replies, calls that race and reading a pasted pool.
 
 ## Reading the code
 Start at src/mastery.stet, src/scoring.stet and src/confirming.stet, which are the idea, and then src/state.stet, which has the saved data and its rules. src/facts.stet says what those rows mean, for the claims. The files that src/routes.stet lists export what the screens in site/src/ call. package.stet limits what the server and the page can access.
