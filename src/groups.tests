@@ -1,8 +1,11 @@
-import test_tabs { css }
-import server/scenarios
+import test_tabs { BrowserTab, css }
+import server/scenarios { wait }
 import ./account { joined, signed_in }
 import ./main { play }
-import ./questions { add_group }
+import ./moving { Class, new_class }
+import ./people { invited }
+import ./practice { answer_next, master, standings }
+import ./questions { add_group, delete_question, labels, move_question, wording }
 
 test "an instructor adds groups, but can't use a code twice" with scenarios, test_tabs {
   play(() => {
@@ -49,5 +52,69 @@ test "a student can't add, rename or delete a group" with scenarios {
     expect ann.send(Server.groups.add(sky)) fails e and e.kind is :forbidden
     expect ann.send(renaming) fails e and e.kind is :forbidden
     expect ann.send(Server.groups.delete(Seen.of(seen))) fails e and e.kind is :forbidden
+  })
+}
+
+// ## Deleting a group that changes meanwhile
+
+// Ivy presses Delete on ANT, and `meanwhile` happens before she confirms.
+fn deleting_antennas(attention: Str, meanwhile: fn()) -> BrowserTab {
+  tab = invited("ivy", :instructor).0.open_tab("/pool")
+  tab.click("Delete ANT")
+  if attention == "hidden" { tab.hide() }
+  if attention == "offline" { tab.set_network(:offline) }
+  wait(1m)
+  meanwhile()
+  if attention == "hidden" { tab.show() }
+  if attention == "offline" { tab.set_network(:ok) }
+  wait(1m)
+  tab.click("Delete")
+  tab
+}
+
+fn says_it_changed(tab: BrowserTab) -> Bool { tab.has_text(css("body"), "changed") }
+
+test "a group isn't deleted once it has traded a question, until she's asked again"
+    with scenarios, test_tabs {
+  attention = each("hidden", "offline", "watching")
+  play(() => {
+    Class { ida, ann, orbits, antennas } = new_class()
+    master(ann, ["ORB01"])
+    tab = deleting_antennas(attention, () => {
+      _ = [move_question(ida, "ORB01", "ANT"), move_question(ida, "ANT01", "ORB")]
+    })
+
+    expect says_it_changed(tab)
+    expect labels(ida, orbits) + labels(ida, antennas)
+      == ["ORB02", "ORB03", "ORB04", "ANT02", "ANT03"]
+    expect standings(ann).find(:mastered) == 4
+
+    wait(1s)
+    tab.click("Delete ANT")
+    tab.click("Delete")
+    expect tab.texts(css(".group-title")) == ["About ORB"]
+    expect labels(ida, orbits) == ["ORB02", "ORB03", "ORB04"] and standings(ann).size == 3
+  })
+}
+
+test "nor once a new question has taken another's label" with scenarios, test_tabs {
+  attention = each("hidden", "offline", "watching")
+  play(() => {
+    Class { ida, antennas, .. } = new_class()
+    tab = deleting_antennas(attention, () => {
+      delete_question(ida, "ANT02")
+      ida.send(Server.questions.add(antennas, wording("New?")))
+    })
+
+    expect says_it_changed(tab) and labels(ida, antennas) == ["ANT01", "ANT02"]
+  })
+}
+
+test "a student's answer doesn't stop a group from being deleted" with scenarios, test_tabs {
+  attention = each("hidden", "offline", "watching")
+  play(() => {
+    Class { ann, antennas, .. } = new_class()
+    tab = deleting_antennas(attention, () => { expect answer_next(ann, true, antennas) == "ANT01" })
+    expect not says_it_changed(tab) and tab.texts(css(".group-title")) == ["About ORB"]
   })
 }

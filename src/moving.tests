@@ -20,10 +20,10 @@ import ./roster
 const all_five: [Str] = ["ORB01", "ORB02", "ORB03", "ANT01", "ANT02"]
 
 // Ida is the instructor, and Ann is a student. `orbits` and `antennas` are the groups' ids.
-data Class { ida: TestClient, ann: TestClient, orbits: Text, antennas: Text }
+pub data Class { ida: TestClient, ann: TestClient, orbits: Text, antennas: Text }
 
 // The pool has `all_five`, so a pass is 2 of 2.
-fn new_class() -> Class {
+pub fn new_class() -> Class {
   (ida, ann) = (signed_in("admin"), joined("ann"))
   Class { ida, ann, orbits: add_group(ida, "ORB", 3), antennas: add_group(ida, "ANT", 2) }
 }
