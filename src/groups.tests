@@ -1,11 +1,13 @@
 import test_tabs { BrowserTab, css }
-import server/scenarios { wait }
+import server/scenarios { TestClient, wait }
 import ./account { joined, signed_in }
+import ./importing { pasted }
 import ./main { play }
 import ./moving { Class, new_class }
 import ./people { invited }
 import ./practice { answer_next, master, standings }
 import ./questions { add_group, delete_question, labels, move_question, wording }
+import ./progress
 
 test "an instructor adds groups, but can't use a code twice" with scenarios, test_tabs {
   play(() => {
@@ -57,16 +59,29 @@ test "a student can't add, rename or delete a group" with scenarios {
 
 // ## Deleting a group that changes meanwhile
 
+// What Ivy's tab is doing while it asks. If it's `saving`, an earlier deletion of hers is still on
+// its way, and a page takes what comes back with that for her own change.
+type Attention = hidden | offline | watching | saving
+
 // Ivy presses Delete on ANT, and `meanwhile` happens before she confirms.
-fn deleting_antennas(attention: Str, meanwhile: fn()) -> BrowserTab {
-  tab = invited("ivy", :instructor).0.open_tab("/pool")
+fn deleting_antennas(attention: Attention, meanwhile: fn()) -> BrowserTab {
+  (ivy, _) = invited("ivy", :instructor)
+  if attention is :saving { _ = add_group(ivy, "OLD", 0) }
+  tab = ivy.open_tab("/pool")
+  if attention is :saving {
+    tab.set_network(:late_request(10s), only: "groups/delete")
+    tab.click("Delete OLD")
+    tab.click("Delete")
+  }
+
   tab.click("Delete ANT")
-  if attention == "hidden" { tab.hide() }
-  if attention == "offline" { tab.set_network(:offline) }
-  wait(1m)
+  if attention is :hidden { tab.hide() }
+  if attention is :offline { tab.set_network(:offline) }
+  wait(5s)
   meanwhile()
-  if attention == "hidden" { tab.show() }
-  if attention == "offline" { tab.set_network(:ok) }
+  wait(1m)
+  if attention is :hidden { tab.show() }
+  if attention is :offline { tab.set_network(:ok) }
   wait(1m)
   tab.click("Delete")
   tab
@@ -76,7 +91,7 @@ fn says_it_changed(tab: BrowserTab) -> Bool { tab.has_text(css("body"), "changed
 
 test "a group isn't deleted once it has traded a question, until she's asked again"
     with scenarios, test_tabs {
-  attention = each("hidden", "offline", "watching")
+  attention = each(Attention.all)
   play(() => {
     Class { ida, ann, orbits, antennas } = new_class()
     master(ann, ["ORB01"])
@@ -98,7 +113,7 @@ test "a group isn't deleted once it has traded a question, until she's asked aga
 }
 
 test "nor once a new question has taken another's label" with scenarios, test_tabs {
-  attention = each("hidden", "offline", "watching")
+  attention = each(Attention.all)
   play(() => {
     Class { ida, antennas, .. } = new_class()
     tab = deleting_antennas(attention, () => {
@@ -111,10 +126,49 @@ test "nor once a new question has taken another's label" with scenarios, test_ta
 }
 
 test "a student's answer doesn't stop a group from being deleted" with scenarios, test_tabs {
-  attention = each("hidden", "offline", "watching")
+  attention = each(Attention.all)
   play(() => {
     Class { ann, antennas, .. } = new_class()
     tab = deleting_antennas(attention, () => { expect answer_next(ann, true, antennas) == "ANT01" })
     expect not says_it_changed(tab) and tab.texts(css(".group-title")) == ["About ORB"]
+  })
+}
+
+type Leaving = nothing | moved | deleted
+type Joining = nothing | moved | added | imported
+
+fn question_ids(instructor: TestClient) -> List<Text> {
+  groups = instructor.send(Server.progress.mine()).groups
+  groups.flat_map(group => group.questions.map(it => it.id))
+}
+
+test "a deletion takes just what was in the group when she pressed Delete, or else nothing"
+    with scenarios, test_tabs {
+  set_time_limit(2m)
+  (attention, leaving, joining) = (each(Attention.all), each(Leaving.all), each(Joining.all))
+  play(() => {
+    Class { ida, antennas, .. } = new_class()
+    agreed = ida.send(Server.questions.in_group(antennas)).questions.map(it => it.question.id)
+    var before = List<Text>()
+    tab = deleting_antennas(attention, () => {
+      match leaving {
+        :nothing => {}
+        :moved => _ = move_question(ida, "ANT02", "ORB")
+        :deleted => delete_question(ida, "ANT02")
+      }
+
+      match joining {
+        :nothing => {}
+        :moved => _ = move_question(ida, "ORB01", "ANT")
+        :added => ida.send(Server.questions.add(antennas, wording("New?")))
+        :imported => _ = ida.send(Server.importing.add(pasted(["ANT07"])))
+      }
+
+      before = question_ids(ida)
+    })
+
+    is_changed = leaving is not :nothing or joining is not :nothing
+    expect question_ids(ida) == before.filter(id => is_changed or not agreed.has(id))
+    expect says_it_changed(tab) == is_changed
   })
 }
