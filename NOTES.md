@@ -35,6 +35,9 @@
 - The confirmed score is never above the lowest score.
 - A recheck serves only what's due.
 
+### Deleting
+- Deleting a group takes only questions that were in it when the instructor pressed Delete.
+
 ### Importing
 - If the pool hasn't changed in between, an import adds just the groups and questions that its preview showed, and leaves the exam at the size that it gave.
 
@@ -50,6 +53,7 @@
 - If that question has been changed or deleted meanwhile, or they've answered it in another window, their answer is refused. They're told why, and shown whatever is due now, with nothing chosen. Otherwise it counts, even if another group has become the nearest.
 - A question has four different choices. They're shuffled for each try, unless one refers to the others: it begins with "All", "None", "Both" or "Neither", says "the above", or names two of the letters A to D.
 - Adding a question to a mastered group reopens it. Deleting a question or a group deletes everyone's answers to it.
+- Deleting a group is refused if it has been renamed, or any question has joined or left it, since the instructor pressed Delete. They're told that it has changed, and can press again. An answer or a rewording doesn't stop it.
 - An import adds all of its new questions or none. It skips any whose label, such as T8B01, is already in the pool. It doesn't remember what was deleted, moved or given another code.
 - An import's preview marks each group whose code isn't in the pool as new. For any other group, it names each question that will be added. It says from what size to what size the exam will grow, and nothing of its size if it won't. Nothing can be added until it has caught up with the text.
 - In pasted text, a question ends at a line that begins `~~`, at a blank line after its choices, at the next label, or at the next group's heading. Until then, a line with no letter continues the one above it. Lines between questions are left out, and the preview lists them.

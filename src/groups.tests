@@ -59,19 +59,19 @@ test "a student can't add, rename or delete a group" with scenarios {
 
 // ## Deleting a group that changes meanwhile
 
-// What Ivy's tab is doing while it asks. If it's `saving`, an earlier deletion of hers is still on
+// What Ivy's tab is doing while it asks. If it's `saving`, an earlier change of hers is still on
 // its way, and a page takes what comes back with that for her own change.
 type Attention = hidden | offline | watching | saving
 
-// Ivy presses Delete on ANT, and `meanwhile` happens before she confirms.
-fn deleting_antennas(attention: Attention, meanwhile: fn()) -> BrowserTab {
-  (ivy, _) = invited("ivy", :instructor)
-  if attention is :saving { _ = add_group(ivy, "OLD", 0) }
-  tab = ivy.open_tab("/pool")
+// Ivy presses Delete on ANT, and `meanwhile` happens. She confirms `pause` after she's back.
+fn deleting_antennas(attention: Attention, pause: Duration, meanwhile: fn()) -> BrowserTab {
+  tab = invited("ivy", :instructor).0.open_tab("/pool")
   if attention is :saving {
-    tab.set_network(:late_request(10s), only: "groups/delete")
-    tab.click("Delete OLD")
-    tab.click("Delete")
+    tab.set_network(:late_request(10s), only: "groups/rename")
+    tab.click("Rename ORB")
+    tab.type("Code", "orb")
+    tab.click("Save")
+    tab.press("escape")
   }
 
   tab.click("Delete ANT")
@@ -82,7 +82,7 @@ fn deleting_antennas(attention: Attention, meanwhile: fn()) -> BrowserTab {
   wait(1m)
   if attention is :hidden { tab.show() }
   if attention is :offline { tab.set_network(:ok) }
-  wait(1m)
+  wait(pause)
   tab.click("Delete")
   tab
 }
@@ -91,11 +91,11 @@ fn says_it_changed(tab: BrowserTab) -> Bool { tab.has_text(css("body"), "changed
 
 test "a group isn't deleted once it has traded a question, until she's asked again"
     with scenarios, test_tabs {
-  attention = each(Attention.all)
+  (attention, pause) = (each(Attention.all), each(0s, 1m))
   play(() => {
     Class { ida, ann, orbits, antennas } = new_class()
     master(ann, ["ORB01"])
-    tab = deleting_antennas(attention, () => {
+    tab = deleting_antennas(attention, pause, () => {
       _ = [move_question(ida, "ORB01", "ANT"), move_question(ida, "ANT01", "ORB")]
     })
 
@@ -116,7 +116,7 @@ test "nor once a new question has taken another's label" with scenarios, test_ta
   attention = each(Attention.all)
   play(() => {
     Class { ida, antennas, .. } = new_class()
-    tab = deleting_antennas(attention, () => {
+    tab = deleting_antennas(attention, 1m, () => {
       delete_question(ida, "ANT02")
       ida.send(Server.questions.add(antennas, wording("New?")))
     })
@@ -129,7 +129,10 @@ test "a student's answer doesn't stop a group from being deleted" with scenarios
   attention = each(Attention.all)
   play(() => {
     Class { ann, antennas, .. } = new_class()
-    tab = deleting_antennas(attention, () => { expect answer_next(ann, true, antennas) == "ANT01" })
+    tab = deleting_antennas(attention, 1m, () => {
+      expect answer_next(ann, true, antennas) == "ANT01"
+    })
+
     expect not says_it_changed(tab) and tab.texts(css(".group-title")) == ["About ORB"]
   })
 }
@@ -144,13 +147,13 @@ fn question_ids(instructor: TestClient) -> List<Text> {
 
 test "a deletion takes just what was in the group when she pressed Delete, or else nothing"
     with scenarios, test_tabs {
-  set_time_limit(2m)
+  set_time_limit(5m)
   (attention, leaving, joining) = (each(Attention.all), each(Leaving.all), each(Joining.all))
   play(() => {
     Class { ida, antennas, .. } = new_class()
     agreed = ida.send(Server.questions.in_group(antennas)).questions.map(it => it.question.id)
     var before = List<Text>()
-    tab = deleting_antennas(attention, () => {
+    tab = deleting_antennas(attention, 1m, () => {
       match leaving {
         :nothing => {}
         :moved => _ = move_question(ida, "ANT02", "ORB")

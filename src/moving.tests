@@ -89,7 +89,7 @@ test "a move can put a group on the exam, and take it off again" with scenarios 
     _ = add_group(ida, "DOP", 0)
     expect move_question(ida, "ORB03", "DOP") == "DOP01" and pass_figures(ann) == (3, 3, 3)
     expect move_question(ida, "DOP01", "ANT") == "ANT03" and pass_figures(ann) == (2, 2, 2)
-    expect ida.send(Server.groups.list()).map(it => it.question_count) == [2, 3, 0]
+    expect ida.send(Server.groups.list()).map(it => it.question_ids.size) == [2, 3, 0]
   })
 }
 

@@ -66,9 +66,10 @@ view QuestionCard(listed: ListedQuestion, on.edit, on.move) {
   live decision = calls.deciding_on(listed.question)
 
   fn delete() {
+    seen = copy @decision.seen  // The question may change while the dialog is open.
     (title, detail) = ("Delete {listed.label}?", "Everyone's answers to it will be deleted too.")
     if await dialog.confirm(title, detail: detail, accept: "Delete", is_destructive: true) {
-      await Server.questions.delete(@decision.seen)
+      await Server.questions.delete(seen)
     }
   }
 

@@ -41,11 +41,12 @@ view GroupRow(listed: ListedGroup) {
   var is_renaming = false
 
   fn delete() {
-    count = listed.question_count.with_noun("question", "questions")
+    seen = copy @decision.seen  // The group may change while the dialog is open.
+    count = listed.question_ids.size.with_noun("question", "questions")
     detail = "Its {count} will be deleted too, along with everyone's mastery of them."
     title = "Delete {@heading.code}?"
     if await dialog.confirm(title, detail: detail, accept: "Delete", is_destructive: true) {
-      await Server.groups.delete(@decision.seen)
+      await Server.groups.delete(seen)
     }
   }
 
@@ -53,10 +54,10 @@ view GroupRow(listed: ListedGroup) {
     <span class="code">{@heading.code}</span>
     <div>
       <a class="group-title" href="/pool/{listed.id}">{@heading.title}</a>
-      if listed.question_count == 0 {
+      if listed.question_ids.size == 0 {
         <small class="warning">"No questions yet, so it isn't on the exam"</small>
       } else {
-        <small>{listed.question_count.with_noun("question", "questions")}</small>
+        <small>{listed.question_ids.size.with_noun("question", "questions")}</small>
       }
     </div>
     <a
