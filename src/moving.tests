@@ -398,3 +398,32 @@ test "an exam is whole again once its question is moved back" with scenarios {
     expect handed_in(ann, exam).points == 2
   })
 }
+
+test "updating an exam keeps the answered question, and not one that was reworded after her pick"
+    with scenarios, test_tabs {
+  picks_again = each(false, true)
+  play(() => {
+    Class { ida, ann, .. } = sitting_exam()
+    tab = ann.open_tab("/exam")
+    for label in ["ORB01", "ANT01"] { tab.click(in_row(label, "Right")) }
+    reword(ida, "ANT01", wording("Reworded?"))
+    _ = move_question(ida, "ORB01", "ANT")
+    wait(5s)
+    expect tab.is_visible("1 of 2 answered")
+    if picks_again {
+      // The sheet counts this pick at once, though it's still on its way when she updates.
+      tab.set_network(:late_request(3s), only: "exams/pick")
+      tab.click(in_row("ANT01", "Right"))
+    }
+
+    tab.click("Update the exam")
+    wait(5s)
+    shown = tab.texts(css("article .code"))
+    expect shown.size == 2 and shown[1] == if picks_again { "ANT01" } else { "ANT03" }
+    expect shown[0] is "ORB02" | "ORB03"
+    expect chosen(ann) == [none, some(Letter.c)] and tab.is_visible("1 of 2 answered")
+    tab.click(in_row(shown[0], "Right"))
+    tab.click("Hand in")
+    expect tab.texts(css("h1")) == ["2 of 2"]
+  })
+}
