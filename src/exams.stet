@@ -139,6 +139,16 @@ export mutation top_up(user: User, edit db: State, edit tx: Tx, exam_id: Text) {
       and is_drawn(old db, user.id, exam.draw, earlier.picks, exam.picks)
   }
 
+  // If the student had answered any question in a group, the one that stays is answered.
+  claim if succeeds and facts.open_paper(db, user.id) is some(exam) {
+    every stays, _ in exam.picks {
+      facts.is_answered(db, user.id, stays) or every other: Text {
+        not facts.is_answered(old db, user.id, other)
+          or facts.group_of(db, other) != facts.group_of(db, stays)
+      }
+    }
+  }
+
   reader = access.own_rows(user)
   open = paper_named(db, reader, exam_id)
   picks = draw_questions(db, reader, open.draw, tx.new_id(), open.picks, tx.now)

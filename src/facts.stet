@@ -292,6 +292,11 @@ pub spec fn picked(db: State, student_id: Text, question_id: Text) -> Pick? {
   try (try open_paper(db, student_id)).picks.get(question_id)
 }
 
+// The sheet counts a question as answered if its pick is for the wording that it has now.
+pub spec fn is_answered(db: State, student_id: Text, question_id: Text) -> Bool {
+  picked(db, student_id, question_id) is some(choice) and is_current(db, question_id, choice.revision)
+}
+
 // What's saved as chosen for each question of the exam under way.
 pub spec fn choices_saved(db: State, student_id: Text) -> List<Letter?> {
   questions_asked(db, student_id).map(id => picked(db, student_id, id)?.letter)

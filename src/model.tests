@@ -21,11 +21,14 @@ type Position = Int where 0 <= it <= 4
 type FewDays = Int where 3 <= it <= 4
 
 data Move { position: Position, group: Group }
-type Moves = List<Move> where it.size <= 2
+
+// What an instructor does in the middle of an exam. `reword` takes a position on the sheet.
+type Interruption = move(Move) | reword(Position)
+type Interruptions = List<Interruption> where it.size <= 3
 
 type Step =
   | practice(Student, right_count: Position, ends_wrong: Bool)
-  | sit_exam(Student, Draw, wrong_at: Position, blank_at: Position, meanwhile: Moves)
+  | sit_exam(Student, Draw, wrong_at: Position, blank_at: Position, meanwhile: Interruptions)
   | add(Group, right: Letter)
   | change(Position, right: Letter)
   | delete(Position)
@@ -143,6 +146,10 @@ fn Model.recheck_label(self, student: Student) -> Text? {
   first?.label()
 }
 
+fn Model.place_of(self, label: Str) -> Int {
+  @pool.find_where(it => it.label() == label) else panic("it isn't in the pool")
+}
+
 // Notes an answer, and returns the choice to send for it.
 fn Model.answer(
   edit self,
@@ -151,7 +158,7 @@ fn Model.answer(
   is_right: Bool,
   is_on_exam: Bool = false,
 ) -> Letter {
-  edit asked = @pool[@pool.find_where(it => it.label() == label) else panic("it isn't in the pool")]
+  edit asked = @pool[@place_of(label)]
   asked.tries[student].answers.push(Answer { is_right, hour: @hour, is_on_exam })
   asked.tries[student].last_tried = @clock
   asked.choice(is_right)
@@ -185,6 +192,15 @@ fn Model.next_number(self, group: Group) -> Int {
   (@pool.filter(it => it.group == group).map(it => it.number).max() else 0) + 1
 }
 
+fn change(class: Class, edit asked: Asked, right: Letter) {
+  reword(class.instructor, asked.label(), Wording { ..wording("Which?"), right })
+  if right != asked.right {
+    for edit tries in asked.tries { tries.answers.clear() }
+  }
+
+  asked.right = right
+}
+
 // Returns the question's old label and its new one.
 fn move(class: Class, edit model: Model, step: Move) -> (Text, Text)? {
   var asked = copy try model.pool.get(step.position)
@@ -201,14 +217,32 @@ fn move(class: Class, edit model: Model, step: Move) -> (Text, Text)? {
 }
 
 // A question on an exam. `is_right` is none for a blank.
-data Entry { label: Text, is_right: Bool? }
+data Entry { label: Text, is_right: Bool?, is_reworded: Bool = false }
 
-// What's left of a sheet once each group has only one: an answered one, and then the lower number.
+fn Entry.is_answered(self) -> Bool { @is_right is not none and not @is_reworded }
+
+// What's left of a sheet once each group has only one: an answered one, then one that has to be
+// answered again, and then the lower number.
 fn Model.kept_of(self, sheet: [Entry]) -> List<Entry> {
   @groups().filter_map(group => {
     entries = group.filter_map(asked => sheet.first_where(it => it.label == asked.label()))
-    entries.min_by(it => it.is_right is none)
+    entries.min_by(it => (not it.is_answered(), it.is_right is none))
   })
+}
+
+fn interrupt(class: Class, edit model: Model, edit sheet: List<Entry>, step: Interruption) {
+  match step {
+    :move(moved) => if move(class, edit model, moved) is some((was, label)) {
+      for edit entry in sheet {
+        if entry.label == was { entry.label = label }
+      }
+    }
+    :reword(position) => if edit sheet.get(position) is some(entry) {
+      edit asked = model.pool[model.place_of(entry.label)]
+      change(class, edit asked, asked.choice(false))
+      entry.is_reworded = true
+    }
+  }
 }
 
 fn sit_exam(
@@ -218,7 +252,7 @@ fn sit_exam(
   draw: Draw,
   wrong_at: Position,
   blank_at: Position,
-  meanwhile: [Move],
+  meanwhile: [Interruption],
 ) {
   client = class.students[student]
   if model.pool.is_empty() {
@@ -248,15 +282,10 @@ fn sit_exam(
     }
   }
 
-  for step in meanwhile {
-    (was, label) = move(class, edit model, step) else continue
-    for edit entry in sheet {
-      if entry.label == was { entry.label = label }
-    }
-  }
+  for step in meanwhile { interrupt(class, edit model, edit sheet, step) }
 
   expect current(client).questions.map(it => (it.card.label, it.chosen is none))
-    == sheet.map(it => (it.label, it.is_right is none))
+    == sheet.map(it => (it.label, not it.is_answered()))
   kept = model.kept_of(sheet)
   if kept.size != sheet.size or kept.size != model.groups().size {
     expect handed_in(client, exam) fails e and e.kind is :invalid
@@ -265,9 +294,13 @@ fn sit_exam(
 
   wait(1s)
   model.clock += 1
+  updated = current(client)
   for entry in kept {
+    position = updated.questions.find_where(it => it.card.label == entry.label)
+    expect position is not none
     is_right = entry.is_right else continue
-    _ = model.answer(student, entry.label, is_right, is_on_exam: true)
+    letter = model.answer(student, entry.label, is_right, is_on_exam: true)
+    if entry.is_reworded and position is some(it) { choose(client, updated, it, letter) }
   }
 
   (summary, points) = (handed_in(client, exam), kept.count(it => it.is_right == true))
@@ -289,12 +322,7 @@ fn take_step(class: Class, edit model: Model, step: Step) {
       model.pool.push(Asked { group, number: model.next_number(group), right })
     }
     :change(position, right) => if edit model.pool.get(position) is some(asked) {
-      reword(ida, asked.label(), Wording { ..wording("Which?"), right })
-      if right != asked.right {
-        for edit tries in asked.tries { tries.answers.clear() }
-      }
-
-      asked.right = right
+      change(class, edit asked, right)
     }
     :delete(position) => if position < model.pool.size {
       delete_question(ida, model.pool.remove(position).label())
@@ -382,4 +410,14 @@ test "the server agrees with the model on the morning after" (lesson: Lesson) wi
   studying = [0, 1, 0, 1].map(student => Step.practice(student, 3, false))
   morning: List<Step> = [:set_days(3), :pass_time(2), :recheck(0, 2, false)]
   play_lesson(studying + morning + lesson)
+}
+
+// Few lessons would get here either. The exam's second and third questions end up in one group, in
+// either order, and each is answered, blank or reworded.
+test "the server agrees with the model on which question an updated exam keeps" with scenarios {
+  set_time_limit(5m)
+  moved = each(Move { position: 2, group: 2 }, Move { position: 3, group: 1 })
+  reworded = each<List<Position>>([], [1], [2], [1, 2])
+  meanwhile = reworded.map(it => Interruption.reword(it)) + [Interruption.move(moved)]
+  play_lesson([:sit_exam(0, :random, 0, each(0, 1, 2), meanwhile)])
 }
