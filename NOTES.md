@@ -1,7 +1,7 @@
 # Notes
 
 ## Open questions
-- **May an exam be marked with two questions from one group, or none from another, if a move left it so?** The ticket for moves says that an exam under way keeps its questions and picks, and is handed in as usual. But a mock exam always has to have one question from each group when it's marked. The two clash if a move puts two of an exam's questions in one group, or leaves it without one from some group, as by filling an empty one. There the older rule is kept, and the student updates the exam first, as "Moving a question" says below. Everywhere else the ticket is followed.
+None.
 
 ## Rules that always hold
 
@@ -23,7 +23,8 @@
 - An exam is only marked on the choices that the student's screen showed when they handed in.
 
 ### Scores
-- A mock exam takes one question from each group, both when it's drawn and when it's marked.
+- A mock exam takes one question from each group, both when it's drawn and when it's marked. So a student updates one that a move has left otherwise.
+- Of two questions from one group, updating an exam never keeps one that the sheet counts as unanswered over one that it counts as answered.
 - The lowest score counts only fully mastered groups, and the highest counts groups with any mastered question.
 - No draw has fewer mastered questions than the lowest score, or more than the highest.
 - Nobody is shown as passing if some draw could fail them.
@@ -88,5 +89,5 @@
 - In practice or a recheck it stays on the screen, under the label that it was served with, and its answer counts. The group that's shown beside it is its new one.
 - An instructor who is editing it keeps their form, and can save it. The form stays if it's deleted too, and saving then says so.
 - An exam that's under way keeps its questions and picks, in the same order, and shows the new label with no notice. It's handed in as usual if it still has one question from each group.
-- If a move has put two of an exam's questions in one group, the sheet says so, and the student has to update the exam before they hand in. That keeps one of the two: one that they've picked an answer to if there is one, and otherwise or on a tie the lower number. The other drops off, and its pick counts for nothing. Any group that's missing gets a question, and their other picks stay.
+- If a move has put two of an exam's questions in one group, the sheet says so, and the student has to update the exam before they hand in. That keeps one of the two: one that's answered if there is one, and otherwise one that was changed after they'd picked an answer to it, rather than a blank. A tie goes to the lower number. The other drops off, and its pick counts for nothing. Any group that's missing gets a question, and their other picks stay.
 - A result keeps the labels that it was marked with.

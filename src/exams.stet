@@ -156,7 +156,7 @@ export mutation top_up(user: User, edit db: State, edit tx: Tx, exam_id: Text) {
 }
 
 // There's one question from each group that has any. Where `kept` had any, it's one of those, with
-// its pick, and is only a blank if they all were. The others are unanswered.
+// its pick. The others are unanswered.
 spec fn is_drawn(
   db: State,
   student_id: Text,
@@ -165,15 +165,19 @@ spec fn is_drawn(
   picks: Map<Text, Pick?>,
 ) -> Bool {
   facts.is_draw(db, picks.keys()) and every id, picked in picks {
-    (kept.get(id) == some(picked) and (picked is not none or wastes_no_pick(db, kept, id)))
+    (kept.get(id) == some(picked) and is_worth_keeping(db, kept, id))
       or (picked is none and suits(db, student_id, draw, id) and fills_a_gap(db, kept, id))
   }
 }
 
-spec fn wastes_no_pick(db: State, kept: Map<Text, Pick?>, question_id: Text) -> Bool {
+// If another in its group has a pick, so has this. If that's for the current wording, so is this.
+spec fn is_worth_keeping(db: State, kept: Map<Text, Pick?>, question_id: Text) -> Bool {
   question = db.questions.row(question_id) else return false
   every id, picked in kept {
-    picked is none or not facts.is_in_group(db, id, question.group_id)
+    if picked is some(other) and facts.is_in_group(db, id, question.group_id) {
+      kept.get(question_id) is some(some(own))
+        and (own.revision == question.revision or not facts.is_current(db, id, other.revision))
+    }
   }
 }
 
@@ -209,7 +213,7 @@ fn draw_questions(
     invariant picks.size == done
     invariant every i in 0..done { facts.is_in_group(db, picks.keys()[i], groups[i].id) }
     invariant every id, picked in picks {
-      (kept.get(id) == some(picked) and (picked is not none or wastes_no_pick(db, kept, id)))
+      (kept.get(id) == some(picked) and is_worth_keeping(db, kept, id))
         or (picked is none and suits(db, reader.owner, draw, id) and fills_a_gap(db, kept, id))
     }
 
@@ -230,20 +234,22 @@ fn draw_questions(
   picks
 }
 
-// Of a group's questions that are on the exam, this is the first that has a pick, or else the
-// first.
+// Of a group's questions that are on the exam, this is the first that's answered, or else the first
+// that has a pick for an old wording, or else the first.
 fn one_to_keep(db: State, reader: Reader, group: GroupProgress, kept: Map<Text, Pick?>) -> Text? {
   proved require group.is_true(db, reader.owner)
   claim if result is some(id) {
-    facts.is_in_group(db, id, group.id)
-      and kept.get(id) is some(picked)
-      and (picked is not none or wastes_no_pick(db, kept, id))
+    facts.is_in_group(db, id, group.id) and kept.has(id) and is_worth_keeping(db, kept, id)
   } else {
     every id, _ in kept { not facts.is_in_group(db, id, group.id) }
   }
 
-  answered = group.questions.first_where(it => kept.get(it.id) is some(some(_)))
-  (answered else group.questions.first_where(it => kept.has(it.id)))?.id
+  answered = group.questions.first_where(it => {
+    kept.get(it.id) is some(some(choice)) and db.questions.get(it.id)?.revision == choice.revision
+  })
+
+  picked = group.questions.first_where(it => kept.get(it.id) is some(some(_)))
+  (answered else picked else group.questions.first_where(it => kept.has(it.id)))?.id
 }
 
 fn paper_named(db: State, reader: Reader, exam_id: Str) -> Paper {
