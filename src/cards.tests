@@ -1,4 +1,9 @@
-import ./questions { wording }
+import server/scenarios
+import ./account { joined, signed_in }
+import ./exams { started }
+import ./main { play }
+import ./practice { answer_next, next_turn }
+import ./questions { add_group, wording }
 import ./state { sample_state }
 
 // The orders that a question with this last choice is shown in, over 20 tries.
@@ -7,10 +12,10 @@ fn orders_with(last_choice: Str) -> Set<Text> {
   typed.choices.d = last_choice
   question = typed.as_question("orbits", 1)
   db.questions.put("leo", question)
-  Set.of(List.filled_by(20, i => {
-    Card(db, "leo", question, "{i}").choices.map(it => it.letter.name).join("")
-  }))
+  Set.of(List.filled_by(20, i => order_of(Card(db, "leo", question, "{i}"))))
 }
+
+fn order_of(card: Card) -> Text { card.choices.map(it => it.letter.name).join("") }
 
 test "a choice that refers to the others is shown with them as they were entered" {
   others = each("A and B", "B or C", "A & C", "(A), (B) and (C)", "A/B", "the above", "the Above")
@@ -26,4 +31,25 @@ test "so is one that sums the others up" {
 test "a choice that only looks like one of those is shuffled" {
   text = each("Allocated bands", "A class AB amplifier", "Above 30 MHz", "DC and AC", "2 A")
   expect orders_with(text).size > 1
+}
+
+test "small letters keep the order too, in practice and on an exam" with scenarios {
+  (text, is_kept) =
+    each(("(a) and (b)", true), ("a and b", true), ("A or c", true), ("a dipole or a beam", false))
+  play(() => {
+    (ida, ann) = (signed_in("admin"), joined("ann"))
+    var typed = wording("Which?")
+    typed.choices.d = text
+    ida.send(Server.questions.add(add_group(ida, "ORB", 0), typed))
+    var practiced = List<Text>(), examined = List<Text>()
+    for _ in 0..20 {
+      practiced.push(order_of(next_turn(ann).card))
+      _ = answer_next(ann, true)
+      exam = started(ann)
+      examined.push(order_of(exam.questions[0].card))
+      ann.send(Server.exams.discard(exam.id))
+    }
+
+    for orders in [practiced, examined] { expect orders.all(it => it == "abcd") == is_kept }
+  })
 }
