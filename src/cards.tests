@@ -53,3 +53,32 @@ test "small letters keep the order too, in practice and on an exam" with scenari
     for orders in [practiced, examined] { expect orders.all(it => it == "abcd") == is_kept }
   })
 }
+
+// The words of a choice. Each `other` has a letter from A to D that doesn't stand alone, or another
+// letter that does.
+type Other = Int where 0 <= it <= 5
+type Word = letter(Letter, is_capital: Bool) | other(Other)
+type Words = List<Word> where 1 <= it.size <= 5
+type Gap = Int where 0 <= it <= 5
+
+const other_words: [Str] = ["dipole", "AB", "dc", "2a", "E", "or"]
+const gaps: [Str] = [" ", ", ", "/", ") (", "\u{a0}", "–"]
+
+test "choices keep their order just if one has two different letters standing alone" (
+  words: Words,
+  gap: Gap,
+) {
+  var texts = List<Text>(), named = Set<Letter>()
+  for word in words {
+    match word {
+      :letter(letter, is_capital) => {
+        texts.push(if is_capital { letter.name.upper_ascii() } else { letter.name })
+        _ = named.add(letter)
+      }
+      :other(position) => texts.push(other_words[position])
+    }
+  }
+
+  orders = orders_with(texts.join(gaps[gap]))
+  expect (orders.size == 1 and orders.has("abcd")) == (named.size >= 2)
+}
