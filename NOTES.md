@@ -52,7 +52,7 @@ None.
 - Within a group, practice asks the unmastered question that has waited longest.
 - In practice, a question stays on the screen as it was served, with its choices in the same order, until the student answers it, chooses another group, or leaves or reloads the screen. The scores beside it keep up with the pool.
 - If that question has been changed or deleted meanwhile, or they've answered it in another window, their answer is refused. They're told why, and shown whatever is due now, with nothing chosen. Otherwise it counts, even if another group has become the nearest.
-- A question has four different choices. They're shuffled for each try, unless one refers to the others: it begins with "All", "None", "Both" or "Neither", says "the above", or names two of the letters A to D.
+- A question has four different choices. They're shuffled for each try, unless one refers to the others, as README.md says under "When choices are shuffled".
 - Adding a question to a mastered group reopens it. Deleting a question or a group deletes everyone's answers to it.
 - Deleting a group is refused if it has been renamed, or any question has joined or left it, since the instructor pressed Delete. They're told that it has changed, and can press again. An answer or a rewording doesn't stop it.
 - An import adds all of its new questions or none. It skips any whose label, such as T8B01, is already in the pool. It doesn't remember what was deleted, moved or given another code.

@@ -20,6 +20,13 @@ Open http://127.0.0.1:8081 and sign in. Under Pool, choose Import and then "Use 
 - **Moving a question keeps everyone's answers to it.** Use the folder button on its group's page. Scores follow at once, so moving an unmastered question into a mastered group can take away a sure pass. A mock exam is always marked with one question from each group, so if a move leaves one that's under way with two from a group, or none, the student has to update it before handing in. One of the two then drops off, with its pick.
 - **An import remembers nothing,** and knows a question only by its label. Pasting a pool again brings back any question that you've deleted, and adds a second copy of a group whose code you've changed. Pasting a moved question's old label adds a copy of it too, and a pasted question that has its new label is skipped. What's added can take away a student's sure pass, so read the preview. It marks new groups, names the questions that other groups will gain, and says if the exam will grow.
 
+### When choices are shuffled
+A question's choices are shuffled for each try, in practice, in a recheck and on an exam. They stay in the order that you entered if any of them:
+- has two different letters from A to D standing alone, capital or small, as in "A and B", "(a) and (b)" or "A or c". A letter stands alone if neither a digit nor a letter from A to Z touches it.
+- begins with "All", "None", "Both" or "Neither", or says "the above".
+
+The app goes by those words, and not by their meaning. So "a class B amplifier" keeps the order too, which does no harm. But a choice is still shuffled if it names just one letter, as "Same as B" and "a dipole or a beam" do, or says "the first two". A letter in the prompt or the explanation doesn't keep the order either.
+
 ## What's proved
 The proofs are about the server: what it saves, and what it replies. The page is only tested. Below, a question's *wording* is its prompt, choices, right answer and explanation. Each change makes a new wording, even one that changes it back. A *pick* is a choice on a mock exam that hasn't been handed in yet.
 

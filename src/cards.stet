@@ -50,11 +50,12 @@ pub fn label_of(db: State, question: Question) -> Text {
 // A choice such as "None of the above" or "A and B" only makes sense where it was put. To take
 // another for one of those is harmless.
 fn refers_to_others(choice: Str) -> Bool {
-  spaced = choice.bytes.map(c => if c is 'A'..='Z' | 'a'..='z' | '0'..='9' { c } else { ' ' })
+  lowered = choice.lower_ascii()
+  spaced = lowered.bytes.map(c => if c is 'a'..='z' | '0'..='9' { c } else { ' ' })
   words = spaced.utf8_lossy().words().list()
-  words.first()?.lower_ascii() is some("all" | "none" | "both" | "neither")
-    or choice.lower_ascii().contains("the above")
-    or words.count(word => word is "A" | "B" | "C" | "D") >= 2
+  words.first() is some("all" | "none" | "both" | "neither")
+    or lowered.contains("the above")
+    or Letter.all.count(letter => words.has(letter.name)) >= 2
 }
 
 // The same text always gives the same numbers.
