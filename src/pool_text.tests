@@ -119,3 +119,38 @@ test "a pool reads back as it was written, however it's laid out" (layouts: List
 test "no text makes the reader panic" (noise: List<Text>) {
   _ = refusal(noise.map(it => "{it} (A)\n{it}\n{a_to_d}{it} {it}").join("\n"))
 }
+
+// ## Lines that look like something else
+
+test "a wrapped line that begins like a label is the rest of its sentence" {
+  reading = read("""
+    ORB04 (D)
+    What does section
+    303(c) say?
+    A. One
+    B. Two
+    C. Three
+    D. See section
+    301(a) of the Act
+    Why: You can work
+    AO07 (B) when it is in sunlight.
+    ORB05 (D) [97.3(a)]
+    What?
+    {a_to_d}
+    """)
+  expect reading.questions.map(it => pool.label(it.heading.code, it.number)) == ["ORB04", "ORB05"]
+  expect reading.skipped.is_empty()
+  Wording { prompt, choices, explanation, .. } = reading.questions[0].wording
+  expect prompt == "What does section 303(c) say?" and choices.d == "See section 301(a) of the Act"
+  expect explanation == "You can work AO07 (B) when it is in sunlight."
+}
+
+test "a double-spaced question has its explanation, if only blank lines come before that" {
+  spaced = "ORB04 (D)\nWhat?\n{a_to_d}".replace("\n", each("\n\n", "\n \n\n"))
+  reading = read("{spaced}Why: So.\n\n")
+  expect reading.questions.map(it => it.wording.explanation) == ["So."]
+  expect reading.skipped.is_empty()
+
+  text = spaced + each("~~\n", "~~\n\n", "A note\n", "A note\n\n", "Why: First.\n\n") + "Why: So."
+  expect refusal(text).starts_with("Line {text.lines().size}: this isn't in a question.")
+}
