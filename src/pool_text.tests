@@ -81,8 +81,31 @@ table Ending      | text: Str {
   rule_of_tildes  | "~~~~ End of the page ~~~~\n"
 }
 
+// The words that a question's prompt, last choice and explanation end with, and may wrap onto.
+type LastWords = own_code | section | section_and_stop | satellite | own_label | open_bracket
+
+fn LastWords.text(self, group: Int) -> Text {
+  match self {
+    :own_code => "G{group} again"
+    :section => "301(a) of the Act"
+    :section_and_stop => "303(c)."
+    :satellite => "AO07 (B) in sunlight"
+    :own_label => "G{group}01 (B) [97.3] again"
+    :open_bracket => "301(a) [as amended"
+  }
+}
+
 // One way to lay a question out.
-data Layout { starts_group: Bool, is_wrapped: Bool, has_tabs: Bool, has_why: Bool, ending: Ending }
+data Layout {
+  starts_group: Bool,
+  is_wrapped: Bool,
+  is_double_spaced: Bool,
+  has_tabs: Bool,
+  has_reference: Bool,
+  has_why: Bool,
+  last_words: LastWords,
+  ending: Ending,
+}
 
 test "a pool reads back as it was written, however it's laid out" (layouts: List<Layout>) {
   var text = "", written = List<ReadQuestion>(), group = 0, number = 0
@@ -94,21 +117,23 @@ test "a pool reads back as it was written, however it's laid out" (layouts: List
     }
 
     number += 1
-    code = "G{group}"
+    (code, last) = ("G{group}", layout.last_words.text(group))
     (gap, wrap) =
       (if layout.has_tabs { "\t" } else { " " }, if layout.is_wrapped { "\n" } else { " " })
-    text.add("{pool.label(code, number)} (B)\nWhich{wrap}one?\n")
-    text.add("A.{gap}One\nB.{gap}Two\nC.{gap}Three\nD.{gap}See{wrap}{code} again\n")
-    if layout.has_why { text.add("Why:{gap}It's{wrap}even.\n") }
+    end = if layout.is_double_spaced { "\n\n" } else { "\n" }
+    reference = if layout.has_reference { "{gap}[97.3(a)]" } else { "" }
+    text.add("{pool.label(code, number)}{gap}(B){reference}{end}Which{wrap}{last}{end}")
+    text.add("A.{gap}One{end}B.{gap}Two{end}C.{gap}Three{end}D.{gap}See{wrap}{last}{end}")
+    if layout.has_why { text.add("Why:{gap}It's{wrap}{last}{end}") }
     text.add(layout.ending.text)
     written.push(ReadQuestion {
       heading: Heading { code, title: "Topic {group}" },
       number,
       wording: Wording {
-        prompt: "Which one?",
-        choices: Choices { a: "One", b: "Two", c: "Three", d: "See {code} again" },
+        prompt: "Which {last}",
+        choices: Choices { a: "One", b: "Two", c: "Three", d: "See {last}" },
         right: :b,
-        explanation: if layout.has_why { "It's even." } else { "" },
+        explanation: if layout.has_why { "It's {last}" } else { "" },
       },
     })
   }
