@@ -57,7 +57,7 @@ None.
 - Deleting a group is refused if it has been renamed, or any question has joined or left it, since the instructor pressed Delete. They're told that it has changed, and can press again. An answer or a rewording doesn't stop it.
 - An import adds all of its new questions or none. It skips any whose label, such as T8B01, is already in the pool. It doesn't remember what was deleted, moved or given another code.
 - An import's preview marks each group whose code isn't in the pool as new. For any other group, it names each question that will be added. It says from what size to what size the exam will grow, and nothing of its size if it won't. Nothing can be added until it has caught up with the text.
-- In pasted text, a question ends at a line that begins `~~`, at a blank line after its choices, at the next label, or at the next group's heading. Until then, a line with no letter continues the one above it. Lines between questions are left out, and the preview lists them.
+- README.md has the rules for pasted text, under "How pasted text is read".
 - The class is every student who has joined or accepted an invitation, and isn't disabled. Instructors can practice too, but aren't in it.
 - A mock exam is a random draw, or the student's unluckiest, which takes an unmastered question from each group that has one. It isn't timed, and a student has one under way at a time.
 - A mock exam is open-book: a student can practice while one is under way.

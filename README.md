@@ -20,6 +20,11 @@ Open http://127.0.0.1:8081 and sign in. Under Pool, choose Import and then "Use 
 - **Moving a question keeps everyone's answers to it.** Use the folder button on its group's page. Scores follow at once, so moving an unmastered question into a mastered group can take away a sure pass. A mock exam is always marked with one question from each group, so if a move leaves one that's under way with two from a group, or none, the student has to update it before handing in. One of the two then drops off, with its pick.
 - **An import remembers nothing,** and knows a question only by its label. Pasting a pool again brings back any question that you've deleted, and adds a second copy of a group whose code you've changed. Pasting a moved question's old label adds a copy of it too, and a pasted question that has its new label is skipped. What's added can take away a student's sure pass, so read the preview. It marks new groups, names the questions that other groups will gain, and says if the exam will grow.
 
+### How pasted text is read
+A question is a label such as `T8B01 (C)`, its prompt, choices `A.` to `D.`, and an optional `Why:`. Any other line inside it continues the one above. It ends at a line that begins `~~`, at a blank line after its choices, at the next label, or at the next group's heading.
+- **Labels.** Inside a question, a line is only a label if its answer is followed by nothing, or by just a reference in square brackets, as in `ORB05 (D) [97.3(a)]`. So a sentence can wrap onto `301(a) of the Act`. But if it wraps onto just `301(a)`, that's taken for a label, so join it to the line above. A real label that has other words after it needs a blank line or `~~` above it, and those words are left out.
+- **Double spacing.** A `Why:` line is the explanation if only blank lines part it from choice D. After `~~` or a note, it's refused. A blank line in the middle of choice D or of the explanation still ends the question, and the rest is left out.
+
 ### When choices are shuffled
 A question's choices are shuffled for each try, in practice, in a recheck and on an exam. They stay in the order that you entered if any of them:
 - has two different letters from A to D standing alone, capital or small, as in "A and B", "(a) and (b)" or "A or c". A letter stands alone if neither a digit nor a letter from A to Z touches it.

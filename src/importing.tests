@@ -226,7 +226,7 @@ type Pieces = List<Piece> where it.size <= 8
 fn Piece.text(self, number: Int) -> Text {
   match self {
     :question => "G0{number} (A) [97.3]\n@\nA. @\nB. @\nC. @\nD. @\nWhy: @"
-    :question_with_tail => "G0{number} (A) @\n@\nA. @\nB. @\nC. @\nD. @"
+    :question_with_tail => "\nG0{number} (A) @\n@\nA. @\nB. @\nC. @\nD. @"
     :other_layout => "{number}. @\na) @\nb) @"
     :heading => "G - @"
     :prose => "@ @"

@@ -26,7 +26,13 @@ data Opening { code: GroupCode, number: Int, right: Letter, tail: Text }
 
 // The lines of one question. `parts` has its prompt, and then as many as have been read of its four
 // choices and its explanation.
-data Block { line_number: Int, opening: Opening, parts: List<Text> = [""], is_open: Bool = true }
+data Block {
+  line_number: Int,
+  opening: Opening,
+  parts: List<Text> = [""],
+  is_open: Bool = true,
+  is_after_blank: Bool = false,
+}
 
 // What begins each part after the prompt.
 const markers: [Str] = ["A.", "B.", "C.", "D.", "Why:"]
@@ -36,14 +42,20 @@ pub fn read(text: Str) -> Reading {
   var blocks = List<Block>(), titles = Map<Text, Text>(), skipped = List<SkippedLine>()
   lines = text.lines().map(line => unicode.trim(line))
   for index, line in lines {
+    if edit blocks.last() is some(block) and block.is_open {
+      block.is_open = not block.ends_at(lines[index..])
+      if block.is_open {
+        block.add_line(line, index + 1)
+        continue
+      }
+    }
+
     if read_opening(line) is some(opening) {
       if not opening.tail.is_empty() {
         skipped.push(SkippedLine { line_number: index + 1, text: opening.tail })
       }
 
       blocks.push(Block { line_number: index + 1, opening })
-    } else if blocks.last() is some(block) and block.is_open and not block.ends_at(lines[index..]) {
-      blocks[blocks.size - 1].add_line(line, index + 1)
     } else if is_marked(line) {
       fail problem(index + 1, "this isn't in a question. Begin each with a line such as T8B01 (C).")
     } else if not line.is_empty() and not line.starts_with("~~") {
@@ -93,20 +105,36 @@ fn read_heading(line: Str) -> Heading? {
   }
 }
 
+// Says whether the question is over before the first of these lines.
+fn Block.ends_at(self, lines: [Str]) -> Bool {
+  line = lines[0]
+  if line.is_empty() { return false }
+  if line.starts_with("~~") { return true }
+  if @is_after_blank and @parts.size >= parts_needed { return @next_part(line) is none }
+
+  // A sentence can wrap onto words such as "301(a) of the Act".
+  if read_opening(line) is some(opening) { return opening.tail.is_empty() }
+  @ends_at_heading(lines)
+}
+
 // Says whether these lines begin with another group's heading and then its first question. Any
 // other line that comes straight after a choice is the rest of that choice.
-fn Block.ends_at(self, lines: [Str]) -> Bool {
+fn Block.ends_at_heading(self, lines: [Str]) -> Bool {
   heading = read_heading(lines[0]) else return false
   next = lines[1..].first_where(line => not line.is_empty()) else return false
   heading.code != @opening.code and read_opening(next)?.code == heading.code
 }
 
+// The line's words, if it begins with the marker that's due.
+fn Block.next_part(self, line: Str) -> Text? {
+  unicode.trim(try line.strip_prefix(try markers.get(@parts.size - 1)))
+}
+
 fn Block.add_line(edit self, line: Str, line_number: Int) {
-  if line.starts_with("~~") or line.is_empty() {
-    @is_open = line.is_empty() and @parts.size < parts_needed
-  } else if markers.get(@parts.size - 1) is some(marker)
-      and line.strip_prefix(marker) is some(rest) {
-    @parts.push(unicode.trim(rest))
+  @is_after_blank = line.is_empty()
+  if line.is_empty() { return }
+  if @next_part(line) is some(part) {
+    @parts.push(part)
   } else if is_marked(line) {
     fail problem(line_number, "this is out of place. A question has choices A to D, in that order.")
   } else {

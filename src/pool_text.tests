@@ -170,6 +170,13 @@ test "a wrapped line that begins like a label is the rest of its sentence" {
   expect explanation == "You can work AO07 (B) when it is in sunlight."
 }
 
+test "a label that has words after it only begins a question if the one above has ended" {
+  (first, second) = ("T1A01 (A)\nWhich?\n{a_to_d}", "T1A02 (B) And\nthis?\n{a_to_d}")
+  expect refusal(first + second).starts_with("Line 9: this is out of place.")
+  reading = read(first + each("\n", "~~\n") + second)
+  expect reading.questions.size == 2 and reading.skipped.map(it => it.text) == ["And"]
+}
+
 test "a double-spaced question has its explanation, if only blank lines come before that" {
   spaced = "ORB04 (D)\nWhat?\n{a_to_d}".replace("\n", each("\n\n", "\n \n\n"))
   reading = read("{spaced}Why: So.\n\n")
