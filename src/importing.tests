@@ -1,8 +1,9 @@
 import calls { Edit }
 import test_tabs { BrowserTab, css }
-import server/scenarios { TestClient, becomes_true }
+import server/scenarios { TestClient, becomes_true, wait }
 import ./account { joined, signed_in }
 import ./main { play }
+import ./moving { new_class }
 import ./practice { master, scores }
 import ./questions { add_group, delete_question, labeled }
 import ./pool
@@ -216,6 +217,91 @@ test "an instructor is told which lines an import leaves out" with scenarios, te
     )
     expect becomes_true(5s, () => tab.is_visible("2 new"))
     expect tab.texts(css(".skipped li")) == ["Line 10: the power is off", "Line 12: Which is NOT"]
+  })
+}
+
+// A question's first five lines, and then its last choice.
+fn typed_question(label: Str, last_choice: Str = "Four") -> Text {
+  "{label} (D)\nWhat?\nA. One\nB. Two\nC. Three\nD. {last_choice}\n"
+}
+
+fn left_out(tab: BrowserTab) -> List<Text> { tab.texts(css(".skipped li")) }
+
+// The pool has ORB01 to ORB03, ANT01 and ANT02, and an empty group RF.
+fn instructor_with_rf() -> TestClient {
+  ida = new_class().ida
+  _ = ida.send(Server.groups.add(Heading { code: "RF", title: "RF safety" }))
+  ida
+}
+
+test "a line that may be a choice's end or a heading is refused, with how to mend it"
+    with scenarios, test_tabs {
+  play(() => {
+    ida = instructor_with_rf()
+    before = contents(ida)
+    text =
+      typed_question("ORB04", "It blocks") + "RF current on the shield\n\n" + typed_question("RF01")
+    tab = ida.open_tab("/pool/import")
+    tab.paste("Questions to import", text)
+    wait(5s)
+    expect tab.texts(css(".alert")) == [
+      "Line 7: this could be the end of ORB04, or the heading of RF. If it's part of ORB04, put a line ~~ after it. If it's a heading, put a blank line above it, or a dash after its code, as in “RF - Topic”.",
+    ]
+    expect ida.send(Server.importing.add(text)) fails e and e.message.starts_with("Line 7: ")
+    expect contents(ida) == before
+  })
+}
+
+test "once that's mended, the line is part of the choice, or is listed as left out"
+    with scenarios, test_tabs {
+  (between, choice, listed) = each<(Str, Str, List<Text>)>(
+    ("RF current on the shield\n~~\n", "It blocks RF current on the shield", []),
+    ("\nRF current on the shield\n", "It blocks", ["Line 8: RF current on the shield"]),
+  )
+  play(() => {
+    ida = instructor_with_rf()
+    tab = previewing(ida, typed_question("ORB04", "It blocks") + between + typed_question("RF01"))
+    expect left_out(tab) == listed
+    tab.click("Add 2 questions")
+    expect labeled(ida, "ORB04").wording.choices.d == choice
+  })
+}
+
+test "a note is listed though it begins with a group's code, and the group's heading isn't"
+    with scenarios, test_tabs {
+  play(() => {
+    ida = if each(true, false) { instructor_with_rf() } else { new_class().ida }
+    note = "RF exposure limits are in the handout."
+    tab = previewing(
+      ida,
+      "RF - RF safety\n{typed_question("RF01")}\n{note}\n{typed_question("RF02")}",
+    )
+    expect left_out(tab) == ["Line 9: {note}"] and tab.has_text(css(".list li"), "RF safety")
+  })
+}
+
+test "straight after an explanation, a heading needs a dash" with scenarios {
+  heading = each(
+    "SUN - Solar power",
+    "SUN — Solar power",
+    "SUN\u{a0}- Solar power",
+    "SUN\u{a0}—\u{a0}Solar power",
+    "~~\nSUN Solar power",
+    "~~\nSUN\u{a0}Solar power",
+  )
+  play(() => {
+    ida = new_class().ida
+    (above, below) = (typed_question("ORB04") + "Why: In eclipse the\n", typed_question("SUN01"))
+    text = "{above}{heading}\n{below}"
+    preview = ida.send(Server.importing.preview(text))
+    expect preview.groups.map(it => it.title) == ["About ORB", "Solar power"]
+    expect preview.skipped.is_empty()
+
+    unclear = Server.importing.add("{above}sun cannot charge the battery.\n{below}")
+    expect ida.send(unclear) fails e and e.message.starts_with("Line 8: ")
+    expect ida.send(Server.importing.add(text)) == 2
+    expect labeled(ida, "ORB04").wording.explanation == "In eclipse the"
+    expect ida.send(Server.groups.list())[2].heading.title == "Solar power"
   })
 }
 
