@@ -305,16 +305,26 @@ test "straight after an explanation, a heading needs a dash" with scenarios {
   })
 }
 
-type Piece = question | question_with_tail | other_layout | heading | prose | blank | tildes
-type Pieces = List<Piece> where it.size <= 8
+type Piece =
+  | question
+  | question_with_tail
+  | other_layout
+  | heading
+  | note_with_code
+  | prose
+  | blank
+  | tildes
+
+type Pieces = List<(Piece, Code)> where it.size <= 8
 
 // Each `@` is where a word of the instructor's goes.
-fn Piece.text(self, number: Int) -> Text {
+fn Piece.text(self, code: Code, number: Int) -> Text {
   match self {
-    :question => "G0{number} (A) [97.3]\n@\nA. @\nB. @\nC. @\nD. @\nWhy: @"
-    :question_with_tail => "\nG0{number} (A) @\n@\nA. @\nB. @\nC. @\nD. @"
+    :question => "{code.name}0{number} (A) [97.3]\n@\nA. @\nB. @\nC. @\nD. @\nWhy: @"
+    :question_with_tail => "\n{code.name}0{number} (A) @\n@\nA. @\nB. @\nC. @\nD. @"
     :other_layout => "{number}. @\na) @\nb) @"
-    :heading => "G - @"
+    :heading => "{code.name} - @"
+    :note_with_code => "\n{code.name} @"
     :prose => "@ @"
     :blank => ""
     :tildes => "~~"
@@ -323,18 +333,21 @@ fn Piece.text(self, number: Int) -> Text {
 
 test "every word that's pasted is either imported, or shown in the preview" (pieces: Pieces)
     with scenarios {
-  var template = Piece.question.text(0)
-  for position, piece in pieces { template.add("\n{piece.text(position + 1)}") }
+  var template = Piece.question.text(:orb, 0)
+  for position, (piece, code) in pieces { template.add("\n{piece.text(code, position + 1)}") }
   parts = template.split('@').list()
   words = List.filled_by(parts.size - 1, i => "w{i}w")
   text = parts[0] + List.filled_by(words.size, i => words[i] + parts[i + 1]).join("")
   play(() => {
+    // A group that's in the pool keeps its title, and the others take theirs from the text.
     ida = signed_in("admin")
+    _ = add_group(ida, "ORB", 0)
     preview = ida.post_call(Server.importing.preview(text))
     _ = ida.send(Server.importing.add(text))
-    imported = ida.post_call(Server.questions.in_group(ida.send(Server.groups.list())[0].id))
+    imported =
+      ida.send(Server.groups.list()).map(it => ida.post_call(Server.questions.in_group(it.id)))
     expect words
-      .filter(word => not preview.contains(word) and not imported.contains(word))
+      .filter(word => not preview.contains(word) and not imported.any(it => it.contains(word)))
       .is_empty()
   })
 }

@@ -95,12 +95,18 @@ fn LastWords.text(self, group: Int) -> Text {
   }
 }
 
+table Gap  | text: Str {
+  space    | " "
+  tab      | "\t"
+  no_break | "\u{a0}"
+}
+
 // One way to lay a question out.
 data Layout {
   starts_group: Bool,
   is_wrapped: Bool,
   is_double_spaced: Bool,
-  has_tabs: Bool,
+  gap: Gap,
   has_reference: Bool,
   has_why: Bool,
   last_words: LastWords,
@@ -118,8 +124,7 @@ test "a pool reads back as it was written, however it's laid out" (layouts: List
 
     number += 1
     (code, last) = ("G{group}", layout.last_words.text(group))
-    (gap, wrap) =
-      (if layout.has_tabs { "\t" } else { " " }, if layout.is_wrapped { "\n" } else { " " })
+    (gap, wrap) = (layout.gap.text, if layout.is_wrapped { "\n" } else { " " })
     end = if layout.is_double_spaced { "\n\n" } else { "\n" }
     reference = if layout.has_reference { "{gap}[97.3(a)]" } else { "" }
     text.add("{pool.label(code, number)}{gap}(B){reference}{end}Which{wrap}{last}{end}")
@@ -185,4 +190,34 @@ test "a double-spaced question has its explanation, if only blank lines come bef
 
   text = spaced + each("~~\n", "~~\n\n", "A note\n", "A note\n\n", "Why: First.\n\n") + "Why: So."
   expect refusal(text).starts_with("Line {text.lines().size}: this isn't in a question.")
+}
+
+test "a line between two groups is a heading, a note or the end of a question, and never a guess" {
+  (code, space) = (each("RF", "rf", "ORB", "SUN"), each(" ", "\t", "\u{a0}"))
+  dash = each("", "-", "–", "—")
+  line = if dash == "" { "{code}{space}on it" } else { "{code}{space}{dash}{space}on it" }
+  for why in ["", "Why: So\n"] {
+    for above in Ending.all {
+      for below in Ending.all {
+        first = "ORB04 (D)\nWhat?\n{a_to_d}{why}{above.text}"
+        text = "{first}{line}\n{below.text}RF01 (D)\nWhat?\n{a_to_d}"
+        is_straight_after = above is :nothing_between
+        may_head = code is "RF" | "rf" and below is :nothing_between | :blank_line
+        if is_straight_after and may_head and dash == "" {
+          expect refusal(text).starts_with("Line {first.lines().size + 1}: this could be the end")
+          continue
+        }
+
+        reading = read(text)
+        is_continued = is_straight_after and not may_head
+        wording = reading.questions[0].wording
+        expect "{wording.choices.d} {wording.explanation}".trim()
+          == (if why == "" { "Four" } else { "Four So" })
+            + if is_continued { " {line}" } else { "" }
+        expect reading.questions.map(it => it.heading.title == "on it")
+          == ["ORB", "RF"].map(it => not is_continued and it == code.upper_ascii())
+        expect reading.skipped.is_empty() == (is_continued or code != "SUN")
+      }
+    }
+  }
 }
