@@ -41,6 +41,7 @@ None.
 
 ### Importing
 - If the pool hasn't changed in between, an import adds just the groups and questions that its preview showed, and leaves the exam at the size that it gave.
+- An import drops no line unseen. Each line with words in it is read as part of a question, gives a title that the preview shows, or is listed as left out. Lines that begin `~~` are exempt.
 
 ## Other rules
 - A pass is 74% of the exam, rounded up to a whole question, as on the US license exams (26 of 35). An instructor can change the percentage.

@@ -29,17 +29,13 @@ const sample_text: Str = embed "sample_pool.txt"
 export query sample(_: Staff) -> Text { sample_text }
 
 export query preview(_: Staff, db: State, text: Text) -> Preview {
-  reading = pool_text.read(text)
+  saved_titles = Map.of(db.groups.all().values(), it => (Text(it.code), Text(it.title)))
+  reading = pool_text.read(text, saved_titles: saved_titles)
   var planned = Map<Text, PlannedGroup>()
   for question in reading.questions {
     Heading { code, title } = question.heading
-    saved_title = db.groups.find(it => it.code, code)?.1.title
-    edit group = planned.get_or_insert(code, PlannedGroup {
-      code,
-      title: saved_title else title,
-      is_new: saved_title is none,
-    })
-
+    is_new = not saved_titles.has(code)
+    edit group = planned.get_or_insert(code, PlannedGroup { code, title, is_new })
     if is_in_pool(db, question) {
       group.skipped_count += 1
     } else {

@@ -59,7 +59,7 @@ test "a mistake is reported with its line" {
 }
 
 test "a fifth choice, or a question with no label, isn't taken for the end of choice D" {
-  expect refusal("T1A01 (A)\nWhich?\n{a_to_d}E. Five").starts_with("Line 7: ")
+  expect refusal("T1A01 (A)\nWhich?\n{a_to_d}E.{each(Gap.all).text}Five").starts_with("Line 7: ")
   expect refusal("T1A01 (A)\nWhich?\n{a_to_d}And this?\n{a_to_d}").starts_with("Line 8: ")
 }
 
@@ -173,6 +173,17 @@ test "a wrapped line that begins like a label is the rest of its sentence" {
   Wording { prompt, choices, explanation, .. } = reading.questions[0].wording
   expect prompt == "What does section 303(c) say?" and choices.d == "See section 301(a) of the Act"
   expect explanation == "You can work AO07 (B) when it is in sunlight."
+}
+
+test "a sentence can wrap onto a code, and then onto words like that group's label" {
+  reading = read("ORB04 (D)\nWhat?\n{a_to_d}Why: Try\nAO birds such as\nAO07 (B) by day.")
+  expect reading.questions.map(it => it.wording.explanation)
+    == ["Try AO birds such as AO07 (B) by day."]
+}
+
+test "a hyphen that joins a code to a word doesn't make a heading" {
+  reading = read("ORB04 (D)\nWhat?\n{a_to_d}RF-proof boxes\n\nRF01 (D)\nWhat?\n{a_to_d}")
+  expect reading.questions[0].wording.choices.d == "Four RF-proof boxes"
 }
 
 test "a label that has words after it only begins a question if the one above has ended" {
