@@ -112,6 +112,16 @@ async function moveMidExam(instructor, students) {
   assert.deepEqual(scores, Array(classSize).fill([0, 1, groupSize]));
 }
 
+// Deletes the largest group, which every student has answers in.
+async function deleteLastGroup(instructor) {
+  const group = (await instructor("groups/list")).at(-1);
+  assert.equal(group.question_ids.length, 2 * groupSize);
+  await instructor("groups/delete", { seen: group });
+  const roster = await instructor("roster/everyone");
+  assert.equal(roster.question_count, (groupCount - 2) * groupSize);
+  assert.ok(roster.students.every(it => it.mastered_count === 0));
+}
+
 try {
   await logged(/ready/);
   const ida = client();
@@ -132,6 +142,7 @@ try {
   const page = await ida("roster/student", { id: roster.students[0].id });
   assert.equal(page.progress.groups.length, groupCount);
   await moveMidExam(ida, students);
+  await deleteLastGroup(ida);
   console.log("Slowest replies, in ms:", slowest);
 } finally {
   server.kill();
