@@ -294,7 +294,8 @@ pub spec fn picked(db: State, student_id: Text, question_id: Text) -> Pick? {
 
 // The sheet counts a question as answered if its pick is for the wording that it has now.
 pub spec fn is_answered(db: State, student_id: Text, question_id: Text) -> Bool {
-  picked(db, student_id, question_id) is some(choice) and is_current(db, question_id, choice.revision)
+  picked(db, student_id, question_id) is some(choice)
+    and is_current(db, question_id, choice.revision)
 }
 
 // What's saved as chosen for each question of the exam under way.

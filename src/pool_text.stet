@@ -63,6 +63,7 @@ pub fn read(text: Str, saved_titles: Map<Text, Text> = Map()) -> Reading {
     } else if is_marked(line) {
       fail problem(index + 1, "this isn't in a question. Begin each with a line such as T8B01 (C).")
     } else if not line.is_empty() and not line.starts_with("~~") {
+      // A note that begins with a group's code doesn't replace a heading that has a dash.
       if read_heading(line) is some(found)
           and (found.has_dash or headings.get(found.heading.code)?.has_dash != true) {
         headings[found.heading.code] = found
