@@ -17,7 +17,7 @@ Open http://127.0.0.1:8081 and sign in. Under Pool, choose Import and then "Use 
 - **A mock exam is open-book.** A student can practice while one is under way, learn an answer there, and pick it on the exam. So don't rely on a mock result as you would on a supervised one.
 - **Look for a confirmed pass before you send anyone to the real exam.** A question can be mastered seconds after its answer was shown. It's only confirmed by a right answer 12 hours or more after the one before, and that lasts 14 days, which you can change on the class screen. Answers from before there were rechecks confirm nothing, so everyone starts at 0.
 - **The app can't tell that a student guessed, or looked an answer up.** A lucky guess confirms a question, and so does an answer read from notes or from a mock exam's result. A confirmed pass is good evidence from an honest student, and no more.
-- **Moving a question keeps everyone's answers to it.** Use the folder button on its group's page. Scores follow at once, so moving an unmastered question into a mastered group can take away a sure pass. A mock exam is always marked with one question from each group, so if a move leaves one that's under way with two from a group, or none, the student has to update it before handing in. One of the two then drops off, with its pick.
+- **Moving a question keeps everyone's answers to it.** Use the folder button on its group's page. Scores follow at once, so moving an unmastered question into a mastered group can take away a sure pass. A mock exam is always marked with one question from each group, so if a move leaves one that's under way with two from a group, or none, the student has to update it before handing in. One of the two then drops off, with its pick, but an answered one is never dropped for an unanswered one.
 - **An import remembers nothing,** and knows a question only by its label. Pasting a pool again brings back any question that you've deleted, and adds a second copy of a group whose code you've changed. Pasting a moved question's old label adds a copy of it too, and a pasted question that has its new label is skipped. What's added can take away a student's sure pass, so read the preview. It marks new groups, names the questions that other groups will gain, and says if the exam will grow.
 
 ### How pasted text is read
@@ -57,10 +57,11 @@ These and the rules for exams are measured against the saved pool and that stude
 - **A question is sent** with its current prompt and choices, in practice, in a recheck and on an exam.
 - **An answer** in practice or a recheck is accepted exactly when the question is still in the pool, unchanged, and the student hasn't answered it since it was served. It's marked by the instructor's right answer. A right one confirms exactly when the one before is at least 12 hours old, and otherwise keeps the confirmation that was there.
 - **A move** by an instructor is accepted exactly when the question and the group are both in the pool. The question takes the number after that group's highest, or 1, and the reply is its new label. Nobody gains or loses a mastery or a confirmation, and everything falls due when it would have. No other question, and no group, answer, pick or result changes, though an exam under way may then need updating. Moving a question to its own group changes nothing.
+- **Deleting a group** takes only questions that are both in it and on the list that the page sends, and erases no answer to any other.
 
 ### Mock exams
 - **An exam can be drawn** exactly when there are questions and none is under way. It has one question from each group that has any, and the unluckiest has an unmastered one wherever it can.
-- **Drawing the missing questions, or updating an exam,** leaves it with one from each group again. A group that still had one keeps it, with its pick. A group that had several keeps one, and prefers one with a pick. But that may be a pick for an old wording, so the student can lose a good answer and be left with a question to answer again.
+- **Drawing the missing questions, or updating an exam,** leaves it with one from each group again. A group that still had one keeps it, with its pick. A group that had several keeps one. That's one with a pick for its current wording if any had that, and otherwise one with a pick for an old wording if any had that.
 - **A pick** is accepted exactly when it's for the current wording of a question on that exam, and is saved as it was made.
 - **A hand-in** is accepted exactly when the exam is under way, has one question from each group that has any by then, and has no pick for an old wording, and the saved picks are those that the page says it showed. An exam with no questions is refused.
 - **Marking** turns each pick into one answer, and a blank into none. No pick confirms, and a right one keeps the confirmation that was there. The result has a point for each right pick, and the pass mark of that moment.
@@ -82,10 +83,11 @@ The compiler also checks, by the claims in src/main.stet and the read-only table
 - That the data which a new release starts with is sound: every question is in a group, and every answer is to a wording that a question in the pool has had. That answers stay so is proved.
 
 ## What's only tested
-src/model.tests plays generated lessons on the server and on a plain model, with moves in the middle of exams, src/reading.tests changes the pool while a student is reading, and src/access.tests looks for leaks in the routes.
+src/model.tests plays generated lessons on the server and on a plain model, with moves and rewordings in the middle of exams, src/reading.tests changes the pool while a student is reading, and src/access.tests looks for leaks in the routes.
 - Everything on the page, including that it sends back the wording's number and the picks that it showed, keeps a question in practice or a recheck as it was served, catches up with the time, and puts a notice on an exam's question that changes.
-- That an import does what its preview showed, and that a deletion takes only what the instructor chose. REVIEWS.md has a case where deleting a group takes more.
-- Ties between groups, which question of a group comes next, the order of a recheck, which of two answered or two blank questions an updated exam keeps, when choices are shuffled, and that a random draw can take any question.
+- That an import does what its preview showed, and drops no line unseen.
+- That the page sends the questions that it had for a group when Delete was pressed, and that the deletion is refused just if the group has changed since. That deleting a question takes only that one.
+- Ties between groups, which question of a group comes next, the order of a recheck, that an updated exam keeps the lower number on a tie, when choices are shuffled, and that a random draw can take any question.
 - That a question, the pass mark and the days are saved as the instructor typed them, and that saving a question unchanged resets nothing.
 - Who is in the class, the class screen's tallies, how a label is spelled and which one a screen shows, and the standings short of mastered, such as "Right once".
 - The wording that a result keeps, and the lists of a student's latest 20 results that they and their instructors see.

@@ -1,5 +1,7 @@
 # Reviews
 
+Bugs 1, 2 and 4 of the first review have since been fixed, and so have 1 and 3 of the second. An exam's being updated after a move is settled as built.
+
 ## 2027-01-09, at e0492bb
 
 ### What I tried
