@@ -18,22 +18,7 @@ Open http://127.0.0.1:8081 and sign in. Under Pool, choose Import and then "Use 
 - **Look for a confirmed pass before you send anyone to the real exam.** A question can be mastered seconds after its answer was shown. It's only confirmed by a right answer 12 hours or more after the one before, and that lasts 14 days, which you can change on the class screen. Answers from before there were rechecks confirm nothing, so everyone starts at 0.
 - **The app can't tell that a student guessed, or looked an answer up.** A lucky guess confirms a question, and so does an answer read from notes or from a mock exam's result. A confirmed pass is good evidence from an honest student, and no more.
 - **Moving a question keeps everyone's answers to it.** Use the folder button on its group's page. Scores follow at once, so moving an unmastered question into a mastered group can take away a sure pass. A mock exam is always marked with one question from each group, so if a move leaves one that's under way with two from a group, or none, the student has to update it before handing in. One of the two then drops off, with its pick, but an answered one is never dropped for an unanswered one.
-- **An import remembers nothing,** and knows a question only by its label. Pasting a pool again brings back any question that you've deleted, and adds a second copy of a group whose code you've changed. Pasting a moved question's old label adds a copy of it too, and a pasted question that has its new label is skipped. What's added can take away a student's sure pass, so read the preview. It marks new groups, names the questions that other groups will gain, and says if the exam will grow.
-
-### How pasted text is read
-A question is a label such as `T8B01 (C)`, its prompt, choices `A.` to `D.`, and an optional `Why:`. Any other line inside it continues the one above. It ends at a line that begins `~~`, at a blank line after its choices, at the next label, or at the next group's heading.
-- **Labels.** Inside a question, a line is only a label if its answer is followed by nothing, or by just a reference in square brackets, as in `ORB05 (D) [97.3(a)]`. So a sentence can wrap onto `301(a) of the Act`. But if it wraps onto just `301(a)`, that's taken for a label, so join it to the line above. A real label that has other words after it needs a blank line or `~~` above it, and those words are left out.
-- **Double spacing.** A `Why:` line is the explanation if only blank lines part it from choice D. After `~~` or a note, it's refused. A blank line in the middle of choice D or of the explanation still ends the question, and the rest is left out.
-- **Headings.** A heading is a group's code, a space and its title, as in `SUN - Solar power`. A long dash counts as a dash, and a tab or a no-break space as a space. `SUN-Solar power`, with no space after the code, isn't a heading. A group that's already in the pool keeps its title. A new one takes it from its last heading that has a dash, or else from the last line between questions that begins with its code, even if that's a note. A title of over 120 characters is cut, at its first semicolon if it can be.
-- **A line that could be either.** Say that a line comes straight after a question's text, begins with another group's code, and has only blank lines between it and that group's label. It's a heading only if a dash follows the code. Otherwise the import is refused, and names the line. If it's the end of the question, put `~~` after it, and if it's a heading, give it a dash or a blank line above. Text that wraps onto `RF - the kind that heats` just before RF01 is still taken for a heading, and shows in the preview as a title or as left out. A heading that has no blank line above it, and a note or `~~` below it, is taken for the end of the question.
-- **Lines that are left out.** The preview lists every line that isn't part of a question, apart from a heading whose title it shows, and lines that begin `~~`. It doesn't show the questions' wording, so it won't warn you of a note that has run into the question above for want of a blank line.
-
-### When choices are shuffled
-A question's choices are shuffled for each try, in practice, in a recheck and on an exam. They stay in the order that you entered if any of them:
-- has two different letters from A to D standing alone, capital or small, as in "A and B", "(a) and (b)" or "A or c". A letter stands alone if neither a digit nor a letter from A to Z touches it.
-- begins with "All", "None", "Both" or "Neither", or says "the above".
-
-The app goes by those words, and not by their meaning. So "a class B amplifier" keeps the order too, which does no harm. But a choice is still shuffled if it names just one letter, as "Same as B" and "a dipole or a beam" do, or says "the first two". A letter in the prompt or the explanation doesn't keep the order either.
+- **An import remembers nothing,** and knows a question only by its label. Pasting a pool again brings back any question that you've deleted, and adds a second copy of a group whose code you've changed. Pasting a moved question's old label adds a copy of it too, and a pasted question that has its new label is skipped. What's added can take away a student's sure pass, so read the preview. It doesn't show the questions' wording, so it won't warn you of a note that has run into the question above for want of a blank line.
 
 ## What's proved
 The proofs are about the server: what it saves, and what it replies. The page is only tested. Below, a question's *wording* is its prompt, choices, right answer and explanation. Each change makes a new wording, even one that changes it back. A *pick* is a choice on a mock exam that hasn't been handed in yet.
