@@ -3,14 +3,18 @@ import server/access_test { Customer }
 import server/scenarios { Call, TestClient, anonymous, checkpoint }
 import server/two_worlds
 import ../share/choices { Letter }
-import ./account { joined, mailed_code, signed_in }
-import ./exams { choose, chosen, current, handed_in, started }
-import ./importing { pasted }
+import ./account
+import ./exams
+import ./helpers {
+  add_group, choose, chosen, current, handed_in, invited, joined, labeled, mailed_code, next_turn,
+  pasted, signed_in, started, wording,
+}
+import ./importing
 import ./main { play }
 import ./paper { Draw }
-import ./people { invited }
-import ./practice { next_turn, Ticket }
-import ./questions { add_group, labeled, wording }
+import ./people
+import ./practice { Ticket }
+import ./questions
 import ./reset
 
 // This fails if a user can see or change what's another's, or use what's only for staff. It finds

@@ -1,9 +1,8 @@
 import server/scenarios
-import ./account { joined, signed_in }
-import ./exams { started }
+import ./exams
+import ./helpers { add_group, answer_next, joined, next_turn, signed_in, started, wording }
 import ./main { play }
-import ./practice { answer_next, next_turn }
-import ./questions { add_group, wording }
+import ./questions
 import ./state { sample_state }
 
 // The orders that a question with this last choice is shown in, over 20 tries.

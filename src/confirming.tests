@@ -1,4 +1,4 @@
-import ./mastery { hour, practiced }
+import ./helpers { hour, practiced }
 
 test "a confirmation lasts until its answer is as old as the days allowed" {
   (days, last_hour) = each((3, 84), (14, 348), (90, 2_172))

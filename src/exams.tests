@@ -1,37 +1,15 @@
 import calls { Edit }
 import tasks
 import server/scenarios { TestClient, kill }
-import ./account { joined, signed_in }
+import ./helpers {
+  add_group, add_pool, choose, chosen, current, delete_question, handed_in, joined, labeled, master,
+  reword, signed_in, standings, started, wording,
+}
 import ./main { play }
-import ./practice { master, standings }
-import ./progress { add_pool }
-import ./questions { add_group, delete_question, labeled, reword, wording, Wording }
+import ./progress
+import ./questions { Wording }
 import ./results { Summary }
 import ./roster
-
-pub fn started(student: TestClient, draw: Draw = :random) -> Exam {
-  student.send(Server.exams.start(draw))
-  current(student)
-}
-
-pub fn current(student: TestClient) -> Exam {
-  student.send(Server.exams.under_way()) else panic("no exam is under way")
-}
-
-pub fn choose(student: TestClient, exam: Exam, position: Int, letter: Letter) {
-  card = exam.questions[position].card
-  student.send(Server.exams.pick(card.question_id, card.revision, letter, exam.id))
-}
-
-// What a screen that's up to date has chosen.
-pub fn chosen(student: TestClient) -> List<Letter?> {
-  current(student).questions.map(it => it.chosen)
-}
-
-pub fn handed_in(student: TestClient, exam: Exam) -> Summary {
-  student.send(Server.exams.hand_in(exam.id, chosen(student)))
-  student.send(Server.results.review(exam.id)).summary
-}
 
 // The labels that turn up in 20 draws, each of which has to take one question from each group.
 fn labels_drawn(student: TestClient, draw: Draw) -> List<Text> {

@@ -1,13 +1,13 @@
 import test_tabs { BrowserTab, css }
 import server/scenarios { TestClient, wait }
-import ./account { joined, signed_in }
-import ./importing { pasted }
+import ./helpers {
+  add_group, answer_next, Class, delete_question, invited, joined, labels, master, move_question,
+  new_class, pasted, signed_in, standings, wording,
+}
+import ./importing
 import ./main { play }
-import ./moving { Class, new_class }
-import ./people { invited }
-import ./practice { answer_next, master, standings }
-import ./questions { add_group, delete_question, labels, move_question, wording }
 import ./progress
+import ./questions
 
 test "an instructor adds groups, but can't use a code twice" with scenarios, test_tabs {
   play(() => {

@@ -1,17 +1,13 @@
 import calls { Edit }
 import test_tabs { BrowserTab, css }
 import server/scenarios { TestClient, becomes_true, wait }
-import ./account { joined, signed_in }
+import ./helpers {
+  add_group, delete_question, joined, labeled, master, new_class, pasted, scores, signed_in,
+}
 import ./main { play }
-import ./moving { new_class }
-import ./practice { master, scores }
-import ./questions { add_group, delete_question, labeled }
 import ./pool
 import ./progress
-
-pub fn pasted(labels: [Str]) -> Text {
-  labels.map(label => "{label} (B)\nPasted?\nA. 1\nB. 2\nC. 3\nD. 4\n~~\n").join("")
-}
+import ./questions
 
 test "an instructor starts from the sample pool" with scenarios, test_tabs {
   play(() => {

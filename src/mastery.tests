@@ -1,3 +1,5 @@
+import ./helpers { hour, practiced }
+
 // Replays answers to revision 1.
 fn after(answers: [Bool]) -> Record? {
   var record: Record? = none
@@ -27,18 +29,6 @@ test "a record agrees with the whole list of answers" (answers: List<Bool>) {
 }
 
 // ## Confirming answers
-
-pub fn hour(number: Int) -> Moment { Moment.epoch() + 1h * number }
-
-// Replays practice answers to revision 1, each with its hour.
-pub fn practiced(answers: [(Int, Bool)]) -> Record? {
-  var record: Record? = none
-  for (at, is_right) in answers {
-    record = after_answer(record, 1, is_right, :practice, hour(at))
-  }
-
-  record
-}
 
 expect practiced([(99, true)])?.confirmed_at is none
 expect practiced([(0, false), (12, true)])?.confirmed_at == hour(12)

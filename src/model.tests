@@ -4,13 +4,16 @@
 import calls { Edit }
 import server/scenarios { TestClient, kill, wait }
 import ../share/choices { Letter }
-import ./account { joined, signed_in }
-import ./exams { choose, current, handed_in, started }
+import ./exams
+import ./helpers {
+  add_group, choose, current, delete_question, handed_in, joined, move_question, reword, signed_in,
+  started, wording,
+}
 import ./main { play }
 import ./paper { Draw }
 import ./practice { Turn }
-import ./questions { add_group, delete_question, move_question, reword, wording, Wording }
 import ./progress
+import ./questions { Wording }
 import ./recheck
 import ./roster
 

@@ -4,29 +4,23 @@ import tasks
 import test_tabs { css, in_row }
 import server/scenarios { TestClient, anonymous, becomes_true, kill, start, wait }
 import ../share/choices { Letter }
-import ./account { joined, signed_in }
-import ./exams { choose, chosen, current, handed_in, started }
-import ./importing { pasted }
-import ./main { play }
-import ./people { invited }
-import ./practice { answer_next, check_answer, master, next_turn, scores, standings }
-import ./progress { confirmed_labels, confirmed_scores, figures }
-import ./questions { add_group, delete_question, labeled, labels, move_question, reword, wording }
-import ./recheck { next_due_in, recheck_next }
-import ./results { notices }
+import ./exams
 import ./groups
+import ./helpers {
+  add_group, answer_next, check_answer, choose, chosen, Class, confirmed_labels, confirmed_scores,
+  current, delete_question, figures, handed_in, invited, joined, labeled, labels, master,
+  move_question, new_class, next_due_in, next_turn, notices, pasted, recheck_next, reword, scores,
+  signed_in, standings, started, wording,
+}
+import ./importing
+import ./main { play }
+import ./practice
+import ./progress
+import ./questions
+import ./results
 import ./roster
 
 const all_five: [Str] = ["ORB01", "ORB02", "ORB03", "ANT01", "ANT02"]
-
-// Ida is the instructor, and Ann is a student. `orbits` and `antennas` are the groups' ids.
-pub data Class { ida: TestClient, ann: TestClient, orbits: Text, antennas: Text }
-
-// The pool has `all_five`, so a pass is 2 of 2.
-pub fn new_class() -> Class {
-  (ida, ann) = (signed_in("admin"), joined("ann"))
-  Class { ida, ann, orbits: add_group(ida, "ORB", 3), antennas: add_group(ida, "ANT", 2) }
-}
 
 test "a moved question takes the number after the highest, and keeps its wording" with scenarios {
   play(() => {

@@ -2,42 +2,13 @@ import calls { Edit, Seen }
 import tasks
 import test_tabs { BrowserTab, css }
 import server/scenarios { TestClient, anonymous, becomes_true, kill, start, wait }
-import ./account { joined, signed_in }
 import ./groups { Heading }
+import ./helpers {
+  add_group, add_two_groups, answer_next, check_answer, delete_question, joined, labeled, master,
+  next_turn, reword, scores, signed_in, standings, wording,
+}
 import ./main { play }
-import ./questions { add_group, add_two_groups, delete_question, labeled, reword, wording, Wording }
-
-pub fn next_turn(student: TestClient, group_id: Text? = none) -> Turn {
-  student.send(Server.practice.next(group_id)) else panic("there are no questions")
-}
-
-// Answers whatever is served, and returns its label.
-pub fn answer_next(student: TestClient, is_right: Bool, group_id: Text? = none) -> Text {
-  wait(1s)
-  served = next_turn(student, group_id)
-  _ = student.send(Server.practice.answer(served.ticket, if is_right { :c } else { :a }))
-  served.card.label
-}
-
-// Gives two right answers to each of these questions, which the student hasn't yet tried.
-pub fn master(student: TestClient, labels: [Str]) {
-  questions = student.send(Server.progress.mine()).groups.flat_map(it => copy it.questions)
-  for question in questions.filter(it => labels.has(it.label)) {
-    for answer_count in 0..2 {
-      ticket = Ticket { question_id: question.id, revision: 1, answer_count }
-      _ = student.send(Server.practice.answer(ticket, :c))
-    }
-  }
-}
-
-pub fn standings(student: TestClient) -> List<Standing> {
-  student.send(Server.progress.mine()).groups.flat_map(it => it.standings())
-}
-
-pub fn scores(student: TestClient) -> (Int, Int) {
-  score = student.send(Server.progress.mine()).score
-  (score.lowest, score.highest)
-}
+import ./questions { Wording }
 
 test "practice finishes the nearest group, taking its questions in turn, and then reviews"
     with scenarios {
@@ -177,12 +148,6 @@ fn orders_served(student: TestClient) -> Set<Text> {
 }
 
 // ## Through the page
-
-pub fn check_answer(tab: BrowserTab, choice: Str) {
-  wait(1s)
-  tab.click(choice)
-  tab.click("Check answer")
-}
 
 test "a student misses a question, masters it, and loses it in review" with scenarios, test_tabs {
   play(() => {

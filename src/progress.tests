@@ -1,26 +1,12 @@
 import calls { Edit }
 import test_tabs { BrowserTab, css }
 import server/scenarios { TestClient, becomes_true, wait }
-import ./account { joined, signed_in }
+import ./helpers {
+  add_group, add_pool, add_two_groups, answer_next, confirmation, confirmed_labels,
+  confirmed_scores, delete_question, figures, invited, joined, master, reword, signed_in, wording,
+}
 import ./main { play }
-import ./people { invited }
-import ./practice { answer_next, master }
-import ./questions { add_group, add_two_groups, delete_question, reword, wording }
 import ./roster
-
-// Five groups are on the exam, so four make a pass. Returns their ids.
-pub fn add_pool(instructor: TestClient) -> List<Text> {
-  sizes = [("ORB", 2), ("ANT", 3), ("NEW", 0), ("DOP", 2), ("LAW", 1), ("PWR", 2)]
-  sizes.map(((code, size)) => add_group(instructor, code, size))
-}
-
-// The unluckiest draw, the luckiest, and the pass mark.
-pub fn figures(tab: BrowserTab) -> List<Text> { tab.texts(css(".figures dd")) }
-
-// Whether it's a confirmed pass, the confirmed score, and how many questions are due.
-pub fn confirmation(tab: BrowserTab) -> List<Text> {
-  tab.texts(css(".confirmation h2, .confirmation dd"))
-}
 
 fn segments(tab: BrowserTab) -> List<Int> {
   ["sure", "lucky", "open"].map(kind => tab.count(css(".segment.{kind}")))
@@ -115,17 +101,6 @@ test "the keyboard can reach every tip" with scenarios, test_tabs {
 }
 
 // ## Confirming
-
-// The lowest score, the confirmed score, and whether that's a pass.
-pub fn confirmed_scores(student: TestClient) -> (Int, Int, Bool) {
-  progress = student.send(Server.progress.mine())
-  (progress.score.lowest, progress.confirmed.points, progress.confirmed.is_pass)
-}
-
-pub fn confirmed_labels(student: TestClient) -> List<Text> {
-  questions = student.send(Server.progress.mine()).groups.flat_map(it => copy it.questions)
-  questions.filter(it => it.is_confirmed).map(it => it.label)
-}
 
 test "a confirmation dates from its answer, even if mastery came later" with scenarios {
   play(() => {

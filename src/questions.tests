@@ -1,62 +1,8 @@
-// The helpers here fill the pool for every other file's scenes.
 import test_tabs { css }
 import server/scenarios { TestClient }
-import ./account { joined, signed_in }
 import ./groups { ListedGroup }
+import ./helpers { add_group, delete_question, joined, labeled, labels, reword, signed_in, wording }
 import ./main { play }
-
-// The right choice isn't the first, so that a test notices if it's lost.
-pub fn wording(prompt: Str) -> Wording {
-  choices = Choices { a: "Wrong", b: "Also wrong", c: "Right", d: "Way off" }
-  Wording { prompt, choices, right: :c, explanation: "Because of physics." }
-}
-
-// Adds a group whose questions read "ORB 1?", "ORB 2?" and so on, and returns its id.
-pub fn add_group(instructor: TestClient, code: Str, size: Int) -> Text {
-  id = instructor.send(Server.groups.add(Heading { code, title: "About {code}" }))
-  for number in 1..=size {
-    instructor.send(Server.questions.add(id, wording("{code} {number}?")))
-  }
-
-  id
-}
-
-// Adds ORB01, ORB02, ANT01 and ANT02, and returns the id of ORB.
-pub fn add_two_groups(instructor: TestClient) -> Text {
-  (orbits, _) = (add_group(instructor, "ORB", 2), add_group(instructor, "ANT", 2))
-  orbits
-}
-
-// Finds a question by its label, such as ORB01.
-pub fn labeled(instructor: TestClient, label: Str) -> ShownQuestion {
-  for group in instructor.send(Server.groups.list()) {
-    for listed in instructor.send(Server.questions.in_group(group.id)).questions {
-      if listed.label == label { return listed.question }
-    }
-  }
-
-  panic("no question has that label")
-}
-
-pub fn reword(instructor: TestClient, label: Str, new_wording: Wording) {
-  seen = labeled(instructor, label)
-  _ = instructor.send(Server.questions.change(seen.id, Edit.of(seen.wording, new_wording)))
-}
-
-pub fn delete_question(instructor: TestClient, label: Str) {
-  instructor.send(Server.questions.delete(Seen.of(labeled(instructor, label))))
-}
-
-// Moves a question to the group that has this code, and returns its new label.
-pub fn move_question(instructor: TestClient, label: Str, code: Str) -> Text {
-  group = instructor.send(Server.groups.list()).first_where(it => it.heading.code == code)
-    else panic("no group has that code")
-  instructor.send(Server.questions.move(labeled(instructor, label).id, group.id))
-}
-
-pub fn labels(instructor: TestClient, group_id: Str) -> List<Text> {
-  instructor.send(Server.questions.in_group(group_id)).questions.map(it => it.label)
-}
 
 test "a question keeps its label when an earlier one is deleted" with scenarios {
   play(() => {

@@ -4,15 +4,16 @@ import calls { Edit, Seen }
 import test_tabs { BrowserTab, css, in_row }
 import server/scenarios { TestClient, wait }
 import ../share/choices { Letter }
-import ./account { joined, signed_in }
 import ./cards { Card }
-import ./exams { current, started }
+import ./exams
 import ./groups { Heading }
+import ./helpers {
+  add_two_groups, current, delete_question, joined, notices, reword, signed_in, started, wording,
+}
 import ./main { play }
-import ./questions { add_two_groups, delete_question, ListedQuestion, reword, wording }
-import ./results { notices }
 import ./practice
 import ./progress
+import ./questions { ListedQuestion }
 
 // A place in a list, which wraps round.
 type Place = Int where 0 <= it <= 3

@@ -2,15 +2,16 @@ import calls { Edit }
 import tasks
 import test_tabs { css }
 import server/scenarios { TestClient, anonymous, becomes_true, kill, start, wait }
-import ./account { joined, signed_in }
-import ./exams { choose, handed_in, started }
-import ./main { play, play_on }
-import ./mastery { hour }
-import ./practice { answer_next, check_answer, master, next_turn }
-import ./progress { confirmation, confirmed_labels, confirmed_scores }
-import ./questions { add_group, add_two_groups, delete_question, reword, wording }
-import ./roster
 import ./groups
+import ./helpers {
+  add_group, add_two_groups, answer_next, check_answer, choose, confirmation, confirmed_labels,
+  confirmed_scores, delete_question, due_turn, handed_in, hour, joined, master, next_due_in,
+  next_turn, recheck_next, reword, signed_in, started, wording,
+}
+import ./main { play, play_on }
+import ./practice
+import ./progress
+import ./roster
 
 const all_four: [Str] = ["ORB01", "ORB02", "ANT01", "ANT02"]
 
@@ -30,26 +31,7 @@ fn after_confirming() -> (TestClient, TestClient) {
   (ida, ann)
 }
 
-fn due_turn(student: TestClient) -> Turn {
-  :due(turn) = student.send(Server.recheck.next()) else panic("nothing is due")
-  turn
-}
-
-// Answers whatever the recheck serves, and returns its label.
-pub fn recheck_next(student: TestClient, is_right: Bool) -> Text {
-  served = due_turn(student)
-  marking = student.send(Server.practice.answer(served.ticket, if is_right { :c } else { :a }))
-  expect marking.is_confirmed == is_right
-  served.card.label
-}
-
 fn due_count(student: TestClient) -> Int { student.send(Server.progress.mine()).due_count }
-
-// Calls take a few milliseconds, which this rounds away.
-pub fn next_due_in(student: TestClient) -> Duration? {
-  :next_due(at) = student.send(Server.recheck.next()) else return none
-  (at - Clock.now()).round_up(1m)
-}
 
 test "mastered questions fall due after 12 hours, and right answers make a confirmed pass"
     with scenarios {

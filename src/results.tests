@@ -1,12 +1,12 @@
 // Mock exams through the page, from the draw to the result.
 import test_tabs { BrowserTab, css, in_row }
 import server/scenarios { becomes_true, wait }
-import ./account { joined, signed_in }
-import ./exams { choose, handed_in, started }
+import ./helpers {
+  add_group, add_pool, add_two_groups, choose, delete_question, handed_in, joined, master, notices,
+  reword, signed_in, standings, started, wording,
+}
 import ./main { play }
-import ./practice { master, standings }
-import ./progress { add_pool }
-import ./questions { add_group, add_two_groups, delete_question, reword, wording, Wording }
+import ./questions { Wording }
 
 fn pick(tab: BrowserTab, label: Str, choice: Str) { tab.click(in_row(label, choice)) }
 
@@ -53,13 +53,6 @@ test "a question that changes during an exam has to be answered again" with scen
     pick(tab, "ORB01", "Right")
     tab.click("Hand in")
     expect tab.is_visible("That's a pass. It took 1.") and standings(ann) == [:halfway]
-  })
-}
-
-// The notice on each question, or "" if it has none.
-pub fn notices(tab: BrowserTab) -> List<Text> {
-  List.filled_by(tab.count(css("article")), i => {
-    tab.texts(css("article:nth-of-type({i + 1}) [role=alert]")).join("")
   })
 }
 

@@ -1,12 +1,11 @@
 import test_tabs { BrowserTab, css }
 import server/scenarios { TestClient, becomes_true, wait }
-import ./account { joined, signed_in }
+import ./helpers {
+  add_group, add_pool, add_two_groups, answer_next, figures, invited, joined, master, recheck_next,
+  signed_in,
+}
 import ./main { play }
-import ./people { invited }
-import ./practice { answer_next, master }
-import ./progress { add_pool, figures }
-import ./questions { add_group, add_two_groups }
-import ./recheck { recheck_next }
+import ./people
 
 // Four of five make a pass. Ann is sure of four, Bo could be lucky, Cy hasn't started, and Di can't
 // pass yet. Bo and Di last got ANT02 wrong, and Di did ORB01.
