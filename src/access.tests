@@ -7,7 +7,7 @@ import ./account
 import ./exams
 import ./helpers {
   add_group, choose, chosen, current, handed_in, invited, joined, labeled, mailed_code, next_turn,
-  pasted, signed_in, started, wording,
+  pasted_pool, signed_in, started, wording,
 }
 import ./importing
 import ./main { play }
@@ -116,7 +116,7 @@ test "a student can't tell a question's answer or its explanation before answeri
       expect handed_in(ann, old_exam) fails e and e.message.contains("your exam is short")
       ann.send(Server.exams.top_up(old_exam.id))
 
-      expect ann.send(Server.importing.add(pasted(["ORB01"]))) fails e and e.kind is :forbidden
+      expect ann.send(Server.importing.add(pasted_pool(["ORB01"]))) fails e and e.kind is :forbidden
       send_hard_writes(bo)
     },
     except: ["POST /_calls/practice/answer", "POST /_calls/exams/hand_in"],
@@ -132,7 +132,7 @@ fn send_hard_writes(student: TestClient) {
     student.send(Server.exams.discard(exam.id))
   }
 
-  importing = Server.importing.add(pasted(["ORB01", "ANT01"]))
+  importing = Server.importing.add(pasted_pool(["ORB01", "ANT01"]))
   expect student.send(importing) fails e and e.kind is :forbidden
   expect anonymous().send(importing) fails e and e.kind is :signed_out
 

@@ -1,6 +1,6 @@
-import server/scenarios
+import server/scenarios { TestClient }
 import ./exams
-import ./helpers { add_group, answer_next, joined, next_turn, signed_in, started, wording }
+import ./helpers { add_group, answer_next, joined, next_turn, reword, signed_in, started, wording }
 import ./main { play }
 import ./questions
 import ./state { sample_state }
@@ -32,6 +32,27 @@ test "a choice that only looks like one of those is shuffled" {
   expect orders_with(text).size > 1
 }
 
+// The order that practice serves on each of these tries.
+fn orders_practiced(student: TestClient, tries: Size, is_right: Bool) -> List<Text> {
+  List.filled_by(tries, _ => {
+    order = order_of(next_turn(student).card)
+    _ = answer_next(student, is_right)
+    order
+  })
+}
+
+test "choices change places between tries, unless one refers to the others" with scenarios {
+  play(() => {
+    (ida, ann) = (signed_in("admin"), joined("ann"))
+    _ = add_group(ida, "ORB", 1)
+    expect Set.of(orders_practiced(ann, 6, false)).size > 1
+    var fixed = wording("Which?")
+    fixed.choices.d = each("None of the above", "A and B", "Any of the above", "Neither")
+    reword(ida, "ORB01", fixed)
+    expect orders_practiced(ann, 6, false).all(it => it == "abcd")
+  })
+}
+
 test "small letters keep the order too, in practice and on an exam" with scenarios {
   (text, is_kept) =
     each(("(a) and (b)", true), ("a and b", true), ("A or c", true), ("a dipole or a beam", false))
@@ -40,16 +61,16 @@ test "small letters keep the order too, in practice and on an exam" with scenari
     var typed = wording("Which?")
     typed.choices.d = text
     ida.send(Server.questions.add(add_group(ida, "ORB", 0), typed))
-    var practiced = List<Text>(), examined = List<Text>()
+    var examined = List<Text>()
     for _ in 0..20 {
-      practiced.push(order_of(next_turn(ann).card))
-      _ = answer_next(ann, true)
       exam = started(ann)
       examined.push(order_of(exam.questions[0].card))
       ann.send(Server.exams.discard(exam.id))
     }
 
-    for orders in [practiced, examined] { expect orders.all(it => it == "abcd") == is_kept }
+    for orders in [orders_practiced(ann, 20, true), examined] {
+      expect orders.all(it => it == "abcd") == is_kept
+    }
   })
 }
 

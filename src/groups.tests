@@ -2,11 +2,10 @@ import test_tabs { BrowserTab, css }
 import server/scenarios { TestClient, wait }
 import ./helpers {
   add_group, answer_next, Class, delete_question, invited, joined, labels, master, move_question,
-  new_class, pasted, signed_in, standings, wording,
+  new_class, pasted_pool, question_progress, signed_in, standings, wording,
 }
 import ./importing
 import ./main { play }
-import ./progress
 import ./questions
 
 test "an instructor adds groups, but can't use a code twice" with scenarios, test_tabs {
@@ -141,8 +140,7 @@ type Leaving = nothing | moved | deleted
 type Joining = nothing | moved | added | imported
 
 fn question_ids(instructor: TestClient) -> List<Text> {
-  groups = instructor.send(Server.progress.mine()).groups
-  groups.flat_map(group => group.questions.map(it => it.id))
+  question_progress(instructor).map(it => it.id)
 }
 
 test "a deletion takes just what was in the group when she pressed Delete, or else nothing"
@@ -164,7 +162,7 @@ test "a deletion takes just what was in the group when she pressed Delete, or el
         :nothing => {}
         :moved => _ = move_question(ida, "ORB01", "ANT")
         :added => ida.send(Server.questions.add(antennas, wording("New?")))
-        :imported => _ = ida.send(Server.importing.add(pasted(["ANT07"])))
+        :imported => _ = ida.send(Server.importing.add(pasted_pool(["ANT07"])))
       }
 
       before = question_ids(ida)

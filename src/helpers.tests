@@ -4,7 +4,7 @@
 // `Server.FILE.NAME(…)` makes the call that the page would. A client's `send` sends it and returns
 // the result, or fails as it would on the page. `post_call` returns the whole reply.
 import calls { Edit, Seen }
-import test_tabs { BrowserTab, css }
+import test_tabs { BrowserTab, css, in_row }
 import server/scenarios {
   Checkpoint, Reply, TestClient, anonymous, as_user, becomes_true, checkpoint, last_as_reply, wait,
 }
@@ -13,12 +13,12 @@ import ../share/joining { anyone_may_join }
 import ../share/standing { Standing }
 import ./account
 import ./exams { Exam }
-import ./groups { Heading }
+import ./groups { Heading, ListedGroup }
 import ./mastery { Record }
 import ./paper { Draw }
 import ./people
 import ./practice { Ticket, Turn }
-import ./progress
+import ./progress { QuestionProgress }
 import ./questions { ShownQuestion, Wording }
 import ./recheck
 import ./reset
@@ -153,13 +153,37 @@ pub fn delete_question(instructor: TestClient, label: Str) {
 
 // Moves a question to the group that has this code, and returns its new label.
 pub fn move_question(instructor: TestClient, label: Str, code: Str) -> Text {
-  group = instructor.send(Server.groups.list()).first_where(it => it.heading.code == code)
-    else panic("no group has that code")
+  group = listed_group(instructor, code)
   instructor.send(Server.questions.move(labeled(instructor, label).id, group.id))
 }
 
-pub fn pasted(labels: [Str]) -> Text {
-  labels.map(label => "{label} (B)\nPasted?\nA. 1\nB. 2\nC. 3\nD. 4\n~~\n").join("")
+pub fn listed_group(instructor: TestClient, code: Str) -> ListedGroup {
+  instructor.send(Server.groups.list()).first_where(it => it.heading.code == code)
+    else panic("no group has that code")
+}
+
+pub fn rename_group(instructor: TestClient, code: Str, heading: Heading) {
+  group = listed_group(instructor, code)
+  _ = instructor.send(Server.groups.rename(group.id, Edit.of(group.heading, heading)))
+}
+
+pub fn delete_group(instructor: TestClient, code: Str) {
+  instructor.send(Server.groups.delete(Seen.of(listed_group(instructor, code))))
+}
+
+// ## Text to import
+
+pub fn pasted_choices(last_choice: Str = "Four") -> Text {
+  "A. One\nB. Two\nC. Three\nD. {last_choice}\n"
+}
+
+// This takes six lines, and nothing after them ends the question.
+pub fn pasted_question(label: Str, prompt: Str = "What?", last_choice: Str = "Four") -> Text {
+  "{label} (D)\n{prompt}\n{pasted_choices(last_choice)}"
+}
+
+pub fn pasted_pool(labels: [Str]) -> Text {
+  labels.map(label => "{pasted_question(label)}~~\n").join("")
 }
 
 // ## Practice
@@ -178,8 +202,7 @@ pub fn answer_next(student: TestClient, is_right: Bool, group_id: Text? = none) 
 
 // Gives two right answers to each of these questions, which the student hasn't yet tried.
 pub fn master(student: TestClient, labels: [Str]) {
-  questions = student.send(Server.progress.mine()).groups.flat_map(it => copy it.questions)
-  for question in questions.filter(it => labels.has(it.label)) {
+  for question in question_progress(student).filter(it => labels.has(it.label)) {
     for answer_count in 0..2 {
       ticket = Ticket { question_id: question.id, revision: 1, answer_count }
       _ = student.send(Server.practice.answer(ticket, :c))
@@ -187,8 +210,13 @@ pub fn master(student: TestClient, labels: [Str]) {
   }
 }
 
+// Every question in the pool, as their progress lists it.
+pub fn question_progress(student: TestClient) -> List<QuestionProgress> {
+  student.send(Server.progress.mine()).groups.flat_map(it => copy it.questions)
+}
+
 pub fn standings(student: TestClient) -> List<Standing> {
-  student.send(Server.progress.mine()).groups.flat_map(it => it.standings())
+  question_progress(student).map(it => it.standing)
 }
 
 pub fn scores(student: TestClient) -> (Int, Int) {
@@ -224,8 +252,7 @@ pub fn confirmed_scores(student: TestClient) -> (Int, Int, Bool) {
 }
 
 pub fn confirmed_labels(student: TestClient) -> List<Text> {
-  questions = student.send(Server.progress.mine()).groups.flat_map(it => copy it.questions)
-  questions.filter(it => it.is_confirmed).map(it => it.label)
+  question_progress(student).filter(it => it.is_confirmed).map(it => it.label)
 }
 
 pub fn hour(number: Int) -> Moment { Moment.epoch() + 1h * number }
@@ -273,6 +300,9 @@ pub fn check_answer(tab: BrowserTab, choice: Str) {
   tab.click(choice)
   tab.click("Check answer")
 }
+
+// Picks a choice on an exam sheet.
+pub fn pick(tab: BrowserTab, label: Str, choice: Str) { tab.click(in_row(label, choice)) }
 
 // The notice on each question, or "" if it has none.
 pub fn notices(tab: BrowserTab) -> List<Text> {

@@ -2,7 +2,8 @@ import calls { Edit }
 import test_tabs { BrowserTab, css }
 import server/scenarios { TestClient, becomes_true, wait }
 import ./helpers {
-  add_group, delete_question, joined, labeled, master, new_class, pasted, scores, signed_in,
+  add_group, delete_question, joined, labeled, listed_group, master, new_class, pasted_pool,
+  pasted_question, rename_group, scores, signed_in,
 }
 import ./main { play }
 import ./pool
@@ -30,14 +31,14 @@ test "an import says what it will add, and leaves what's there alone" with scena
     tab.type("Questions to import", "ORB01 (A)")
     expect becomes_true(5s, () => tab.has_text(css(".alert"), "Line 1: ORB01 needs four choices"))
 
-    tab.type("Questions to import", pasted(["ORB01", "ORB07", "ORB03", "ANT01"]))
+    tab.type("Questions to import", pasted_pool(["ORB01", "ORB07", "ORB03", "ANT01"]))
     expect becomes_true(5s, () => {
       tab.texts(css("li small")) == ["2 new, 1 skipped as already in the pool", "1 new"]
     })
 
     tab.click("Add 3 questions")
     expect labeled(ida, "ORB01").wording.prompt == "orb 1?" and scores(ann) == (0, 1)
-    expect labeled(ida, "ORB07").wording.right == :b
+    expect labeled(ida, "ORB07").wording.right == :d
     expect ann.send(Server.progress.mine()).groups[0].questions.map(it => it.label)
       == ["ORB01", "ORB03", "ORB07"]
   })
@@ -66,9 +67,7 @@ test "pasting a pool again shows what will come back, and what that does to the 
     expect named(tab) == ["ORB", "Adds ORB01"]
     expect marked_new(tab).is_empty() and said_of_exam(tab).is_empty()
 
-    doppler = copy ida.send(Server.groups.list())[1]
-    renaming = Edit.of(doppler.heading, Heading { ..doppler.heading, code: "SHF" })
-    _ = ida.send(Server.groups.rename(doppler.id, renaming))
+    rename_group(ida, "DOP", Heading { ..listed_group(ida, "DOP").heading, code: "SHF" })
     expect becomes_true(5s, () => marked_new(tab) == ["DOP"])
     expect named(tab) == ["ORB", "Adds ORB01"] and tab.texts(css(".badge")) == ["New group"]
     expect said_of_exam(tab) == ["The exam will grow from 8 questions to 9."]
@@ -81,7 +80,7 @@ test "filling an empty group grows the exam, though the group isn't new" with sc
   play(() => {
     ida = signed_in("admin")
     _ = [add_group(ida, "ORB", 1), add_group(ida, "ANT", 0)]
-    tab = previewing(ida, pasted(["ANT01", "ANT02"]))
+    tab = previewing(ida, pasted_pool(["ANT01", "ANT02"]))
     expect named(tab) == ["ANT", "Adds ANT01, ANT02"] and marked_new(tab).is_empty()
     expect said_of_exam(tab) == ["The exam will grow from 1 question to 2."]
   })
@@ -92,9 +91,9 @@ test "nothing can be added while the preview is still of an earlier text"
   play(() => {
     ida = signed_in("admin")
     _ = add_group(ida, "ORB", 1)
-    tab = previewing(ida, pasted(["ORB02"]))
+    tab = previewing(ida, pasted_pool(["ORB02"]))
     tab.set_network(:late_reply(3s), only: "importing/preview")
-    tab.paste("Questions to import", pasted(["ANT01"]))
+    tab.paste("Questions to import", pasted_pool(["ANT01"]))
     expect tab.is_disabled("Add 1 question")
     expect becomes_true(5s, () => marked_new(tab) == ["ANT"])
     tab.click("Add 2 questions")
@@ -132,11 +131,11 @@ fn contents(instructor: TestClient) -> Contents {
 fn hurried(instructor: TestClient, labels: [Text], first_count: Int) -> BrowserTab {
   tab = instructor.open_tab("/pool/import")
   if first_count > 0 {
-    tab.paste("Questions to import", pasted(labels[..first_count]))
+    tab.paste("Questions to import", pasted_pool(labels[..first_count]))
   }
 
   tab.set_network(:late_reply(1s), only: "importing/preview")
-  tab.paste("Questions to import", pasted(labels[first_count..]))
+  tab.paste("Questions to import", pasted_pool(labels[first_count..]))
   _ = becomes_true(5s, () => tab.is_enabled(css("form button")))
   tab
 }
@@ -153,7 +152,7 @@ test "an import does just what its preview showed" (
   play(() => {
     ida = signed_in("admin")
     if not earlier.is_empty() {
-      _ = ida.send(Server.importing.add(pasted(distinct(earlier))))
+      _ = ida.send(Server.importing.add(pasted_pool(distinct(earlier))))
     }
 
     for label in distinct(deleted) {
@@ -216,11 +215,6 @@ test "an instructor is told which lines an import leaves out" with scenarios, te
   })
 }
 
-// A question's first five lines, and then its last choice.
-fn typed_question(label: Str, last_choice: Str = "Four") -> Text {
-  "{label} (D)\nWhat?\nA. One\nB. Two\nC. Three\nD. {last_choice}\n"
-}
-
 fn left_out(tab: BrowserTab) -> List<Text> { tab.texts(css(".skipped li")) }
 
 // The pool has ORB01 to ORB03, ANT01 and ANT02, and an empty group RF.
@@ -235,8 +229,9 @@ test "a line that may be a choice's end or a heading is refused, with how to men
   play(() => {
     ida = instructor_with_rf()
     before = contents(ida)
-    text =
-      typed_question("ORB04", "It blocks") + "RF current on the shield\n\n" + typed_question("RF01")
+    text = pasted_question("ORB04", last_choice: "It blocks")
+      + "RF current on the shield\n\n"
+      + pasted_question("RF01")
     tab = ida.open_tab("/pool/import")
     tab.paste("Questions to import", text)
     wait(5s)
@@ -256,7 +251,10 @@ test "once that's mended, the line is part of the choice, or is listed as left o
   )
   play(() => {
     ida = instructor_with_rf()
-    tab = previewing(ida, typed_question("ORB04", "It blocks") + between + typed_question("RF01"))
+    tab = previewing(
+      ida,
+      pasted_question("ORB04", last_choice: "It blocks") + between + pasted_question("RF01"),
+    )
     expect left_out(tab) == listed
     tab.click("Add 2 questions")
     expect labeled(ida, "ORB04").wording.choices.d == choice
@@ -270,7 +268,7 @@ test "a note is listed though it begins with a group's code, and the group's hea
     note = "RF exposure limits are in the handout."
     tab = previewing(
       ida,
-      "RF - RF safety\n{typed_question("RF01")}\n{note}\n{typed_question("RF02")}",
+      "RF - RF safety\n{pasted_question("RF01")}\n{note}\n{pasted_question("RF02")}",
     )
     expect left_out(tab) == ["Line 9: {note}"] and tab.has_text(css(".list li"), "RF safety")
   })
@@ -287,7 +285,7 @@ test "straight after an explanation, a heading needs a dash" with scenarios {
   )
   play(() => {
     ida = new_class().ida
-    (above, below) = (typed_question("ORB04") + "Why: In eclipse the\n", typed_question("SUN01"))
+    (above, below) = (pasted_question("ORB04") + "Why: In eclipse the\n", pasted_question("SUN01"))
     text = "{above}{heading}\n{below}"
     preview = ida.send(Server.importing.preview(text))
     expect preview.groups.map(it => it.title) == ["About ORB", "Solar power"]
@@ -350,7 +348,7 @@ test "every word that's pasted is either imported, or shown in the preview" (pie
 
 test "a text with a mistake in it adds nothing, and nor does a student" with scenarios {
   play(() => {
-    (ida, good) = (signed_in("admin"), pasted(["ORB01"]))
+    (ida, good) = (signed_in("admin"), pasted_pool(["ORB01"]))
     expect ida.send(Server.importing.add("{good}ORB02 (A)")) fails e and e.kind is :invalid
     expect ida.send(Server.importing.add("Hello")) fails e and e.kind is :invalid
     expect joined("ann").send(Server.importing.add(good)) fails e and e.kind is :forbidden

@@ -8,9 +8,9 @@ import ./exams
 import ./groups
 import ./helpers {
   add_group, answer_next, check_answer, choose, chosen, Class, confirmed_labels, confirmed_scores,
-  current, delete_question, figures, handed_in, invited, joined, labeled, labels, master,
-  move_question, new_class, next_due_in, next_turn, notices, pasted, recheck_next, reword, scores,
-  signed_in, standings, started, wording,
+  current, delete_group, delete_question, figures, handed_in, invited, joined, labeled, labels,
+  master, move_question, new_class, next_due_in, next_turn, notices, pasted_pool, pick,
+  recheck_next, reword, scores, signed_in, standings, started, wording,
 }
 import ./importing
 import ./main { play }
@@ -97,7 +97,7 @@ test "a move is refused from anyone but an instructor, or if its question or gro
     expect anonymous().send(first) fails e and e.kind is :signed_out
     delete_question(ida, "ORB01")
     expect ida.send(first) fails e and e.message == "That question has been deleted."
-    ida.send(Server.groups.delete(Seen.of(ida.send(Server.groups.list())[1])))
+    delete_group(ida, "ANT")
     expect ida.send(second) fails e and e.message == "That group is no longer in the pool."
     expect labels(ida, orbits) == ["ORB02", "ORB03"]
   })
@@ -121,7 +121,7 @@ test "pasting a moved question's old label adds a copy, and its new one is skipp
   play(() => {
     Class { ida, orbits, .. } = new_class()
     _ = move_question(ida, "ORB02", "ANT")
-    expect ida.send(Server.importing.add(pasted(["ORB02", "ANT03"]))) == 1
+    expect ida.send(Server.importing.add(pasted_pool(["ORB02", "ANT03"]))) == 1
     expect labels(ida, orbits) == ["ORB01", "ORB02", "ORB03"]
     expect labeled(ida, "ANT03").wording.prompt == "ORB 2?"
   })
@@ -163,11 +163,7 @@ test "an instructor is told why, if the question or the chosen group goes while 
     tab = invited("ivy", :instructor).0.open_tab("/pool/{orbits}")
     tab.click("Move ORB02")
     tab.type("Move to", "ANT: About ANT")
-    if is_group_deleted {
-      ida.send(Server.groups.delete(Seen.of(ida.send(Server.groups.list())[1])))
-    } else {
-      delete_question(ida, "ORB02")
-    }
+    if is_group_deleted { delete_group(ida, "ANT") } else { delete_question(ida, "ORB02") }
 
     wait(5s)
     tab.click("Move")
@@ -281,7 +277,7 @@ test "an exam is handed in as usual after a move, and its result outlasts anothe
   play(() => {
     Class { ida, ann, .. } = sitting_exam()
     tab = ann.open_tab("/exam")
-    for label in ["ORB01", "ANT01"] { tab.click(in_row(label, "Right")) }
+    for label in ["ORB01", "ANT01"] { pick(tab, label, "Right") }
     _ = move_question(ida, "ORB03", "ANT")
     wait(5s)
     expect notices(tab) == ["", ""] and tab.count(css(".alert")) == 0
@@ -299,8 +295,8 @@ test "an exam whose questions change places keeps its order and its picks"
   play(() => {
     Class { ida, ann, .. } = sitting_exam()
     tab = ann.open_tab("/exam")
-    tab.click(in_row("ORB01", "Right"))
-    tab.click(in_row("ANT01", "Way off"))
+    pick(tab, "ORB01", "Right")
+    pick(tab, "ANT01", "Way off")
     _ = [move_question(ida, "ORB01", "ANT"), move_question(ida, "ANT01", "ORB")]
     wait(5s)
     expect tab.texts(css("article .code")) == ["ANT03", "ORB04"] and tab.count(css(".alert")) == 0
@@ -349,7 +345,7 @@ test "an exam with two questions from one group is updated before it's handed in
     wait(5s)
     expect tab.texts(css("article .code")) == ["ANT03", "ANT01"] and notices(tab) == ["", ""]
     expect tab.has_text(css(".bar"), "more than one from the same group")
-    for label in picked { tab.click(in_row(label, "Right")) }
+    for label in picked { pick(tab, label, "Right") }
     expect not tab.is_visible("Hand in")
     expect handed_in(ann, current(ann)) fails e and e.message.contains("Update the exam")
 
@@ -358,7 +354,7 @@ test "an exam with two questions from one group is updated before it's handed in
     expect shown.size == 2 and shown[0].starts_with("ORB") and shown[1] == kept
     expect chosen(ann) == [none, some(Letter.c)]
     wait(1s)
-    tab.click(in_row(shown[0], "Right"))
+    pick(tab, shown[0], "Right")
     tab.click("Hand in")
     expect tab.texts(css("h1")) == ["2 of 2"] and standings(ann).count(it => it is :halfway) == 1
   })
@@ -399,7 +395,7 @@ test "updating an exam keeps the answered question, and not one that was reworde
   play(() => {
     Class { ida, ann, .. } = sitting_exam()
     tab = ann.open_tab("/exam")
-    for label in ["ORB01", "ANT01"] { tab.click(in_row(label, "Right")) }
+    for label in ["ORB01", "ANT01"] { pick(tab, label, "Right") }
     reword(ida, "ANT01", wording("Reworded?"))
     _ = move_question(ida, "ORB01", "ANT")
     wait(5s)
@@ -407,7 +403,7 @@ test "updating an exam keeps the answered question, and not one that was reworde
     if picks_again {
       // The sheet counts this pick at once, though it's still on its way when she updates.
       tab.set_network(:late_request(3s), only: "exams/pick")
-      tab.click(in_row("ANT01", "Right"))
+      pick(tab, "ANT01", "Right")
     }
 
     tab.click("Update the exam")
@@ -416,7 +412,7 @@ test "updating an exam keeps the answered question, and not one that was reworde
     expect shown.size == 2 and shown[1] == if picks_again { "ANT01" } else { "ANT03" }
     expect shown[0] is "ORB02" | "ORB03"
     expect chosen(ann) == [none, some(Letter.c)] and tab.is_visible("1 of 2 answered")
-    tab.click(in_row(shown[0], "Right"))
+    pick(tab, shown[0], "Right")
     tab.click("Hand in")
     expect tab.texts(css("h1")) == ["2 of 2"]
   })

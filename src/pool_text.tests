@@ -1,4 +1,4 @@
-const a_to_d = "A. One\nB. Two\nC. Three\nD. Four\n"
+import ./helpers { pasted_choices, pasted_pool, pasted_question }
 
 fn refusal(text: Str) -> Text {
   _ = read(text) catch error { return error.message }
@@ -23,7 +23,7 @@ test "a published pool is read, with its wrapped lines and without its notes" {
     T8B02 Question Deleted (section not renumbered)
     t8c12 (a)
     Which?
-    {a_to_d}
+    {pasted_choices()}
     """
   reading = read(text.replace("\n", each("\n", "\r\n")))
   expect reading.skipped.map(it => it.line_number) == [1, 14]
@@ -42,16 +42,18 @@ test "a published pool is read, with its wrapped lines and without its notes" {
 }
 
 test "a long heading is cut at its first topic" {
-  text = "T1A Licensing; {"and more; ".repeat(20)}\nT1A01 (A)\nWhich?\n{a_to_d}"
+  text = "T1A Licensing; {"and more; ".repeat(20)}\n{pasted_question("T1A01")}"
   expect read(text).questions[0].heading.title == "Licensing"
 }
 
 test "a mistake is reported with its line" {
-  good = "T1A01 (A)\nWhich?\n{a_to_d}~~\n"
+  good = pasted_pool(["T1A01"])
   expect refusal("{good}T1A02 (B)\nWhich?\nA. One\nB. Two")
     == "Line 8: T1A02 needs four choices, on lines that begin A. to D."
-  expect refusal("{good}T1A02\nWhich?\n{a_to_d}").starts_with("Line 10: this isn't in a question.")
-  expect refusal("{good}T1A02 (B)\n{a_to_d}") == "Line 8: part of T1A02 is blank or too long."
+  expect refusal("{good}T1A02\nWhich?\n{pasted_choices()}")
+    .starts_with("Line 10: this isn't in a question.")
+  expect refusal("{good}T1A02 (B)\n{pasted_choices()}")
+    == "Line 8: part of T1A02 is blank or too long."
   expect refusal(good.replace("Four", "and so on\n".repeat(40)))
     == "Line 1: part of T1A01 is blank or too long."
   expect refusal("{good}{good}") == "Line 8: there's already a question T1A01 above."
@@ -59,19 +61,20 @@ test "a mistake is reported with its line" {
 }
 
 test "a fifth choice, or a question with no label, isn't taken for the end of choice D" {
-  expect refusal("T1A01 (A)\nWhich?\n{a_to_d}E.{each(Gap.all).text}Five").starts_with("Line 7: ")
-  expect refusal("T1A01 (A)\nWhich?\n{a_to_d}And this?\n{a_to_d}").starts_with("Line 8: ")
+  expect refusal("{pasted_question("T1A01")}E.{each(Gap.all).text}Five").starts_with("Line 7: ")
+  expect refusal("{pasted_question("T1A01")}And this?\n{pasted_choices()}").starts_with("Line 8: ")
 }
 
 test "what follows a question with no blank line isn't taken for the end of choice D" {
-  first = "T1A01 (A)\nWhich?\n{a_to_d}"
+  first = pasted_question("T1A01")
   [above, below] =
-    read("{first}T1B - Antennas\nT1B01 (A)\nWhich?\n{a_to_d}").questions else panic("not two")
+    read("{first}T1B - Antennas\n{pasted_question("T1B01")}").questions else panic("not two")
   expect above.wording.choices.d == "Four" and below.heading.title == "Antennas"
   expect read("{first}~~~~End of question pool text~~~~").questions[0].wording.choices.d == "Four"
 
   // A word processor puts a tab after each letter.
-  expect refusal("{first}T1A02 D\nAnd this?\n{a_to_d.replace(" ", "\t")}").starts_with("Line 9: ")
+  expect refusal("{first}T1A02 D\nAnd this?\n{pasted_choices().replace(" ", "\t")}")
+    .starts_with("Line 9: ")
 }
 
 table Ending      | text: Str {
@@ -147,7 +150,7 @@ test "a pool reads back as it was written, however it's laid out" (layouts: List
 }
 
 test "no text makes the reader panic" (noise: List<Text>) {
-  _ = refusal(noise.map(it => "{it} (A)\n{it}\n{a_to_d}{it} {it}").join("\n"))
+  _ = refusal(noise.map(it => "{it} (A)\n{it}\n{pasted_choices()}{it} {it}").join("\n"))
 }
 
 // ## Lines that look like something else
@@ -166,7 +169,7 @@ test "a wrapped line that begins like a label is the rest of its sentence" {
     AO07 (B) when it is in sunlight.
     ORB05 (D) [97.3(a)]
     What?
-    {a_to_d}
+    {pasted_choices()}
     """)
   expect reading.questions.map(it => pool.label(it.heading.code, it.number)) == ["ORB04", "ORB05"]
   expect reading.skipped.is_empty()
@@ -176,25 +179,25 @@ test "a wrapped line that begins like a label is the rest of its sentence" {
 }
 
 test "a sentence can wrap onto a code, and then onto words like that group's label" {
-  reading = read("ORB04 (D)\nWhat?\n{a_to_d}Why: Try\nAO birds such as\nAO07 (B) by day.")
+  reading = read("{pasted_question("ORB04")}Why: Try\nAO birds such as\nAO07 (B) by day.")
   expect reading.questions.map(it => it.wording.explanation)
     == ["Try AO birds such as AO07 (B) by day."]
 }
 
 test "a hyphen that joins a code to a word doesn't make a heading" {
-  reading = read("ORB04 (D)\nWhat?\n{a_to_d}RF-proof boxes\n\nRF01 (D)\nWhat?\n{a_to_d}")
+  reading = read("{pasted_question("ORB04")}RF-proof boxes\n\n{pasted_question("RF01")}")
   expect reading.questions[0].wording.choices.d == "Four RF-proof boxes"
 }
 
 test "a label that has words after it only begins a question if the one above has ended" {
-  (first, second) = ("T1A01 (A)\nWhich?\n{a_to_d}", "T1A02 (B) And\nthis?\n{a_to_d}")
+  (first, second) = (pasted_question("T1A01"), "T1A02 (B) And\nthis?\n{pasted_choices()}")
   expect refusal(first + second).starts_with("Line 9: this is out of place.")
   reading = read(first + each("\n", "~~\n") + second)
   expect reading.questions.size == 2 and reading.skipped.map(it => it.text) == ["And"]
 }
 
 test "a double-spaced question has its explanation, if only blank lines come before that" {
-  spaced = "ORB04 (D)\nWhat?\n{a_to_d}".replace("\n", each("\n\n", "\n \n\n"))
+  spaced = pasted_question("ORB04").replace("\n", each("\n\n", "\n \n\n"))
   reading = read("{spaced}Why: So.\n\n")
   expect reading.questions.map(it => it.wording.explanation) == ["So."]
   expect reading.skipped.is_empty()
@@ -210,8 +213,8 @@ test "a line between two groups is a heading, a note or the end of a question, a
   for why in ["", "Why: So\n"] {
     for above in Ending.all {
       for below in Ending.all {
-        first = "ORB04 (D)\nWhat?\n{a_to_d}{why}{above.text}"
-        text = "{first}{line}\n{below.text}RF01 (D)\nWhat?\n{a_to_d}"
+        first = "{pasted_question("ORB04")}{why}{above.text}"
+        text = "{first}{line}\n{below.text}{pasted_question("RF01")}"
         is_straight_after = above is :nothing_between
         may_head = code is "RF" | "rf" and below is :nothing_between | :blank_line
         if is_straight_after and may_head and dash == "" {

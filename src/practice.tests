@@ -4,8 +4,8 @@ import test_tabs { BrowserTab, css }
 import server/scenarios { TestClient, anonymous, becomes_true, kill, start, wait }
 import ./groups { Heading }
 import ./helpers {
-  add_group, add_two_groups, answer_next, check_answer, delete_question, joined, labeled, master,
-  next_turn, reword, scores, signed_in, standings, wording,
+  add_group, add_two_groups, answer_next, check_answer, delete_group, delete_question, joined,
+  labeled, master, next_turn, rename_group, reword, scores, signed_in, standings, wording,
 }
 import ./main { play }
 import ./questions { Wording }
@@ -64,12 +64,10 @@ test "changing any part of a question resets it for everyone, even if it's chang
 test "saving a question as it was, or renaming its group, resets nothing" with scenarios {
   play(() => {
     (ida, ann) = (signed_in("admin"), joined("ann"))
-    orbits = add_group(ida, "ORB", 1)
+    _ = add_group(ida, "ORB", 1)
     master(ann, ["ORB01"])
     reword(ida, "ORB01", labeled(ida, "ORB01").wording)
-    (was, now) =
-      (Heading { code: "ORB", title: "About ORB" }, Heading { code: "SKY", title: "Sky" })
-    _ = ida.send(Server.groups.rename(orbits, Edit.of(was, now)))
+    rename_group(ida, "ORB", Heading { code: "SKY", title: "Sky" })
     expect scores(ann) == (1, 1)
   })
 }
@@ -123,28 +121,6 @@ test "one answer counts once, from several tabs at once or again after a restart
     expect standings(ann) == [:halfway]
     expect anonymous().send(answering) fails e and e.kind is :signed_out
   })
-}
-
-test "choices change places between tries, unless one refers to the others" with scenarios {
-  play(() => {
-    (ida, ann) = (signed_in("admin"), joined("ann"))
-    _ = add_group(ida, "ORB", 1)
-    expect orders_served(ann).size > 1
-    var fixed = wording("Which?")
-    fixed.choices.d = each("None of the above", "A and B", "Any of the above", "Neither")
-    reword(ida, "ORB01", fixed)
-    expect orders_served(ann) == Set.of(["abcd"].map(it => Text(it)))
-  })
-}
-
-fn orders_served(student: TestClient) -> Set<Text> {
-  var orders = Set<Text>()
-  for _ in 0..6 {
-    _ = orders.add(next_turn(student).card.choices.map(it => it.letter.name).join(""))
-    _ = answer_next(student, false)
-  }
-
-  orders
 }
 
 // ## Through the page
@@ -290,7 +266,7 @@ test "a question stays when its group is deleted, and her answer is refused"
   play(() => {
     (ida, ann) = (signed_in("admin"), joined("ann"))
     tab = ann.open_tab("/practice?group={add_two_groups(ida)}")
-    ida.send(Server.groups.delete(Seen.of(ida.send(Server.groups.list())[0])))
+    delete_group(ida, "ORB")
     wait(5s)
     expect tab.texts(css("legend")) == ["ORB 1?"] and tab.has_text(css(".arc .figure"), "0 / 1")
 

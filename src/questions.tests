@@ -1,7 +1,9 @@
 import test_tabs { css }
 import server/scenarios { TestClient }
 import ./groups { ListedGroup }
-import ./helpers { add_group, delete_question, joined, labeled, labels, reword, signed_in, wording }
+import ./helpers {
+  add_group, delete_group, delete_question, joined, labeled, labels, reword, signed_in, wording,
+}
 import ./main { play }
 
 test "a question keeps its label when an earlier one is deleted" with scenarios {
@@ -47,7 +49,7 @@ test "a deleted group takes its own questions with it, and takes no more" with s
   play(() => {
     ida = signed_in("admin")
     (orbits, antennas) = (add_group(ida, "ORB", 2), add_group(ida, "ANT", 1))
-    ida.send(Server.groups.delete(Seen.of(ida.send(Server.groups.list())[0])))
+    delete_group(ida, "ORB")
     expect labels(ida, antennas) == ["ANT01"]
     expect ida.send(Server.questions.add(orbits, wording("Late?"))) fails e
       and e.message == "That group is no longer in the pool."

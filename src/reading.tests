@@ -8,11 +8,11 @@ import ./cards { Card }
 import ./exams
 import ./groups { Heading }
 import ./helpers {
-  add_two_groups, current, delete_question, joined, notices, reword, signed_in, started, wording,
+  add_two_groups, current, delete_group, delete_question, joined, notices, pick, question_progress,
+  rename_group, reword, signed_in, started, wording,
 }
 import ./main { play }
 import ./practice
-import ./progress
 import ./questions { ListedQuestion }
 
 // A place in a list, which wraps round.
@@ -58,11 +58,10 @@ fn Change.make(self, instructor: TestClient, stamp: Int) {
       instructor.send(Server.questions.add(group.id, wording("Added {stamp}?")))
     }
     :rename_group(place) => if at(groups, place) is some(group) {
-      renaming = Edit.of(group.heading, Heading { code: "G{stamp}X", title: "Renamed" })
-      _ = instructor.send(Server.groups.rename(group.id, renaming))
+      rename_group(instructor, group.heading.code, Heading { code: "G{stamp}X", title: "Renamed" })
     }
     :delete_group(place) => if at(groups, place) is some(group) {
-      instructor.send(Server.groups.delete(Seen.of(group)))
+      delete_group(instructor, group.heading.code)
     }
     :move(place, to) => if at(whole_pool(instructor), place) is some(listed)
         and at(groups, to) is some(group) {
@@ -107,7 +106,7 @@ fn newly_served(tab: BrowserTab, student: TestClient, group_id: Text?) -> Served
 
 // The ids of the questions that she has answered since then.
 fn answered_since(student: TestClient, since: Moment) -> List<Text> {
-  questions = student.send(Server.progress.mine()).groups.flat_map(it => copy it.questions)
+  questions = question_progress(student)
   questions.filter(it => it.answered_at is some(moment) and moment > since).map(it => it.id)
 }
 
@@ -204,7 +203,7 @@ test "an exam sheet tells of each change to a question that's on it, and of no o
           changed_while_open = Set()
         }
         :pick(place) => if at(current(ann).questions, place) is some(question) {
-          tab.click(in_row(question.card.label, "Right"))
+          pick(tab, question.card.label, "Right")
         }
         :top_up => {
           ann.send(Server.exams.top_up(exam_id))

@@ -3,12 +3,10 @@ import test_tabs { BrowserTab, css, in_row }
 import server/scenarios { becomes_true, wait }
 import ./helpers {
   add_group, add_pool, add_two_groups, choose, delete_question, handed_in, joined, master, notices,
-  reword, signed_in, standings, started, wording,
+  pick, reword, signed_in, standings, started, wording,
 }
 import ./main { play }
 import ./questions { Wording }
-
-fn pick(tab: BrowserTab, label: Str, choice: Str) { tab.click(in_row(label, choice)) }
 
 test "a student takes their worst exam, and reads what they missed" with scenarios, test_tabs {
   play(() => {
