@@ -68,7 +68,7 @@ The compiler also checks, by the claims in src/main.stet and the read-only table
 - That the data which a new release starts with is sound: every question is in a group, and every answer is to a wording that a question in the pool has had. That answers stay so is proved.
 
 ## What's only tested
-src/model.tests plays generated lessons on the server and on a plain model, with moves and rewordings in the middle of exams, src/reading.tests changes the pool while a student is reading, and src/access.tests looks for leaks in the routes.
+src/model.tests plays generated lessons on the server and on a plain model, with moves and rewordings in the middle of exams, src/pool_changes.tests changes the pool while a student is reading, and src/access.tests looks for leaks in the routes.
 - Everything on the page, including that it sends back the wording's number and the picks that it showed, keeps a question in practice or a recheck as it was served, catches up with the time, and puts a notice on an exam's question that changes.
 - That an import does what its preview showed, and drops no line unseen.
 - That the page sends the questions that it had for a group when Delete was pressed, and that the deletion is refused just if the group has changed since. That deleting a question takes only that one.

@@ -22,12 +22,12 @@ test "a choice that refers to the others is shown with them as they were entered
   expect orders_with(text).size == 1 and orders_with(text).has("abcd")
 }
 
-test "so is one that sums the others up" {
+test "a choice that begins with All, None, Both or Neither keeps the choices in order" {
   text = each("All", "None", "both", "NEITHER") + each("", ".", ", ever", " of these")
   expect orders_with(text).size == 1 and orders_with(text).has("abcd")
 }
 
-test "a choice that only looks like one of those is shuffled" {
+test "a choice that only seems to refer to the others is shuffled" {
   text = each("Allocated bands", "A class AB amplifier", "Above 30 MHz", "DC and AC", "2 A")
   expect orders_with(text).size > 1
 }
@@ -53,7 +53,8 @@ test "choices change places between tries, unless one refers to the others" with
   })
 }
 
-test "small letters keep the order too, in practice and on an exam" with scenarios {
+test "naming two choices in small letters keeps the order, in practice and on an exam"
+    with scenarios {
   (text, is_kept) =
     each(("(a) and (b)", true), ("a and b", true), ("A or c", true), ("a dipole or a beam", false))
   play(() => {

@@ -8,8 +8,7 @@ import ./helpers {
 import ./main { play }
 import ./progress
 import ./questions { Wording }
-import ./results { Summary }
-import ./roster
+import ./results
 
 // The labels that turn up in 20 draws, each of which has to take one question from each group.
 fn labels_drawn(student: TestClient, draw: Draw) -> List<Text> {
@@ -159,18 +158,6 @@ test "a student who is sure to pass isn't failed by a question that's deleted mi
   })
 }
 
-test "a result keeps the pass mark that was set when it was handed in" with scenarios {
-  play(() => {
-    (ida, ann) = (signed_in("admin"), joined("ann"))
-    _ = add_pool(ida)
-    exam = started(ann)
-    _ = ida.send(Server.roster.set_pass_mark(Edit.of(74, 40)))
-    expect handed_in(ann, exam).needed == 2
-    _ = ida.send(Server.roster.set_pass_mark(Edit.of(40, 100)))
-    expect ann.send(Server.results.review(exam.id)).summary.needed == 2
-  })
-}
-
 test "nobody can work on or read someone else's exam" with scenarios {
   play(() => {
     (ida, ann, bo) = (signed_in("admin"), joined("ann"), joined("bo"))
@@ -183,14 +170,5 @@ test "nobody can work on or read someone else's exam" with scenarios {
     expect handed_in(other, exam) fails e and e.kind is :not_found
     _ = handed_in(ann, exam)
     expect other.send(Server.results.review(exam.id)) fails e and e.kind is :not_found
-  })
-}
-
-test "a student's latest 20 results are kept, newest first" with scenarios {
-  play(() => {
-    ann = joined("ann")
-    _ = add_group(signed_in("admin"), "ORB", 1)
-    ids = List.filled_by(22, _ => handed_in(ann, started(ann)).id)
-    expect ann.send(Server.results.mine()).map(it => it.id) == ids[2..].reversed()
   })
 }

@@ -111,7 +111,8 @@ test "a group isn't deleted once it has traded a question, until she's asked aga
   })
 }
 
-test "nor once a new question has taken another's label" with scenarios, test_tabs {
+test "a group isn't deleted once a new question has taken another's label"
+    with scenarios, test_tabs {
   attention = each(Attention.all)
   play(() => {
     Class { ida, antennas, .. } = new_class()

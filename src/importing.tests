@@ -1,4 +1,3 @@
-import calls { Edit }
 import test_tabs { BrowserTab, css }
 import server/scenarios { TestClient, becomes_true, wait }
 import ./helpers {
@@ -243,7 +242,7 @@ test "a line that may be a choice's end or a heading is refused, with how to men
   })
 }
 
-test "once that's mended, the line is part of the choice, or is listed as left out"
+test "an unclear line joins the choice if ~~ follows it, and is left out after a blank line"
     with scenarios, test_tabs {
   (between, choice, listed) = each<(Str, Str, List<Text>)>(
     ("RF current on the shield\n~~\n", "It blocks RF current on the shield", []),

@@ -1,7 +1,6 @@
 // Moving a question to another group, and what that does to everyone else.
-import calls { Seen }
 import tasks
-import test_tabs { css, in_row }
+import test_tabs { css }
 import server/scenarios { TestClient, anonymous, becomes_true, kill, start, wait }
 import ../share/choices { Letter }
 import ./exams

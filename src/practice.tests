@@ -1,7 +1,7 @@
-import calls { Edit, Seen }
+import calls { Edit }
 import tasks
-import test_tabs { BrowserTab, css }
-import server/scenarios { TestClient, anonymous, becomes_true, kill, start, wait }
+import test_tabs { css }
+import server/scenarios { anonymous, becomes_true, kill, start, wait }
 import ./groups { Heading }
 import ./helpers {
   add_group, add_two_groups, answer_next, check_answer, delete_group, delete_question, joined,

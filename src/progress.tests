@@ -1,6 +1,6 @@
 import calls { Edit }
 import test_tabs { BrowserTab, css }
-import server/scenarios { TestClient, becomes_true, wait }
+import server/scenarios { becomes_true, wait }
 import ./helpers {
   add_group, add_pool, add_two_groups, answer_next, confirmation, confirmed_labels,
   confirmed_scores, delete_question, figures, invited, joined, master, reword, signed_in, wording,

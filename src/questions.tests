@@ -1,6 +1,6 @@
 import test_tabs { css }
-import server/scenarios { TestClient }
-import ./groups { ListedGroup }
+import server/scenarios
+import ./groups
 import ./helpers {
   add_group, delete_group, delete_question, joined, labeled, labels, reword, signed_in, wording,
 }

@@ -1,7 +1,6 @@
 // Changes the pool in generated ways while a student is reading. The server only knows what she
 // read from the revision that the page sends, so no claim can say that her answer was to that.
-import calls { Edit, Seen }
-import test_tabs { BrowserTab, css, in_row }
+import test_tabs { BrowserTab, css }
 import server/scenarios { TestClient, wait }
 import ../share/choices { Letter }
 import ./cards { Card }
