@@ -2,8 +2,8 @@ import calls { Edit }
 import tasks
 import server/scenarios { TestClient, kill }
 import ./helpers {
-  add_group, add_pool, choose, chosen, current, delete_question, handed_in, joined, labeled, master,
-  reword, signed_in, standings, started, wording,
+  add_group, add_pool, choose, chosen, Class, current, delete_question, handed_in, joined, labeled,
+  master, reword, signed_in, sitting_exam, standings, started, wording,
 }
 import ./main { play }
 import ./progress
@@ -91,6 +91,24 @@ test "a pick for the old wording is refused, whether it's made before the change
 
     choose(ann, current(ann), 1, :c)
     expect handed_in(ann, exam).is_pass and standings(ann) == [:halfway, :halfway]
+  })
+}
+
+test "a hand-in is refused for a missing question first, and then for a changed one"
+    with scenarios {
+  play(() => {
+    Class { ida, ann, .. } = sitting_exam()
+    exam = current(ann)
+    choose(ann, exam, 0, :c)
+    reword(ida, "ORB01", wording("Reworded?"))
+    _ = add_group(ida, "DOP", 1)
+    expect handed_in(ann, exam) fails e and e.message.contains("your exam is short")
+    ann.send(Server.exams.top_up(exam.id))
+    expect handed_in(ann, exam) fails e and e.message.contains("changed question 1 since")
+
+    choose(ann, current(ann), 0, :c)
+    summary = handed_in(ann, exam)
+    expect (summary.points, summary.size) == (1, 3)
   })
 }
 

@@ -2,7 +2,7 @@ import test_tabs { BrowserTab, css }
 import server/scenarios { TestClient, wait }
 import ./helpers {
   add_group, answer_next, Class, delete_question, invited, joined, labels, master, move_question,
-  new_class, pasted_pool, question_progress, signed_in, standings, wording,
+  new_class, pasted_pool, question_progress, rename_group, reword, signed_in, standings, wording,
 }
 import ./importing
 import ./main { play }
@@ -134,6 +134,26 @@ test "a student's answer doesn't stop a group from being deleted" with scenarios
     })
 
     expect not says_it_changed(tab) and tab.texts(css(".group-title")) == ["About ORB"]
+  })
+}
+
+test "a new title stops a group from being deleted, and a reworded question doesn't"
+    with scenarios, test_tabs {
+  attention = each(Attention.all)
+  play(() => {
+    Class { ida, ann, .. } = new_class()
+    tab = deleting_antennas(attention, 1m, () => {
+      rename_group(ida, "ANT", Heading { code: "ANT", title: "Aerials" })
+    })
+
+    expect says_it_changed(tab) and standings(ann).size == 5
+
+    wait(1s)
+    tab.click("Delete ANT")
+    reword(ida, "ANT01", wording("Reworded?"))
+    wait(5s)
+    tab.click("Delete")
+    expect tab.texts(css(".group-title")) == ["About ORB"] and standings(ann).size == 3
   })
 }
 

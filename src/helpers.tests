@@ -118,10 +118,12 @@ pub fn add_pool(instructor: TestClient) -> List<Text> {
   sizes.map(((code, size)) => add_group(instructor, code, size))
 }
 
+pub const all_five: [Str] = ["ORB01", "ORB02", "ORB03", "ANT01", "ANT02"]
+
 // Ida is the instructor, and Ann is a student. `orbits` and `antennas` are the groups' ids.
 pub data Class { ida: TestClient, ann: TestClient, orbits: Text, antennas: Text }
 
-// The pool has ORB01 to ORB03, ANT01 and ANT02, so a pass is 2 of 2.
+// The pool has `all_five`, so a pass is 2 of 2.
 pub fn new_class() -> Class {
   (ida, ann) = (signed_in("admin"), joined("ann"))
   Class { ida, ann, orbits: add_group(ida, "ORB", 3), antennas: add_group(ida, "ANT", 2) }
@@ -272,6 +274,14 @@ pub fn practiced(answers: [(Int, Bool)]) -> Record? {
 pub fn started(student: TestClient, draw: Draw = :random) -> Exam {
   student.send(Server.exams.start(draw))
   current(student)
+}
+
+// Ann has mastered all but ORB01 and ANT01, so those are her unluckiest exam.
+pub fn sitting_exam() -> Class {
+  class = new_class()
+  master(class.ann, ["ORB02", "ORB03", "ANT02"])
+  _ = started(class.ann, :unluckiest)
+  class
 }
 
 pub fn current(student: TestClient) -> Exam {

@@ -1,5 +1,6 @@
 import test_tabs { BrowserTab, css }
 import server/scenarios { TestClient, becomes_true, wait }
+import ../share/choices { Choices }
 import ./helpers {
   add_group, delete_question, joined, labeled, listed_group, master, new_class, pasted_pool,
   pasted_question, rename_group, scores, signed_in,
@@ -7,7 +8,7 @@ import ./helpers {
 import ./main { play }
 import ./pool
 import ./progress
-import ./questions
+import ./questions { Wording }
 
 test "an instructor starts from the sample pool" with scenarios, test_tabs {
   play(() => {
@@ -295,6 +296,39 @@ test "straight after an explanation, a heading needs a dash" with scenarios {
     expect ida.send(Server.importing.add(text)) == 2
     expect labeled(ida, "ORB04").wording.explanation == "In eclipse the"
     expect ida.send(Server.groups.list())[2].heading.title == "Solar power"
+  })
+}
+
+test "a label, a choice and an explanation need no space after their markers" with scenarios {
+  play(() => {
+    ida = new_class().ida
+    text = "orb04(d)\nWhat?\nA.1 mW\nB.1 MW\nC.1 W\nD.1 kW\nWhy:So."
+    expect ida.send(Server.importing.add(text)) == 1
+    choices = Choices { a: "1 mW", b: "1 MW", c: "1 W", d: "1 kW" }
+    expect labeled(ida, "ORB04").wording
+      == Wording { prompt: "What?", choices, right: :d, explanation: "So." }
+  })
+}
+
+test "a new group takes its last heading that has a dash, cut to 120 characters" with scenarios {
+  play(() => {
+    ida = new_class().ida
+    text = "SUN - First\nSUN - Second\nSUN is a note\n{pasted_question("SUN01")}"
+    preview = ida.send(Server.importing.preview(text))
+    expect preview.groups.map(it => it.title) == ["Second"]
+    expect preview.skipped.map(it => it.line_number) == [1, 3]
+
+    _ = ida.send(Server.importing.add("EM - {"x".repeat(130)}\n{pasted_question("EM01")}"))
+    expect listed_group(ida, "EM").heading.title == "x".repeat(120)
+  })
+}
+
+test "a pasted prompt can have 600 characters, however many bytes they take" with scenarios {
+  play(() => {
+    ida = new_class().ida
+    too_long = Server.importing.add(pasted_question("ORB04", prompt: "é".repeat(601)))
+    expect ida.send(too_long) fails e and e.message == "Line 1: part of ORB04 is blank or too long."
+    expect ida.send(Server.importing.add(pasted_question("ORB04", prompt: "é".repeat(600)))) == 1
   })
 }
 

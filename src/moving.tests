@@ -6,10 +6,10 @@ import ../share/choices { Letter }
 import ./exams
 import ./groups
 import ./helpers {
-  add_group, answer_next, check_answer, choose, chosen, Class, confirmed_labels, confirmed_scores,
-  current, delete_group, delete_question, figures, handed_in, invited, joined, labeled, labels,
-  master, move_question, new_class, next_due_in, next_turn, notices, pasted_pool, pick,
-  recheck_next, reword, scores, signed_in, standings, started, wording,
+  add_group, all_five, answer_next, check_answer, choose, chosen, Class, confirmed_labels,
+  confirmed_scores, current, delete_group, delete_question, figures, handed_in, invited, joined,
+  labeled, labels, master, move_question, new_class, next_due_in, next_turn, notices, pasted_pool,
+  pick, recheck_next, reword, scores, signed_in, sitting_exam, standings, started, wording,
 }
 import ./importing
 import ./main { play }
@@ -18,8 +18,6 @@ import ./progress
 import ./questions
 import ./results
 import ./roster
-
-const all_five: [Str] = ["ORB01", "ORB02", "ORB03", "ANT01", "ANT02"]
 
 test "a moved question takes the number after the highest, and keeps its wording" with scenarios {
   play(() => {
@@ -263,14 +261,6 @@ test "a recheck's question stays on the screen when it's moved, and her answer c
 
 // ## Mock exams
 
-// Ann has mastered all but ORB01 and ANT01, so those are her unluckiest exam.
-fn sitting_exam() -> Class {
-  class = new_class()
-  master(class.ann, ["ORB02", "ORB03", "ANT02"])
-  _ = started(class.ann, :unluckiest)
-  class
-}
-
 test "an exam is handed in as usual after a move, and its result outlasts another"
     with scenarios, test_tabs {
   play(() => {
@@ -414,5 +404,23 @@ test "updating an exam keeps the answered question, and not one that was reworde
     pick(tab, shown[0], "Right")
     tab.click("Hand in")
     expect tab.texts(css("h1")) == ["2 of 2"]
+  })
+}
+
+test "of three questions in one group, updating an exam keeps the one that's answered"
+    with scenarios {
+  play(() => {
+    Class { ida, ann, .. } = new_class()
+    _ = add_group(ida, "DOP", 1)
+    master(ann, ["ORB02", "ORB03", "ANT02"])
+    exam = started(ann, :unluckiest)
+    for (position, letter) in [(1, Letter.c), (2, :b)] { choose(ann, exam, position, letter) }
+    reword(ida, "ANT01", wording("Reworded?"))
+    expect ["ORB01", "DOP01"].map(label => move_question(ida, label, "ANT")) == ["ANT03", "ANT04"]
+
+    ann.send(Server.exams.top_up(exam.id))
+    [drawn, kept] = current(ann).questions else panic("there are two groups")
+    expect drawn.card.label is "ORB02" | "ORB03" and drawn.chosen is none
+    expect kept.card.label == "ANT04" and kept.chosen == Letter.b
   })
 }

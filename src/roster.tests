@@ -1,8 +1,8 @@
 import test_tabs { BrowserTab, css }
 import server/scenarios { TestClient, becomes_true, wait }
 import ./helpers {
-  add_group, add_pool, add_two_groups, answer_next, figures, invited, joined, master, recheck_next,
-  signed_in,
+  add_group, add_pool, add_two_groups, all_five, answer_next, Class, figures, id_of, invited,
+  joined, master, new_class, recheck_next, signed_in,
 }
 import ./main { play }
 import ./people
@@ -101,6 +101,26 @@ test "an instructor reads who passes, and opens one student" with scenarios, tes
 
     tab.click(css("a.student", showing: "Di"))
     expect figures(tab) == ["2 of 5", "3 of 5", "4 of 5"]
+  })
+}
+
+test "a student who is disabled or made an instructor leaves the class, and returns as she was"
+    with scenarios, test_tabs {
+  play(() => {
+    Class { ida, ann, .. } = new_class()
+    master(ann, all_five)
+    (tab, id) = (ida.open_tab("/class"), id_of(ida, "ann"))
+    for is_away in [true, false] {
+      ida.send(Server.people.set_disabled(id, is_away))
+      wait(5s)
+      expect tab.texts(css(".name, .lowest")) == if is_away { [] } else { ["ann", "2"] }
+    }
+
+    for is_away in [true, false] {
+      ida.send(Server.people.set_role(id, if is_away { :instructor } else { :student }))
+      wait(5s)
+      expect tab.texts(css(".name, .lowest")) == if is_away { [] } else { ["ann", "2"] }
+    }
   })
 }
 
