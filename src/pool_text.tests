@@ -196,6 +196,19 @@ test "a label that has words after it only begins a question if the one above ha
   expect reading.questions.size == 2 and reading.skipped.map(it => it.text) == ["And"]
 }
 
+test "words after a label never give a title, and are left out unless they repeat one" {
+  question = "RF01 (D) RF - Safety\nWhat?\n{pasted_choices()}"
+  reading = read(question)
+  expect reading.questions[0].heading.title == "Group RF"
+  expect reading.skipped.map(it => it.text) == ["RF - Safety"]
+  expect read("RF - Safety\n{question}").skipped.is_empty()
+}
+
+test "a wrapped line can begin with a marker that isn't due, if no space follows that" {
+  reading = read("{pasted_question("ORB04")}E.g. this\nA.C. power")
+  expect reading.questions[0].wording.choices.d == "Four E.g. this A.C. power"
+}
+
 test "a double-spaced question has its explanation, if only blank lines come before that" {
   spaced = pasted_question("ORB04").replace("\n", each("\n\n", "\n \n\n"))
   reading = read("{spaced}Why: So.\n\n")
