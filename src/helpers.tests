@@ -12,7 +12,7 @@ import ../share/choices { Choices, Letter }
 import ../share/joining { anyone_may_join }
 import ../share/standing { Standing }
 import ./account
-import ./exams { Exam }
+import ./exams
 import ./groups { Heading, ListedGroup }
 import ./mastery { Record }
 import ./paper { Draw }
@@ -24,6 +24,7 @@ import ./recheck
 import ./reset
 import ./results { Summary }
 import ./roles { Role }
+import ./sheet { Exam }
 
 // ## People
 

@@ -1,6 +1,5 @@
-// What's saved of a mock exam, and how its questions are drawn.
+// What's saved of a mock exam.
 import ../share/choices { Letter }
-import ../share/standing { Standing }
 
 pub type Draw = random | unluckiest
 
@@ -21,22 +20,3 @@ pub data MarkedLine {
 }
 
 pub data MarkedPaper { draw: Draw, handed_in_at: Moment, needed: Int, lines: List<MarkedLine> }
-
-// The positions in a group that this kind of draw chooses among.
-pub fn candidates(group: [Standing], draw: Draw) -> List<Int> {
-  claim every position in result { 0 <= position < group.size }
-  claim every position in 0..group.size {
-    result.has(position)
-      == (draw is :random
-        or group[position] is not :mastered
-        or every it in group { it is :mastered })
-  }
-
-  takes_any = draw is :random or group.all(it => it is :mastered)
-  var positions = List<Int>()
-  for position, question in group {
-    if takes_any or question is not :mastered { positions.push(position) }
-  }
-
-  positions
-}

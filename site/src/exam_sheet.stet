@@ -2,8 +2,9 @@
 import router
 import widgets/dialog
 import ../../share/choices { Letter }
-import ../../src/exams { Exam, ExamQuestion }
+import ../../src/sheet { Exam, ExamQuestion }
 import ./choice_list { ChoiceList }
+import ../../src/exams
 
 pub view ExamSheet(exam: Exam) {
   live picks = exam.questions.map(question => {
