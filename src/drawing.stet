@@ -26,10 +26,7 @@ pub fn draw_questions(
   for done, group in groups {
     invariant picks.size == done
     invariant every i in 0..done { facts.is_in_group(db, picks.keys()[i], groups[i].id) }
-    invariant every id, picked in picks {
-      (kept.get(id) == some(picked) and is_worth_keeping(db, kept, id))
-        or (picked is none and suits(db, reader.owner, draw, id) and fills_a_gap(db, kept, id))
-    }
+    invariant is_each_kept_or_new(db, reader.owner, draw, kept, picks)
 
     if one_to_keep(db, reader, group, kept) is some(id) {
       picks[id] = kept[id]
@@ -59,7 +56,9 @@ fn one_to_keep(db: State, reader: Reader, group: GroupProgress, kept: Map<Text, 
   }
 
   answered = group.questions.first_where(it => {
-    kept.get(it.id) is some(some(choice)) and db.questions.get(it.id)?.revision == choice.revision
+    kept.get(it.id) is some(some(choice))
+      and db.questions.get(it.id) is some(question)
+      and choice.is_current(question)
   })
 
   picked = group.questions.first_where(it => kept.get(it.id) is some(some(_)))
@@ -87,8 +86,7 @@ fn candidates(group: [Standing], draw: Draw) -> List<Int> {
 
 // ## What's proved of a draw
 
-// There's one question from each group that has any. Where `kept` had any, it's one of those, with
-// its pick. The others are unanswered.
+// There's one question from each group that has any, and each is rightly chosen.
 pub spec fn is_drawn(
   db: State,
   student_id: Text,
@@ -96,7 +94,19 @@ pub spec fn is_drawn(
   kept: Map<Text, Pick?>,
   picks: Map<Text, Pick?>,
 ) -> Bool {
-  facts.is_draw(db, picks.keys()) and every id, picked in picks {
+  facts.is_draw(db, picks.keys()) and is_each_kept_or_new(db, student_id, draw, kept, picks)
+}
+
+// Where `kept` had any from a group, the question is one of those, with its pick. The others are
+// unanswered.
+spec fn is_each_kept_or_new(
+  db: State,
+  student_id: Text,
+  draw: Draw,
+  kept: Map<Text, Pick?>,
+  picks: Map<Text, Pick?>,
+) -> Bool {
+  every id, picked in picks {
     (kept.get(id) == some(picked) and is_worth_keeping(db, kept, id))
       or (picked is none and suits(db, student_id, draw, id) and fills_a_gap(db, kept, id))
   }

@@ -166,23 +166,7 @@ export mutation hand_in(
   reader = access.own_rows(user)
   open = paper_named(db, reader, exam_id)
   asked = sheet.lines_of(db, open)
-  match sheet.coverage(db, asked) {
-    :whole => {}
-    :short => fail calls.invalid(
-      "The pool has changed, so your exam is short. Draw the missing questions, and then hand in."
-    )
-    :doubled => fail calls.invalid(
-      "A question has moved, so your exam has more than one from a group. Update the exam, and then hand in."
-    )
-  }
-
-  marking.check_can_hand_in(asked)
-  if shown != asked.map(line => line.pick?.letter) {
-    fail calls.invalid(
-      "Your screen didn't match your saved answers, so nothing was handed in. Check them, and hand in again."
-    )
-  }
-
+  marking.check_can_hand_in(db, asked, shown)
   marking.record_answers(edit db, tx, reader, open.picks)
   lines = asked.map(line => marking.marked_line(db, tx, line))
   needed = scoring.needed_to_pass(lines.size, db.pass_mark)

@@ -2,6 +2,7 @@
 import calls
 import server/backend { Tx }
 import server/private_rows { Reader }
+import ../share/choices { Letter }
 import ./access
 import ./cards
 import ./facts
@@ -10,17 +11,43 @@ import ./paper { MarkedLine, Pick }
 import ./sheet { Line }
 import ./state { State }
 
-pub fn check_can_hand_in(lines: [Line]) {
-  claim succeeds == (not lines.is_empty() and every line in lines { not line.is_stale() })
+// These are all the reasons to refuse an exam that's under way. The student is told the first.
+pub fn check_can_hand_in(db: State, lines: [Line], shown: [Letter?]) {
+  proved require every line in lines {
+    identical(db.questions.row(line.question_id), some(line.question))
+  }
+
+  claim succeeds
+    == (facts.is_draw(db, lines.map(it => it.question_id))
+      and not lines.is_empty()
+      and (every line in lines { not line.is_stale() })
+      and shown == lines.map(line => line.pick?.letter))
+
+  match sheet.coverage(db, lines) {
+    :whole => {}
+    :short => fail calls.invalid(
+      "The pool has changed, so your exam is short. Draw the missing questions, and then hand in."
+    )
+    :doubled => fail calls.invalid(
+      "A question has moved, so your exam has more than one from a group. Update the exam, and then hand in."
+    )
+  }
 
   if lines.is_empty() {
     fail calls.invalid("All of this exam's questions have left the pool.")
   }
 
-  position = lines.find_where(line => line.is_stale()) else return
-  fail calls.invalid(
-    "An instructor has changed question {position + 1} since you answered it. Answer it again, and then hand in."
-  )
+  if lines.find_where(line => line.is_stale()) is some(position) {
+    fail calls.invalid(
+      "An instructor has changed question {position + 1} since you answered it. Answer it again, and then hand in."
+    )
+  }
+
+  if shown != lines.map(line => line.pick?.letter) {
+    fail calls.invalid(
+      "Your screen didn't match your saved answers, so nothing was handed in. Check them, and hand in again."
+    )
+  }
 }
 
 pub fn record_answers(edit db: State, tx: Tx, reader: Reader, picks: Map<Text, Pick?>) {

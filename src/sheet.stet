@@ -52,9 +52,7 @@ pub fn lines_of(db: State, open: Paper) -> List<Line> {
   lines
 }
 
-pub fn Line.is_stale(self) -> Bool {
-  @pick is some(picked) and picked.revision != @question.revision
-}
+pub fn Line.is_stale(self) -> Bool { @pick is some(picked) and not picked.is_current(@question) }
 
 pub fn coverage(db: State, lines: [Line]) -> Coverage {
   proved require every line in lines {
