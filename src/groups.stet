@@ -57,6 +57,11 @@ export mutation delete(_: Staff, edit db: State, seen: Seen<ListedGroup>) {
 
   if db.questions.count_by(it => it.group, id) > 0 { panic("they've all been removed") }
   db.groups.remove(id)
+
+  // It saves no answer, so it keeps the rules about those.
+  prove every key: (Text, Text) {
+    db.records.row(key) is none or identical(db.records.row(key), (old db).records.row(key))
+  }
 }
 
 // Returns the heading as it was saved, with its code in capitals.

@@ -12,6 +12,8 @@ import ./pool { Group, GroupIndexes, Question, QuestionIndexes }
 import ./roles { Role }
 import ./scoring { Percent }
 
+part rules
+
 // A form shows the message that follows each `where`.
 pub type UserName = Text
   where not it.is_blank() and it.char_count() <= 100, "Enter a name of up to 100 characters."
@@ -55,95 +57,67 @@ pub State is saved_state.Stored {
   // This runs after every change, and nothing is saved if a rule is broken. `stet prove` shows that
   // no mutation can break one that has a `proved require`.
   fn rules(before: State, after: State, edit tx: saved_state.Tx) {
-    State { names, groups, questions, pass_mark, confirmation_days, records, papers, results } =
-      after
-    is_instructor = tx.role >= Role.instructor.rank()
+    // A new field won't compile until it's listed here, so give it a rule.
+    State {
+      names: _,
+      groups: _,
+      questions: _,
+      pass_mark: _,
+      confirmation_days: _,
+      records: _,
+      papers: _,
+      results: _,
+    } = after
 
-    only_own_name = names.all_changes(before.names, (member_id, _, _) => member_id == tx.user_id)
-    tx.guard_rule("only an instructor can set someone else's name", only_own_name or is_instructor)
+    tx.guard_rule(
+      "only an instructor can set someone else's name",
+      is_instructor(tx) or sets_only_own_name(before, after, tx),
+    )
 
-    is_same_pool = groups.all_changes(before.groups, (_, _, _) => false)
-      and questions.all_changes(before.questions, (_, _, _) => false)
-      and pass_mark == before.pass_mark
-    kept_pool = tx.keeps_rule("only an instructor changes the pool", is_instructor or is_same_pool)
+    kept_pool = tx.keeps_rule(
+      "only an instructor changes the pool",
+      is_instructor(tx) or leaves_pool_alone(before, after),
+    )
     proved require kept_pool
 
     kept_days = tx.keeps_rule(
       "only an instructor changes how long a confirmation lasts",
-      is_instructor or confirmation_days == before.confirmation_days,
+      is_instructor(tx) or after.confirmation_days == before.confirmation_days,
     )
     proved require kept_days
 
-    is_revised = questions.all_changes(before.questions, (_, old_question, new_question) => {
-      previous = old_question else return true
-      changed = new_question else return true
-      changed.revision > previous.revision or is_same_but_for_label(previous, changed)
-    })
-
-    kept_revised = tx.keeps_rule("every change to a question makes a new revision", is_revised)
+    kept_revised = tx.keeps_rule(
+      "every change to a question makes a new revision",
+      revises_what_it_changes(before, after),
+    )
     proved require kept_revised
 
-    // A new revision would take everyone's mastery away.
-    is_moved_whole = questions.all_changes(before.questions, (_, old_question, new_question) => {
-      previous = old_question else return true
-      changed = new_question else return true
-      changed.group_id == previous.group_id or is_same_but_for_label(previous, changed)
-    })
-
-    kept_moved_whole = tx.keeps_rule("a move changes nothing but the label", is_moved_whole)
+    kept_moved_whole =
+      tx.keeps_rule("a move changes nothing but the label", moves_questions_whole(before, after))
     proved require kept_moved_whole
 
-    only_own_records = records.all_changes(before.records, (key, _, new_row) => {
-      row = new_row else return not questions.has(key.0)
-      key.1 == tx.user_id and row.owner == tx.user_id
-    })
-
-    kept_records =
-      tx.keeps_rule("nobody answers for someone else, or erases an answer", only_own_records)
+    kept_records = tx.keeps_rule(
+      "nobody answers for someone else, or erases an answer",
+      saves_only_own_answers(before, after, tx),
+    )
     proved require kept_records
 
-    is_to_current_wording = records.all_changes(before.records, (key, _, new_row) => {
-      record = opened(new_row) else return true
-      questions.get(key.0)?.revision == record.revision
-    })
-
-    kept_wording = tx.keeps_rule("an answer is to the current wording", is_to_current_wording)
+    kept_wording =
+      tx.keeps_rule("an answer is to the current wording", answers_current_wording(before, after))
     proved require kept_wording
 
-    // This doesn't ask `mastery.after_answer`, so that a slip there can't give a confirmation away.
-    is_earned = records.all_changes(before.records, (_, old_row, new_row) => {
-      record = opened(new_row) else return true
-      confirmed_at = record.confirmed_at else return true
-      earlier = opened(old_row) else return false
-      record.is_last_right
-        and record.revision == earlier.revision
-        and (earlier.confirmed_at == confirmed_at
-          or (confirmed_at == tx.now and tx.now - earlier.answered_at >= 12h))
-    })
-
-    kept_earned = tx.keeps_rule("only a right answer after 12 hours' rest confirms", is_earned)
+    kept_earned = tx.keeps_rule(
+      "only a right answer after 12 hours' rest confirms",
+      earns_each_confirmation(before, after, tx),
+    )
     proved require kept_earned
 
-    // A rule can't see which choice was sent. That it's marked by the key is a claim of
-    // `cards.mark`, which is the only way to save a record.
-    is_one_answer = records.all_changes(before.records, (_, old_row, new_row) => {
-      record = opened(new_row) else return true
-      (earlier, revision, is_right) = (opened(old_row), record.revision, record.is_last_right)
-      record == mastery.after_answer(earlier, revision, is_right, :practice, tx.now)
-        or record == mastery.after_answer(earlier, revision, is_right, :mock_exam, tx.now)
-    })
-
-    kept_one_answer = tx.keeps_rule("mastery is earned one answer at a time", is_one_answer)
+    kept_one_answer =
+      tx.keeps_rule("mastery is earned one answer at a time", adds_one_answer(before, after, tx))
     proved require kept_one_answer
 
-    only_own_exams = papers.all_changes(before.papers, (student_id, _, row) => {
-      student_id == tx.user_id and (row is none or row?.owner == tx.user_id)
-    })
-      and results.all_changes(before.results, (key, _, row) => {
-        key.0 == tx.user_id and (row is none or row?.owner == tx.user_id)
-      })
-
-    kept_exams = tx.keeps_rule("nobody changes someone else's exam", only_own_exams)
+    kept_exams =
+      tx.keeps_rule("nobody changes someone else's exam", changes_only_own_exams(before, after, tx))
     proved require kept_exams
 
     // The rules above add up to this: changing a question resets its mastery for everyone.
@@ -181,12 +155,7 @@ pub State is saved_state.Stored {
       stored = row else return true
       record = stored.read(private_rows.read_as(stored.owner)) else return false
       questions.get(key.0) is some(question) and record.revision <= question.revision
-    })
-      and questions.all_changes(before.questions, (_, old_question, new_question) => {
-        previous = old_question else return true
-        changed = new_question else return true
-        changed.revision >= previous.revision
-      })
+    }) and all_edited_questions(before, after, (was, now) => now.revision >= was.revision)
 
     kept_never_ahead =
       checks.keeps_rule("no answer is to a later revision than its question's", is_never_ahead)
@@ -196,16 +165,6 @@ pub State is saved_state.Stored {
 }
 
 pub proof fn new_state_is_valid() { claim facts.is_valid(State {}) }
-
-fn is_same_but_for_label(one: Question, other: Question) -> Bool {
-  other == Question { ..one, group_id: other.group_id, number: other.number }
-}
-
-// The rules may look inside anyone's row.
-fn opened(stored: Private<Record>?) -> Record? {
-  row = try stored
-  row.read(private_rows.read_as(row.owner))
-}
 
 // A group's questions, each with its id, in the order of their numbers.
 pub fn State.questions_in(self, group_id: Str) -> List<(Text, Question)> {
