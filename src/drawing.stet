@@ -21,14 +21,14 @@ pub fn draw_questions(
   var rng = cards.rng_for(new_id)  // Nobody can guess an id, so nobody can foresee the draw.
   var picks = Map<Text, Pick?>()
   groups = progress.of(db, reader, now).groups
-  prove facts.exam_groups(db).all_distinct(id => id)
+  proof facts.exam_groups_differ(db)
   prove groups.all_distinct(it => it.id)
   for done, group in groups {
     invariant picks.size == done
     invariant every i in 0..done { facts.is_in_group(db, picks.keys()[i], groups[i].id) }
     invariant is_each_kept_or_new(db, reader.owner, draw, kept, picks)
 
-    if one_to_keep(db, reader, group, kept) is some(id) {
+    if one_to_keep(db, group, kept) is some(id) {
       picks[id] = kept[id]
       continue
     }
@@ -47,8 +47,8 @@ pub fn draw_questions(
 
 // Of a group's questions that are on the exam, this is the first that's answered, or else the first
 // that has a pick for an old wording, or else the first.
-fn one_to_keep(db: State, reader: Reader, group: GroupProgress, kept: Map<Text, Pick?>) -> Text? {
-  proved require group.is_true(db, reader.owner)
+fn one_to_keep(db: State, group: GroupProgress, kept: Map<Text, Pick?>) -> Text? {
+  proved require group.lists_its_questions(db)
   claim if result is some(id) {
     facts.is_in_group(db, id, group.id) and kept.has(id) and is_worth_keeping(db, kept, id)
   } else {

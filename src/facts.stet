@@ -35,6 +35,8 @@ pub spec fn exam_groups(db: State) -> List<Text> {
   db.groups.entries().map(entry => entry.0).filter(id => has_questions(db, id))
 }
 
+pub proof fn exam_groups_differ(db: State) { claim exam_groups(db).all_distinct(id => id) }
+
 // The question is in the pool, and hasn't changed since that revision.
 pub spec fn is_current(db: State, question_id: Text, revision: Int) -> Bool {
   db.questions.row(question_id)?.revision == revision

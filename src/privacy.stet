@@ -62,6 +62,10 @@ pub fn practice_hides_others(
     outcome(() => practice.next(user, first, now, chosen_group)),
     outcome(() => practice.next(user, second, now, chosen_group)),
   )
+  prove if chosen_group is some(id) and first.groups.row(id) is some(group) {
+    first.groups.entries().has((id, group))
+  }
+
   prove if chosen_group is none { agree(turns) }
   prove if chosen_group is not none { agree(turns) }
   proof_only(agree(turns))

@@ -39,19 +39,18 @@ pub data Progress {
 }
 
 export query mine(user: User, db: State, now: Now) -> Progress {
-  claim succeeds and result.is_true(db, user.id) and result.is_true_of_rechecks(db, user.id, now)
+  claim succeeds and result.is_true(db, user.id, now)
 
   of(db, access.own_rows(user), now)
 }
 
 pub fn of(db: State, reader: Reader, now: Now) -> Progress {
-  claim result.is_true(db, reader.owner)
-  claim result.is_true_of_rechecks(db, reader.owner, now)
+  claim result.is_true(db, reader.owner, now)
 
   groups = groups_on_exam(db, reader, now)
   standings = groups.map(group => group.standings())
-  proof score_is_true(db, reader.owner, groups)
-  proof nearest_is_true(db, reader.owner, groups)
+  proof score_is_true(db, reader.owner, groups, now)
+  proof nearest_is_true(db, reader.owner, groups, now)
   proof rechecks_are_true(db, reader.owner, groups, now)
   nearest = scoring.nearest_completion(standings).map(position => copy groups[position])
   score = scoring.score(standings, db.pass_mark)
@@ -62,9 +61,7 @@ pub fn of(db: State, reader: Reader, now: Now) -> Progress {
 }
 
 fn groups_on_exam(db: State, reader: Reader, now: Moment) -> List<GroupProgress> {
-  claim result.map(it => it.id) == facts.exam_groups(db)
-  claim every group in result { group.is_true(db, reader.owner) }
-  claim every group in result { group.is_true_of_rechecks(db, reader.owner, now) }
+  claim are_true(result, db, reader.owner, now)
 
   var groups = db.groups.all().to_list().map(((id, group)) => of_group(db, reader, id, group, now))
   prove groups.map(it => it.id) == db.groups.entries().map(entry => entry.0)
@@ -85,8 +82,7 @@ pub fn of_group(
   group: pool.Group,
   now: Moment,
 ) -> GroupProgress {
-  claim result.id == id and result.is_true(db, reader.owner)
-  claim result.is_true_of_rechecks(db, reader.owner, now)
+  claim result.id == id and result.is_true(db, reader.owner, now)
 
   questions = db.questions_in(id).map(((question_id, question)) => {
     record = access.record(db, reader, question_id)
@@ -114,42 +110,61 @@ pub fn QuestionProgress.is_due(self, now: Moment) -> Bool { @due_at is some(at) 
 
 // ## What's proved of a report
 
-pub spec fn Progress.is_true(self, db: State, student_id: Text) -> Bool {
-  facts.is_true_score(db, student_id, @score)
-    and @groups.map(it => it.id) == facts.exam_groups(db)
-    and (every group in @groups { group.is_true(db, student_id) })
+pub spec fn Progress.is_true(self, db: State, student_id: Text, now: Moment) -> Bool {
+  are_true(@groups, db, student_id, now)
+    and facts.is_true_score(db, student_id, @score)
+    and facts.is_true_confirmed_score(db, student_id, @confirmed, now)
+    and @confirmed.points <= @score.lowest
+    and @confirmation_days == db.confirmation_days
+    and @due_count == facts.exam_groups(db).sum(id => facts.due_in(db, student_id, id, now).size)
     and if @nearest is some(group) {
-      group.is_true(db, student_id) and facts.is_nearest(db, student_id, group.id)
+      group.is_true(db, student_id, now) and facts.is_nearest(db, student_id, group.id)
     } else {
       facts.has_mastered_pool(db, student_id)
     }
 }
 
-// It lists each of the group's questions once, and shows as mastered just those that are.
-pub spec fn GroupProgress.is_true(self, db: State, student_id: Text) -> Bool {
-  @questions.all_distinct(it => it.id)
-    and (every id: Text {
-      if facts.is_in_group(db, id, @id) {
-        any it in @questions { it.id == id }
-      }
-    })
-    and (every it in @questions {
-      facts.is_in_group(db, it.id, @id)
-        and (it.standing is :mastered) == facts.has_mastered(db, student_id, it.id)
-    })
+// They're the groups on the exam, and each is shown truly.
+pub spec fn are_true(groups: [GroupProgress], db: State, student_id: Text, now: Moment) -> Bool {
+  groups.map(it => it.id) == facts.exam_groups(db)
+    and every group in groups { group.is_true(db, student_id, now) }
+}
+
+pub spec fn GroupProgress.is_true(self, db: State, student_id: Text, now: Moment) -> Bool {
+  @lists_its_questions(db)
+    and (every it in @questions { it.is_true(db, student_id, now) })
     and @questions_left == @questions.count(it => it.standing is not :mastered)
 }
 
-// Counting groups by their lists of standings comes to the same as counting them by the saved rows.
-proof fn score_is_true(db: State, student_id: Text, groups: [GroupProgress]) {
-  spec ids = facts.exam_groups(db)
+// It has each of the group's questions once, and no others.
+pub spec fn GroupProgress.lists_its_questions(self, db: State) -> Bool {
+  @questions.all_distinct(it => it.id)
+    and (every it in @questions { facts.is_in_group(db, it.id, @id) })
+    and every id: Text {
+      if facts.is_in_group(db, id, @id) {
+        any it in @questions { it.id == id }
+      }
+    }
+}
 
-  require groups.map(it => it.id) == ids
-  require every group in groups { group.is_true(db, student_id) }
+// It's shown as mastered or confirmed just if it is, and with the moment that it falls due.
+spec fn QuestionProgress.is_true(self, db: State, student_id: Text, now: Moment) -> Bool {
+  (@standing is :mastered) == facts.has_mastered(db, student_id, @id)
+    and @is_confirmed == facts.has_confirmed(db, student_id, @id, now)
+    and (@due_at is not none) == facts.has_mastered(db, student_id, @id)
+    and every at: Now { @is_due(at) == facts.is_due(db, student_id, @id, at) }
+}
+
+// ## Lemmas
+// Each says that working from a report's groups comes to the same as working from the saved rows.
+
+proof fn score_is_true(db: State, student_id: Text, groups: [GroupProgress], now: Now) {
+  require are_true(groups, db, student_id, now)
 
   spec standings = groups.map(group => group.standings())
   claim facts.is_true_score(db, student_id, scoring.score(standings, db.pass_mark))
 
+  spec ids = facts.exam_groups(db)
   prove every i in 0..ids.size { groups[i].id == ids[i] and facts.has_questions(db, ids[i]) }
   prove every i in 0..ids.size { not standings[i].is_empty() }
   prove every i in 0..ids.size {
@@ -166,11 +181,8 @@ proof fn score_is_true(db: State, student_id: Text, groups: [GroupProgress]) {
     == ids.count(id => facts.has_mastered_any(db, student_id, id))
 }
 
-proof fn nearest_is_true(db: State, student_id: Text, groups: [GroupProgress]) {
-  spec ids = facts.exam_groups(db)
-
-  require groups.map(it => it.id) == ids
-  require every group in groups { group.is_true(db, student_id) }
+proof fn nearest_is_true(db: State, student_id: Text, groups: [GroupProgress], now: Now) {
+  require are_true(groups, db, student_id, now)
 
   spec standings = groups.map(group => group.standings())
   claim if scoring.nearest_completion(standings) is some(position) {
@@ -179,65 +191,21 @@ proof fn nearest_is_true(db: State, student_id: Text, groups: [GroupProgress]) {
     facts.has_mastered_pool(db, student_id)
   }
 
+  spec ids = facts.exam_groups(db)
   prove every i in 0..ids.size {
     standings[i].count(it => it is not :mastered)
         == facts.left_to_master(db, student_id, ids[i]).size
       and (standings[i].count(it => it is not :mastered) == 0)
         == facts.has_mastered_all(db, student_id, ids[i])
   } by {
-    count_left_is_true(db, student_id, groups[i])
-  }
-}
-
-// Two lists that have the same ids, once each, are the same size.
-proof fn count_left_is_true(db: State, student_id: Text, group: GroupProgress) {
-  require group.is_true(db, student_id)
-
-  spec saved = facts.left_to_master(db, student_id, group.id)
-  claim group.questions_left == saved.size
-  claim group.standings().count(it => it is not :mastered) == saved.size
-  claim (saved.size == 0) == facts.has_mastered_all(db, student_id, group.id)
-
-  spec listed = group.questions.filter(it => it.standing is not :mastered)
-  pigeonhole(listed, it => it.id, saved)
-  pigeonhole(saved, id => id, listed.map(it => it.id))
-}
-
-// ## What's proved of its rechecks
-
-pub spec fn Progress.is_true_of_rechecks(self, db: State, student_id: Text, now: Moment) -> Bool {
-  opaque
-
-  facts.is_true_confirmed_score(db, student_id, @confirmed, now)
-    and @confirmed.points <= @score.lowest
-    and @confirmation_days == db.confirmation_days
-    and @due_count == facts.exam_groups(db).sum(id => facts.due_in(db, student_id, id, now).size)
-    and every group in @groups { group.is_true_of_rechecks(db, student_id, now) }
-}
-
-// It shows as confirmed just the questions that are, and says when each falls due.
-pub spec fn GroupProgress.is_true_of_rechecks(
-  self,
-  db: State,
-  student_id: Text,
-  now: Moment,
-) -> Bool {
-  opaque
-
-  every it in @questions {
-    it.is_confirmed == facts.has_confirmed(db, student_id, it.id, now)
-      and (it.due_at is not none) == facts.has_mastered(db, student_id, it.id)
-      and every at: Now { it.is_due(at) == facts.is_due(db, student_id, it.id, at) }
+    counts_are_true(db, student_id, groups[i], now)
   }
 }
 
 proof fn rechecks_are_true(db: State, student_id: Text, groups: [GroupProgress], now: Now) {
+  require are_true(groups, db, student_id, now)
+
   spec ids = facts.exam_groups(db)
-
-  require groups.map(it => it.id) == ids
-  require every group in groups { group.is_true(db, student_id) }
-  require every group in groups { group.is_true_of_rechecks(db, student_id, now) }
-
   spec points = ids.count(id => facts.has_confirmed_all(db, student_id, id, now))
   claim groups.count(group => group.unconfirmed_count() == 0) == points
   claim points <= ids.count(id => facts.has_mastered_all(db, student_id, id))
@@ -252,17 +220,31 @@ proof fn rechecks_are_true(db: State, student_id: Text, groups: [GroupProgress],
   prove every i in 0..ids.size {
     groups[i].due_count(now) == facts.due_in(db, student_id, ids[i], now).size
   } by {
-    count_due_is_true(db, student_id, groups[i], now)
+    counts_are_true(db, student_id, groups[i], now)
   }
 }
 
-proof fn count_due_is_true(db: State, student_id: Text, group: GroupProgress, now: Now) {
-  require group.is_true(db, student_id) and group.is_true_of_rechecks(db, student_id, now)
+proof fn counts_are_true(db: State, student_id: Text, group: GroupProgress, now: Now) {
+  require group.is_true(db, student_id, now)
 
-  spec saved = facts.due_in(db, student_id, group.id, now)
-  claim group.due_count(now) == saved.size
+  spec left = facts.left_to_master(db, student_id, group.id)
+  spec due = facts.due_in(db, student_id, group.id, now)
+  claim group.questions_left == left.size
+  claim group.standings().count(it => it is not :mastered) == left.size
+  claim (left.size == 0) == facts.has_mastered_all(db, student_id, group.id)
+  claim group.due_count(now) == due.size
 
-  spec listed = group.questions.filter(it => it.is_due(now))
-  pigeonhole(listed, it => it.id, saved)
-  pigeonhole(saved, id => id, listed.map(it => it.id))
+  same_ids_are_as_many(group.questions.filter(it => it.standing is not :mastered), left)
+  same_ids_are_as_many(group.questions.filter(it => it.is_due(now)), due)
+}
+
+proof fn same_ids_are_as_many(listed: [QuestionProgress], ids: [Text]) {
+  require listed.all_distinct(it => it.id) and ids.all_distinct(id => id)
+  require every it in listed { ids.has(it.id) }
+  require every id in ids { listed.map(it => it.id).has(id) }
+
+  claim listed.size == ids.size
+
+  pigeonhole(listed, it => it.id, ids)
+  pigeonhole(ids, id => id, listed.map(it => it.id))
 }

@@ -64,9 +64,7 @@ fn first_due(groups: [GroupProgress], now: Moment) -> QuestionProgress? {
 
 // Looking through a student's progress comes to the same as looking through the saved rows.
 proof fn lists_what_is_due(db: State, student_id: Text, groups: [GroupProgress], now: Now) {
-  require groups.map(it => it.id) == facts.exam_groups(db)
-  require every group in groups { group.is_true(db, student_id) }
-  require every group in groups { group.is_true_of_rechecks(db, student_id, now) }
+  require progress.are_true(groups, db, student_id, now)
 
   claim every at: Now {
     facts.has_any_due(db, student_id, at) == any group in groups {

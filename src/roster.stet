@@ -141,9 +141,7 @@ fn most_missed(db: State, outline: Progress, reports: [Progress]) -> List<Missed
 
 export query student(staff: Staff, db: State, now: Now, id: Text) -> StudentPage {
   claim succeeds == (db.names.row(id) is not none)
-  claim if succeeds {
-    result.progress.is_true(db, id) and result.progress.is_true_of_rechecks(db, id, now)
-  }
+  claim if succeeds { result.progress.is_true(db, id, now) }
 
   name = db.names.get(id) else fail calls.not_found("There's no such student.")
   reader = access.student_rows(staff, id)
