@@ -192,7 +192,7 @@ pub spec fn points(db: State, student_id: Text, draw: [Text]) -> Int {
 pub proof fn true_score_covers_every_draw(db: State, student_id: Text, score: Score, draw: [Text]) {
   require is_true_score(db, student_id, score) and is_draw(db, draw)
 
-  claim score.lowest <= points(db, student_id, draw) <= score.highest
+  claim score.lowest <= points(db, student_id, draw) <= score.highest and score.size == draw.size
   claim if score.outlook is :certain {
     points(db, student_id, draw) * 100 >= draw.size * db.pass_mark
   }

@@ -70,7 +70,8 @@ pub fn nearest_completion(groups: [List<Standing>]) -> Int? {
 
 fn distance(group: [Standing]) -> (Int, Int) { (questions_left(group), answers_left(group)) }
 
-// ## What the scores promise
+// ## Some draw gets each score
+// That none falls outside them is `facts.true_score_covers_every_draw`.
 
 // A draw has one question from each group.
 spec fn is_draw(groups: [List<Standing>], draw: [Standing]) -> Bool {
@@ -79,22 +80,6 @@ spec fn is_draw(groups: [List<Standing>], draw: [Standing]) -> Bool {
 
 // What a student scores who gets just their mastered questions right.
 spec fn points(draw: [Standing]) -> Int { draw.count(it => it is :mastered) }
-
-// No draw scores below the lowest or above the highest, so nobody is told that they're sure to pass
-// if a draw could fail them.
-pub proof fn every_draw_is_in_range(
-  groups: [List<Standing>],
-  draw: [Standing],
-  pass_mark: Percent,
-) {
-  require is_draw(groups, draw)
-
-  spec shown = score(groups, pass_mark)
-  claim shown.lowest <= points(draw) <= shown.highest and shown.size == draw.size
-  claim if shown.outlook is :certain { points(draw) * 100 >= draw.size * pass_mark }
-
-  if not draw.is_empty() { every_draw_is_in_range(groups[1..], draw[1..], pass_mark) }
-}
 
 // A draw that takes an unmastered question wherever there is one scores exactly the lowest.
 pub proof fn unluckiest_draw_is_lowest(
