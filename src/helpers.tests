@@ -215,7 +215,7 @@ pub fn master(student: TestClient, labels: [Str]) {
 
 // Every question in the pool, as their progress lists it.
 pub fn question_progress(student: TestClient) -> List<QuestionProgress> {
-  student.send(Server.progress.mine()).groups.flat_map(it => copy it.questions)
+  student.send(Server.progress.mine()).questions()
 }
 
 pub fn standings(student: TestClient) -> List<Standing> {

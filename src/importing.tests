@@ -122,7 +122,7 @@ fn contents(instructor: TestClient) -> Contents {
   overall = instructor.send(Server.progress.mine())
   Contents {
     codes: instructor.send(Server.groups.list()).map(it => it.heading.code),
-    labels: overall.groups.flat_map(group => group.questions.map(it => it.label)),
+    labels: overall.questions().map(it => it.label),
     exam_size: overall.score.size,
   }
 }

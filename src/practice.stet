@@ -87,7 +87,7 @@ fn from_whole_pool(db: State, reader: Reader, now: Now) -> List<QuestionProgress
   overall = progress.of(db, reader, now)
   if overall.nearest is some(group) { return to_practice(group) }
   prove every group in overall.groups { facts.has_mastered_all(db, reader.owner, group.id) }
-  overall.groups.flat_map(it => copy it.questions)
+  overall.questions()
 }
 
 fn to_practice(group: GroupProgress) -> List<QuestionProgress> {

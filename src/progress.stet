@@ -100,6 +100,11 @@ pub fn of_group(
   GroupProgress { id, code: group.code, title: group.title, questions, questions_left }
 }
 
+// Every question in the pool, group by group.
+pub fn Progress.questions(self) -> List<QuestionProgress> {
+  @groups.flat_map(it => copy it.questions)
+}
+
 pub fn GroupProgress.standings(self) -> List<Standing> { @questions.map(it => it.standing) }
 
 pub fn GroupProgress.unconfirmed_count(self) -> Int { @questions.count(it => not it.is_confirmed) }

@@ -4,7 +4,7 @@ import server/backend { Now, User }
 import ./access
 import ./facts
 import ./practice { Turn }
-import ./progress { GroupProgress, QuestionProgress }
+import ./progress { GroupProgress, Progress, QuestionProgress }
 import ./state { State }
 
 pub type Offer = due(Turn) | next_due(at: Moment) | nothing_mastered
@@ -25,26 +25,29 @@ export query next(user: User, db: State, now: Now) -> Offer {
   }
 
   reader = access.own_rows(user)
-  groups = progress.of(db, reader, now).groups
-  if first_due(groups, now) is some(question) { return :due(practice.turn(db, reader, question)) }
-  proof lists_what_is_due(db, user.id, groups, now)
-  :next_due(soonest_due(groups) else return :nothing_mastered)
+  report = progress.of(db, reader, now)
+  if first_due(report.groups, now) is some(question) {
+    return :due(practice.turn(db, reader, question))
+  }
+
+  proof lists_what_is_due(db, user.id, report.groups, now)
+  :next_due(soonest_due(report) else return :nothing_mastered)
 }
 
-fn soonest_due(groups: [GroupProgress]) -> Moment? {
-  claim (result is none) == every group in groups {
+fn soonest_due(report: Progress) -> Moment? {
+  claim (result is none) == every group in report.groups {
     every it in group.questions { it.due_at is none }
   }
 
   claim if result is some(soonest) {
     every at: Now {
-      (at >= soonest) == any group in groups {
+      (at >= soonest) == any group in report.groups {
         any it in group.questions { it.is_due(at) }
       }
     }
   }
 
-  groups.flat_map(group => copy group.questions).filter_map(it => it.due_at).min()
+  report.questions().filter_map(it => it.due_at).min()
 }
 
 // `min_by` gives a tie to the first, which is the group entered first, or the lower number.

@@ -96,7 +96,7 @@ fn is_in_class(member: Member) -> Bool {
 }
 
 fn summary(db: State, id: Str, report: Progress) -> Student {
-  questions = report.groups.flat_map(group => copy group.questions)
+  questions = report.questions()
   Student {
     id,
     name: account.name_of(db, id),
