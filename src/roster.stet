@@ -1,5 +1,6 @@
 // What instructors see of the class.
 import calls { Edit }
+import fields
 import server/backend { Now, Staff }
 import server/members { Member }
 import server/saved_state
@@ -21,6 +22,8 @@ pub data Student {
   mastered_count: Int,
   last_answer: Moment?,
 }
+
+pub Student is fields.Fields  // for the class screen's table
 
 // How many students have mastered all of a group.
 pub data GroupTally { key id: Text, code: Text, title: Text, student_count: Int }

@@ -118,43 +118,47 @@ view MostMissed(roster: Roster) {
 view PassMarkDialog(pass_mark: Percent, on.close) {
   var draft = Draft.of(pass_mark)
 
-  <dialog.Dialog aria-label="Pass mark" on.close={on.close()}>
-    <form
-      edits={edit @draft}
-      key={1}
-      on.submit={
-        await Server.roster.set_pass_mark(form)
-        await on.close()
-      }
-    >
-      <h2>"Pass mark"</h2>
-      <p class="muted">"It's rounded up to a whole question. The US license exams need 74%."</p>
-      <Field label="Percent" inputmode="numeric" value={edit @draft} required/>
-      <footer>
-        <button type="button" on.click={on.close()}>"Cancel"</button>
-        <button class="primary">"Save"</button>
-      </footer>
-    </form>
-  </dialog.Dialog>
+  <SettingDialog
+    title="Pass mark"
+    note="It's rounded up to a whole question. The US license exams need 74%."
+    edits={edit @draft}
+    key={1}
+    on.submit={
+      await Server.roster.set_pass_mark(form)
+      await on.close()
+    }
+    on.close={on.close()}
+  >
+    <Field label="Percent" inputmode="numeric" value={edit @draft} required/>
+  </SettingDialog>
 }
 
 view DaysDialog(days: Days, on.close) {
   var draft = Draft.of(days)
 
-  <dialog.Dialog aria-label="How long a confirmation lasts" on.close={on.close()}>
-    <form
-      edits={edit @draft}
-      key={1}
-      on.submit={
-        await Server.roster.set_confirmation_days(form)
-        await on.close()
-      }
-    >
-      <h2>"How long a confirmation lasts"</h2>
-      <p class="muted">
-        "From 3 to 90 days, for the whole class. It applies at once to past answers too."
-      </p>
-      <Field label="Days" inputmode="numeric" value={edit @draft} required/>
+  <SettingDialog
+    title="How long a confirmation lasts"
+    note="From 3 to 90 days, for the whole class. It applies at once to past answers too."
+    edits={edit @draft}
+    key={1}
+    on.submit={
+      await Server.roster.set_confirmation_days(form)
+      await on.close()
+    }
+    on.close={on.close()}
+  >
+    <Field label="Days" inputmode="numeric" value={edit @draft} required/>
+  </SettingDialog>
+}
+
+// The draft and its field are left to the caller. A draft can't be generic, and it's the draft's
+// type that gives the field its limits and their message.
+view SettingDialog(title: Str, note: Str, children: view(), on.close, ...form) {
+  <dialog.Dialog aria-label={title} on.close={on.close()}>
+    <form ...>
+      <h2>{title}</h2>
+      <p class="muted">{note}</p>
+      children()
       <footer>
         <button type="button" on.click={on.close()}>"Cancel"</button>
         <button class="primary">"Save"</button>

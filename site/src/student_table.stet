@@ -1,6 +1,5 @@
 // The class as a table, with the highest of the lowest scores first.
 import avatar { Avatar }
-import fields
 import icons { Icon }
 import extra/data_table { FilterOption }
 import widgets/relative_time
@@ -9,17 +8,6 @@ import ../../src/roster { Student }
 import ../../src/scoring { Outlook, Score }
 import ./score_arc { segment_class }
 
-data Row {
-  id: Text,
-  name: Text,
-  score: Score,
-  confirmed: ConfirmedScore,
-  mastered_count: Int,
-  last_answer: Moment?,
-}
-
-Row is fields.Fields
-
 pub table outlook_label(outlook: Outlook) -> Str {
   :certain      => "Passes on any draw"
   :possible     => "Depends on the draw"
@@ -27,11 +15,6 @@ pub table outlook_label(outlook: Outlook) -> Str {
 }
 
 pub view StudentTable(students: List<Student>, question_count: Int) {
-  live rows = students.map(student => {
-    Student { id, name, score, confirmed, mastered_count, last_answer } = student
-    Row { id, name, score, confirmed, mastered_count, last_answer }
-  })
-
   live outlooks = Outlook.all.map(it => FilterOption { value: it.name, label: outlook_label(it) })
   live columns = [
     data_table.column("name", "Student"),
@@ -45,7 +28,7 @@ pub view StudentTable(students: List<Student>, question_count: Int) {
   ]
 
   live table =
-    data_table.table(@rows, row => row.id, @columns, default_sort: "-score.lowest,-score.highest")
+    data_table.table(students, it => it.id, @columns, default_sort: "-score.lowest,-score.highest")
 
   <div class="row">
     <data_table.Search table={@table} label="Find a student"/>
