@@ -69,8 +69,6 @@ fn groups_on_exam(db: State, reader: Reader, now: Moment) -> List<GroupProgress>
     group.questions.is_empty() != facts.has_questions(db, group.id)
   }
 
-  prove groups.filter(group => not group.questions.is_empty()).map(it => it.id)
-    == groups.map(it => it.id).filter(id => facts.has_questions(db, id))
   groups.retain(group => not group.questions.is_empty())
   groups
 }

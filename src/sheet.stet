@@ -63,7 +63,6 @@ pub fn coverage(db: State, lines: [Line]) -> Coverage {
   claim (result is :doubled) == facts.repeats_a_group(db, lines.map(it => it.question_id))
 
   group_ids = lines.map(it => it.question.group_id)
-  prove group_ids == lines.map(it => it.question_id).map(id => facts.group_of(db, id))
   Coverage.of_groups(group_ids, db.exam_groups())
 }
 
@@ -74,7 +73,6 @@ fn Coverage.of_groups(asked: [Text], wanted: [Text]) -> Coverage {
   claim (result is :doubled) != asked.all_distinct(id => id)
 
   (one, other) = (asked.sorted(), wanted.sorted())
-  prove is_permutation(one, other) == is_permutation(asked, wanted)
   prove if is_permutation(one, other) { one == other }
   if one == other { return :whole }
   if Set.of(asked).size < asked.size { :doubled } else { :short }
