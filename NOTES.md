@@ -69,14 +69,14 @@
 - Any edit to a question's prompt, choices, right answer or explanation is a change, even mending a typo. Saving it as it was isn't, and nor is moving it or renaming its group.
 - Adding a question to a mastered group reopens it. Deleting a question or a group deletes everyone's answers to it.
 - Deleting a group is refused if it has been renamed, or any question has joined or left it, since the instructor pressed Delete. They're told that it has changed, and can press again. An answer or a rewording doesn't stop it.
-- An instructor moves a question from its group's page, by choosing another group. It takes the number after the highest there, or 1 if there's none, and they're told its new label. No other question is renumbered, and a group that's left empty stays in the pool. The question falls due when it would have, and counts in its new group at once, which can take away a sure pass.
+- An instructor moves a question from its group's page, by choosing another group. It takes the number after the highest there, or 1 if there's none, and they're told its new label. No other question is renumbered, and a group that's left empty stays in the pool. The question keeps everyone's answers, falls due when it would have, and counts in its new group at once, which can take away a sure pass.
 - Moving a question to the group that it's in does nothing. If the question or the chosen group has been deleted meanwhile, the move is refused, and the instructor is told which. If someone else has moved it meanwhile, it's moved from where it is now.
 - While the group that it was opened from is in the pool, an Edit form stays open if its question is moved or deleted. A question that has only been moved can be saved, and saving a deleted one says that it's gone.
 
 ### Importing
 - An import adds all of its new questions or none. A label's last two digits are read as the question's number and the rest as its group's code, and the question is skipped if that group already has that number.
 - The preview marks each group whose code isn't in the pool as new. For any other group, it names each question that will be added. It says from what size to what size the exam will grow, and nothing of its size if it won't. Nothing can be added until it has caught up with the text.
-- A question is a label such as `T8B01 (C)`, its prompt, choices `A.` to `D.`, and an optional `Why:`. Any other line inside it continues the one above. It ends at a line that begins `~~`, at a blank line after its choices, at the next label, or at the next group's heading.
+- A question is a label such as `T8B01 (C)`, its prompt, choices `A.` to `D.`, and an optional `Why:`. A line that begins with the next of those markers starts that part, with or without a space, and a marker that's out of order and has a space after it is refused. Any other line continues the one above. The question ends at a line that begins `~~`, at a blank line after its choices, at the next label, or at the next group's heading.
 - A `Why:` line is the explanation if only blank lines part it from choice D. After `~~` or a note, it's refused. A blank line in the middle of choice D or of the explanation ends the question, and the rest is left out.
 - Inside a question, a line is only a label if its answer is followed by nothing, or by just a reference in square brackets, as in `ORB05 (D) [97.3(a)]`. So a sentence can wrap onto `301(a) of the Act`, but not onto just `301(a)`. A label that has other words after it needs a blank line or `~~` above it, and those words are left out.
 - A heading is a group's code, a space and its title, as in `SUN - Solar power`, so `SUN-Solar power` isn't one. A long dash counts as a dash, and a tab or a no-break space as a space.
